@@ -1,0 +1,170 @@
+// What the technician enters: one reel of film, and the scanner that will run it.
+//
+// The ranges are far wider than any real film or scanner. They catch a number in the wrong unit,
+// and keep the simulation's arithmetic finite.
+import json { Json }
+
+pub const max_frames = 1_000_000
+
+// A film needs a frame to speed up in, and another to stop in.
+pub type FrameCount = Int where 2 <= it <= max_frames
+pub type Frame = Int where 1 <= it <= max_frames
+
+// Frames a second. A scanner that's told to run is never told to run at 0.
+pub type Fps = Int where 0 <= it <= 240
+pub type RunningFps = Int where 1 <= it <= 240
+
+// How fast the speed may change, in frames a second each second.
+pub type Ramp = Int where 1 <= it <= 1000
+
+pub type Newtons = F64 where 0.01 <= it <= 1000.0
+
+pub table Gauge | pitch_um: Int | width_mm: F64 {
+  standard_8    | 3810          | 8.0
+  super_8       | 4234          | 8.0
+  pathe         | 7540          | 9.5
+  sixteen       | 7620          | 16.0
+  thirty_five   | 19000         | 35.0
+  seventy       | 23750         | 70.0
+}
+
+pub Gauge is Json {
+  standard_8 as "8mm"
+  super_8 as "super8"
+  pathe as "9.5mm"
+  sixteen as "16mm"
+  thirty_five as "35mm"
+  seventy as "70mm"
+}
+
+// A length in metres is the film as it measures today, after shrinking.
+pub type Length = frames(FrameCount) | metres(Metres)
+pub type Metres = F64 where 0.001 <= it <= 25_000.0
+
+pub data Weakness { max_fps: RunningFps, max_tension_n: Newtons }
+
+pub data Splice {
+  frame: Frame,                               // The join is at the start of this frame.
+  step_mm: F64 where 0.0 <= it <= 2.0 = 0.1,  // How much longer it makes the path over a roller.
+  weak: Weakness?,
+}
+
+pub data Film {
+  gauge: Gauge,
+  length: Length,
+  thickness_mm: F64 where 0.03 <= it <= 0.5,
+  stiffness_n: F64 where 100.0 <= it <= 100_000.0,  // Young's modulus times the cross-section.
+  shrinkage_percent: F64 where 0.0 <= it <= 10.0,
+  max_tension_n: Newtons,
+  density_kg_m3: F64 where 500.0 <= it <= 3000.0 = 1450.0,
+  splices: List<Splice>,
+}
+
+// A reel and its motor. The inertia is of all that turns, apart from the film.
+pub data Drive {
+  core_diameter_mm: F64 where 10.0 <= it <= 1000.0,
+  inertia_kg_m2: F64 where 0.00001 <= it <= 10.0,
+  max_torque_nm: F64 where 0.001 <= it <= 100.0,
+  max_rpm: F64 where 1.0 <= it <= 10_000.0,
+  lag_ms: F64 where 0.1 <= it <= 200.0,
+  friction_nm: F64 where 0.0 <= it <= 10.0,
+  runout_mm: F64 where 0.0 <= it <= 4.0,  // How far the pack is off centre.
+}
+
+pub data Span { length_mm: Int where 20 <= it <= 5000, max_tension_n: Newtons? }
+
+pub data Roller {
+  diameter_mm: F64 where 5.0 <= it <= 300.0,
+  inertia_g_cm2: F64 where 0.1 <= it <= 1_000_000.0,
+  drag_n: F64 where 0.0 <= it <= 10.0,
+}
+
+// The film turns 180 degrees around the arm's roller. Mass, spring and travel are measured there.
+pub data Arm {
+  roller: Int,         // Counted from 1, at the supply reel.
+  tension_n: Newtons,  // The tension that holds the arm in the middle of its travel.
+  spring_n_per_m: F64 where 0.0 <= it <= 10_000.0,
+  damping_n_s_per_m: F64 where 0.0 <= it <= 1000.0,
+  mass_g: F64 where 1.0 <= it <= 10_000.0,
+  travel_mm: Int where 2 <= it <= 1000,  // From one end to the other.
+}
+
+pub data Scanner {
+  max_fps: RunningFps,
+  max_ramp_fps_per_s: Ramp,
+  emergency_stop_s: F64 where 0.02 <= it <= 10.0,
+  control_period_ms: F64 where 0.05 <= it <= 20.0,
+  gate_mm: Size,  // Along the film, from the supply reel.
+  supply: Drive,
+  takeup: Drive,
+  spans: List<Span>,
+  rollers: List<Roller>,
+  arm: Arm,
+}
+  where spans.size == rollers.size + 1, "needs one more span than it has rollers",
+    1 <= arm.roller <= rollers.size, "has no roller with the number in arm.roller",
+    gate_mm <= spans.sum(span => span.length_mm), "has its gate_mm beyond the last span"
+
+data JobFile is Json { film: Film, scanner: Scanner }
+
+pub type Job {
+  pub readonly film: Film,
+  pub readonly scanner: Scanner,
+  pub readonly frames: FrameCount,
+  // The length of one shrunken frame. It's a whole number so that the rules about where a splice is
+  // can be exact.
+  pub readonly pitch_nm: Int where 1_000_000 <= it <= 25_000_000,
+}
+
+pub type JobError =
+  | bad_length
+  | splice_outside(frame: Int, frames: Int)
+  | splice_repeated(frame: Int)
+
+pub JobError is Shown {
+  fn text(self) -> LogLine {
+    match self {
+      :bad_length => "the film's length must come to between 2 and {max_frames} frames"
+      :splice_outside(frame, frames) =>
+        "there's a splice at frame {frame}, but the film has {frames} frames"
+      :splice_repeated(frame) => "the splice at frame {frame} is logged twice"
+    }
+  }
+}
+
+// The splices may be logged in any order. The job has them in the order that they're scanned.
+pub fn Job.new(take film: Film, take scanner: Scanner) -> Job {
+  pitch = F64(film.gauge.pitch_um) * 10.0 * (100.0 - film.shrinkage_percent)
+  pitch_nm = pitch.round().to_int() else panic("the gauge and the shrinkage have ranges")
+  frames = match film.length {
+    :frames(count) => count
+    // A part of a frame still has to be scanned.
+    :metres(metres) => {
+      length_nm = (metres * 1e9).round().to_int() else panic("the length has a range")
+      FrameCount.of(length_nm.ceil_div(pitch_nm)) else fail JobError.bad_length
+    }
+  }
+
+  film.splices.sort_by(splice => splice.frame)
+  for at, splice in film.splices {
+    if splice.frame > frames { fail JobError.splice_outside(splice.frame, frames) }
+    if at > 0 and film.splices[at - 1].frame == splice.frame {
+      fail JobError.splice_repeated(splice.frame)
+    }
+  }
+
+  Job { film, scanner, frames, pitch_nm }
+}
+
+// An unknown name is refused, since a misspelled "weak" would leave a splice unprotected.
+pub fn parse(source: [u8]) -> Job {
+  file = json.decode_strict<JobFile>(source, accepts_non_finite: false)
+  Job(file.film, file.scanner)
+}
+
+// The length of a frame, in metres.
+pub fn Job.pitch(self) -> F64 { F64(@pitch_nm) * 1e-9 }
+
+// How far along the film a point is from the supply reel. Point 0 is that reel, the rollers follow,
+// and the last point is the take-up reel.
+pub fn Scanner.point_mm(self, point: Int) -> Int { @spans[..point].sum(span => span.length_mm) }

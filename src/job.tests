@@ -1,0 +1,48 @@
+import ./samples { newsreel, newsreel_json }
+
+// What's wrong with the sample job once `from` is replaced with `to`.
+fn complaint(from: Str, to: Str) -> Text {
+  _ = parse(newsreel_json.replace(from, to)) catch e { return "{e}" }
+  "nothing"
+}
+
+test "shrinkage shortens each frame, so the same length holds more of them" {
+  expect newsreel().pitch_nm == 18_734_000
+  expect newsreel().frames == 16_014
+  expect parse(newsreel_json.replace(`percent": 1.4`, `percent": 0`)).frames == 15_790
+}
+
+test "a length that's a whole number of frames isn't rounded up" {
+  expect parse(newsreel_json.replace(`"metres": 300`, `"metres": 281.01`)).frames == 15_000
+  expect parse(newsreel_json.replace(`"metres": 300`, `"frames": 15000`)).frames == 15_000
+}
+
+test "splices are put in order" {
+  splices = parse(newsreel_json.replace("2210", "14000")).film.splices
+  expect splices.map(splice => splice.frame) == [5400, 9050, 13120, 14000]
+}
+
+test "points are measured from the supply reel" {
+  expect [0, 1, 4, 5].map(point => newsreel().scanner.point_mm(point)) == [0, 250, 850, 1100]
+}
+
+test "mistakes are reported" {
+  expect complaint("2210", "16015")
+    == "there's a splice at frame 16015, but the film has 16014 frames"
+  expect complaint("2210", "5400") == "the splice at frame 5400 is logged twice"
+  expect complaint(`"metres": 300`, `"metres": 0.01`).contains("between 2 and 1000000 frames")
+  expect complaint(`"weak"`, `"week"`).contains("week isn't allowed here")
+  expect complaint("15000", "15").contains("film.stiffness_n")
+  expect complaint("15000", `"NaN"`).contains("must be a finite number")
+  expect complaint("35mm", "34mm").contains("must be 8mm, super8")
+  expect complaint(`"roller": 2`, `"roller": 5`).contains("has no roller with the number")
+  expect complaint(`"gate_mm": 700`, `"gate_mm": 1101`).contains("gate_mm beyond the last span")
+  expect complaint(`{ "length_mm": 150 },`, "").contains("one more span than")
+}
+
+test "a damaged file is read or refused, without a crash" (position: u16, new_byte: u8?) {
+  var source = copy newsreel_json.bytes
+  at = Int(position) % source.size
+  if new_byte is some(byte) { source[at] = byte } else { source.truncate(at) }
+  _ = parse(source) catch _ { return }
+}
