@@ -1,5 +1,6 @@
 // Jobs that the tests share.
 import ./job { Film, Job, Splice, Weakness }
+import ./plan { Segment }
 
 pub const newsreel_json: Str = embed "../examples/newsreel.json"
 
@@ -16,4 +17,11 @@ pub fn short_reel(frames: Int, splices: [Splice] = []) -> Job {
 
 pub fn weak_splice(frame: Int, max_fps: Int, max_tension_n: F64 = 2.6) -> Splice {
   Splice { frame, weak: Weakness { max_fps, max_tension_n } }
+}
+
+// Each row is a first frame, a last frame, and the speeds from and to.
+pub fn segments(rows: [(Int, Int, Int, Int)]) -> List<Segment> {
+  rows.map(((first_frame, last_frame, from_fps, to_fps)) => {
+    Segment { first_frame, last_frame, from_fps, to_fps }
+  })
 }

@@ -1,0 +1,169 @@
+// A speed plan, and the rules about it that can be checked exactly, with no simulation.
+import ./job { Fps, Frame, FrameCount, Job, Ramp }
+
+// How far the film may be from where the plan thinks it is. The simulation holds it to this.
+pub const max_drift_mm = 25
+
+// The speed changes at a steady rate, from the start of the first frame to the end of the last.
+pub data Segment { first_frame: Frame, last_frame: Frame, from_fps: Fps, to_fps: Fps }
+  where first_frame <= last_frame, "ends before it begins"
+
+pub fn Segment.frame_count(self) -> Int { @last_frame - @first_frame + 1 }
+
+pub fn Segment.top_fps(self) -> Fps { max(@from_fps, @to_fps) }
+
+pub fn Segment.seconds(self) -> F64 { 2.0 * F64(@frame_count()) / F64(@from_fps + @to_fps) }
+
+// The fewest frames in which the speed can change from one to the other.
+pub fn ramp_frames(from_fps: Fps, to_fps: Fps, ramp: Ramp) -> Int {
+  (to_fps * to_fps - from_fps * from_fps).abs().ceil_div(2 * ramp)
+}
+
+// A range of frames, with both ends. It may reach beyond the film.
+pub data Zone { first: Int, last: Int }
+
+// Why a plan is wrong. Each case holds a frame number.
+pub type Flaw =
+  | missed(Int)
+  | repeated(Int)
+  | past_the_end(Int)
+  | jumps(Int)
+  | stalls(Int)
+  | too_fast(Int)
+  | too_steep(Int)
+  | fast_at_splice(Int)
+
+pub Flaw is Shown {
+  fn text(self) -> LogLine {
+    match self {
+      :missed(frame) => "frame {frame} is missing, or out of order"
+      :repeated(frame) => "frame {frame} is covered twice"
+      :past_the_end(frame) => "the film has no frame {frame}"
+      :jumps(frame) => "the speed jumps at frame {frame}"
+      :stalls(frame) => "the film never moves at frame {frame}"
+      :too_fast(frame) => "the segment from frame {frame} is faster than the scanner can run"
+      :too_steep(frame) => "the segment from frame {frame} changes speed faster than the ramp"
+      :fast_at_splice(frame) => "the weak splice at frame {frame} meets the rollers too fast"
+    }
+  }
+}
+
+pub spec fn holds(segment: Segment, frame: Int) -> Bool {
+  segment.first_frame <= frame <= segment.last_frame
+}
+
+// Each of the frames 1 to `frames` is in exactly one segment, and no other frame is in any.
+pub spec fn covers_once(segments: [Segment], frames: Int) -> Bool {
+  every frame: Int {
+    segments.count(segment => holds(segment, frame)) == if 1 <= frame <= frames { 1 } else { 0 }
+  }
+}
+
+pub fn check_coverage(segments: [Segment], frames: FrameCount) {
+  claim if succeeds { covers_once(segments, frames) }
+
+  var covered = 0
+  for at, segment in segments {
+    invariant 0 <= covered <= frames and covers_once(segments[..at], covered)
+
+    if segment.first_frame > covered + 1 { fail Flaw.missed(covered + 1) }
+    if segment.first_frame <= covered { fail Flaw.repeated(segment.first_frame) }
+    if segment.last_frame > frames { fail Flaw.past_the_end(frames + 1) }
+    covered = segment.last_frame
+  }
+
+  if covered < frames { fail Flaw.missed(covered + 1) }
+}
+
+// The film starts and ends at rest, and in between does only what the scanner can.
+pub fn check_motion(segments: [Segment], max_fps: Fps, ramp: Ramp) {
+  var speed: Fps = 0
+  for segment in segments {
+    frame = segment.first_frame
+    if segment.from_fps != speed { fail Flaw.jumps(frame) }
+    if segment.top_fps() == 0 { fail Flaw.stalls(frame) }
+    if segment.top_fps() > max_fps { fail Flaw.too_fast(frame) }
+    if ramp_frames(segment.from_fps, segment.to_fps, ramp) > segment.frame_count() {
+      fail Flaw.too_steep(frame)
+    }
+
+    speed = segment.to_fps
+  }
+
+  if segments.last() is some(last) and last.to_fps != 0 { fail Flaw.jumps(last.last_frame) }
+}
+
+// How far a splice is from the supply reel as `frame` starts to enter the gate.
+spec fn splice_place_nm(job: Job, splice: Int, frame: Int) -> Int {
+  job.scanner.gate_mm * 1_000_000 + (frame - splice) * job.pitch_nm
+}
+
+// At some moment while `frame` passes the gate, the splice is between these two places.
+spec fn is_between(job: Job, splice: Int, frame: Int, near_mm: Int, far_mm: Int) -> Bool {
+  splice_place_nm(job, splice, frame + 1) >= near_mm * 1_000_000
+    and splice_place_nm(job, splice, frame) <= far_mm * 1_000_000
+}
+
+// The frames that pass the gate while a splice travels between two places on the film's path.
+pub fn frames_between(job: Job, splice: Frame, near_mm: Int, far_mm: Int) -> Zone {
+  claim every frame: Int {
+    (result.first <= frame <= result.last) == is_between(job, splice, frame, near_mm, far_mm)
+  }
+
+  gate_mm = job.scanner.gate_mm
+  Zone {
+    first: splice - 1 + ((near_mm - gate_mm) * 1_000_000).ceil_div(job.pitch_nm),
+    last: splice + ((far_mm - gate_mm) * 1_000_000).floor_div(job.pitch_nm),
+  }
+}
+
+// The frames during which a splice may be on or between the rollers, wherever the arm is.
+pub fn frames_at_rollers(job: Job, splice: Frame) -> Zone {
+  doubt_mm = job.scanner.arm.travel_mm + max_drift_mm
+  first_roller_mm = job.scanner.point_mm(1)
+  last_roller_mm = job.scanner.point_mm(job.scanner.rollers.size)
+  frames_between(job, splice, first_roller_mm - doubt_mm, last_roller_mm + doubt_mm)
+}
+
+// The splice is somewhere from the first roller to the last.
+spec fn is_at_rollers(job: Job, splice: Int, frame: Int) -> Bool {
+  spans = job.scanner.spans
+  last_roller_mm = spans[..spans.size - 1].sum(span => span.length_mm)
+  is_between(job, splice, frame, spans[0].length_mm, last_roller_mm)
+}
+
+spec fn is_slow_for(job: Job, segments: [Segment], splice: Int, max_fps: Int) -> Bool {
+  every segment in segments {
+    every frame: Int {
+      if holds(segment, frame) and is_at_rollers(job, splice, frame) {
+        segment.from_fps <= max_fps and segment.to_fps <= max_fps
+      }
+    }
+  }
+}
+
+// No segment that runs while a weak splice is at the rollers is ever faster than that splice
+// allows. So one that slows down for it has ended by then.
+pub spec fn spares_weak_splices(job: Job, segments: [Segment]) -> Bool {
+  every splice in job.film.splices {
+    if splice.weak is some(weak) { is_slow_for(job, segments, splice.frame, weak.max_fps) }
+  }
+}
+
+fn check_splice(job: Job, segments: [Segment], splice: Frame, max_fps: Fps) {
+  claim if succeeds { is_slow_for(job, segments, splice, max_fps) }
+
+  zone = frames_at_rollers(job, splice)
+  for segment in segments {
+    overlaps = segment.first_frame <= zone.last and zone.first <= segment.last_frame
+    if overlaps and segment.top_fps() > max_fps { fail Flaw.fast_at_splice(splice) }
+  }
+}
+
+pub fn check_weak_splices(job: Job, segments: [Segment]) {
+  claim if succeeds { spares_weak_splices(job, segments) }
+
+  for splice in job.film.splices {
+    if splice.weak is some(weak) { check_splice(job, segments, splice.frame, weak.max_fps) }
+  }
+}

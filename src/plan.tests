@@ -1,0 +1,39 @@
+import ./samples { segments, short_reel, weak_splice }
+
+test "every frame has to be covered, once" {
+  check_coverage(segments([(1, 4, 0, 8), (5, 10, 8, 0)]), 10)
+  expect check_coverage([], 10) fails :missed(1)
+  expect check_coverage(segments([(1, 4, 0, 8), (6, 10, 8, 0)]), 10) fails :missed(5)
+  expect check_coverage(segments([(1, 4, 0, 8), (5, 9, 8, 0)]), 10) fails :missed(10)
+  expect check_coverage(segments([(1, 4, 0, 8), (4, 10, 8, 0)]), 10) fails :repeated(4)
+  expect check_coverage(segments([(1, 4, 0, 8), (5, 11, 8, 0)]), 10) fails :past_the_end(11)
+  expect check_coverage(segments([(5, 10, 8, 0), (1, 4, 0, 8)]), 10) fails :missed(1)
+}
+
+test "the motion has to be one that the scanner can make" {
+  smooth = segments([(1, 4, 0, 8), (5, 10, 8, 0)])
+  check_motion(smooth, 8, 8)
+  expect check_motion(smooth, 7, 8) fails :too_fast(1)
+  expect check_motion(smooth, 8, 7) fails :too_steep(1)
+  expect check_motion(segments([(1, 10, 8, 0)]), 8, 8) fails :jumps(1)
+  expect check_motion(segments([(1, 10, 0, 8)]), 8, 8) fails :jumps(10)
+  expect check_motion(segments([(1, 4, 0, 8), (5, 10, 7, 0)]), 8, 8) fails :jumps(5)
+  expect check_motion(segments([(1, 10, 0, 0)]), 8, 8) fails :stalls(1)
+}
+
+test "a splice meets the rollers well before its frame reaches the gate" {
+  // The rollers are 450 mm (24.02 frames) before the gate to 150 mm (8.01 frames) after it.
+  expect frames_between(short_reel(200), 100, 250, 850) == Zone { first: 75, last: 108 }
+
+  // The arm's travel and the drift add 85 mm each way.
+  expect frames_at_rollers(short_reel(200), 100) == Zone { first: 71, last: 112 }
+}
+
+test "slowing has to end before a weak splice arrives, and last until it has gone" {
+  reel = short_reel(200, [weak_splice(100, 4)])
+  check_weak_splices(reel, segments([(1, 70, 9, 4), (71, 112, 4, 4), (113, 200, 4, 9)]))
+  for (first, last, fps) in [(72, 112, 4), (71, 111, 4), (71, 112, 5)] {
+    rows = [(1, first - 1, 9, fps), (first, last, fps, fps), (last + 1, 200, fps, 9)]
+    expect check_weak_splices(reel, segments(rows)) fails :fast_at_splice(100)
+  }
+}
