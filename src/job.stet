@@ -46,7 +46,7 @@ pub data Weakness { max_fps: RunningFps, max_tension_n: Newtons }
 pub data Splice {
   frame: Frame,                               // The join is at the start of this frame.
   step_mm: F64 where 0.0 <= it <= 2.0 = 0.1,  // How much longer it makes the path over a roller.
-  weak: Weakness?,
+  weak: Weakness? = none,
 }
 
 pub data Film {
@@ -164,6 +164,9 @@ pub fn parse(source: [u8]) -> Job {
 
 // The length of a frame, in metres.
 pub fn Job.pitch(self) -> F64 { F64(@pitch_nm) * 1e-9 }
+
+// The length of the film, in metres.
+pub fn Job.length(self) -> F64 { F64(@frames) * @pitch() }
 
 // How far along the film a point is from the supply reel. Point 0 is that reel, the rollers follow,
 // and the last point is the take-up reel.
