@@ -44,7 +44,7 @@ pub fn Pack.mass_range(self, length: F64) -> (F64, F64) {
 
 // What's left of a speed once dry friction has taken up to `loss` off it. It never reverses.
 pub fn after_friction(speed: F64, loss: F64) -> F64 {
-  if speed > loss { speed - loss } else if speed < -loss { speed + loss } else { 0.0 }
+  if speed.abs() <= loss { 0.0 } else { speed - loss.copysign(speed) }
 }
 
 // Torque and spin are positive in the direction that moves the film toward the take-up reel.

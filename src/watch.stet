@@ -1,0 +1,111 @@
+// The only way to step a rig, which refuses any step that could harm the film.
+import ./rig { Rig, Setup }
+
+// A speed within this of its target rounds to it, in frames a second.
+pub const fps_tolerance = 0.5
+
+// The percentage of each limit that has to be left unused.
+pub type Margin = Int where 0 <= it <= 50
+
+pub type Side = supply | takeup
+
+// Spans are numbered from 1 here, as the technician sees them.
+pub type Harm =
+  | slack(span: Int)
+  | over_limit(span: Int, limit: F64)
+  | nearly_slack(span: Int)
+  | near_limit(span: Int, limit: F64)
+  | arm_at_end
+  | overspeed(Side)
+  | fast_at_splice(frame: Int)
+  | drifted
+  | kept_moving
+
+pub fn Harm.describe(self) -> Text {
+  match self {
+    :slack(span) => "span {span} goes slack"
+    :over_limit(span, limit) => "span {span} exceeds its limit of {limit} N"
+    :nearly_slack(span) => "span {span} comes too near to going slack"
+    :near_limit(span, limit) => "span {span} comes too near its limit of {limit} N"
+    :arm_at_end => "the spring arm runs out of travel"
+    :overspeed(:supply) => "the supply motor runs out of speed"
+    :overspeed(:takeup) => "the take-up motor runs out of speed"
+    :fast_at_splice(frame) => "the weak splice at frame {frame} crosses the rollers too fast"
+    :drifted => "the film doesn't keep to the plan"
+    :kept_moving => "the film doesn't come to rest in time"
+  }
+}
+
+// `load` is the largest share of its limit that the span's tension reached.
+pub data SpanRecord { lowest: F64 = F64.infinity(), highest: F64 = 0.0, load: F64 = 0.0 }
+
+// `arm` is the furthest that the arm went from the middle, in metres.
+pub data Extremes { spans: List<SpanRecord>, arm: F64 = 0.0 }
+
+pub fn Extremes.new(span_count: Int) -> Extremes {
+  Extremes { spans: List.filled(span_count, SpanRecord {}) }
+}
+
+pub fn Extremes.include(edit self, other: Extremes) {
+  @arm = max(@arm, other.arm)
+  for at, edit record in @spans {
+    record.lowest = min(record.lowest, other.spans[at].lowest)
+    record.highest = max(record.highest, other.spans[at].highest)
+    record.load = max(record.load, other.spans[at].load)
+  }
+}
+
+pub type Watch {
+  usable: F64,  // The share of each limit that's inside the margin.
+  least_tension: F64,
+  pub readonly extremes: Extremes,
+}
+
+pub fn Watch.new(setup: Setup, margin: Margin) -> Watch {
+  scanner = setup.job.scanner
+  Watch {
+    usable: F64(100 - margin) / 100.0,
+    least_tension: scanner.arm.tension_n * F64(margin) / 100.0,
+    extremes: Extremes(scanner.spans.size),
+  }
+}
+
+pub fn Watch.step(edit self, edit rig: Rig, setup: Setup, supply_torque: F64, takeup_torque: F64) {
+  claim if succeeds {
+    every span in rig.spans { 0.0 < span.tension <= span.limit }
+  }
+
+  rig.step(setup, supply_torque, takeup_torque)
+  @inspect_spans(rig)
+
+  @extremes.arm = max(@extremes.arm, rig.arm.abs())
+  if rig.arm.abs() > @usable * F64(setup.job.scanner.arm.travel_mm) / 2000.0 {
+    fail Harm.arm_at_end
+  }
+
+  if rig.supply.spin.abs() > @usable * rig.supply.max_spin { fail Harm.overspeed(:supply) }
+  if rig.takeup.spin.abs() > @usable * rig.takeup.max_spin { fail Harm.overspeed(:takeup) }
+  if rig.worst_excess is some(excess) and excess.speed > fps_tolerance * setup.job.pitch() {
+    fail Harm.fast_at_splice(excess.splice_frame)
+  }
+}
+
+// The first two tests are of what must be true, so that a tension that isn't a number fails them.
+fn Watch.inspect_spans(edit self, rig: Rig) {
+  claim if succeeds {
+    every span in rig.spans { 0.0 < span.tension <= span.limit }
+  }
+
+  for at, span in rig.spans {
+    tension = span.tension
+    if not (tension > 0.0) { fail Harm.slack(at + 1) }
+    if not (tension <= span.limit) { fail Harm.over_limit(at + 1, span.limit) }
+    if tension < @least_tension { fail Harm.nearly_slack(at + 1) }
+    if tension > @usable * span.limit { fail Harm.near_limit(at + 1, span.limit) }
+
+    edit record = @extremes.spans[at]
+    record.lowest = min(record.lowest, tension)
+    record.highest = max(record.highest, tension)
+    record.load = max(record.load, tension / span.limit)
+  }
+}

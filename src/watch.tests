@@ -1,0 +1,64 @@
+import ./job { Film, Job, Scanner }
+import ./samples { short_reel, weak_splice }
+
+// Starts at frame 51, and steps for a while with each motor pushing the film on with a force beyond
+// the one that holds the arm's tension.
+fn push(reel: Job, supply: F64, takeup: F64, margin: Margin = 0, steps: Int = 30_000) -> Extremes {
+  setup = Setup(reel, reel.film.splices)
+  var rig = Rig(setup, 50.0 * reel.pitch()), watch = Watch(setup, margin)
+  for _ in 0..steps {
+    watch.step(edit rig, setup, (supply - 1.8) * rig.supply.radius, (takeup + 1.8) * 0.0504)
+  }
+
+  watch.extremes
+}
+
+fn with_spring(spring_n_per_m: F64) -> Job {
+  reel = short_reel(300)
+  arm = job.Arm { ..reel.scanner.arm, spring_n_per_m }
+  Job(reel.film, Scanner { ..reel.scanner, arm })
+}
+
+test "a film that's left alone comes to no harm" {
+  extremes = push(short_reel(300), 0.0, 0.0)
+  expect extremes.spans.all(span => span.lowest > 1.799 and span.highest < 1.801)
+  expect extremes.spans[3].load.is_near(1.8 / 3.0, 0.001)
+}
+
+test "reels that push together leave a span slack" {
+  expect push(with_spring(2000.0), 3.0, -3.0) fails :slack(_)
+}
+
+test "reels that pull apart break the lowest limit first" {
+  expect push(with_spring(2000.0), -3.0, 3.0) fails :over_limit(4, _)
+}
+
+test "a soft arm runs out of travel either way" {
+  force = each(-1.0, 1.0)
+  expect push(with_spring(5.0), force, -force) fails :arm_at_end
+}
+
+test "a motor has a top speed" {
+  expect push(short_reel(300), 0.9, 0.9) fails :overspeed(:takeup)
+}
+
+test "a weak splice has its own limits" {
+  expect push(short_reel(300, [weak_splice(100, 4)]), 0.5, 0.5) fails :fast_at_splice(100)
+  expect push(
+    short_reel(300, [weak_splice(100, 240, max_tension_n: 1.7)]),
+    0.5,
+    0.5,
+  ) fails :over_limit(1, _)
+}
+
+test "a margin is kept clear of the limit" {
+  sample = short_reel(300)
+  reel = Job(Film { ..sample.film, max_tension_n: 1.95 }, sample.scanner)
+  _ = push(reel, 0.0, 0.0, margin: 5, steps: 10)
+  expect push(reel, 0.0, 0.0, margin: 10, steps: 10) fails :near_limit(1, _)
+  expect push(with_spring(2000.0), 3.0, -3.0, margin: 10) fails :nearly_slack(_)
+}
+
+test "a tension that isn't a number is refused" {
+  expect push(short_reel(300), F64.nan(), 0.0) fails :slack(_)
+}
