@@ -1,4 +1,5 @@
 // Jobs that the tests share.
+import ./control { Gains }
 import ./job { Film, Job, Splice, Weakness }
 import ./plan { Segment }
 
@@ -24,4 +25,13 @@ pub fn segments(rows: [(Int, Int, Int, Int)]) -> List<Segment> {
   rows.map(((first_frame, last_frame, from_fps, to_fps)) => {
     Segment { first_frame, last_frame, from_fps, to_fps }
   })
+}
+
+// Gains that suit the newsreel's scanner.
+pub const fair_gains = Gains {
+  supply_p: 80.0,
+  supply_i: 800.0,
+  takeup_p: 80.0,
+  takeup_i: 800.0,
+  arm_p: 5.0,
 }

@@ -1,0 +1,54 @@
+// The scanner's controller. Each reel has a speed loop, and the spring arm trims the supply reel's
+// speed so as to bring itself back to the middle.
+import ./reel { Reel }
+import ./rig { Rig, Setup }
+
+pub type Gain = F64 where 0.0 <= it <= 1e12
+
+// The speed loops' gains give a force on the film, which the reel's radius turns into a torque.
+// That lets one set of gains serve from an empty reel to a full one.
+pub data Gains {
+  supply_p: Gain,  // N per m/s
+  supply_i: Gain,  // N per m
+  takeup_p: Gain,  // N per m/s
+  takeup_i: Gain,  // N per m
+  arm_p: Gain,     // m/s per m
+}
+
+type SpeedLoop { integral: F64 = 0.0 }
+
+// The integral holds still while it would only ask more of a motor that has no more to give.
+fn SpeedLoop.torque(
+  edit self,
+  reel: Reel,
+  target: F64,
+  hold: F64,
+  p: Gain,
+  i: Gain,
+  period: F64,
+) -> F64 {
+  error = target - reel.speed()
+  torque = (hold + p * error + i * @integral) * reel.radius
+  if torque.abs() < reel.max_torque or torque * error < 0.0 { @integral += error * period }
+  torque
+}
+
+pub type Controller { supply: SpeedLoop, takeup: SpeedLoop }
+
+pub fn Controller.new() -> Controller { Controller { supply: SpeedLoop {}, takeup: SpeedLoop {} } }
+
+// The supply and take-up torques for the next control period, to move the film at `speed` m/s.
+pub fn Controller.torques(
+  edit self,
+  setup: Setup,
+  gains: Gains,
+  rig: Rig,
+  speed: F64,
+) -> (F64, F64) {
+  tension = setup.job.scanner.arm.tension_n
+  trimmed = speed - gains.arm_p * rig.arm
+  (
+    @supply.torque(rig.supply, trimmed, -tension, gains.supply_p, gains.supply_i, setup.period),
+    @takeup.torque(rig.takeup, speed, tension, gains.takeup_p, gains.takeup_i, setup.period),
+  )
+}

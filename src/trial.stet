@@ -1,0 +1,169 @@
+// Runs the film through a speed plan under the controller, and tests emergency stops along the way.
+import parallel
+import ./control { Controller, Gains }
+import ./job { Ramp }
+import ./plan { Segment, max_drift_mm }
+import ./rig { Rig, Setup }
+import ./watch { Extremes, Harm, Margin, Watch, fps_tolerance }
+
+// How long the film is still watched after it should have settled, in seconds.
+const linger = 0.5
+
+pub data Trial {
+  setup: read Setup,
+  gains: Gains,
+  ramp: Ramp,  // For the restart after each stop.
+  margin: Margin,
+  // These have to pass `check_coverage` and `check_motion`.
+  segments: [Segment],
+  // The film's frames that come before the segments' frame 1, for a trial of a part of the film.
+  skipped: Int = 0,
+}
+
+pub type Phase = running | stopping | restarting
+
+// `frame` is where the harm was done, or else where the emergency stop that led to it began.
+pub data Fault { harm: Harm, phase: Phase, frame: Int }
+
+pub fn Fault.describe(self) -> Text {
+  match @phase {
+    :running => "{@harm.describe()} at frame {@frame}"
+    :stopping => "{@harm.describe()} in an emergency stop at frame {@frame}"
+    :restarting => "{@harm.describe()} on restarting after a stop at frame {@frame}"
+  }
+}
+
+pub data Outcome { running: Extremes, stopping: Extremes, stop_count: Int }
+
+// One history of the film. A copy of it is a branch, in which a stop can be tried.
+type Run {
+  rig: Rig,
+  controller: Controller,
+  watch: Watch,
+  // What the controller is told. `position` counts the frames that have passed the gate.
+  position: F64 = 0.0,
+  fps: F64 = 0.0,
+  segment: Size = 0,
+}
+
+fn Run.is_finished(self, trial: Trial) -> Bool { @segment == trial.segments.size }
+
+fn Run.frame(self, trial: Trial) -> Int {
+  frame =
+    trial.skipped + 1 + (@position.floor().to_int() else panic("a plan's frames have a range"))
+  frame.clamp(1, trial.setup.job.frames)  // The leader and the trailer have no numbers.
+}
+
+// Where the film really is, in the same terms as `position`.
+fn Run.true_position(self, trial: Trial) -> F64 {
+  @rig.position() / trial.setup.job.pitch() - F64(trial.skipped)
+}
+
+fn Run.move_to(edit self, trial: Trial, position: F64) {
+  @position = position
+  while trial.segments.get(@segment) is some(current) and position >= F64(current.last_frame) {
+    @segment += 1
+  }
+}
+
+// At a steady acceleration, the square of the speed changes evenly with distance.
+fn Run.planned_fps(self, trial: Trial) -> F64 {
+  segment = trial.segments.get(@segment) else return 0.0
+  from = F64(segment.from_fps * segment.from_fps)
+  to = F64(segment.to_fps * segment.to_fps)
+  share = (@position - F64(segment.first_frame - 1)) / F64(segment.frame_count())
+  fps = (from + (to - from) * share).sqrt()
+
+  // From rest, a speed that depended on distance alone would never begin.
+  if segment.from_fps > 0 { return fps }
+  max(fps, F64(segment.to_fps) * min(1.0, trial.setup.period / segment.seconds()))
+}
+
+// Runs for one control period at the plan's speed, or at `max_fps` if that's lower.
+fn Run.tick(edit self, trial: Trial, max_fps: F64 = F64.infinity()) {
+  setup = trial.setup
+  @fps = min(@planned_fps(trial), max_fps)
+  @rig.update_packs(setup)
+  (supply, takeup) = @controller.torques(setup, trial.gains, @rig, @fps * setup.job.pitch())
+  for _ in 0..setup.steps_per_period { @watch.step(edit @rig, setup, supply, takeup) }
+  @move_to(trial, @position + @fps * setup.period)
+}
+
+// Like `tick`, for when the film is meant to be where the plan has it.
+fn Run.follow(edit self, trial: Trial, max_fps: F64 = F64.infinity()) {
+  @tick(trial, max_fps)
+  drift = (@true_position(trial) - @position) * trial.setup.job.pitch()
+  if drift.abs() * 1000.0 > F64(max_drift_mm) { fail Harm.drifted }
+}
+
+fn Run.follow_for(edit self, trial: Trial, seconds: F64) {
+  var elapsed = 0.0
+  while elapsed < seconds {
+    @follow(trial)
+    elapsed += trial.setup.period
+  }
+}
+
+// The speed that's asked for falls to nothing in the scanner's stop time, and the take-up reel has
+// as long again to come to rest.
+fn Run.stop(edit self, trial: Trial) {
+  stop_time = trial.setup.job.scanner.emergency_stop_s
+  from_fps = @fps
+  var elapsed = 0.0
+  while elapsed < 2.0 * stop_time + linger {
+    elapsed += trial.setup.period
+    @tick(trial, max_fps: from_fps * max(0.0, 1.0 - elapsed / stop_time))
+    is_moving = @rig.takeup.speed().abs() > fps_tolerance * trial.setup.job.pitch()
+    if elapsed >= 2.0 * stop_time and is_moving { fail Harm.kept_moving }
+  }
+}
+
+// Speeds up at the ramp until the plan's speed is reached, from wherever the film came to rest.
+fn Run.restart(edit self, trial: Trial) {
+  @move_to(trial, max(@position, @true_position(trial)))
+  var fps = 0.0
+  while fps < @planned_fps(trial) {
+    fps += F64(trial.ramp) * trial.setup.period
+    @follow(trial, max_fps: fps)
+  }
+
+  @follow_for(trial, linger)
+}
+
+fn Trial.test_stop(self, branch: Run) -> Extremes {
+  frame = branch.frame(self)
+  var run = Run { ..branch, watch: Watch(@setup, @margin) }
+  run.stop(self) catch harm { fail Fault { harm, phase: :stopping, frame } }
+  run.restart(self) catch harm { fail Fault { harm, phase: :restarting, frame } }
+  run.watch.extremes
+}
+
+// Runs from rest to rest, and tests an emergency stop and a restart from each of `stops`. Those are
+// positions before the end of the last segment.
+pub fn Trial.run(self, stops: [F64]) -> Outcome {
+  var run = Run {
+    rig: Rig(@setup, F64(@skipped) * @setup.job.pitch()),
+    controller: Controller(),
+    watch: Watch(@setup, @margin),
+  }
+
+  var branches = List<Run>()
+  {
+    for stop in stops.sorted_by(position => position) {
+      while run.position < stop and not run.is_finished(self) { run.follow(self) }
+      branches.push(run)
+    }
+
+    while not run.is_finished(self) { run.follow(self) }
+    run.follow_for(self, linger)
+  } catch harm {
+    fail Fault { harm, phase: :running, frame: run.frame(self) }
+  }
+
+  var stopping = Extremes(run.rig.spans.size)
+  for extremes in parallel.map(branches, branch => @test_stop(branch)) {
+    stopping.include(extremes)
+  }
+
+  Outcome { running: run.watch.extremes, stopping, stop_count: branches.size }
+}

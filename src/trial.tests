@@ -1,0 +1,92 @@
+import ./job { Job, Scanner, Splice }
+import ./samples { fair_gains, newsreel, segments, short_reel }
+
+// Runs 300 frames at `fps`, with a second to speed up and another to slow down.
+fn run_at(
+  reel: Job,
+  fps: Int,
+  stops: [F64],
+  gains: Gains = fair_gains,
+  skipped: Int = 0,
+) -> Outcome {
+  setup = Setup(reel, reel.film.splices)
+  edge = fps / 2
+  course =
+    segments([(1, edge, 0, fps), (edge + 1, 300 - edge, fps, fps), (301 - edge, 300, fps, 0)])
+  Trial { setup, gains, ramp: fps, margin: 0, segments: course, skipped }.run(stops)
+}
+
+fn Extremes.swing(self) -> F64 {
+  @spans.map(span => span.highest - span.lowest).max() else panic("there are spans")
+}
+
+// Half of the arm's roller and two others lie between the arm and the last span. Their drag is 0.07
+// N, and speeding them up takes 0.016 N. The drag turns round when the film backs up as it settles.
+test "in a gentle run, the tension differs from the arm's by the rollers' drag and inertia" {
+  running = run_at(short_reel(300), 12, []).running
+  expect running.spans[4].highest.is_near(1.8 + 0.086, 0.025)
+  expect running.spans[4].lowest.is_near(1.8 - 0.086, 0.025)
+  expect running.arm < 0.001
+}
+
+test "a stop is rougher than the run, and leaves the run as it was" {
+  outcome = run_at(short_reel(300), 40, [200.0, 100.0])
+  expect outcome.stop_count == 2
+  expect outcome.stopping.swing() > 1.2 * outcome.running.swing()
+  expect outcome.running == run_at(short_reel(300), 40, []).running
+}
+
+// The full reel brakes the film by 2 m/s2 at most. From 48 fps it pays out 68 mm more than a stop
+// in 0.3 s would, and the arm has room for 60.
+test "a full supply reel can't be stopped from a speed that a half-full one can" {
+  _ = run_at(newsreel(), 48, [])
+  expect run_at(newsreel(), 48, [100.0]) fails Fault { phase: :stopping, frame: 101, .. }
+  _ = run_at(newsreel(), 48, [100.0], skipped: 9500)
+}
+
+// How much a thick splice adds to the swing in tension.
+fn jolt(fps: Int) -> F64 {
+  spliced = short_reel(300, [Splice { frame: 150, step_mm: 0.5 }])
+  run_at(spliced, fps, []).running.swing() - run_at(short_reel(300), fps, []).running.swing()
+}
+
+test "a splice jolts the film more at a higher speed" {
+  expect jolt(12) > 0.0 and jolt(40) > 3.0 * jolt(12)
+}
+
+test "gains that are too high shake the film, and gains that are too low don't move it" {
+  reel = short_reel(300)
+  expect run_at(reel, 12, [], Gains { ..fair_gains, arm_p: 5000.0 }) fails Fault { .. }
+  idle = Gains { supply_p: 0.0, supply_i: 0.0, takeup_p: 0.0, takeup_i: 0.0, arm_p: 0.0 }
+  expect run_at(reel, 12, [], idle) fails Fault { harm: :drifted, phase: :running, .. }
+}
+
+test "a stop that takes too long is a fault, though the tension is safe" {
+  sample = short_reel(300)
+  reel = Job(sample.film, Scanner { ..sample.scanner, emergency_stop_s: 0.02 })
+  expect run_at(reel, 12, [100.0]) fails Fault { harm: :kept_moving, .. }
+}
+
+test "the restart after a stop is tested" {
+  reel = short_reel(300)
+  setup = Setup(reel, [])
+  course = segments([(1, 100, 0, 40), (101, 200, 40, 40), (201, 300, 40, 0)])
+  trial = Trial { setup, gains: fair_gains, ramp: 1000, margin: 0, segments: course }
+  expect trial.run([150.0]) fails Fault { phase: :restarting, frame: 151, .. }
+}
+
+test "the film takes the time that the plan says, and ends on its last frame" {
+  reel = short_reel(300)
+  setup = Setup(reel, [])
+  course = segments([(1, 50, 0, 20), (51, 200, 20, 20), (201, 250, 20, 10), (251, 300, 10, 0)])
+  trial = Trial { setup, gains: fair_gains, ramp: 4, margin: 0, segments: course }
+  var run = Run { rig: Rig(setup, 0.0), controller: Controller(), watch: Watch(setup, 0) }
+  var ticks = 0
+  while not run.is_finished(trial) {
+    run.follow(trial)
+    ticks += 1
+  }
+
+  expect (F64(ticks) / 1000.0).is_near(course.sum(segment => segment.seconds()), 0.02)
+  expect run.true_position(trial).is_near(300.0, 0.05)
+}
