@@ -22,7 +22,7 @@ pub fn ramp_frames(from_fps: Fps, to_fps: Fps, ramp: Ramp) -> Int {
 // A range of frames, with both ends. It may reach beyond the film.
 pub data Zone { first: Int, last: Int }
 
-// Why a plan is wrong. Each case holds a frame number.
+// Why a plan is wrong. Each number is a frame's.
 pub type Flaw =
   | missed(Int)
   | repeated(Int)
@@ -32,6 +32,7 @@ pub type Flaw =
   | too_fast(Int)
   | too_steep(Int)
   | fast_at_splice(Int)
+  | ramp_too_high
 
 pub Flaw is Shown {
   fn text(self) -> LogLine {
@@ -44,6 +45,7 @@ pub Flaw is Shown {
       :too_fast(frame) => "the segment from frame {frame} is faster than the scanner can run"
       :too_steep(frame) => "the segment from frame {frame} changes speed faster than the ramp"
       :fast_at_splice(frame) => "the weak splice at frame {frame} meets the rollers too fast"
+      :ramp_too_high => "the ramp is faster than the scanner's"
     }
   }
 }

@@ -1,0 +1,80 @@
+// Decides whether a plan is safe for a job. Every plan goes through here, whoever made it.
+import json { Json }
+import ./control { Gains }
+import ./job { Frame, Job, Ramp }
+import ./plan { Flaw, Segment, covers_once, spares_weak_splices }
+import ./rig { Setup }
+import ./trial { Outcome, Trial }
+import ./watch { Margin }
+
+// The most frames that pass between one tested stop and the next.
+const stop_spacing = 100
+
+// All that the scanner needs to run a film, as it's saved.
+pub data Plan { gains: Gains, ramp_fps_per_s: Ramp, segments: List<Segment> }
+
+pub Plan is Json
+
+// Only `approve` makes one of these, and a plan is only printed or saved from one.
+pub type Approved { pub readonly job: Job, pub readonly plan: Plan, pub readonly outcome: Outcome }
+  claim covers_once(@plan.segments, @job.frames)
+  claim spares_weak_splices(@job, @plan.segments)
+
+// Fails with a Flaw in the plan itself, or with a Fault that the simulation found.
+pub fn approve(job: Job, proposed: Plan, margin: Margin) -> Approved {
+  claim if succeeds {
+    identical(result.job, job) and identical(result.plan, proposed)
+  }
+
+  claim if succeeds {
+    any Trial.run(tried, _) returned _ {
+      identical(tried.gains, proposed.gains)
+        and tried.segments == proposed.segments
+        and tried.ramp == proposed.ramp_fps_per_s
+        and tried.skipped == 0
+    }
+  }
+
+  segments = proposed.segments
+  ramp = proposed.ramp_fps_per_s
+  plan.check_coverage(segments, job.frames)
+  if ramp > job.scanner.max_ramp_fps_per_s { fail Flaw.ramp_too_high }
+  plan.check_motion(segments, job.scanner.max_fps, ramp)
+  plan.check_weak_splices(job, segments)
+
+  setup = Setup(job, job.film.splices)
+  outcome = Trial { setup, gains: proposed.gains, ramp, margin, segments }.run(stops(job, segments))
+  Approved { job, plan: proposed, outcome }
+}
+
+// Where to test emergency stops, in frames that have passed the gate: at regular intervals, at the
+// start and in the middle of each segment, and all along each splice's way through the scanner.
+fn stops(job: Job, segments: [Segment]) -> List<F64> {
+  var positions = List<F64>()
+  for frame in 0..job.frames by stop_spacing { positions.push(F64(frame)) }
+  for segment in segments {
+    start = F64(segment.first_frame - 1)
+    positions.extend([start, start + F64(segment.frame_count()) / 2.0])
+  }
+
+  for splice in job.film.splices { positions.extend(splice_stops(job, splice.frame)) }
+
+  positions.retain(position => 0.0 < position < F64(job.frames))
+  positions.sort_by(position => position)
+  positions.dedup()
+  positions
+}
+
+// The positions at which a splice is in the middle of each span, and starts to climb each roller.
+pub fn splice_stops(job: Job, splice: Frame) -> List<F64> {
+  scanner = job.scanner
+  var places_mm = List<F64>()
+  for at, span in scanner.spans {
+    places_mm.push(F64(scanner.point_mm(at)) + F64(span.length_mm) / 2.0)
+    if scanner.rollers.get(at) is some(roller) {
+      places_mm.push(F64(scanner.point_mm(at + 1)) - roller.diameter_mm / 2.0)
+    }
+  }
+
+  places_mm.map(place => F64(splice - 1) + (place - F64(scanner.gate_mm)) / 1000.0 / job.pitch())
+}
