@@ -107,7 +107,7 @@ spec fn is_between(job: Job, splice: Int, frame: Int, near_mm: Int, far_mm: Int)
 }
 
 // The frames that pass the gate while a splice travels between two places on the film's path.
-pub fn frames_between(job: Job, splice: Frame, near_mm: Int, far_mm: Int) -> Zone {
+fn frames_between(job: Job, splice: Frame, near_mm: Int, far_mm: Int) -> Zone {
   claim every frame: Int {
     (result.first <= frame <= result.last) == is_between(job, splice, frame, near_mm, far_mm)
   }
@@ -119,12 +119,15 @@ pub fn frames_between(job: Job, splice: Frame, near_mm: Int, far_mm: Int) -> Zon
   }
 }
 
-// The frames during which a splice may be on or between the rollers, wherever the arm is.
-pub fn frames_at_rollers(job: Job, splice: Frame) -> Zone {
+// The frames during which a splice may be from one point to another, wherever the arm is.
+pub fn frames_across(job: Job, splice: Frame, from_point: Int, to_point: Int) -> Zone {
   doubt_mm = job.scanner.arm.travel_mm + max_drift_mm
-  first_roller_mm = job.scanner.point_mm(1)
-  last_roller_mm = job.scanner.point_mm(job.scanner.rollers.size)
-  frames_between(job, splice, first_roller_mm - doubt_mm, last_roller_mm + doubt_mm)
+  near_mm = job.scanner.point_mm(from_point) - doubt_mm
+  frames_between(job, splice, near_mm, job.scanner.point_mm(to_point) + doubt_mm)
+}
+
+fn frames_at_rollers(job: Job, splice: Frame) -> Zone {
+  frames_across(job, splice, 1, job.scanner.rollers.size)
 }
 
 // The splice is somewhere from the first roller to the last.

@@ -1,0 +1,72 @@
+// Short trials that find how fast one part of the film can safely run. They only guide the search,
+// since the whole plan is tested afterward.
+import ./approval
+import ./control { Gains }
+import ./job { Job, Ramp, RunningFps, Splice }
+import ./plan { Segment, Zone, frames_across, ramp_frames }
+import ./rig { Setup }
+import ./trial { Outcome, Trial }
+import ./watch { Margin }
+
+pub data Settings { gains: Gains, ramp: Ramp, margin: Margin }
+
+// A part of the film to run at a steady speed, and where in it to test stops.
+pub type Site { setup: Setup, pub readonly zone: Zone, stops: List<F64> }
+
+// The plain film at one position, where only the sizes of the two packs matter.
+pub fn Site.at(job: Job, position: Int) -> Site {
+  Site {
+    setup: Setup(job, []),
+    zone: Zone { first: position - 9, last: position + 1 },
+    stops: [F64(position)],
+  }
+}
+
+// One splice's whole way from reel to reel.
+pub fn Site.of_splice(job: Job, splice: Splice) -> Site {
+  Site {
+    setup: Setup(job, [splice]),
+    zone: frames_across(job, splice.frame, 0, job.scanner.spans.size),
+    stops: approval.splice_stops(job, splice.frame),
+  }
+}
+
+// Starts just far enough ahead to reach `fps`, which may be on the leader.
+fn Site.run(self, settings: Settings, fps: RunningFps) -> Outcome {
+  rising = ramp_frames(0, fps, settings.ramp)
+  steady_end = rising + @zone.last - @zone.first + 1
+  segments = [
+    Segment { first_frame: 1, last_frame: rising, from_fps: 0, to_fps: fps },
+    Segment { first_frame: rising + 1, last_frame: steady_end, from_fps: fps, to_fps: fps },
+    Segment {
+      first_frame: steady_end + 1,
+      last_frame: steady_end + rising,
+      from_fps: fps,
+      to_fps: 0,
+    },
+  ]
+  skipped = @zone.first - 1 - rising
+  Settings { gains, ramp, margin } = settings
+  trial = Trial { setup: @setup, gains, ramp, margin, segments, skipped }
+  trial.run(@stops.map(stop => stop - F64(skipped)))
+}
+
+pub data Found { fps: RunningFps, outcome: Outcome }
+
+// A speed that's safe here, which is `ceiling` or else one less than a speed that isn't. Fails with
+// the Fault at 1 fps if even that is unsafe.
+pub fn Site.top_speed(self, settings: Settings, ceiling: RunningFps) -> Found {
+  if @try_speed(settings, ceiling) is some(found) { return found }
+
+  var safe = Found { fps: 1, outcome: @run(settings, 1) }, unsafe_fps: Int = ceiling
+  while unsafe_fps - safe.fps > 1 {
+    fps = (safe.fps + unsafe_fps) / 2
+    if @try_speed(settings, fps) is some(found) { safe = found } else { unsafe_fps = fps }
+  }
+
+  safe
+}
+
+fn Site.try_speed(self, settings: Settings, fps: RunningFps) -> Found? {
+  Found { fps, outcome: @run(settings, fps) catch _ { return none } }
+}
