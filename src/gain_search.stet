@@ -1,0 +1,115 @@
+// Chooses controller gains, by probing a spread of designs at the start, middle and end of the
+// film.
+import parallel
+import ./control { Gains }
+import ./job { Drive, Job, Ramp, RunningFps, Splice }
+import ./probe { Settings, Site }
+import ./reel { Pack }
+import ./trial { Outcome }
+import ./watch { Margin }
+
+// Each list begins with its most moderate value, whose fault is the one to report if all fail.
+//
+// A speed loop's bandwidth, as a share of what its motor's lag and the control period allow. Up to
+// a half, the loop is well damped.
+const bandwidth_shares = [0.25, 0.5, 0.1]
+
+// Where the integral takes over, and how fast the arm is brought back, as shares of that bandwidth.
+const integral_shares = [0.25, 0.1]
+const arm_shares = [0.05, 0.15, 0.015]
+
+// Gains are rounded before they're tested, so that the ones that are printed are exact.
+fn three_digits(value: F64) -> F64 {
+  exponent = (value.log10().floor().to_int() else panic("a gain is positive and finite")) - 2
+  digits = (value / 10.0.powi(exponent)).round().to_int() else panic("it has three digits")
+  F64.from_decimal(digits, exponent)
+}
+
+// A speed loop's proportional gain, which its lightest load limits, and the bandwidth that this
+// leaves it with its heaviest.
+fn speed_loop(job: Job, drive: Drive, share: F64) -> (F64, F64) {
+  (lightest, heaviest) = Pack(drive, job.film).mass_range(job.length())
+  gain = lightest * share * 1000.0 / (drive.lag_ms + job.scanner.control_period_ms)
+  (gain, gain / heaviest)
+}
+
+fn designs(job: Job) -> List<Gains> {
+  var all = List<Gains>()
+  for bandwidth_share in bandwidth_shares {
+    (supply_p, supply_bandwidth) = speed_loop(job, job.scanner.supply, bandwidth_share)
+    (takeup_p, takeup_bandwidth) = speed_loop(job, job.scanner.takeup, bandwidth_share)
+    for integral_share in integral_shares {
+      for arm_share in arm_shares {
+        all.push(Gains {
+          supply_p: three_digits(supply_p),
+          supply_i: three_digits(supply_p * supply_bandwidth * integral_share),
+          takeup_p: three_digits(takeup_p),
+          takeup_i: three_digits(takeup_p * takeup_bandwidth * integral_share),
+          // The arm moves half as far as the film.
+          arm_p: three_digits(2.0 * supply_bandwidth * arm_share),
+        })
+      }
+    }
+  }
+
+  all
+}
+
+// `seconds` is an estimate of the whole scan's time.
+pub data Choice { settings: Settings, seconds: F64, roughness: F64 = 0.0 }
+
+// How much of the arm's travel a trial used, plus how far the tension strayed from the arm's.
+fn roughness(job: Job, outcome: Outcome) -> F64 {
+  arm = job.scanner.arm
+  var extremes = outcome.running, stray = 0.0
+  extremes.include(outcome.stopping)
+  for span in extremes.spans {
+    stray = max(stray, max(span.highest - arm.tension_n, arm.tension_n - span.lowest))
+  }
+
+  stray / arm.tension_n + extremes.arm * 2000.0 / F64(arm.travel_mm)
+}
+
+fn frailest_splice(job: Job) -> Splice? {
+  weak = job.film.splices.filter(splice => splice.weak is not none)
+  weak.min_by(splice => splice.weak?.max_tension_n else F64.infinity())
+}
+
+// The fastest that the scanner and the technician let a splice run.
+pub fn allowed_fps(job: Job, splice: Splice) -> RunningFps {
+  min(job.scanner.max_fps, splice.weak?.max_fps else job.scanner.max_fps)
+}
+
+// Fails with a Fault if some part of the film isn't safe at any speed.
+fn assess(job: Job, settings: Settings) -> Choice {
+  var choice = Choice { settings, seconds: 0.0 }
+  for position in [0, job.frames / 2, job.frames] {
+    found = Site.at(job, position).top_speed(settings, job.scanner.max_fps)
+    fps = F64(found.fps)
+
+    // Each weak splice calls for another slowing and speeding up.
+    slowings = 1 + job.film.splices.count(splice => splice.weak is not none)
+    choice.seconds += (F64(job.frames) / fps + F64(slowings) * fps / F64(settings.ramp)) / 3.0
+    choice.roughness = max(choice.roughness, roughness(job, found.outcome))
+  }
+
+  if frailest_splice(job) is some(splice) {
+    site = Site.of_splice(job, splice)
+    found = site.top_speed(settings, allowed_fps(job, splice))
+    choice.seconds += F64(site.zone.last - site.zone.first + 1) / F64(found.fps)
+  }
+
+  choice
+}
+
+// The design that promises the quickest scan, and of those the gentlest. Fails with a Fault if none
+// is safe.
+pub fn choose(job: Job, ramp: Ramp, margin: Margin) -> Choice {
+  all = designs(job).map(gains => Settings { gains, ramp, margin })
+  choices = parallel.map(all, settings => try_assess(job, settings)).filter_map(choice => choice)
+  choices.min_by(choice => (choice.seconds, choice.roughness)) else assess(job, all[0])
+}
+
+fn try_assess(job: Job, settings: Settings) -> Choice? {
+  assess(job, settings) catch _ { return none }
+}

@@ -1,0 +1,33 @@
+import ./job { Film, Scanner }
+import ./samples { newsreel, short_reel, weak_splice }
+import ./trial { Fault }
+
+expect [three_digits(1234.5), three_digits(0.099996), three_digits(5.678)] == [1230.0, 0.1, 5.68]
+
+test "any film and motor have designs to try" (film: Film, drive: Drive, frames: job.FrameCount) {
+  scanner = Scanner { ..newsreel().scanner, supply: drive }
+  reel = Job(Film { ..film, length: :frames(frames), splices: [] }, scanner)
+  expect designs(reel).all(gains => gains.supply_p > 0.0 and gains.supply_i > 0.0)
+}
+
+test "the chosen gains leave room for a scanner that responds twice or half as strongly" {
+  chosen = choose(newsreel(), 16, 10).settings
+  factor = each(0.5, 2.0)
+  gains = Gains {
+    ..chosen.gains,
+    supply_p: chosen.gains.supply_p * factor,
+    supply_i: chosen.gains.supply_i * factor,
+    takeup_p: chosen.gains.takeup_p * factor,
+    takeup_i: chosen.gains.takeup_i * factor,
+  }
+
+  for position in [0, 8000, 16_000] {
+    found = Site.at(newsreel(), position).top_speed(Settings { ..chosen, gains }, 24)
+    expect found.fps == 24 and roughness(newsreel(), found.outcome) < 0.3
+  }
+}
+
+test "when no gains are safe, the fault says why" {
+  reel = short_reel(300, [weak_splice(100, 4), weak_splice(200, 4, max_tension_n: 1.7)])
+  expect choose(reel, 16, 0) fails Fault { harm: :over_limit(1, _), frame: 162, .. }
+}
