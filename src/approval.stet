@@ -15,6 +15,8 @@ pub data Plan { gains: Gains, ramp_fps_per_s: Ramp, segments: List<Segment> }
 
 pub Plan is Json
 
+pub fn Plan.seconds(self) -> F64 { @segments.sum(segment => segment.seconds()) }
+
 // Only `approve` makes one of these, and a plan is only printed or saved from one.
 pub type Approved { pub readonly job: Job, pub readonly plan: Plan, pub readonly outcome: Outcome }
   claim covers_once(@plan.segments, @job.frames)

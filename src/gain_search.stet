@@ -83,6 +83,14 @@ pub fn allowed_fps(job: Job, splice: Splice) -> RunningFps {
 // Fails with a Fault if some part of the film isn't safe at any speed.
 fn assess(job: Job, settings: Settings) -> Choice {
   var choice = Choice { settings, seconds: 0.0 }
+
+  // This comes first because it's the likeliest to fail, and the quickest.
+  if frailest_splice(job) is some(splice) {
+    site = Site.of_splice(job, splice)
+    found = site.top_speed(settings, allowed_fps(job, splice))
+    choice.seconds += F64(site.zone.last - site.zone.first + 1) / F64(found.fps)
+  }
+
   for position in [0, job.frames / 2, job.frames] {
     found = Site.at(job, position).top_speed(settings, job.scanner.max_fps)
     fps = F64(found.fps)
@@ -91,12 +99,6 @@ fn assess(job: Job, settings: Settings) -> Choice {
     slowings = 1 + job.film.splices.count(splice => splice.weak is not none)
     choice.seconds += (F64(job.frames) / fps + F64(slowings) * fps / F64(settings.ramp)) / 3.0
     choice.roughness = max(choice.roughness, roughness(job, found.outcome))
-  }
-
-  if frailest_splice(job) is some(splice) {
-    site = Site.of_splice(job, splice)
-    found = site.top_speed(settings, allowed_fps(job, splice))
-    choice.seconds += F64(site.zone.last - site.zone.first + 1) / F64(found.fps)
   }
 
   choice

@@ -10,10 +10,10 @@ import ./watch { SpanRecord }
 pub fn text(approved: Approved) -> Text {
   job = approved.job
   segments = approved.plan.segments
-  seconds = segments.sum(segment => segment.seconds())
+  time = clock_time(approved.plan.seconds())
   stops = approved.outcome.stop_count.with_noun("emergency stop", "emergency stops")
   [
-    "Accepted: {job.frames} frames in {clock_time(seconds)}, with {stops} tested.\n",
+    "Accepted: {job.frames} frames in {time}, with {stops} tested.\n",
     "Controller gains\n{gains_table(approved.plan.gains, approved.plan.ramp_fps_per_s)}",
     "Speed plan\n{speed_table(job, segments)}",
     "Tension\n{tension_table(approved.outcome)}",

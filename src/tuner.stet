@@ -1,0 +1,127 @@
+// Searches for a quick plan that's safe. Nothing here is trusted, since it only proposes plans for
+// approval.
+import parallel
+import ./approval { Approved, Plan }
+import ./gain_search { allowed_fps }
+import ./job { Job, Ramp, RunningFps, Splice }
+import ./plan { Flaw, Zone }
+import ./planner
+import ./probe { Settings, Site }
+import ./trial { Fault }
+import ./watch { Margin }
+
+// The film is divided into sections, whose speeds follow the sizes of the packs.
+const max_sections = 16
+const min_section_frames = 1000
+
+// A speed limit for each frame, from frame 1.
+type Limits { by_frame: List<RunningFps> }
+
+fn Limits.in_zone(self, zone: Zone) -> edit [RunningFps] {
+  @by_frame[max(zone.first, 1) - 1..min(zone.last, @by_frame.size)]
+}
+
+fn Limits.lower(edit self, zone: Zone, fps: RunningFps) {
+  for edit limit in @in_zone(zone) { limit = min(limit, fps) }
+}
+
+// Begins half a second early, so that the film has settled at that speed by the zone's first frame.
+fn Limits.lower_early(edit self, zone: Zone, fps: RunningFps) {
+  @lower(Zone { ..zone, first: zone.first - fps.ceil_div(2) }, fps)
+}
+
+// Takes about a tenth off the run of frames that share the limit at the fault, or passes the fault
+// on if that's already as slow as it can be.
+fn Limits.slow_down_for(edit self, fault: Fault) {
+  limit = @by_frame[fault.frame - 1]
+  slower = RunningFps.of(limit * 9 / 10) else fail fault
+  var first = fault.frame, last = fault.frame
+  while first > 1 and @by_frame[first - 2] == limit { first -= 1 }
+  while last < @by_frame.size and @by_frame[last] == limit { last += 1 }
+  @lower_early(Zone { first, last }, slower)
+}
+
+// A speed that a probe only just passed may fail in the whole run, where the reels are at other
+// angles. So unless the ceiling passed, this stays a twentieth below it.
+fn comfortable_fps(site: Site, settings: Settings, ceiling: RunningFps) -> RunningFps {
+  fps = site.top_speed(settings, ceiling).fps
+  if fps == ceiling { fps } else { fps - fps / 20 }
+}
+
+fn section_limits(job: Job, settings: Settings) -> Limits {
+  count = min(job.frames.ceil_div(min_section_frames), max_sections)
+  edges = List.filled_by(count + 1, edge => job.frames * edge / count)
+  speeds = parallel.map(edges, edge => {
+    comfortable_fps(Site.at(job, edge), settings, job.scanner.max_fps)
+  })
+
+  var limits = Limits { by_frame: List.filled(job.frames, job.scanner.max_fps) }
+  for at in 0..count {
+    limits.lower(
+      Zone { first: edges[at] + 1, last: edges[at + 1] },
+      min(speeds[at], speeds[at + 1]),
+    )
+  }
+
+  limits
+}
+
+// Where and how slowly a splice has to run. One that isn't weak may still be thick enough to jolt.
+fn splice_limit(
+  job: Job,
+  settings: Settings,
+  limits: Limits,
+  splice: Splice,
+) -> (Zone, RunningFps)? {
+  site = Site.of_splice(job, splice)
+  usual = limits.in_zone(site.zone).max() else panic("a splice's zone is partly on the film")
+  fps = comfortable_fps(site, settings, min(usual, allowed_fps(job, splice)))
+  if fps < usual { (site.zone, fps) } else { none }
+}
+
+// The probes can miss things, such as two splices that jolt together. So this slows down wherever
+// the whole plan's trial finds a fault, until there's none.
+fn plan_with(job: Job, settings: Settings) -> Approved {
+  claim if succeeds { identical(result.job, job) }
+
+  var limits = section_limits(job, settings)
+  slowings = parallel.map(job.film.splices, splice => splice_limit(job, settings, limits, splice))
+  for slowing in slowings {
+    if slowing is some((zone, fps)) { limits.lower_early(zone, fps) }
+  }
+
+  loop {
+    segments = planner.plan_speeds(limits.by_frame, settings.ramp)
+    proposed = Plan { gains: settings.gains, ramp_fps_per_s: settings.ramp, segments }
+    return approval.approve(job, proposed, settings.margin) catch e {
+      match e {
+        Fault(fault) => limits.slow_down_for(fault)
+        Flaw(flaw) => panic("the planner broke a rule: {flaw}")
+      }
+
+      continue
+    }
+  }
+}
+
+// Tries gentler and gentler ramps, for as long as none has worked or the scan gets quicker, as it
+// does when the motors can't keep up with a hard one. Fails with the Fault at the gentlest.
+pub fn tune(job: Job, margin: Margin) -> Approved {
+  claim if succeeds { identical(result.job, job) }
+
+  var ramp = job.scanner.max_ramp_fps_per_s, best: Approved? = none
+  loop {
+    {
+      approved = plan_with(job, gain_search.choose(job, ramp, margin).settings)
+      if best is some(earlier) and earlier.plan.seconds() <= approved.plan.seconds() { break }
+      best = approved
+    } catch fault {
+      if best is not none { break }
+      if ramp == 1 { fail fault }
+    }
+
+    ramp = Ramp.of(ramp / 2) else break
+  }
+
+  best else panic("the gentlest ramp either gave a plan or failed")
+}

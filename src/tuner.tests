@@ -1,0 +1,98 @@
+import ./job { Film, Frame, Scanner }
+import ./plan { Segment }
+import ./samples { short_reel, weak_splice }
+
+fn top_fps(approved: Approved, frame: Int) -> Int {
+  holds = approved.plan.segments.first_where(segment => frame <= segment.last_frame)
+  (holds else panic("every frame is covered")).top_fps()
+}
+
+test "a fault slows the frames that share its limit, until they can go no slower" {
+  var limits = Limits { by_frame: [9, 9, 9, 9, 4, 4, 4, 9, 1] }
+  limits.slow_down_for(Fault { harm: :drifted, phase: :running, frame: 6 })
+  expect limits.by_frame == [9, 9, 3, 3, 3, 3, 3, 9, 1]
+  expect limits.slow_down_for(Fault { harm: :drifted, phase: :running, frame: 9 }) fails Fault {
+    ..,
+  }
+}
+
+test "the film slows for a weak splice and a thick one, and runs at full speed elsewhere" {
+  splices = [weak_splice(400, 4), Splice { frame: 900, step_mm: 2.0 }, Splice { frame: 1400 }]
+  tuned = tune(short_reel(1800, splices), 10)
+  expect [200, 400, 1400].map(frame => top_fps(tuned, frame)) == [48, 4, 48]
+  expect 4 < top_fps(tuned, 900) < 40
+}
+
+test "two splices that jolt together are slowed for, though each passes alone" {
+  // The first two rollers are 8 frames apart.
+  one = Splice { frame: 300, step_mm: 1.0 }
+  other = Splice { frame: 308, step_mm: 1.0 }
+  alone = top_fps(tune(short_reel(600, [one]), 10), 300)
+  expect top_fps(tune(short_reel(600, [one, other]), 10), 300) < alone
+}
+
+// The motors manage about 340 fps/s. At 500 they only keep to a slower plan.
+test "a ramp that's too hard for the motors is eased" {
+  sample = short_reel(600)
+  tuned = tune(Job(sample.film, Scanner { ..sample.scanner, max_ramp_fps_per_s: 1000 }), 10)
+  expect tuned.plan.ramp_fps_per_s == 250 and top_fps(tuned, 300) == 48
+}
+
+test "a motor that can't hold the tension has no plan" {
+  sample = short_reel(300)
+  takeup = job.Drive { ..sample.scanner.takeup, max_torque_nm: 0.03 }
+  expect tune(Job(sample.film, Scanner { ..sample.scanner, takeup }), 0) fails Fault { .. }
+}
+
+type ShortLength = Int where 2 <= it <= 150
+type SlowFps = Int where 1 <= it <= 12
+
+// Judges a plan by the rules in NOTES.md, a frame at a time and with none of the program's checks.
+fn expect_rules_kept(reel: Job, tuned: Approved) {
+  var running_in = List<Segment>()
+  for segment in tuned.plan.segments {
+    for frame in segment.first_frame..=segment.last_frame {
+      running_in.push(segment)
+      expect running_in.size == frame
+    }
+  }
+
+  expect running_in.size == reel.frames
+
+  for splice in reel.film.splices {
+    weak = splice.weak else continue
+    for at, segment in running_in {
+      // The gate is 700 mm from the supply reel, and the rollers are from 250 mm to 850 mm.
+      place_mm = 700.0 + F64(at + 1 - splice.frame) * 18.734
+      if 250.0 - 18.734 <= place_mm <= 850.0 {
+        expect segment.from_fps <= weak.max_fps and segment.to_fps <= weak.max_fps
+      }
+    }
+  }
+
+  for extremes in [tuned.outcome.running, tuned.outcome.stopping] {
+    expect extremes.spans.all(span => 0.18 <= span.lowest <= span.highest <= 0.9 * 3.5)
+  }
+}
+
+// A soft film and a slow scanner make the simulation quick.
+fn quick_reel(frames: Int, splices: [Splice]) -> Job {
+  sample = short_reel(frames, splices)
+  Job(Film { ..sample.film, stiffness_n: 2000.0 }, Scanner { ..sample.scanner, max_fps: 16 })
+}
+
+test "weak splices at the ends, side by side, and on the shortest film" {
+  (frames, places) = each((2, [1, 2]), (150, [1, 150]), (150, [70, 71]), (150, [20, 95]))
+  reel = quick_reel(frames, [weak_splice(places[0], 6), weak_splice(places[1], 3)])
+  expect_rules_kept(reel, tune(reel, 10))
+}
+
+test "any short film with a weak splice gets a plan that keeps the rules" (
+  frames: ShortLength,
+  place: Frame,
+  fps: SlowFps,
+) {
+  reel = quick_reel(frames, [weak_splice(place % frames + 1, fps)])
+  settings = Settings { gains: samples.fair_gains, ramp: 16, margin: 10 }
+  expect_rules_kept(reel, plan_with(reel, settings))
+}
