@@ -1,5 +1,5 @@
 // These tests run the real main on a simulated machine.
-import server/scenarios { CommandResult, run_command, start_command, write_file }
+import server/scenarios { CommandResult, read_file, run_command, start_command, write_file }
 import ./samples { newsreel_json }
 
 // The newsreel's scanner, and 300 frames with a weak splice at frame 100.
@@ -83,6 +83,32 @@ test "check rejects an unsafe plan, and says why" with scenarios {
     expect run_command("check frail plan")
       == refusal(1, "rejected: span 1 exceeds its limit of 1.7 N at frame 62")
     expect run_command("check job plan --margin 30").stderr.contains("too near its limit of 2.6 N")
+  })
+}
+
+test "the plan that tune saves is the one that it tested" with scenarios {
+  with_tool(() => {
+    tuned = run_command("tune job --out tuned")
+    expect tuned.exit_code == 0 and tuned.stdout.contains("weak splice at 100")
+    expect run_command("check job tuned --margin 10") == tuned
+  })
+}
+
+test "tune saves nothing when there's no safe plan" with scenarios {
+  with_tool(() => {
+    write_file("frail", short_job().replace("2.6", "1.7"))
+    reason = "Even at 1 fps, span 1 exceeds its limit of 1.7 N at frame 62"
+    expect run_command("tune frail --out plan") == refusal(1, "no safe plan was found. {reason}")
+    expect read_file("plan") == careful_plan
+  })
+}
+
+test "tune never overwrites the job, and says when it can't save" with scenarios {
+  with_tool(() => {
+    expect run_command("tune job --out ./job") == refusal(2, "--out would overwrite the job")
+    expect read_file("job") == short_job()
+    expect run_command("tune job --out nowhere/plan")
+      == refusal(3, `the plan wasn't saved: "nowhere/plan": no such file or folder`)
   })
 }
 
