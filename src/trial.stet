@@ -4,7 +4,7 @@ import ./control { Controller, Gains }
 import ./job { Ramp }
 import ./plan { Segment, max_drift_mm }
 import ./rig { Rig, Setup }
-import ./watch { Extremes, Harm, Margin, Watch, fps_tolerance }
+import ./watch { Extremes, Harm, Margin, Watch }
 
 // How long the film is still watched after it should have settled, in seconds.
 const linger = 0.5
@@ -89,11 +89,13 @@ fn Run.tick(edit self, trial: Trial, max_fps: F64 = F64.infinity()) {
   @move_to(trial, @position + @fps * setup.period)
 }
 
+// In frames.
+fn max_drift(trial: Trial) -> F64 { F64(max_drift_mm) / 1000.0 / trial.setup.job.pitch() }
+
 // Like `tick`, for when the film is meant to be where the plan has it.
 fn Run.follow(edit self, trial: Trial, max_fps: F64 = F64.infinity()) {
   @tick(trial, max_fps)
-  drift = (@true_position(trial) - @position) * trial.setup.job.pitch()
-  if drift.abs() * 1000.0 > F64(max_drift_mm) { fail Harm.drifted }
+  if (@true_position(trial) - @position).abs() > max_drift(trial) { fail Harm.drifted }
 }
 
 fn Run.follow_for(edit self, trial: Trial, seconds: F64) {
@@ -104,17 +106,17 @@ fn Run.follow_for(edit self, trial: Trial, seconds: F64) {
   }
 }
 
-// The speed that's asked for falls to nothing in the scanner's stop time, and the take-up reel has
-// as long again to come to rest.
+// The speed that's asked for falls to nothing in the scanner's stop time. The film may run on twice
+// as far as that would take it, and no further.
 fn Run.stop(edit self, trial: Trial) {
   stop_time = trial.setup.job.scanner.emergency_stop_s
   from_fps = @fps
+  furthest = @position + from_fps * stop_time + max_drift(trial)
   var elapsed = 0.0
   while elapsed < 2.0 * stop_time + linger {
     elapsed += trial.setup.period
     @tick(trial, max_fps: from_fps * max(0.0, 1.0 - elapsed / stop_time))
-    is_moving = @rig.takeup.speed().abs() > fps_tolerance * trial.setup.job.pitch()
-    if elapsed >= 2.0 * stop_time and is_moving { fail Harm.kept_moving }
+    if @true_position(trial) > furthest { fail Harm.overran }
   }
 }
 

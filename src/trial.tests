@@ -61,10 +61,12 @@ test "gains that are too high shake the film, and gains that are too low don't m
   expect run_at(reel, 12, [], idle) fails Fault { harm: :drifted, phase: :running, .. }
 }
 
-test "a stop that takes too long is a fault, though the tension is safe" {
+// From 44 fps the motors need about 50 mm to stop the film, and 16 mm and the drift are allowed.
+test "a stop that runs on too far is a fault, though the tension is safe" {
   sample = short_reel(300)
   reel = Job(sample.film, Scanner { ..sample.scanner, emergency_stop_s: 0.02 })
-  expect run_at(reel, 12, [100.0]) fails Fault { harm: :kept_moving, .. }
+  expect run_at(reel, 44, [100.0]) fails Fault { harm: :overran, .. }
+  _ = run_at(reel, 24, [100.0])
 }
 
 test "the restart after a stop is tested" {

@@ -2,7 +2,7 @@
 import ./rig { Rig, Setup }
 
 // A speed within this of its target rounds to it, in frames a second.
-pub const fps_tolerance = 0.5
+const fps_tolerance = 0.5
 
 // The percentage of each limit that has to be left unused.
 pub type Margin = Int where 0 <= it <= 50
@@ -19,7 +19,7 @@ pub type Harm =
   | overspeed(Side)
   | fast_at_splice(frame: Int)
   | drifted
-  | kept_moving
+  | overran
 
 pub fn Harm.describe(self) -> Text {
   match self {
@@ -32,7 +32,7 @@ pub fn Harm.describe(self) -> Text {
     :overspeed(:takeup) => "the take-up motor runs out of speed"
     :fast_at_splice(frame) => "the weak splice at frame {frame} crosses the rollers too fast"
     :drifted => "the film doesn't keep to the plan"
-    :kept_moving => "the film doesn't come to rest in time"
+    :overran => "the film runs on too far"
   }
 }
 
