@@ -34,7 +34,12 @@ pub fn Site.of_splice(job: Job, splice: Splice) -> Site {
 // Starts just far enough ahead to reach `fps`, which may be on the leader.
 fn Site.run(self, settings: Settings, fps: RunningFps) -> Outcome {
   rising = ramp_frames(0, fps, settings.ramp)
-  steady_end = rising + @zone.last - @zone.first + 1
+
+  // After the zone, there has to be room to stop and to get back up to speed.
+  seconds_after = @setup.job.scanner.emergency_stop_s + 0.5
+  frames_after =
+    rising + ((F64(fps) * seconds_after).ceil().to_int() else panic("both have ranges"))
+  steady_end = rising + @zone.last - @zone.first + 1 + frames_after
   segments = [
     Segment { first_frame: 1, last_frame: rising, from_fps: 0, to_fps: fps },
     Segment { first_frame: rising + 1, last_frame: steady_end, from_fps: fps, to_fps: fps },

@@ -104,8 +104,8 @@ fn plan_with(job: Job, settings: Settings) -> Approved {
   }
 }
 
-// Tries gentler and gentler ramps, for as long as none has worked or the scan gets quicker, as it
-// does when the motors can't keep up with a hard one. Fails with the Fault at the gentlest.
+// Tries gentler and gentler ramps, for as long as none has worked or the scan gets 1% quicker, as
+// it does when the motors can't keep up with a hard one. Fails with the Fault at the gentlest.
 pub fn tune(job: Job, margin: Margin) -> Approved {
   claim if succeeds { identical(result.job, job) }
 
@@ -113,8 +113,10 @@ pub fn tune(job: Job, margin: Margin) -> Approved {
   loop {
     {
       approved = plan_with(job, gain_search.choose(job, ramp, margin).settings)
-      if best is some(earlier) and earlier.plan.seconds() <= approved.plan.seconds() { break }
-      best = approved
+      to_beat = best.map(earlier => earlier.plan.seconds()) else F64.infinity()
+      seconds = approved.plan.seconds()
+      if seconds < to_beat { best = approved }
+      if seconds > 0.99 * to_beat { break }
     } catch fault {
       if best is not none { break }
       if ramp == 1 { fail fault }
