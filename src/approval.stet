@@ -30,7 +30,8 @@ pub fn approve(job: Job, proposed: Plan, margin: Margin) -> Approved {
 
   claim if succeeds {
     any Trial.run(tried, _) returned _ {
-      identical(tried.gains, proposed.gains)
+      identical(tried.setup.job, job)
+        and identical(tried.gains, proposed.gains)
         and tried.segments == proposed.segments
         and tried.ramp == proposed.ramp_fps_per_s
         and tried.skipped == 0

@@ -133,6 +133,8 @@ fn Run.restart(edit self, trial: Trial) {
 }
 
 fn Trial.test_stop(self, branch: Run) -> Extremes {
+  claim if succeeds { Watch.step never failed }
+
   frame = branch.frame(self)
   var run = Run { ..branch, watch: Watch(@setup, @margin) }
   run.stop(self) catch harm { fail Fault { harm, phase: :stopping, frame } }
@@ -140,9 +142,10 @@ fn Trial.test_stop(self, branch: Run) -> Extremes {
   run.watch.extremes
 }
 
-// Runs from rest to rest, and tests an emergency stop and a restart from each of `stops`. Those are
-// positions before the end of the last segment.
-pub fn Trial.run(self, stops: [F64]) -> Outcome {
+// Runs from rest to rest, and keeps a branch at each of `stops`.
+fn Trial.run_through(self, stops: [F64]) -> (Extremes, List<Run>) {
+  claim if succeeds { Watch.step never failed }
+
   var run = Run {
     rig: Rig(@setup, F64(@skipped) * @setup.job.pitch()),
     controller: Controller(),
@@ -162,10 +165,17 @@ pub fn Trial.run(self, stops: [F64]) -> Outcome {
     fail Fault { harm, phase: :running, frame: run.frame(self) }
   }
 
-  var stopping = Extremes(run.rig.spans.size)
+  (run.watch.extremes, branches)
+}
+
+// Runs the segments, and tests an emergency stop and a restart from each of `stops`. Those are
+// positions before the end of the last segment.
+pub fn Trial.run(self, stops: [F64]) -> Outcome {
+  (running, branches) = @run_through(stops)
+  var stopping = Extremes(running.spans.size)
   for extremes in parallel.map(branches, branch => @test_stop(branch)) {
     stopping.include(extremes)
   }
 
-  Outcome { running: run.watch.extremes, stopping, stop_count: branches.size }
+  Outcome { running, stopping, stop_count: branches.size }
 }

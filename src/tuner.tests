@@ -1,5 +1,7 @@
 import ./job { Film, Frame, Scanner }
 import ./plan { Segment }
+import ./rig { Setup }
+import ./trial { Trial }
 import ./samples { short_reel, weak_splice }
 
 fn top_fps(approved: Approved, frame: Int) -> Int {
@@ -42,6 +44,15 @@ test "a motor that can't hold the tension has no plan" {
   sample = short_reel(300)
   takeup = job.Drive { ..sample.scanner.takeup, max_torque_nm: 0.03 }
   expect tune(Job(sample.film, Scanner { ..sample.scanner, takeup }), 0) fails Fault { .. }
+}
+
+test "the margin covers stops at the frames between the tested ones" {
+  reel =
+    short_reel(400, [weak_splice(100, 6, max_tension_n: 2.3), Splice { frame: 300, step_mm: 1.0 }])
+  Plan { gains, ramp_fps_per_s: ramp, segments } = tune(reel, 10).plan
+  setup = Setup(reel, reel.film.splices)
+  everywhere = List.filled_by(400, frame => F64(frame))
+  expect Trial { setup, gains, ramp, margin: 0, segments }.run(everywhere).stop_count == 400
 }
 
 type ShortLength = Int where 2 <= it <= 150

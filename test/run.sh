@@ -18,6 +18,19 @@ expect_text() {
   grep -qF -- "$2" "$1" || { echo "expected '$2' in $1, but got: $(cat "$1")"; exit 1; }
 }
 
+job="$(dirname "$0")/../examples/newsreel.json"
+
+expect_exit 0 "$PROGRAM" tune "$job" --out plan.json
+expect_text out 'Accepted: 16014 frames'
+mv out tuned
+expect_exit 0 "$PROGRAM" check "$job" plan.json
+diff tuned out
+
+# The same plan is unsafe on a scanner with weaker motors, but only once it has to stop.
+sed 's/"max_torque_nm": 0.6/"max_torque_nm": 0.45/' "$job" > weaker.json
+expect_exit 1 "$PROGRAM" check weaker.json plan.json
+expect_text err 'in an emergency stop'
+
 expect_exit 2 "$PROGRAM" check missing plan
 expect_text err 'no such file or folder'
 
