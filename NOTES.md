@@ -12,3 +12,18 @@
 4. The speed plan covers every frame exactly once.
 5. The gains and speeds that I'm given are exactly the ones that were tested.
 6. A mistake in my description of the film or the scanner is reported, and never guessed around.
+
+## Other rules
+- A span's limit is the lowest of the film's, its own, and that of any weak splice in it or on a roller beside it. A splice that's wound on a reel isn't limited.
+- A plan is also rejected if the arm reaches the end of its travel, or a motor passes its top speed.
+- It's rejected if the film is ever more than 25 mm from where the plan has it, except during a stop.
+- It's rejected if a stop carries the film more than twice as far as it was told to go, plus those 25 mm.
+- It's rejected if a weak splice really crosses the rollers more than 0.5 fps above its own top speed.
+- The stretch that has to be slow for a weak splice is widened at each end by the arm's travel and those 25 mm. `tune` goes further, and is slow from half a second before the splice leaves the supply reel until it's on the take-up reel.
+- The margin applies to the tension limits, the arm's travel and the motors' speeds. It also keeps each span above that percentage of the arm's tension.
+- Speeds are whole frames a second. A plan starts and ends at rest, lists its segments in order, never jumps in speed, and changes speed steadily in time within a segment, no faster than its ramp.
+- An emergency stop never commands a higher speed than the plan would have. The restart speeds up at the plan's ramp.
+- The film starts with frame 1 at the gate. Its leader and trailer are taken to be as stiff and strong as the film, and aren't counted in the packs.
+- A length in metres is rounded up to whole frames. A film has 2 to 1,000,000 frames.
+- Splices may be logged in any order, but not twice or beyond the last frame. `splices` has to be there, even if it's empty.
+- If `tune` finds no plan, it leaves the `--out` file as it was. It never overwrites the job.
