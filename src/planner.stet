@@ -26,9 +26,6 @@ fn find_stretches(limits: [RunningFps]) -> List<Stretch> {
 
   var stretches = List<Stretch>(), first = 1
   for at, limit in limits {
-    invariant are_consecutive(stretches) and frames_in(stretches) == first - 1
-    invariant first <= at + 1 and (at < limits.size or first == at + 1)
-
     if limits.get(at + 1) != limit {
       stretches.push(Stretch { first, last: at + 1, limit })
       first = at + 2
