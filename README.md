@@ -80,8 +80,9 @@ holds still while its motor is at its limit.
     e = v - arm_p × y - supply's film speed      torque = radius × (-T + supply_p × e + supply_i × ∫e)
 
 An emergency stop and a restart are tested every 100 frames, at the start and in the middle of each
-segment, and as each splice crosses each span and meets each roller. [NOTES.md](NOTES.md) lists
-everything that gets a plan rejected.
+segment, and as each splice crosses each span and meets each roller. For a weak splice they're also
+tested every half frame, or closer if a roller is small, from a stop and a restart ahead of the first
+roller until it has left the last. [NOTES.md](NOTES.md) lists everything that gets a plan rejected.
 
 ## What's proved, and what isn't
 

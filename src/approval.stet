@@ -1,7 +1,7 @@
 // Decides whether a plan is safe for a job. Every plan goes through here, whoever made it.
 import json { Json }
 import ./control { Gains }
-import ./job { Frame, Job, Ramp }
+import ./job { Frame, Job, Ramp, Splice }
 import ./plan { Flaw, Segment, covers_once, spares_weak_splices }
 import ./rig { Setup }
 import ./trial { Outcome, Trial }
@@ -46,13 +46,14 @@ pub fn approve(job: Job, proposed: Plan, margin: Margin) -> Approved {
   plan.check_weak_splices(job, segments)
 
   setup = Setup(job, job.film.splices)
-  outcome = Trial { setup, gains: proposed.gains, ramp, margin, segments }.run(stops(job, segments))
+  trial = Trial { setup, gains: proposed.gains, ramp, margin, segments }
+  outcome = trial.run(stops(job, segments, ramp))
   Approved { job, plan: proposed, outcome }
 }
 
 // Where to test emergency stops, in frames that have passed the gate: at regular intervals, at the
 // start and in the middle of each segment, and all along each splice's way through the scanner.
-fn stops(job: Job, segments: [Segment]) -> List<F64> {
+fn stops(job: Job, segments: [Segment], ramp: Ramp) -> List<F64> {
   var positions = List<F64>()
   for frame in 0..job.frames by stop_spacing { positions.push(F64(frame)) }
   for segment in segments {
@@ -60,7 +61,10 @@ fn stops(job: Job, segments: [Segment]) -> List<F64> {
     positions.extend([start, start + F64(segment.frame_count()) / 2.0])
   }
 
-  for splice in job.film.splices { positions.extend(splice_stops(job, splice.frame)) }
+  for splice in job.film.splices {
+    positions.extend(splice_stops(job, splice.frame))
+    positions.extend(weak_splice_stops(job, splice, ramp))
+  }
 
   positions.retain(position => 0.0 < position < F64(job.frames))
   positions.sort_by(position => position)
@@ -80,4 +84,35 @@ pub fn splice_stops(job: Job, splice: Frame) -> List<F64> {
   }
 
   places_mm.map(place => F64(splice - 1) + (place - F64(scanner.gate_mm)) / 1000.0 / job.pitch())
+}
+
+// A restart overshoots its speed a little, and a splice jolts each roller. The two only add up
+// after a stop in a narrow range of places, which lies ahead of the roller by the length of the
+// stop and the restart. So a splice that has a speed limit gets stops that are close together, from
+// that far ahead of the first roller until it has left the last.
+pub fn weak_splice_stops(job: Job, splice: Splice, ramp: Ramp) -> List<F64> {
+  weak = splice.weak else return []
+  scanner = job.scanner
+  stopping =
+    (F64(scanner.max_fps) * scanner.emergency_stop_s).ceil().to_int() else panic("both have ranges")
+  restarting = plan.ramp_frames(0, min(weak.max_fps, scanner.max_fps), ramp)
+  zone = plan.frames_at_rollers(job, splice.frame)
+
+  count = stops_per_frame(job)
+  var positions = List<F64>()
+  for frame in zone.first - stopping - restarting..zone.last + 1 {
+    start = F64(frame - 1)
+    positions.push(start)
+    for part in 1..count { positions.push(start + F64(part) / F64(count)) }
+  }
+
+  positions
+}
+
+// At least two to a frame, and at least three while a splice crosses the smallest roller.
+fn stops_per_frame(job: Job) -> Int {
+  smallest_mm =
+    job.scanner.rollers.map(roller => roller.diameter_mm).min() else panic("the arm has a roller")
+  count = (3000.0 * job.pitch() / smallest_mm).ceil().to_int() else panic("both have ranges")
+  max(2, count)
 }

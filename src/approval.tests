@@ -16,11 +16,47 @@ fn careful_plan() -> Plan {
 
 test "stops are tested at intervals, in each segment and at each splice" {
   steady = steady_plan().segments
-  expect stops(short_reel(300), steady) == [10.0, 20.0, 100.0, 150.0, 200.0, 280.0, 290.0]
-  expect stops(short_reel(300, [weak_splice(100, 4)]), steady).size == 7 + 5 + 4
+  expect stops(short_reel(300), steady, 16) == [10.0, 20.0, 100.0, 150.0, 200.0, 280.0, 290.0]
+  expect stops(short_reel(300, [Splice { frame: 100 }]), steady, 16).size == 7 + 5 + 4
 
   // The first roller begins 470 mm before the gate, which is 25.09 frames.
   expect splice_stops(short_reel(300), 100)[1].is_near(99.0 - 25.09, 0.01)
+}
+
+// The splice is at the rollers in frames 71 to 112. A stop may take 15 frames, and the restart 1.
+test "a weak splice also gets a stop every half frame, from well ahead of the rollers" {
+  reel = short_reel(300, [weak_splice(100, 4)])
+  halves = List.filled_by(116, half => 54.0 + F64(half) / 2.0)
+  expect weak_splice_stops(reel, reel.film.splices[0], 16) == halves
+
+  // Two others are among those: the regular one at 100, and the splice in the middle of span 4.
+  expect stops(reel, steady_plan().segments, 16).size == 7 + 5 + 4 + 116 - 2
+
+  // A restart to 4 fps at 1 fps/s takes 8 frames.
+  expect weak_splice_stops(reel, reel.film.splices[0], 1)[0] == 47.0
+}
+
+test "a small roller brings a weak splice's stops closer together" {
+  sample = short_reel(300, [weak_splice(100, 4)])
+  var scanner = copy sample.scanner
+  scanner.rollers[2].diameter_mm = 12.0
+  positions = weak_splice_stops(Job(sample.film, scanner), sample.film.splices[0], 16)
+  expect positions[..6] == [54.0, 54.2, 54.4, 54.6, 54.8, 55.0]
+}
+
+// `tune` once gave this plan, which was only rejected if its steady 8 fps was cut into pieces.
+test "a restart that overshoots as a weak splice meets a roller is rejected" {
+  reel = short_reel(600, [Splice { ..weak_splice(300, 8), step_mm: 0.5 }])
+  before: List<(Int, Int, Int, Int)> = [(1, 72, 0, 48), (73, 183, 48, 48), (184, 253, 48, 8)]
+  after = [(326, 395, 8, 48), (396, 528, 48, 48), (529, 600, 48, 0)]
+  steady =
+    each(List.filled(1, (254, 325, 8, 8)), List.filled_by(72, at => (254 + at, 254 + at, 8, 8)))
+  proposed = Plan { ..plan_of(before + steady + after), gains: samples.soft_gains }
+  expect approve(reel, proposed, 0) fails Fault {
+    harm: :fast_at_splice(300),
+    phase: :restarting,
+    frame: 272,
+  }
 }
 
 test "a plan that breaks an exact rule is rejected" {

@@ -25,7 +25,7 @@ const careful_plan = `
   `
 
 const careful_report = """
-  Accepted: 300 frames in 0:00:30, with 19 emergency stops tested.
+  Accepted: 300 frames in 0:00:30, with 131 emergency stops tested.
 
   Controller gains
   supply_p   80  N per m/s
@@ -45,9 +45,9 @@ const careful_report = """
 
   Tension
   span    running, N  stops and restarts, N  peak, % of limit
-     1  1.74 to 1.80           1.72 to 1.98                73
+     1  1.74 to 1.80           1.72 to 1.98                74
      2  1.78 to 1.80           1.76 to 1.88                71
-     3  1.80 to 1.82           1.73 to 1.83                71
+     3  1.80 to 1.82           1.73 to 1.84                71
      4  1.80 to 1.86           1.65 to 1.89                73
      5  1.80 to 1.90           1.55 to 1.93                75
 

@@ -126,7 +126,7 @@ pub fn frames_across(job: Job, splice: Frame, from_point: Int, to_point: Int) ->
   frames_between(job, splice, near_mm, job.scanner.point_mm(to_point) + doubt_mm)
 }
 
-fn frames_at_rollers(job: Job, splice: Frame) -> Zone {
+pub fn frames_at_rollers(job: Job, splice: Frame) -> Zone {
   frames_across(job, splice, 1, job.scanner.rollers.size)
 }
 

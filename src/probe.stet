@@ -31,6 +31,12 @@ pub fn Site.of_splice(job: Job, splice: Splice) -> Site {
   }
 }
 
+// The same way, with the many further stops that a weak splice gets. They're too slow to search
+// with.
+pub fn Site.of_weak_splice(job: Job, splice: Splice, ramp: Ramp) -> Site {
+  Site { ..Site.of_splice(job, splice), stops: approval.weak_splice_stops(job, splice, ramp) }
+}
+
 // Starts just far enough ahead to reach `fps`, which may be on the leader.
 fn Site.run(self, settings: Settings, fps: RunningFps) -> Outcome {
   rising = ramp_frames(0, fps, settings.ramp)
@@ -53,7 +59,7 @@ fn Site.run(self, settings: Settings, fps: RunningFps) -> Outcome {
   skipped = @zone.first - 1 - rising
   Settings { gains, ramp, margin } = settings
   trial = Trial { setup: @setup, gains, ramp, margin, segments, skipped }
-  trial.run(@stops.map(stop => stop - F64(skipped)))
+  trial.run(@stops.map(stop => stop - F64(skipped)).filter(stop => stop > 0.0))
 }
 
 pub data Found { fps: RunningFps, outcome: Outcome }
@@ -72,6 +78,6 @@ pub fn Site.top_speed(self, settings: Settings, ceiling: RunningFps) -> Found {
   safe
 }
 
-fn Site.try_speed(self, settings: Settings, fps: RunningFps) -> Found? {
+pub fn Site.try_speed(self, settings: Settings, fps: RunningFps) -> Found? {
   Found { fps, outcome: @run(settings, fps) catch _ { return none } }
 }

@@ -35,3 +35,12 @@ pub const fair_gains = Gains {
   takeup_i: 800.0,
   arm_p: 5.0,
 }
+
+// Gains that let the film overshoot its speed after a restart. `tune` may well choose them.
+pub const soft_gains = Gains {
+  supply_p: 28.1,
+  supply_i: 49.4,
+  takeup_p: 28.1,
+  takeup_i: 49.4,
+  arm_p: 0.527,
+}

@@ -33,9 +33,11 @@ fn Limits.lower_early(edit self, zone: Zone, fps: RunningFps) {
 // Takes about a tenth off the run of frames that share the limit at the fault, or passes the fault
 // on if that's already as slow as it can be.
 fn Limits.slow_down_for(edit self, fault: Fault) {
-  limit = @by_frame[fault.frame - 1]
+  // The stop that led to a fault at a splice may have begun before the film had slowed for it.
+  frame = if fault.harm is :fast_at_splice(splice) { splice } else { fault.frame }
+  limit = @by_frame[frame - 1]
   slower = RunningFps.of(limit * 9 / 10) else fail fault
-  var first = fault.frame, last = fault.frame
+  var first = frame, last = frame
   while first > 1 and @by_frame[first - 2] == limit { first -= 1 }
   while last < @by_frame.size and @by_frame[last] == limit { last += 1 }
   @lower_early(Zone { first, last }, slower)
@@ -75,7 +77,14 @@ fn splice_limit(
 ) -> (Zone, RunningFps)? {
   site = Site.of_splice(job, splice)
   usual = limits.in_zone(site.zone).max() else panic("a splice's zone is partly on the film")
-  fps = comfortable_fps(site, settings, min(usual, allowed_fps(job, splice)))
+  var fps = comfortable_fps(site, settings, min(usual, allowed_fps(job, splice)))
+
+  // Approval would find these faults too, but at the cost of a whole run for each splice.
+  if splice.weak is not none {
+    closely = Site.of_weak_splice(job, splice, settings.ramp)
+    while fps > 1 and closely.try_speed(settings, fps) is none { fps -= 1 }
+  }
+
   if fps < usual { (site.zone, fps) } else { none }
 }
 

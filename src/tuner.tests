@@ -18,6 +18,12 @@ test "a fault slows the frames that share its limit, until they can go no slower
   }
 }
 
+test "a splice that's too fast is slowed itself, wherever the stop began" {
+  var limits = Limits { by_frame: [9, 9, 9, 9, 4, 4, 4, 9, 1] }
+  limits.slow_down_for(Fault { harm: :fast_at_splice(6), phase: :restarting, frame: 1 })
+  expect limits.by_frame == [9, 9, 3, 3, 3, 3, 3, 9, 1]
+}
+
 test "the film slows for a weak splice and a thick one, and runs at full speed elsewhere" {
   splices = [weak_splice(400, 4), Splice { frame: 900, step_mm: 2.0 }, Splice { frame: 1400 }]
   tuned = tune(short_reel(1800, splices), 10)
@@ -53,6 +59,22 @@ test "the margin covers stops at the frames between the tested ones" {
   setup = Setup(reel, reel.film.splices)
   everywhere = List.filled_by(400, frame => F64(frame))
   expect Trial { setup, gains, ramp, margin: 0, segments }.run(everywhere).stop_count == 400
+}
+
+test "the probes slow a weak splice whose restarts overshoot, before the whole plan is tried" {
+  reel = short_reel(600, [Splice { ..weak_splice(300, 8), step_mm: 0.5 }])
+  settings = Settings { gains: samples.soft_gains, ramp: 16, margin: 0 }
+  splice = reel.film.splices[0]
+  expect Site.of_splice(reel, splice).top_speed(settings, 8).fps == 8
+  expect splice_limit(reel, settings, Limits { by_frame: List.filled(600, 48) }, splice)?.1 == 7
+}
+
+test "a thick, weak splice keeps to its speed after a stop between the tested ones" {
+  reel = short_reel(600, [Splice { ..weak_splice(300, 8), step_mm: 0.5 }])
+  Plan { gains, ramp_fps_per_s: ramp, segments } = tune(reel, 10).plan
+  setup = Setup(reel, reel.film.splices)
+  fifths = List.filled_by(400, fifth => 240.0 + F64(fifth) / 5.0)
+  expect Trial { setup, gains, ramp, margin: 0, segments }.run(fifths).stop_count == 400
 }
 
 type ShortLength = Int where 2 <= it <= 150
