@@ -44,19 +44,31 @@ test "a small roller brings a weak splice's stops closer together" {
   expect positions[..6] == [54.0, 54.2, 54.4, 54.6, 54.8, 55.0]
 }
 
+// `steady` has to run frames 254 to 325 at 8 fps.
+fn overshooting_plan(steady: [(Int, Int, Int, Int)]) -> Plan {
+  before: List<(Int, Int, Int, Int)> = [(1, 72, 0, 48), (73, 183, 48, 48), (184, 253, 48, 8)]
+  after = [(326, 395, 8, 48), (396, 528, 48, 48), (529, 600, 48, 0)]
+  Plan { ..plan_of(before + steady + after), gains: samples.soft_gains }
+}
+
 // `tune` once gave this plan, which was only rejected if its steady 8 fps was cut into pieces.
 test "a restart that overshoots as a weak splice meets a roller is rejected" {
   reel = short_reel(600, [Splice { ..weak_splice(300, 8), step_mm: 0.5 }])
-  before: List<(Int, Int, Int, Int)> = [(1, 72, 0, 48), (73, 183, 48, 48), (184, 253, 48, 8)]
-  after = [(326, 395, 8, 48), (396, 528, 48, 48), (529, 600, 48, 0)]
   steady =
     each(List.filled(1, (254, 325, 8, 8)), List.filled_by(72, at => (254 + at, 254 + at, 8, 8)))
-  proposed = Plan { ..plan_of(before + steady + after), gains: samples.soft_gains }
-  expect approve(reel, proposed, 0) fails Fault {
+  expect approve(reel, overshooting_plan(steady), 0) fails Fault {
     harm: :fast_at_splice(300),
     phase: :restarting,
     frame: 272,
   }
+}
+
+// With a step of 0.48 mm, the worst restart is just under 0.5 fps too fast.
+test "a margin is kept clear of a weak splice's tolerance" {
+  reel = short_reel(600, [Splice { ..weak_splice(300, 8), step_mm: 0.48 }])
+  proposed = overshooting_plan([(254, 325, 8, 8)])
+  _ = approve(reel, proposed, 0)
+  expect approve(reel, proposed, 10) fails Fault { harm: :fast_at_splice(300), .. }
 }
 
 test "a plan that breaks an exact rule is rejected" {

@@ -85,7 +85,8 @@ pub fn Watch.step(edit self, edit rig: Rig, setup: Setup, supply_torque: F64, ta
 
   if rig.supply.spin.abs() > @usable * rig.supply.max_spin { fail Harm.overspeed(:supply) }
   if rig.takeup.spin.abs() > @usable * rig.takeup.max_spin { fail Harm.overspeed(:takeup) }
-  if rig.worst_excess is some(excess) and excess.speed > fps_tolerance * setup.job.pitch() {
+  tolerance = @usable * fps_tolerance * setup.job.pitch()
+  if rig.worst_excess is some(excess) and excess.speed > tolerance {
     fail Harm.fast_at_splice(excess.splice_frame)
   }
 }
