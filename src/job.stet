@@ -115,6 +115,13 @@ pub type Job {
   // can be exact.
   pub readonly pitch_nm: Int where 1_000_000 <= it <= 25_000_000,
 }
+  claim are_in_order(@film.splices)
+
+pub spec fn are_in_order(splices: [Splice]) -> Bool {
+  every later in 0..splices.size {
+    every earlier in 0..later { splices[earlier].frame <= splices[later].frame }
+  }
+}
 
 pub type JobError =
   | bad_length

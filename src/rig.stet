@@ -3,7 +3,7 @@
 //
 // A place on the film is its distance from the start of frame 1. Points are numbered from the
 // supply reel, which is 0, so span `i` runs from point `i` to point `i + 1`.
-import ./job { Job, Splice }
+import ./job { Job, Splice, are_in_order }
 import ./reel { Pack, Reel, after_friction }
 
 // How long the film's stretch lags behind its tension. It's a loss of 3% at 100 Hz, which is low
@@ -13,19 +13,34 @@ const film_lag = 0.00005
 // Short enough to follow a splice over a small roller, however soft the film is.
 const longest_step = 0.00025
 
-data Join { frame: Int, place: F64, height: F64, max_tension: F64, max_speed: F64 }
+data Join { frame: Int, place: F64, height: F64, max_tension: F64 where it > 0.0, max_speed: F64 }
 
 // What doesn't change during a run. The rigs that branch off to test stops all share one.
 pub type Setup {
   pub readonly job: Job,
+  pub readonly splices: List<Splice>,  // A probe has only some of the job's.
   joins: List<Join>,
   pub readonly period: F64,  // Of the controller.
   pub readonly steps_per_period: Int,
   step: F64,
 }
+  claim @joins.size == @splices.size
+  claim every at, join in @joins { stands_for(join, @splices[at], @job) }
+  claim every later in 0..@joins.size {
+    every earlier in 0..later { @joins[earlier].place <= @joins[later].place }
+  }
 
-// `splices` have to be in order.
+spec fn place_of(splice: Splice, job: Job) -> F64 { F64(splice.frame - 1) * job.pitch() }
+
+spec fn stands_for(join: Join, splice: Splice, job: Job) -> Bool {
+  identical(join.place, place_of(splice, job))
+    and if splice.weak is some(weak) { join.max_tension == weak.max_tension_n }
+}
+
 pub fn Setup.new(job: Job, splices: [Splice]) -> Setup {
+  proved require are_in_order(splices)
+  claim identical(result.job, job) and identical(result.splices[..], splices)
+
   joins = splices.map(splice => Join {
     frame: splice.frame,
     place: F64(splice.frame - 1) * job.pitch(),
@@ -36,7 +51,7 @@ pub fn Setup.new(job: Job, splices: [Splice]) -> Setup {
 
   period = job.scanner.control_period_ms / 1000.0
   steps = (period / stable_step(job)).ceil().to_int() else panic("a job's numbers have ranges")
-  Setup { job, joins, period, steps_per_period: steps, step: period / F64(steps) }
+  Setup { job, splices, joins, period, steps_per_period: steps, step: period / F64(steps) }
 }
 
 fn span_stiffness(job: Job, span: Int) -> F64 {
@@ -81,15 +96,14 @@ pub data Point {
   slope: F64 = 0.0,  // How fast a splice's lift grows as the film moves on.
 }
 
-pub data Roller { radius: F64, mass: F64, drag: F64, speed: F64 = 0.0 }
+pub data Roller { mass: F64, drag: F64, speed: F64 = 0.0 }
 
 pub data Span {
   stiffness: F64,
-  usual_limit: F64,
   laced_gap: F64 = 0.0,
   stretch: F64 = 0.0,  // Since it was laced.
   tension: F64,        // This is 0 or less when the span is slack.
-  limit: F64,          // This is lower than usual while a weak splice is in the span.
+  limit: F64 = 0.0,    // It's worked out at each step, since weak splices come and go.
 }
 
 // How much faster than it allows a weak splice is crossing the rollers, which is usually negative.
@@ -108,12 +122,52 @@ pub type Rig {
   start: F64,
   joins_wound: Size = 0,  // These are on the take-up reel.
 }
+  claim @points.size == @spans.size + 1
+
+spec fn is_on_roller(points: [Point], job: Job, roller: Int, place: F64) -> Bool {
+  0 <= roller < job.scanner.rollers.size
+    and roller + 1 < points.size
+    and (points[roller + 1].place - place).abs() < job.scanner.rollers[roller].diameter_mm / 2000.0
+}
+
+// The film at `place` is in this span, or on a roller beside it.
+spec fn bears_on(points: [Point], job: Job, span: Int, place: F64) -> Bool {
+  (0 <= span < points.size - 1 and points[span + 1].place <= place <= points[span].place)
+    or is_on_roller(points, job, span - 1, place)
+    or is_on_roller(points, job, span, place)
+}
+
+spec fn is_between_reels(points: [Point], place: F64) -> Bool {
+  points.size > 0 and points[points.size - 1].place <= place <= points[0].place
+}
+
+spec fn is_within_usual_limits(job: Job, span: Int, tension: F64) -> Bool {
+  0 <= span < job.scanner.spans.size
+    and tension <= job.film.max_tension_n
+    and if job.scanner.spans[span].max_tension_n is some(own) { tension <= own }
+}
+
+// This tension in this span is within the film's limit, the span's own, and that of each weak
+// splice that bears on the span and isn't wound on a reel.
+pub spec fn Rig.allows(self, setup: Setup, span: Int, tension: F64) -> Bool {
+  job = setup.job
+  is_within_usual_limits(job, span, tension) and every splice in setup.splices {
+    place = place_of(splice, job)
+    if splice.weak is some(weak)
+        and is_between_reels(@points, place)
+        and bears_on(@points, job, span, place) {
+      tension <= weak.max_tension_n
+    }
+  }
+}
 
 // The leader and the trailer run like the film, but aren't counted in either pack.
 fn wound_on_takeup(job: Job, position: F64) -> F64 { position.clamp(0.0, job.length()) }
 
 // A rig at rest and at the arm's tension, with the film's place `start` in the gate.
 pub fn Rig.new(setup: Setup, start: F64) -> Rig {
+  claim result.spans.size == setup.job.scanner.spans.size
+
   job = setup.job
   scanner = job.scanner
   tension = scanner.arm.tension_n
@@ -126,20 +180,17 @@ pub fn Rig.new(setup: Setup, start: F64) -> Rig {
       Point { laced_place: place, place }
     }),
     rollers: scanner.rollers.map(roller => Roller {
-      radius: roller.diameter_mm / 2000.0,
       mass: roller_mass(roller),
       drag: roller.drag_n,
     }),
     spans: List.filled_by(scanner.spans.size, span => {
-      own_limit = scanner.spans[span].max_tension_n else F64.infinity()
-      limit = min(job.film.max_tension_n, own_limit)
-      Span { stiffness: span_stiffness(job, span), usual_limit: limit, tension, limit }
+      Span { stiffness: span_stiffness(job, span), tension }
     }),
     start,
   }
 
   // A splice may have been laced over a roller, which doesn't stretch anything.
-  rig.find_lifts(setup)
+  rig.feel_path(setup)
   for at in 0..rig.spans.size { rig.spans[at].laced_gap = rig.gap(at) }
   rig
 }
@@ -157,6 +208,8 @@ pub fn Rig.update_packs(edit self, setup: Setup) {
 // Advances by one step, with these torques demanded of the motors. Speeds are updated before
 // places, which neither adds energy nor hides a vibration by draining it.
 pub fn Rig.step(edit self, setup: Setup, supply_torque: F64, takeup_torque: F64) {
+  claim every at, span in @spans { @allows(setup, at, span.limit) }
+
   step = setup.step
   last = @spans.size
   @supply.turn(supply_torque, @spans[0].tension, step)
@@ -176,7 +229,7 @@ pub fn Rig.step(edit self, setup: Setup, supply_torque: F64, takeup_torque: F64)
   }
 
   @move_arm(setup.job.scanner.arm, step)
-  @find_lifts(setup)
+  @feel_path(setup)
 
   lag_in_steps = film_lag / step
   for at in 0..last {
@@ -203,51 +256,85 @@ fn Rig.move_arm(edit self, arm: job.Arm, step: F64) {
 }
 
 // Applies the arm, and each splice that's between the reels.
-fn Rig.find_lifts(edit self, setup: Setup) {
+fn Rig.feel_path(edit self, setup: Setup) {
+  claim every at, span in @spans { @allows(setup, at, span.limit) }
+
   for edit point in @points {
     point.lift = 0.0
     point.slope = 0.0
   }
 
-  for edit span in @spans { span.limit = span.usual_limit }
   @points[setup.job.scanner.arm.roller].lift = @arm
   @worst_excess = none
-
-  // The film can back up a little after a stop.
-  takeup_place = @points[@spans.size].place
-  joins = setup.joins
-  while @joins_wound > 0 and joins[@joins_wound - 1].place >= takeup_place { @joins_wound -= 1 }
-  while @joins_wound < joins.size and joins[@joins_wound].place < takeup_place { @joins_wound += 1 }
-  for join in joins[@joins_wound..] {
-    if join.place > @points[0].place { break }
-    @feel(join)
-  }
+  (first, end) = joins_between_reels(setup, @points, @joins_wound)
+  @joins_wound = first
+  joins = setup.joins[first..end]
+  for join in joins { @feel(setup.job, join) }
+  for at, edit span in @spans { span.limit = span_limit(setup.job, @points, joins, at) }
 }
 
-fn Rig.feel(edit self, join: Join) {
-  for at in 0..@spans.size {
-    if @points[at + 1].place <= join.place <= @points[at].place {
-      @lower_limit(at, join)
-      if 0 < at < @rollers.size { @note_speed(at, join) }
-    }
+// The range of joins that aren't wound on either reel. The search starts from `guess`.
+fn joins_between_reels(setup: Setup, points: [Point], guess: Size) -> (Size, Size) {
+  claim every at, join in setup.joins {
+    if is_between_reels(points, join.place) { result.0 <= at < result.1 }
   }
 
-  // A splice climbs onto a roller and off it in a smooth bump, as long as the roller's diameter.
-  for at in 0..@rollers.size {
-    radius = @rollers[at].radius
+  joins = setup.joins
+  takeup_place = points[points.size - 1].place
+
+  // The film can back up a little after a stop.
+  var first = guess
+  while first > 0 and joins[first - 1].place >= takeup_place { first -= 1 }
+  while first < joins.size and joins[first].place < takeup_place { first += 1 }
+  var end = first
+  while end < joins.size and joins[end].place <= points[0].place { end += 1 }
+  (first, end)
+}
+
+fn span_limit(job: Job, points: [Point], joins: [Join], span: Int) -> F64 {
+  claim is_within_usual_limits(job, span, result)
+  claim every join in joins {
+    if bears_on(points, job, span, join.place) { result <= join.max_tension }
+  }
+
+  var limit = job.film.max_tension_n
+  if job.scanner.spans[span].max_tension_n is some(own) and own < limit { limit = own }
+  rollers = job.scanner.rollers
+  for at, join in joins {
+    invariant is_within_usual_limits(job, span, limit)
+    invariant every earlier in joins[..at] {
+      if bears_on(points, job, span, earlier.place) { limit <= earlier.max_tension }
+    }
+
+    (from, to) = (points[span], points[span + 1])
+    is_borne = to.place <= join.place <= from.place
+      or (span > 0 and from.carries(join, rollers[span - 1]))
+      or (span < rollers.size and to.carries(join, rollers[span]))
+    if is_borne and join.max_tension < limit { limit = join.max_tension }
+  }
+
+  limit
+}
+
+// A splice climbs onto a roller and off it in a smooth bump, as long as the roller's diameter.
+fn Point.carries(self, join: Join, roller: job.Roller) -> Bool {
+  (@place - join.place).abs() < roller.diameter_mm / 2000.0
+}
+
+fn Rig.feel(edit self, job: Job, join: Join) {
+  for at in 1..@rollers.size {
+    if @points[at + 1].place <= join.place <= @points[at].place { @note_speed(at, join) }
+  }
+
+  for at, roller in job.scanner.rollers {
+    if not @points[at + 1].carries(join, roller) { continue }
+    radius = roller.diameter_mm / 2000.0
     along = (@points[at + 1].place - join.place) / radius
-    if along.abs() >= 1.0 { continue }
     bell = 1.0 - along * along
     @points[at + 1].lift += join.height / 2.0 * bell * bell * bell
     @points[at + 1].slope -= 3.0 * join.height * along * bell * bell / radius
-    @lower_limit(at, join)
-    @lower_limit(at + 1, join)
     @note_speed(at, join)
   }
-}
-
-fn Rig.lower_limit(edit self, span: Int, join: Join) {
-  @spans[span].limit = min(@spans[span].limit, join.max_tension)
 }
 
 fn Rig.note_speed(edit self, roller: Int, join: Join) {

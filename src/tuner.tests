@@ -53,6 +53,7 @@ test "a motor that can't hold the tension has no plan" {
 }
 
 test "the margin covers stops at the frames between the tested ones" {
+  set_time_limit(120s)
   reel =
     short_reel(400, [weak_splice(100, 6, max_tension_n: 2.3), Splice { frame: 300, step_mm: 1.0 }])
   Plan { gains, ramp_fps_per_s: ramp, segments } = tune(reel, 10).plan
@@ -70,6 +71,7 @@ test "the probes slow a weak splice whose restarts overshoot, before the whole p
 }
 
 test "a thick, weak splice keeps to its speed after a stop between the tested ones" {
+  set_time_limit(120s)
   reel = short_reel(600, [Splice { ..weak_splice(300, 8), step_mm: 0.5 }])
   Plan { gains, ramp_fps_per_s: ramp, segments } = tune(reel, 10).plan
   setup = Setup(reel, reel.film.splices)

@@ -72,7 +72,7 @@ pub fn Watch.new(setup: Setup, margin: Margin) -> Watch {
 
 pub fn Watch.step(edit self, edit rig: Rig, setup: Setup, supply_torque: F64, takeup_torque: F64) {
   claim if succeeds {
-    every span in rig.spans { 0.0 < span.tension <= span.limit }
+    every at, span in rig.spans { span.tension > 0.0 and rig.allows(setup, at, span.tension) }
   }
 
   rig.step(setup, supply_torque, takeup_torque)
