@@ -21,7 +21,7 @@ pub type Setup {
   pub readonly splices: List<Splice>,  // A probe has only some of the job's.
   joins: List<Join>,
   pub readonly period: F64,  // Of the controller.
-  pub readonly steps_per_period: Int,
+  pub readonly steps_per_period: Int where it >= 1,
   step: F64,
 }
   claim @joins.size == @splices.size

@@ -42,6 +42,7 @@ type Run {
   watch: Watch,
   // What the controller is told. `position` counts the frames that have passed the gate.
   position: F64 = 0.0,
+  last_position: ProofOnly<F64> = proof_only(-1.0),  // One control period ago.
   fps: F64 = 0.0,
   segment: Size = 0,
 }
@@ -81,11 +82,18 @@ fn Run.planned_fps(self, trial: Trial) -> F64 {
 
 // Runs for one control period at the plan's speed, or at `max_fps` if that's lower.
 fn Run.tick(edit self, trial: Trial, max_fps: F64 = F64.infinity()) {
+  claim if succeeds { Watch.step never failed }
+  claim if succeeds { identical(@last_position, old @position) }
+  claim if succeeds { Watch.step returned _ }
+  claim before Watch.step(setup: stepped) { identical(stepped, trial.setup) }
+  claim before Controller.torques(gains: used) { identical(used, trial.gains) }
+
   setup = trial.setup
   @fps = min(@planned_fps(trial), max_fps)
   @rig.update_packs(setup)
   (supply, takeup) = @controller.torques(setup, trial.gains, @rig, @fps * setup.job.pitch())
   for _ in 0..setup.steps_per_period { @watch.step(edit @rig, setup, supply, takeup) }
+  @last_position = proof_only(@position)
   @move_to(trial, @position + @fps * setup.period)
 }
 
@@ -94,11 +102,16 @@ fn max_drift(trial: Trial) -> F64 { F64(max_drift_mm) / 1000.0 / trial.setup.job
 
 // Like `tick`, for when the film is meant to be where the plan has it.
 fn Run.follow(edit self, trial: Trial, max_fps: F64 = F64.infinity()) {
+  claim if succeeds { Watch.step never failed }
+  claim if succeeds { identical(@last_position, old @position) }
+
   @tick(trial, max_fps)
   if (@true_position(trial) - @position).abs() > max_drift(trial) { fail Harm.drifted }
 }
 
 fn Run.follow_for(edit self, trial: Trial, seconds: F64) {
+  claim if succeeds { Watch.step never failed }
+
   var elapsed = 0.0
   while elapsed < seconds {
     @follow(trial)
@@ -109,6 +122,8 @@ fn Run.follow_for(edit self, trial: Trial, seconds: F64) {
 // The speed that's asked for falls to nothing in the scanner's stop time. The film may run on twice
 // as far as that would take it, and no further.
 fn Run.stop(edit self, trial: Trial) {
+  claim if succeeds { Watch.step never failed }
+
   stop_time = trial.setup.job.scanner.emergency_stop_s
   from_fps = @fps
   furthest = @position + from_fps * stop_time + max_drift(trial)
@@ -122,6 +137,8 @@ fn Run.stop(edit self, trial: Trial) {
 
 // Speeds up at the ramp until the plan's speed is reached, from wherever the film came to rest.
 fn Run.restart(edit self, trial: Trial) {
+  claim if succeeds { Watch.step never failed }
+
   @move_to(trial, max(@position, @true_position(trial)))
   var fps = 0.0
   while fps < @planned_fps(trial) {
@@ -134,6 +151,8 @@ fn Run.restart(edit self, trial: Trial) {
 
 fn Trial.test_stop(self, branch: Run) -> Extremes {
   claim if succeeds { Watch.step never failed }
+  claim if succeeds { Run.stop returned _ and Run.restart returned _ }
+  claim before Watch.new(_, margin) { margin == @margin }
 
   frame = branch.frame(self)
   var run = Run { ..branch, watch: Watch(@setup, @margin) }
@@ -142,9 +161,25 @@ fn Trial.test_stop(self, branch: Run) -> Extremes {
   run.watch.extremes
 }
 
+// This is the control period in which the run got to `stop`.
+spec fn Run.has_just_reached(self, stop: F64) -> Bool {
+  stop <= @position and not (stop <= @last_position)
+}
+
 // Runs from rest to rest, and keeps a branch at each of `stops`.
 fn Trial.run_through(self, stops: [F64]) -> (Extremes, List<Run>) {
+  require every stop in stops { stop >= 0.0 }
+  claim before Watch.new(_, margin) { margin == @margin }
   claim if succeeds { Watch.step never failed }
+  claim if succeeds {
+    every stop in stops {
+      any branch in result.1 { branch.has_just_reached(stop) }
+    }
+  }
+
+  // It goes on to the end of the last segment, and is then watched at rest.
+  claim before Run.follow_for(run, _, _) { run.is_finished(self) }
+  claim if succeeds { Run.follow_for returned _ }
 
   var run = Run {
     rig: Rig(@setup, F64(@skipped) * @setup.job.pitch()),
@@ -152,10 +187,21 @@ fn Trial.run_through(self, stops: [F64]) -> (Extremes, List<Run>) {
     watch: Watch(@setup, @margin),
   }
 
+  in_order = stops.sorted_by(position => position)
   var branches = List<Run>()
   {
-    for stop in stops.sorted_by(position => position) {
-      while run.position < stop and not run.is_finished(self) { run.follow(self) }
+    for at, stop in in_order {
+      invariant branches.size == at
+      invariant every done in 0..at { branches[done].has_just_reached(in_order[done]) }
+      invariant at == in_order.size or not (in_order[at] <= run.last_position)
+
+      while not (stop <= run.position) {
+        invariant not (stop <= run.last_position)
+
+        if run.is_finished(self) { panic("no stop is beyond the last segment") }
+        run.follow(self)
+      }
+
       branches.push(run)
     }
 
@@ -168,14 +214,26 @@ fn Trial.run_through(self, stops: [F64]) -> (Extremes, List<Run>) {
   (run.watch.extremes, branches)
 }
 
-// Runs the segments, and tests an emergency stop and a restart from each of `stops`. Those are
-// positions before the end of the last segment.
-pub fn Trial.run(self, stops: [F64]) -> Outcome {
-  (running, branches) = @run_through(stops)
-  var stopping = Extremes(running.spans.size)
-  for extremes in parallel.map(branches, branch => @test_stop(branch)) {
-    stopping.include(extremes)
+// The whole run does no harm, and nor do an emergency stop and a restart from each of `stops`.
+pub spec fn Trial.passes(self, stops: [F64]) -> Bool {
+  @run_through(stops) returns (_, branches) and every stop in stops {
+    any branch in branches {
+      branch.has_just_reached(stop) and @test_stop(branch) returns _
+    }
   }
+}
+
+// Runs the segments, and tests an emergency stop and a restart from each of `stops`. Those are
+// positions from the start of the first segment to the end of the last, in any order.
+pub fn Trial.run(self, stops: [F64]) -> Outcome {
+  claim if succeeds { @passes(stops) }
+
+  (running, branches) = @run_through(stops)
+  tested = parallel.map(branches, branch => @test_stop(branch))
+  prove every at in 0..branches.size { @test_stop(branches[at]) returns _ }
+
+  var stopping = Extremes(running.spans.size)
+  for extremes in tested { stopping.include(extremes) }
 
   Outcome { running, stopping, stop_count: branches.size }
 }

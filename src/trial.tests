@@ -44,6 +44,14 @@ test "a full supply reel can't be stopped from a speed that a half-full one can"
   _ = run_at(newsreel(), 48, [100.0], skipped: 9500)
 }
 
+// A stop is only too much for the full reel once the film is nearly at 48 fps.
+test "one stop that fails is enough, wherever it's listed" {
+  var stops: List<F64> = [5.0, 0.0, 295.0, 5.0, 300.0]
+  expect run_at(newsreel(), 48, stops).stop_count == 5
+  stops.insert(each(0, 2, 5), 100.0)
+  expect run_at(newsreel(), 48, stops) fails Fault { phase: :stopping, frame: 101, .. }
+}
+
 // How much a thick splice adds to the swing in tension.
 fn jolt(fps: Int) -> F64 {
   spliced = short_reel(300, [Splice { frame: 150, step_mm: 0.5 }])
