@@ -2,7 +2,7 @@
 import json { Json }
 import ./control { Gains }
 import ./job { Frame, Job, Ramp, Splice }
-import ./plan { Flaw, Segment, covers_once, spares_weak_splices }
+import ./plan { Flaw, Segment, covers_once, is_at_rollers, spares_weak_splices }
 import ./rig { Setup }
 import ./trial { Outcome, Trial }
 import ./watch { Margin }
@@ -18,23 +18,32 @@ pub Plan is Json
 pub fn Plan.seconds(self) -> F64 { @segments.sum(segment => segment.seconds()) }
 
 // Only `approve` makes one of these, and a plan is only printed or saved from one.
-pub type Approved { pub readonly job: Job, pub readonly plan: Plan, pub readonly outcome: Outcome }
+pub type Approved {
+  pub readonly job: Job,
+  pub readonly plan: Plan,
+  pub readonly margin: Margin,
+  pub readonly outcome: Outcome,
+}
   claim covers_once(@plan.segments, @job.frames)
   claim spares_weak_splices(@job, @plan.segments)
 
 // Fails with a Flaw in the plan itself, or with a Fault that the simulation found.
 pub fn approve(job: Job, proposed: Plan, margin: Margin) -> Approved {
   claim if succeeds {
-    identical(result.job, job) and identical(result.plan, proposed)
+    identical(result.job, job) and identical(result.plan, proposed) and result.margin == margin
   }
 
   claim if succeeds {
-    any Trial.run(tried, _) returned _ {
+    any Trial.run(tried, positions) returned outcome {
       identical(tried.setup.job, job)
+        and identical(tried.setup.splices, job.film.splices)
         and identical(tried.gains, proposed.gains)
         and tried.segments == proposed.segments
         and tried.ramp == proposed.ramp_fps_per_s
+        and tried.margin == margin
         and tried.skipped == 0
+        and has_every_stop(positions, job, proposed.segments)
+        and identical(outcome, result.outcome)
     }
   }
 
@@ -48,28 +57,90 @@ pub fn approve(job: Job, proposed: Plan, margin: Margin) -> Approved {
   setup = Setup(job, job.film.splices)
   trial = Trial { setup, gains: proposed.gains, ramp, margin, segments }
   outcome = trial.run(stops(job, segments, ramp))
-  Approved { job, plan: proposed, outcome }
+  Approved { job, plan: proposed, margin, outcome }
+}
+
+// The film is at rest at each end, so it needs no stop there.
+spec fn is_tested(positions: [F64], job: Job, position: F64) -> Bool {
+  if 0.0 < position < F64(job.frames) { positions.has(position) }
+}
+
+spec fn has_regular_stops(positions: [F64], job: Job) -> Bool {
+  every passed in 0..job.frames {
+    if passed % 100 == 0 { is_tested(positions, job, F64(passed)) }
+  }
+}
+
+spec fn has_segment_stops(positions: [F64], job: Job, segment: Segment) -> Bool {
+  start = F64(segment.first_frame - 1)
+  is_tested(positions, job, start)
+    and is_tested(positions, job, start + F64(segment.frame_count()) / 2.0)
+}
+
+spec fn has_splice_stops(positions: [F64], job: Job, splice: Splice) -> Bool {
+  if splice_stops(job, splice.frame) returns wanted {
+    every position in wanted { is_tested(positions, job, position) }
+  }
+}
+
+// A weak splice has a stop at the start of each frame in which it's at the rollers.
+spec fn has_weak_splice_stops(positions: [F64], job: Job, splice: Splice) -> Bool {
+  every frame in 1..job.frames + 1 {
+    if splice.weak is not none and is_at_rollers(job, splice.frame, frame) {
+      is_tested(positions, job, F64(frame - 1))
+    }
+  }
+}
+
+spec fn has_every_stop(positions: [F64], job: Job, segments: [Segment]) -> Bool {
+  has_regular_stops(positions, job)
+    and (every segment in segments { has_segment_stops(positions, job, segment) })
+    and (every splice in job.film.splices {
+      has_splice_stops(positions, job, splice) and has_weak_splice_stops(positions, job, splice)
+    })
 }
 
 // Where to test emergency stops, in frames that have passed the gate: at regular intervals, at the
 // start and in the middle of each segment, and all along each splice's way through the scanner.
 fn stops(job: Job, segments: [Segment], ramp: Ramp) -> List<F64> {
-  var positions = List<F64>()
-  for frame in 0..job.frames by stop_spacing { positions.push(F64(frame)) }
-  for segment in segments {
+  claim has_every_stop(result, job, segments)
+
+  var positions = regular_stops(job)
+  for at, segment in segments {
+    invariant has_regular_stops(positions, job)
+    invariant every done in segments[..at] { has_segment_stops(positions, job, done) }
+
     start = F64(segment.first_frame - 1)
     positions.extend([start, start + F64(segment.frame_count()) / 2.0])
   }
 
-  for splice in job.film.splices {
+  for at, splice in job.film.splices {
+    invariant has_regular_stops(positions, job)
+    invariant every segment in segments { has_segment_stops(positions, job, segment) }
+    invariant every done in job.film.splices[..at] { has_splice_stops(positions, job, done) }
+    invariant every done in job.film.splices[..at] { has_weak_splice_stops(positions, job, done) }
+
     positions.extend(splice_stops(job, splice.frame))
     positions.extend(weak_splice_stops(job, splice, ramp))
   }
 
-  positions.retain(position => 0.0 < position < F64(job.frames))
+  tidy(positions, job)
+}
+
+// Puts the positions in order, without repeats or any that are off the film.
+fn tidy(wanted: [F64], job: Job) -> List<F64> {
+  claim every position in wanted { is_tested(result, job, position) }
+
+  var positions = wanted.filter(position => 0.0 < position < F64(job.frames))
   positions.sort_by(position => position)
   positions.dedup()
   positions
+}
+
+fn regular_stops(job: Job) -> List<F64> {
+  claim has_regular_stops(result, job)
+
+  List.filled_by(job.frames.ceil_div(stop_spacing), at => F64(at * stop_spacing))
 }
 
 // The positions at which a splice is in the middle of each span, and starts to climb each roller.
@@ -91,6 +162,8 @@ pub fn splice_stops(job: Job, splice: Frame) -> List<F64> {
 // stop and the restart. So a splice that has a speed limit gets stops that are close together, from
 // that far ahead of the first roller until it has left the last.
 pub fn weak_splice_stops(job: Job, splice: Splice, ramp: Ramp) -> List<F64> {
+  claim has_weak_splice_stops(result, job, splice)
+
   weak = splice.weak else return []
   scanner = job.scanner
   stopping =
@@ -98,12 +171,15 @@ pub fn weak_splice_stops(job: Job, splice: Splice, ramp: Ramp) -> List<F64> {
   restarting = plan.ramp_frames(0, min(weak.max_fps, scanner.max_fps), ramp)
   zone = plan.frames_at_rollers(job, splice.frame)
 
+  first = zone.first - stopping - restarting
   count = stops_per_frame(job)
   var positions = List<F64>()
-  for frame in zone.first - stopping - restarting..zone.last + 1 {
+  for frame in first..zone.last + 1 {
+    invariant every done in first..frame { is_tested(positions, job, F64(done - 1)) }
+
     start = F64(frame - 1)
     positions.push(start)
-    for part in 1..count { positions.push(start + F64(part) / F64(count)) }
+    positions.extend(List.filled_by(count - 1, part => start + F64(part + 1) / F64(count)))
   }
 
   positions

@@ -127,11 +127,15 @@ pub fn frames_across(job: Job, splice: Frame, from_point: Int, to_point: Int) ->
 }
 
 pub fn frames_at_rollers(job: Job, splice: Frame) -> Zone {
+  claim every frame: Int {
+    if is_at_rollers(job, splice, frame) { result.first <= frame <= result.last }
+  }
+
   frames_across(job, splice, 1, job.scanner.rollers.size)
 }
 
 // The splice is somewhere from the first roller to the last.
-spec fn is_at_rollers(job: Job, splice: Int, frame: Int) -> Bool {
+pub spec fn is_at_rollers(job: Job, splice: Int, frame: Int) -> Bool {
   spans = job.scanner.spans
   last_roller_mm = spans[..spans.size - 1].sum(span => span.length_mm)
   is_between(job, splice, frame, spans[0].length_mm, last_roller_mm)

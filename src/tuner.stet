@@ -91,7 +91,9 @@ fn splice_limit(
 // The probes can miss things, such as two splices that jolt together. So this slows down wherever
 // the whole plan's trial finds a fault, until there's none.
 fn plan_with(job: Job, settings: Settings) -> Approved {
-  claim if succeeds { identical(result.job, job) }
+  claim if succeeds {
+    identical(result.job, job) and result.margin == settings.margin
+  }
 
   var limits = section_limits(job, settings)
   slowings = parallel.map(job.film.splices, splice => splice_limit(job, settings, limits, splice))
@@ -116,12 +118,13 @@ fn plan_with(job: Job, settings: Settings) -> Approved {
 // Tries gentler and gentler ramps, for as long as none has worked or the scan gets 1% quicker, as
 // it does when the motors can't keep up with a hard one. Fails with the Fault at the gentlest.
 pub fn tune(job: Job, margin: Margin) -> Approved {
-  claim if succeeds { identical(result.job, job) }
+  claim if succeeds { identical(result.job, job) and result.margin == margin }
 
   var ramp = job.scanner.max_ramp_fps_per_s, best: Approved? = none
   loop {
     {
-      approved = plan_with(job, gain_search.choose(job, ramp, margin).settings)
+      gains = gain_search.choose(job, ramp, margin).settings.gains
+      approved = plan_with(job, Settings { gains, ramp, margin })
       to_beat = best.map(earlier => earlier.plan.seconds()) else F64.infinity()
       seconds = approved.plan.seconds()
       if seconds < to_beat { best = approved }
