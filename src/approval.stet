@@ -2,7 +2,7 @@
 import json { Json }
 import ./control { Gains }
 import ./job { Frame, Job, Ramp, Splice }
-import ./plan { Flaw, Segment, covers_once, is_at_rollers, spares_weak_splices }
+import ./plan { Flaw, Segment, covers_once, is_at_rollers, moves_smoothly, spares_weak_splices }
 import ./rig { Setup }
 import ./trial { Outcome, Trial }
 import ./watch { Margin }
@@ -26,6 +26,8 @@ pub type Approved {
 }
   claim covers_once(@plan.segments, @job.frames)
   claim spares_weak_splices(@job, @plan.segments)
+  claim moves_smoothly(@plan.segments, @job.scanner.max_fps, @plan.ramp_fps_per_s)
+  claim @plan.ramp_fps_per_s <= @job.scanner.max_ramp_fps_per_s
 
 // Fails with a Flaw in the plan itself, or with a Fault that the simulation found.
 pub fn approve(job: Job, proposed: Plan, margin: Margin) -> Approved {

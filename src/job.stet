@@ -141,6 +141,16 @@ pub JobError is Shown {
 
 // The splices may be logged in any order. The job has them in the order that they're scanned.
 pub fn Job.new(take film: Film, take scanner: Scanner) -> Job {
+  // Nothing that was entered is lost or changed.
+  claim if succeeds {
+    identical(result.scanner, old scanner)
+      and identical(result.film, Film { ..old film, splices: result.film.splices })
+      and result.film.splices.size == (old film).splices.size
+      and every logged in (old film).splices {
+        any kept in result.film.splices { identical(kept, logged) }
+      }
+  }
+
   pitch = F64(film.gauge.pitch_um) * 10.0 * (100.0 - film.shrinkage_percent)
   pitch_nm = pitch.round().to_int() else panic("the gauge and the shrinkage have ranges")
   frames = match film.length {

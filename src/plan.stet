@@ -77,10 +77,32 @@ pub fn check_coverage(segments: [Segment], frames: FrameCount) {
   if covered < frames { fail Flaw.missed(covered + 1) }
 }
 
+// At a steady acceleration, the square of the speed changes by twice that in each frame.
+spec fn is_within_reach(segment: Segment, max_fps: Int, ramp: Int) -> Bool {
+  (from, to) = (segment.from_fps, segment.to_fps)
+  most = 2 * ramp * (segment.last_frame - segment.first_frame + 1)
+  from + to > 0 and from <= max_fps and to <= max_fps and -most <= to * to - from * from <= most
+}
+
+spec fn fps_after(segments: [Segment]) -> Int {
+  if segments.last() is some(last) { last.to_fps } else { 0 }
+}
+
 // The film starts and ends at rest, and in between does only what the scanner can.
+pub spec fn moves_smoothly(segments: [Segment], max_fps: Int, ramp: Int) -> Bool {
+  fps_after(segments) == 0 and every at, segment in segments {
+    segment.from_fps == (if at == 0 { 0 } else { segments[at - 1].to_fps })
+      and is_within_reach(segment, max_fps, ramp)
+  }
+}
+
 pub fn check_motion(segments: [Segment], max_fps: Fps, ramp: Ramp) {
+  claim succeeds == moves_smoothly(segments, max_fps, ramp)
+
   var speed: Fps = 0
-  for segment in segments {
+  for at, segment in segments {
+    invariant speed == fps_after(segments[..at])
+
     frame = segment.first_frame
     if segment.from_fps != speed { fail Flaw.jumps(frame) }
     if segment.top_fps() == 0 { fail Flaw.stalls(frame) }

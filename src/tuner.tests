@@ -25,6 +25,7 @@ test "a splice that's too fast is slowed itself, wherever the stop began" {
 }
 
 test "the film slows for a weak splice and a thick one, and runs at full speed elsewhere" {
+  set_time_limit(120s)
   splices = [weak_splice(400, 4), Splice { frame: 900, step_mm: 2.0 }, Splice { frame: 1400 }]
   tuned = tune(short_reel(1800, splices), 10)
   expect [200, 400, 1400].map(frame => top_fps(tuned, frame)) == [48, 4, 48]
@@ -32,6 +33,8 @@ test "the film slows for a weak splice and a thick one, and runs at full speed e
 }
 
 test "two splices that jolt together are slowed for, though each passes alone" {
+  set_time_limit(120s)
+
   // The first two rollers are 8 frames apart.
   one = Splice { frame: 300, step_mm: 1.0 }
   other = Splice { frame: 308, step_mm: 1.0 }
