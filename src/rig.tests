@@ -53,6 +53,28 @@ test "a weak splice lowers the limit of each span in turn" {
   ]
 }
 
+// The first roller begins 230 mm from the supply reel, and the last ends at 870 mm.
+test "each weak splice's speed is watched from the first roller to the last, and nowhere else" {
+  (first_fps, second_fps) = each((4, 9), (9, 4))
+  reel = short_reel(300, [weak_splice(100, first_fps), weak_splice(110, second_fps)])
+  setup = Setup(reel, reel.film.splices)
+  for gate_mm in 1200..2400 by 3 {
+    var rig = Rig(setup, F64(gate_mm) / 1000.0)
+    for edit roller in rig.rollers { roller.speed = 0.2 }
+    rig.feel_path(setup)
+
+    at_rollers = [(100, first_fps), (110, second_fps)].filter(((frame, _)) => {
+      230.0 < 700.0 + F64(gate_mm) - F64(frame - 1) * 18.734 < 870.0
+    })
+
+    slowest = at_rollers.min_by(((_, fps)) => fps)
+    expect rig.worst_excess?.splice_frame == slowest?.0
+    if slowest is some((_, fps)) and rig.worst_excess is some(excess) {
+      expect excess.speed.is_near(0.2 - F64(fps) * 0.018734, 1e-9)
+    }
+  }
+}
+
 test "the step is short enough for any film, roller and arm" (
   film: Film,
   roller: job.Roller,

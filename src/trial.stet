@@ -137,6 +137,7 @@ fn Run.stop(edit self, trial: Trial) {
 
 // Speeds up at the ramp until the plan's speed is reached, from wherever the film came to rest.
 fn Run.restart(edit self, trial: Trial) {
+  claim never uses Run.tick except [Run.follow]  // So the film is held to the plan again.
   claim if succeeds { Watch.step never failed }
 
   @move_to(trial, max(@position, @true_position(trial)))

@@ -85,12 +85,39 @@ test "the restart after a stop is tested" {
   expect trial.run([150.0]) fails Fault { phase: :restarting, frame: 151, .. }
 }
 
+fn Trial.at_rest(self) -> Run {
+  Run { rig: Rig(@setup, 0.0), controller: Controller(), watch: Watch(@setup, 0) }
+}
+
+test "the film may be 25 mm ahead of the plan or behind it, and no more" {
+  setup = Setup(short_reel(300), [])
+  course = segments([(1, 150, 0, 20), (151, 300, 20, 0)])
+  trial = Trial { setup, gains: fair_gains, ramp: 16, margin: 0, segments: course }
+  side = each(-1.0, 1.0)
+  var near = Run { ..trial.at_rest(), rig: Rig(setup, side * 0.024) }
+  near.follow(trial)
+  var far = Run { ..trial.at_rest(), rig: Rig(setup, side * 0.026) }
+  expect far.follow(trial) fails :drifted
+}
+
+// The plan is at rest 0.2 s after the stop begins, and the stop would take 2 s.
+test "a stop never commands a higher speed than the plan" {
+  sample = short_reel(300)
+  setup = Setup(Job(sample.film, Scanner { ..sample.scanner, emergency_stop_s: 2.0 }), [])
+  course = segments([(1, 9, 0, 10), (10, 10, 10, 0)])
+  trial = Trial { setup, gains: fair_gains, ramp: 50, margin: 0, segments: course }
+  var run = trial.at_rest()
+  while run.position < 9.0 { run.follow(trial) }
+  run.stop(trial)
+  expect run.true_position(trial).is_near(10.0, 0.05)
+}
+
 test "the film takes the time that the plan says, and ends on its last frame" {
   reel = short_reel(300)
   setup = Setup(reel, [])
   course = segments([(1, 50, 0, 20), (51, 200, 20, 20), (201, 250, 20, 10), (251, 300, 10, 0)])
   trial = Trial { setup, gains: fair_gains, ramp: 4, margin: 0, segments: course }
-  var run = Run { rig: Rig(setup, 0.0), controller: Controller(), watch: Watch(setup, 0) }
+  var run = trial.at_rest()
   var ticks = 0
   while not run.is_finished(trial) {
     run.follow(trial)

@@ -59,6 +59,53 @@ test "a margin is kept clear of the limit" {
   expect push(with_spring(2000.0), 3.0, -3.0, margin: 10) fails :nearly_slack(_)
 }
 
+// Steps until the watch refuses, and gives the harm and the rig as it was then.
+fn push_until_harm(reel: Job, supply: F64, takeup: F64, margin: Margin) -> (Harm, Rig) {
+  setup = Setup(reel, reel.film.splices)
+  var rig = Rig(setup, 50.0 * reel.pitch()), watch = Watch(setup, margin)
+  for _ in 0..100_000 {
+    watch.step(
+      edit rig,
+      setup,
+      (supply - 1.8) * rig.supply.radius,
+      (takeup + 1.8) * 0.0504,
+    ) catch harm {
+      return (harm, rig)
+    }
+  }
+
+  panic("nothing came to harm")
+}
+
+test "the arm is stopped at its travel, less the margin" {
+  (margin, room) = each((0, 0.030), (20, 0.024))
+  force = each(-1.0, 1.0)
+  (harm, rig) = push_until_harm(with_spring(5.0), force, -force, margin)
+  expect harm == :arm_at_end and room < rig.arm.abs() < room + 0.0001
+}
+
+test "each motor is stopped at its own top speed, less the margin" {
+  (margin, rpm) = each((0, 60.0), (20, 48.0))
+  side = each(Side.all)
+  sample = short_reel(300)
+  var scanner = copy sample.scanner
+  if side == :supply { scanner.supply.max_rpm = 60.0 } else { scanner.takeup.max_rpm = 60.0 }
+
+  (harm, rig) = push_until_harm(Job(sample.film, scanner), 0.9, 0.9, margin)
+  spin = if side == :supply { rig.supply.spin } else { rig.takeup.spin }
+  expect harm == :overspeed(side) and (spin * 30.0 / 3.14159265).is_near(rpm, 0.05)
+}
+
+// The splice is between the first two rollers as the film sets off.
+test "a weak splice is stopped at half a frame a second too fast, less the margin" {
+  (margin, tolerance) = each((0, 0.5), (20, 0.4))
+  reel = short_reel(300, [weak_splice(72, 2)])
+  (harm, rig) = push_until_harm(reel, 0.3, 0.3, margin)
+  excess = rig.worst_excess else panic("the splice is at the rollers")
+  expect harm == :fast_at_splice(72)
+  expect tolerance < excess.speed / reel.pitch() < tolerance + 0.001
+}
+
 test "a tension that isn't a number is refused" {
   expect push(short_reel(300), F64.nan(), 0.0) fails :slack(_)
 }
