@@ -121,3 +121,7 @@ test "a plan that only goes slack in a stop is rejected" {
   reel = Job(sample.film, Scanner { ..sample.scanner, arm })
   expect approve(reel, steady_plan(), 0) fails Fault { harm: :slack(_), phase: :stopping, .. }
 }
+
+test "any plan reads back exactly as it was saved" (saved: Plan) {
+  expect json.decode_strict<Plan>(json.pretty(json.encode(saved))) == saved
+}

@@ -12,6 +12,20 @@ test "shrinkage shortens each frame, so the same length holds more of them" {
   expect parse(newsreel_json.replace(`percent": 1.4`, `percent": 0`)).frames == 15_790
 }
 
+test "each gauge has its usual number of frames to the foot" {
+  (gauge, frames) = each(
+    ("8mm", 80.0),
+    ("super8", 72.0),
+    ("9.5mm", 40.4),
+    ("16mm", 40.0),
+    ("35mm", 16.0),
+    ("70mm", 12.8),
+  )
+  source = newsreel_json.replace("35mm", gauge).replace(`percent": 1.4`, `percent": 0`)
+  reel = parse(source.replace(`"metres": 300`, `"frames": 15000`))
+  expect (0.3048 / reel.pitch()).is_near(frames, 0.05)
+}
+
 test "a length that's a whole number of frames isn't rounded up" {
   expect parse(newsreel_json.replace(`"metres": 300`, `"metres": 281.01`)).frames == 15_000
   expect parse(newsreel_json.replace(`"metres": 300`, `"frames": 15000`)).frames == 15_000
@@ -32,6 +46,7 @@ test "mistakes are reported" {
   expect complaint("2210", "5400") == "the splice at frame 5400 is logged twice"
   expect complaint(`"metres": 300`, `"metres": 0.01`).contains("between 2 and 1000000 frames")
   expect complaint(`"weak"`, `"week"`).contains("week isn't allowed here")
+  expect complaint(`"splices"`, `"splices": [], "splices"`).contains("appears twice")
   expect complaint("15000", "15").contains("film.stiffness_n")
   expect complaint("15000", `"NaN"`).contains("must be a finite number")
   expect complaint("35mm", "34mm").contains("must be 8mm, super8")

@@ -94,6 +94,18 @@ test "the plan that tune saves is the one that it tested" with scenarios {
   })
 }
 
+// The splice bears 2 N, and the arm alone pulls with 1.8.
+test "the margin is the one that's asked for, or else 10 for tune and 0 for check" with scenarios {
+  set_time_limit(120s)
+  with_tool(() => {
+    write_file("tight", short_job().replace("2.6", "2.0"))
+    expect run_command("tune tight").stderr.contains("too near its limit of 2 N")
+    expect run_command("tune tight --margin 0").exit_code == 0
+    expect run_command("check tight plan").exit_code == 0
+    expect run_command("check tight plan --margin 4").stderr.contains("too near its limit of 2 N")
+  })
+}
+
 test "tune saves nothing when there's no safe plan" with scenarios {
   with_tool(() => {
     write_file("frail", short_job().replace("2.6", "1.7"))
@@ -121,6 +133,9 @@ test "a mistake in the input is exit code 2" with scenarios {
     write_file("backward", careful_plan.replace(": 201", ": 301"))
     expect run_command("check job backward")
       == refusal(2, `in the plan: "segments[4]": ends before it begins`)
+    write_file("extra", careful_plan.replace(`"arm_p": 5`, `"arm_p": 5, "arm_i": 2`))
+    expect run_command("check job extra")
+      == refusal(2, `in the plan: "gains": line 2: arm_i isn't allowed here. Did you mean arm_p?`)
     expect run_command("check job").exit_code == 2
     expect run_command("--help").stdout.contains("usage")
   })
