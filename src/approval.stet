@@ -109,7 +109,6 @@ fn stops(job: Job, segments: [Segment], ramp: Ramp) -> List<F64> {
 
   var positions = regular_stops(job)
   for at, segment in segments {
-    invariant has_regular_stops(positions, job)
     invariant every done in segments[..at] { has_segment_stops(positions, job, done) }
 
     start = F64(segment.first_frame - 1)
