@@ -3,6 +3,7 @@
 ## Open questions about the spec
 - **Which controller does the scanner have?** The spec names none. We assume a speed loop on each reel, with the spring arm trimming the supply reel's speed, and no capstan. The gains mean nothing to a scanner with another control law.
 - **What is an emergency stop?** We assume that the motors keep their power and brake the film. A power cut isn't simulated.
+- **Is it enough to test stops at chosen places?** The spec only speaks of the tested stops. One between them can be a little worse. `tune` leaves a margin for that, and `check` leaves none unless it's asked to.
 - **How slow is slow enough for a weak splice?** The technician gives each weak splice a top speed and a tension limit of its own.
 
 ## Rules that must always hold
@@ -18,7 +19,7 @@
 - A plan is also rejected if the arm reaches the end of its travel, or a motor passes its top speed.
 - It's rejected if the film is ever more than 25 mm from where the plan has it, except during a stop.
 - It's rejected if a stop carries the film more than twice as far as it was told to go, plus those 25 mm.
-- It's rejected if a weak splice really crosses the rollers more than 0.5 fps above its own top speed.
+- It's rejected if a weak splice really crosses the rollers more than 0.5 fps above its own top speed, in the run or in a tested stop or restart.
 - The stretch that has to be slow for a weak splice is widened at each end by the arm's travel and those 25 mm. `tune` goes further, and is slow from half a second before the splice leaves the supply reel until it's on the take-up reel.
 - The margin applies to the tension limits, the arm's travel, the motors' speeds and a weak splice's 0.5 fps. It also keeps each span above that percentage of the arm's tension.
 - Speeds are whole frames a second. A plan starts and ends at rest, lists its segments in order, never jumps in speed, and changes speed steadily in time within a segment, no faster than its ramp.

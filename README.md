@@ -34,7 +34,8 @@ The exit code is 0 if a plan is accepted, and 1 if it's rejected or none is foun
 and the frame. It's 2 for a mistake in the input, and 3 if the output couldn't be written.
 
 Tuning takes a few seconds for a usual reel, and about a minute for a million frames. Very light
-rollers on short spans need shorter steps, and can take many times longer.
+rollers on short spans need shorter steps, and can take many times longer. So can a weak splice that's
+allowed a high speed on a scanner with a very gentle ramp, since it needs thousands of long restarts.
 
 ## The job file
 
@@ -86,21 +87,42 @@ roller until it has left the last. [NOTES.md](NOTES.md) lists everything that ge
 
 ## What's proved, and what isn't
 
-Proved:
-- An accepted plan covers every frame exactly once.
-- Every segment of an accepted plan that runs while a weak splice is from the first roller to the
-  last, by the plan's own frame count, is within that splice's speed from end to end. So the slowing
-  is over by then.
-- A plan is only accepted if a simulation of its own gains, ramp and speeds, on that job, passed.
+Proved of every plan that's accepted:
+- It covers every frame exactly once.
+- It starts and ends at rest, never jumps in speed, and keeps to the scanner's top speed and ramp.
+- Every segment that runs while a weak splice is from the first roller to the last, by the plan's own
+  frame count, is within that splice's speed from end to end. So the slowing is over by then.
+- A simulation of its own gains, ramp and speeds ran to the last frame and passed. It had that job,
+  every splice that was logged, and the margin that the search or the check was given.
+- In that simulation, a stop and a restart passed every 100 frames, at the start and in the middle
+  of each segment, and at each frame in which a weak splice is at the rollers. So did the ones that
+  were chosen for each splice's spans and rollers. Each began in the control period in which the run
+  got to its place. The film is at rest at its two ends, so no stop is tried there.
 
-Checked at every step of that simulation: no span is slack or over its limit. It's proved that this
-check lets no such step through, and that neither the run nor a stop passes once a step has failed.
+Checked at every step of that simulation: no span is slack or over its limit. It's proved that neither
+the run nor a stop passes once a step has failed, and that a step only passes if each span's tension
+is above 0 and at most:
+- the film's limit,
+- the span's own, and
+- that of each weak splice which the simulation has between the reels, and in that span or on a
+  roller beside it.
+
+The proofs say nothing of whether the simulated tensions and places are the real film's, or of a stop
+that wasn't tried.
 
 Only tested:
-- The physics, against hand arithmetic and a separate plain model, and which limit applies to a span
-  as a weak splice moves through.
-- Where stops are tested, and that the margin covers stops between those places.
-- The other reasons for rejecting a plan, reading the files, and printing and saving the plan.
-- That the search finds a plan. It may miss a quicker one, or fail where a safe one exists.
+- The physics, against hand arithmetic and a separate plain model. The controller's equations, and
+  the speeds that are commanded in a run, a stop and a restart.
+- Where the stops for each splice's spans and rollers lie, and a weak splice's further stops between
+  frames and ahead of the rollers.
+- That `tune`'s plans also pass stops between the tested places, for tension and for a weak splice's
+  speed. That's tried on two films, and isn't guaranteed. A plan that `check` accepts with no margin
+  has nothing to spare for those stops. A restart is watched until half a second after it's back up
+  to speed.
+- The other checks in the simulation: a weak splice's real speed, the arm's travel, the motors'
+  speeds, the drift and the stopping distance. Also how the margin narrows each limit.
+- Reading the options and the files, and printing and saving the plan.
+- That a safe plan is accepted, and that the search finds one. It may miss a quicker one, or fail
+  where a safe one exists.
 
 slow/largest.sh runs the longest film through the built program, which `PROGRAM` names.
