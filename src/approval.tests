@@ -125,3 +125,25 @@ test "a plan that only goes slack in a stop is rejected" {
 test "any plan reads back exactly as it was saved" (saved: Plan) {
   expect json.decode_strict<Plan>(json.pretty(json.encode(saved))) == saved
 }
+
+// With these soft gains, each harm comes more than half a second after the film is back at the
+// plan's speed.
+test "a restart that goes over the limit late is rejected" {
+  sample = short_reel(300)
+  arm = job.Arm { ..sample.scanner.arm, spring_n_per_m: 100.0 }
+  scanner = Scanner { ..sample.scanner, arm, emergency_stop_s: 1.0 }
+  reel = Job(Film { ..sample.film, max_tension_n: 2.4 }, scanner)
+  gains = Gains { supply_p: 1.8, supply_i: 16.8, takeup_p: 80.0, takeup_i: 25.0, arm_p: 7.5 }
+  proposed = Plan { ..plan_of([(1, 18, 0, 24), (19, 282, 24, 24), (283, 300, 24, 0)]), gains }
+  expect approve(reel, proposed, 0) fails Fault { harm: :over_limit(1, _), .. }
+}
+
+test "so is one that rushes a weak splice late" {
+  gains = Gains { ..fair_gains, supply_p: 6.0, supply_i: 5.0, arm_p: 1.0 }
+  proposed = Plan { ..plan_of([(1, 1, 0, 4), (2, 119, 4, 4), (120, 120, 4, 0)]), gains }
+  expect approve(short_reel(120, [weak_splice(60, 4)]), proposed, 0) fails Fault {
+    harm: :fast_at_splice(60),
+    phase: :restarting,
+    ..,
+  }
+}
