@@ -127,3 +127,52 @@ test "the film takes the time that the plan says, and ends on its last frame" {
   expect (F64(ticks) / 1000.0).is_near(course.sum(segment => segment.seconds()), 0.02)
   expect run.true_position(trial).is_near(300.0, 0.05)
 }
+
+type Damper = Int where 3 <= it <= 100
+type Spring = Int where 8 <= it <= 300
+type ArmTenths = Int where 0 <= it <= 20
+
+// Carries on for 15 s from where the program stopped looking, and expects nothing new.
+fn expect_worst_seen(trial: Trial, seen: Extremes, take run: Run, max_fps: F64) {
+  for _ in 0..15_000 { run.tick(trial, max_fps) }
+  later = run.watch.extremes
+  expect later.arm <= 1.05 * seen.arm + 0.0002
+  for at, span in later.spans {
+    expect seen.spans[at].lowest - 0.02 <= span.lowest
+    expect span.highest <= seen.spans[at].highest + 0.02
+  }
+}
+
+// There's no dry friction here, since it can hold a reel still for any length of time.
+test "whatever the gains, a stop, a restart and the film's end are watched through their worst" (
+  supply: (Damper, Spring),
+  takeup: (Damper, Spring),
+  arm: ArmTenths,
+) {
+  sample = short_reel(100)
+  var scanner = copy sample.scanner
+  scanner.supply.friction_nm = 0.0
+  scanner.takeup.friction_nm = 0.0
+  for edit roller in scanner.rollers { roller.drag_n = 0.0 }
+  setup = Setup(Job(job.Film { ..sample.film, stiffness_n: 2000.0 }, scanner), [])
+  gains = Gains {
+    supply_p: F64(supply.0),
+    supply_i: F64(supply.1),
+    takeup_p: F64(takeup.0),
+    takeup_i: F64(takeup.1),
+    arm_p: F64(arm) / 10.0,
+  }
+
+  course = segments([(1, 1, 0, 2), (2, 99, 2, 2), (100, 100, 2, 0)])
+  trial = Trial { setup, gains, ramp: 16, margin: 0, segments: course }
+  (running, branches) = trial.run_through([30.0, 100.0])
+  expect_worst_seen(trial, running, branches[1], 0.0)
+
+  var run = Run { ..branches[0], watch: Watch(setup, 0) }
+  run.stop(trial)
+  expect_worst_seen(trial, run.watch.extremes, run, 0.0)
+
+  run.watch = Watch(setup, 0)
+  run.restart(trial)
+  expect_worst_seen(trial, run.watch.extremes, run, 2.0)
+}
