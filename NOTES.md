@@ -24,6 +24,7 @@
 - The margin applies to the tension limits, the arm's travel, the motors' speeds and a weak splice's 0.5 fps. It also keeps each span above that percentage of the arm's tension.
 - Speeds are whole frames a second. A plan starts and ends at rest, lists its segments in order, never jumps in speed, and changes speed steadily in time within a segment, no faster than its ramp.
 - An emergency stop never commands a higher speed than the plan would have. The restart speeds up at the plan's ramp.
+- After a stop, a restart and the last frame, the film is watched until the slower reel should have settled. That's 12 × the mass that it drives ÷ its `_p` gain, but at least half a second and at most a minute. The restart begins at twice the stop's time plus that.
 - The film starts with frame 1 at the gate. Its leader and trailer are taken to be as stiff and strong as the film, and aren't counted in the packs.
 - A length in metres is rounded up to whole frames. A film has 2 to 1,000,000 frames.
 - Splices may be logged in any order, but not twice or beyond the last frame. `splices` has to be there, even if it's empty.

@@ -117,8 +117,9 @@ Only tested:
   frames and ahead of the rollers.
 - That `tune`'s plans also pass stops between the tested places, for tension and for a weak splice's
   speed. That's tried on two films, and isn't guaranteed. A plan that `check` accepts with no margin
-  has nothing to spare for those stops. A restart is watched until half a second after it's back up
-  to speed.
+  has nothing to spare for those stops.
+- That a stop, a restart and the film's end are watched for long enough to see their worst swing.
+  A slow creep after that isn't followed.
 - The other checks in the simulation: a weak splice's real speed, the arm's travel, the motors'
   speeds, the drift and the stopping distance. Also how the margin narrows each limit.
 - Reading the options and the files, and printing and saving the plan.

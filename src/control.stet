@@ -52,3 +52,11 @@ pub fn Controller.torques(
     @takeup.torque(rig.takeup, speed, tension, gains.takeup_p, gains.takeup_i, setup.period),
   )
 }
+
+// How long the slower reel takes to stop swinging about a new speed, in seconds. A speed loop damps
+// its load like a dashpot of `p`, so a swing dies away in 2 m / p, and this is six times that. It's
+// infinite if a reel has no such gain.
+pub fn Gains.settling_time(self, rig: Rig) -> F64 {
+  rollers = rig.rollers_mass()
+  12.0 * max((rig.supply.mass() + rollers) / @supply_p, (rig.takeup.mass() + rollers) / @takeup_p)
+}

@@ -90,6 +90,9 @@ pub fn Reel.set_wound(edit self, wound: F64) {
 
 pub fn Reel.speed(self) -> F64 { @spin * @radius }
 
+// The mass that the film feels when it pulls on this reel.
+pub fn Reel.mass(self) -> F64 { @inertia / (@radius * @radius) }
+
 // The film that has really passed.
 pub fn Reel.film_passed(self) -> F64 { @travel + @runout * @sine }
 

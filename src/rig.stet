@@ -198,6 +198,9 @@ pub fn Rig.new(setup: Setup, start: F64) -> Rig {
 // The place in the gate, by the take-up reel's encoder.
 pub fn Rig.position(self) -> F64 { @start + @takeup.travel }
 
+// The mass that the film feels when it turns every roller.
+pub fn Rig.rollers_mass(self) -> F64 { @rollers.sum(roller => roller.mass) }
+
 // The packs change so slowly that once a control period is enough.
 pub fn Rig.update_packs(edit self, setup: Setup) {
   wound = wound_on_takeup(setup.job, @position())

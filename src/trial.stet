@@ -6,8 +6,10 @@ import ./plan { Segment, max_drift_mm }
 import ./rig { Rig, Setup }
 import ./watch { Extremes, Harm, Margin, Watch }
 
-// How long the film is still watched after it should have settled, in seconds.
-const linger = 0.5
+// The least and the most time that the film is still watched after its commanded speed has stopped
+// changing, in seconds.
+const min_linger = 0.5
+const max_linger = 60.0
 
 pub data Trial {
   setup: read Setup,
@@ -119,6 +121,11 @@ fn Run.follow_for(edit self, trial: Trial, seconds: F64) {
   }
 }
 
+// Soft gains do their worst long after the speed that's asked for has stopped changing.
+fn Run.linger(self, trial: Trial) -> F64 {
+  trial.gains.settling_time(@rig).clamp(min_linger, max_linger)
+}
+
 // The speed that's asked for falls to nothing in the scanner's stop time. The film may run on twice
 // as far as that would take it, and no further.
 fn Run.stop(edit self, trial: Trial) {
@@ -127,8 +134,9 @@ fn Run.stop(edit self, trial: Trial) {
   stop_time = trial.setup.job.scanner.emergency_stop_s
   from_fps = @fps
   furthest = @position + from_fps * stop_time + max_drift(trial)
+  seconds = 2.0 * stop_time + @linger(trial)
   var elapsed = 0.0
-  while elapsed < 2.0 * stop_time + linger {
+  while elapsed < seconds {
     elapsed += trial.setup.period
     @tick(trial, max_fps: from_fps * max(0.0, 1.0 - elapsed / stop_time))
     if @true_position(trial) > furthest { fail Harm.overran }
@@ -147,7 +155,7 @@ fn Run.restart(edit self, trial: Trial) {
     @follow(trial, max_fps: fps)
   }
 
-  @follow_for(trial, linger)
+  @follow_for(trial, @linger(trial))
 }
 
 fn Trial.test_stop(self, branch: Run) -> Extremes {
@@ -207,7 +215,7 @@ fn Trial.run_through(self, stops: [F64]) -> (Extremes, List<Run>) {
     }
 
     while not run.is_finished(self) { run.follow(self) }
-    run.follow_for(self, linger)
+    run.follow_for(self, run.linger(self))
   } catch harm {
     fail Fault { harm, phase: :running, frame: run.frame(self) }
   }
