@@ -147,3 +147,13 @@ test "so is one that rushes a weak splice late" {
     ..,
   }
 }
+
+// The splice starts to climb this roller 170 mm from the supply reel, which is in frame 71.
+test "slowing has to end before a weak splice touches a large first roller" {
+  sample = short_reel(300, [weak_splice(100, 4)])
+  var scanner = copy sample.scanner
+  scanner.rollers[0] = job.Roller { diameter_mm: 160.0, inertia_g_cm2: 2000.0, drag_n: 0.03 }
+  scanner.arm.travel_mm = 20
+  proposed = plan_of([(1, 2, 0, 5), (3, 72, 5, 4), (73, 290, 4, 4), (291, 300, 4, 0)])
+  expect approve(Job(sample.film, scanner), proposed, 0) fails Flaw.fast_at_splice(100)
+}
