@@ -79,6 +79,13 @@ pub data Roller {
   drag_n: F64 where 0.0 <= it <= 10.0,
 }
 
+// A splice is on a roller for this far on each side of it. It's rounded up.
+pub fn Roller.radius_mm(self) -> Int {
+  claim F64(result) >= @diameter_mm / 2.0
+
+  (@diameter_mm / 2.0).ceil().to_int() else panic("a diameter has a range")
+}
+
 // The film turns 180 degrees around the arm's roller. Mass, spring and travel are measured there.
 pub data Arm {
   roller: Int,         // Counted from 1, at the supply reel.

@@ -156,11 +156,18 @@ pub fn frames_at_rollers(job: Job, splice: Frame) -> Zone {
   frames_across(job, splice, 1, job.scanner.rollers.size)
 }
 
-// The splice is somewhere from the first roller to the last.
+spec fn is_on_roller(job: Job, splice: Int, frame: Int, roller: Int) -> Bool {
+  middle_mm = job.scanner.spans[..roller + 1].sum(span => span.length_mm)
+  radius_mm = job.scanner.rollers[roller].radius_mm()
+  is_between(job, splice, frame, middle_mm - radius_mm, middle_mm + radius_mm)
+}
+
+// The splice is on some part of a roller, or between two.
 pub spec fn is_at_rollers(job: Job, splice: Int, frame: Int) -> Bool {
   spans = job.scanner.spans
   last_roller_mm = spans[..spans.size - 1].sum(span => span.length_mm)
   is_between(job, splice, frame, spans[0].length_mm, last_roller_mm)
+    or any roller in 0..job.scanner.rollers.size { is_on_roller(job, splice, frame, roller) }
 }
 
 spec fn is_slow_for(job: Job, segments: [Segment], splice: Int, max_fps: Int) -> Bool {
