@@ -20,7 +20,7 @@
 - It's rejected if the film is ever more than 25 mm from where the plan has it, except during a stop.
 - It's rejected if a stop carries the film more than twice as far as it was told to go, plus those 25 mm.
 - It's rejected if a weak splice really crosses the rollers more than 0.5 fps above its own top speed, in the run or in a tested stop or restart.
-- The stretch that has to be slow for a weak splice is widened at each end by the arm's travel and those 25 mm. `tune` goes further, and is slow from half a second before the splice leaves the supply reel until it's on the take-up reel.
+- A splice is on a roller within its radius of the end of a span. The stretch that has to be slow for a weak splice runs from where it first touches a roller until it has left them all, and is widened at each end by the arm's travel and those 25 mm. `tune` goes further, and is slow from half a second before the splice leaves the supply reel until it's on the take-up reel.
 - The margin applies to the tension limits, the arm's travel, the motors' speeds and a weak splice's 0.5 fps. It also keeps each span above that percentage of the arm's tension.
 - Speeds are whole frames a second. A plan starts and ends at rest, lists its segments in order, never jumps in speed, and changes speed steadily in time within a segment, no faster than its ramp.
 - An emergency stop never commands a higher speed than the plan would have. The restart speeds up at the plan's ramp.

@@ -11,7 +11,7 @@ fn steady_plan() -> Plan {
 }
 
 fn careful_plan() -> Plan {
-  plan_of([(1, 20, 0, 24), (21, 70, 24, 4), (71, 112, 4, 4), (113, 200, 4, 24), (201, 300, 24, 0)])
+  plan_of([(1, 20, 0, 24), (21, 69, 24, 4), (70, 113, 4, 4), (114, 200, 4, 24), (201, 300, 24, 0)])
 }
 
 test "stops are tested at intervals, in each segment and at each splice" {
@@ -23,17 +23,17 @@ test "stops are tested at intervals, in each segment and at each splice" {
   expect splice_stops(short_reel(300), 100)[1].is_near(99.0 - 25.09, 0.01)
 }
 
-// The splice is at the rollers in frames 71 to 112. A stop may take 15 frames, and the restart 1.
+// The splice is at the rollers in frames 70 to 113. A stop may take 15 frames, and the restart 1.
 test "a weak splice also gets a stop every half frame, from well ahead of the rollers" {
   reel = short_reel(300, [weak_splice(100, 4)])
-  halves = List.filled_by(116, half => 54.0 + F64(half) / 2.0)
+  halves = List.filled_by(120, half => 53.0 + F64(half) / 2.0)
   expect weak_splice_stops(reel, reel.film.splices[0], 16) == halves
 
   // Two others are among those: the regular one at 100, and the splice in the middle of span 4.
-  expect stops(reel, steady_plan().segments, 16).size == 7 + 5 + 4 + 116 - 2
+  expect stops(reel, steady_plan().segments, 16).size == 7 + 5 + 4 + 120 - 2
 
   // A restart to 4 fps at 1 fps/s takes 8 frames.
-  expect weak_splice_stops(reel, reel.film.splices[0], 1)[0] == 47.0
+  expect weak_splice_stops(reel, reel.film.splices[0], 1)[0] == 46.0
 }
 
 test "a small roller brings a weak splice's stops closer together" {
@@ -41,7 +41,7 @@ test "a small roller brings a weak splice's stops closer together" {
   var scanner = copy sample.scanner
   scanner.rollers[2].diameter_mm = 12.0
   positions = weak_splice_stops(Job(sample.film, scanner), sample.film.splices[0], 16)
-  expect positions[..6] == [54.0, 54.2, 54.4, 54.6, 54.8, 55.0]
+  expect positions[..6] == [53.0, 53.2, 53.4, 53.6, 53.8, 54.0]
 }
 
 // `steady` has to run frames 254 to 325 at 8 fps.

@@ -16,16 +16,16 @@ const careful_plan = `
     "ramp_fps_per_s": 16,
     "segments": [
       {"first_frame": 1, "last_frame": 20, "from_fps": 0, "to_fps": 24},
-      {"first_frame": 21, "last_frame": 70, "from_fps": 24, "to_fps": 4},
-      {"first_frame": 71, "last_frame": 112, "from_fps": 4, "to_fps": 4},
-      {"first_frame": 113, "last_frame": 200, "from_fps": 4, "to_fps": 24},
+      {"first_frame": 21, "last_frame": 69, "from_fps": 24, "to_fps": 4},
+      {"first_frame": 70, "last_frame": 113, "from_fps": 4, "to_fps": 4},
+      {"first_frame": 114, "last_frame": 200, "from_fps": 4, "to_fps": 24},
       {"first_frame": 201, "last_frame": 300, "from_fps": 24, "to_fps": 0}
     ]
   }
   `
 
 const careful_report = """
-  Accepted: 300 frames in 0:00:30, with 131 emergency stops tested.
+  Accepted: 300 frames in 0:00:31, with 135 emergency stops tested.
 
   Controller gains
   supply_p   80  N per m/s
@@ -38,9 +38,9 @@ const careful_report = """
   Speed plan
   first  last  fps
       1    20  0 to 24
-     21    70  24 to 4
-     71   112  4        weak splice at 100
-    113   200  4 to 24
+     21    69  24 to 4
+     70   113  4        weak splice at 100
+    114   200  4 to 24
     201   300  24 to 0
 
   Tension
@@ -76,7 +76,7 @@ test "check rejects an unsafe plan, and says why" with scenarios {
     write_file("gap", careful_plan.replace(": 201", ": 202"))
     expect run_command("check job gap")
       == refusal(1, "rejected: frame 201 is missing, or out of order")
-    write_file("late", careful_plan.replace(": 70", ": 79").replace(": 71", ": 80"))
+    write_file("late", careful_plan.replace(": 69", ": 79").replace(": 70", ": 80"))
     expect run_command("check job late")
       == refusal(1, "rejected: the weak splice at frame 100 meets the rollers too fast")
     write_file("frail", short_job().replace("2.6", "1.7"))

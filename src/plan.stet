@@ -1,5 +1,5 @@
 // A speed plan, and the rules about it that can be checked exactly, with no simulation.
-import ./job { Fps, Frame, FrameCount, Job, Ramp }
+import ./job { Fps, Frame, FrameCount, Job, Ramp, Scanner }
 
 // How far the film may be from where the plan thinks it is. The simulation holds it to this.
 pub const max_drift_mm = 25
@@ -141,11 +141,27 @@ fn frames_between(job: Job, splice: Frame, near_mm: Int, far_mm: Int) -> Zone {
   }
 }
 
-// The frames during which a splice may be from one point to another, wherever the arm is.
-pub fn frames_across(job: Job, splice: Frame, from_point: Int, to_point: Int) -> Zone {
+// The frames during which a splice may be between two places, wherever the arm is.
+fn frames_near(job: Job, splice: Frame, near_mm: Int, far_mm: Int) -> Zone {
   doubt_mm = job.scanner.arm.travel_mm + max_drift_mm
-  near_mm = job.scanner.point_mm(from_point) - doubt_mm
-  frames_between(job, splice, near_mm, job.scanner.point_mm(to_point) + doubt_mm)
+  frames_between(job, splice, near_mm - doubt_mm, far_mm + doubt_mm)
+}
+
+// Where a splice first touches a roller, and where it has left them all.
+fn rollers_extent_mm(scanner: Scanner) -> (Int, Int) {
+  claim result.0 <= scanner.point_mm(1) and scanner.point_mm(scanner.rollers.size) <= result.1
+  claim every at, roller in scanner.rollers {
+    result.0 <= scanner.point_mm(at + 1) - roller.radius_mm()
+      and scanner.point_mm(at + 1) + roller.radius_mm() <= result.1
+  }
+
+  var near_mm = scanner.point_mm(1), far_mm = scanner.point_mm(scanner.rollers.size)
+  for at, roller in scanner.rollers {
+    near_mm = min(near_mm, scanner.point_mm(at + 1) - roller.radius_mm())
+    far_mm = max(far_mm, scanner.point_mm(at + 1) + roller.radius_mm())
+  }
+
+  (near_mm, far_mm)
 }
 
 pub fn frames_at_rollers(job: Job, splice: Frame) -> Zone {
@@ -153,7 +169,15 @@ pub fn frames_at_rollers(job: Job, splice: Frame) -> Zone {
     if is_at_rollers(job, splice, frame) { result.first <= frame <= result.last }
   }
 
-  frames_across(job, splice, 1, job.scanner.rollers.size)
+  (near_mm, far_mm) = rollers_extent_mm(job.scanner)
+  frames_near(job, splice, near_mm, far_mm)
+}
+
+// From reel to reel, or further if a roller is nearer to a reel than its own radius.
+pub fn frames_on_path(job: Job, splice: Frame) -> Zone {
+  (near_mm, far_mm) = rollers_extent_mm(job.scanner)
+  takeup_mm = job.scanner.point_mm(job.scanner.spans.size)
+  frames_near(job, splice, min(0, near_mm), max(takeup_mm, far_mm))
 }
 
 spec fn is_on_roller(job: Job, splice: Int, frame: Int, roller: Int) -> Bool {

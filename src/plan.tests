@@ -25,14 +25,14 @@ test "a splice meets the rollers well before its frame reaches the gate" {
   // The rollers are 450 mm (24.02 frames) before the gate to 150 mm (8.01 frames) after it.
   expect frames_between(short_reel(200), 100, 250, 850) == Zone { first: 75, last: 108 }
 
-  // The arm's travel and the drift add 85 mm each way.
-  expect frames_at_rollers(short_reel(200), 100) == Zone { first: 71, last: 112 }
+  // A roller's radius, the arm's travel and the drift add 105 mm each way.
+  expect frames_at_rollers(short_reel(200), 100) == Zone { first: 70, last: 113 }
 }
 
 test "slowing has to end before a weak splice arrives, and last until it has gone" {
   reel = short_reel(200, [weak_splice(100, 4)])
-  check_weak_splices(reel, segments([(1, 70, 9, 4), (71, 112, 4, 4), (113, 200, 4, 9)]))
-  for (first, last, fps) in [(72, 112, 4), (71, 111, 4), (71, 112, 5)] {
+  check_weak_splices(reel, segments([(1, 69, 9, 4), (70, 113, 4, 4), (114, 200, 4, 9)]))
+  for (first, last, fps) in [(71, 113, 4), (70, 112, 4), (70, 113, 5)] {
     rows = [(1, first - 1, 9, fps), (first, last, fps, fps), (last + 1, 200, fps, 9)]
     expect check_weak_splices(reel, segments(rows)) fails :fast_at_splice(100)
   }

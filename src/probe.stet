@@ -3,7 +3,7 @@
 import ./approval
 import ./control { Gains }
 import ./job { Job, Ramp, RunningFps, Splice }
-import ./plan { Segment, Zone, frames_across, ramp_frames }
+import ./plan { Segment, Zone, frames_on_path, ramp_frames }
 import ./rig { Setup }
 import ./trial { Outcome, Trial }
 import ./watch { Margin }
@@ -26,7 +26,7 @@ pub fn Site.at(job: Job, position: Int) -> Site {
 pub fn Site.of_splice(job: Job, splice: Splice) -> Site {
   Site {
     setup: Setup(job, [splice]),
-    zone: frames_across(job, splice.frame, 0, job.scanner.spans.size),
+    zone: frames_on_path(job, splice.frame),
     stops: approval.splice_stops(job, splice.frame),
   }
 }

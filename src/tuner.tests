@@ -125,6 +125,16 @@ test "weak splices at the ends, side by side, and on the shortest film" {
   expect_rules_kept(reel, tune(reel, 10))
 }
 
+test "a roller that's wider than the spans beside it is slowed for too" {
+  sample = quick_reel(150, [Splice { ..weak_splice(80, 3), step_mm: 0.0 }])
+  var scanner = copy sample.scanner
+  (span, roller) = each((0, 0), (4, 3))
+  scanner.spans[span].length_mm = 60
+  scanner.rollers[roller] = job.Roller { diameter_mm: 300.0, inertia_g_cm2: 7000.0, drag_n: 0.03 }
+  settings = Settings { gains: samples.fair_gains, ramp: 16, margin: 10 }
+  expect top_fps(plan_with(Job(sample.film, scanner), settings), 80) == 3
+}
+
 test "any short film with a weak splice gets a plan that keeps the rules" (
   frames: ShortLength,
   place: Frame,
