@@ -157,3 +157,12 @@ test "slowing has to end before a weak splice touches a large first roller" {
   proposed = plan_of([(1, 2, 0, 5), (3, 72, 5, 4), (73, 290, 4, 4), (291, 300, 4, 0)])
   expect approve(Job(sample.film, scanner), proposed, 0) fails Flaw.fast_at_splice(100)
 }
+
+// The splice is still coming down off the roller, 30 mm in radius, as it gets to the take-up reel.
+test "a roller that's close to a reel doesn't make a splice harmful" {
+  sample = short_reel(300, [Splice { frame: 150, step_mm: 0.3 }])
+  var scanner = copy sample.scanner
+  scanner.spans[4].length_mm = 20
+  scanner.rollers[3] = job.Roller { diameter_mm: 60.0, inertia_g_cm2: 270.0, drag_n: 0.03 }
+  _ = approve(Job(sample.film, scanner), steady_plan(), 10)
+}
