@@ -175,3 +175,29 @@ test "the tensions match a plain model that takes much shorter steps" {
   expect peak.is_near(model_peak, 0.001)
   expect state[1] > 0.045 and peak > 2.05  // The splice has passed, and the tension has moved.
 }
+
+type ShortSpan = Int where 20 <= it <= 200
+type Diameter = Int where 5 <= it <= 300
+
+test "wherever the reels are, a splice crosses each roller as one whole, smooth bump" (
+  lengths: [ShortSpan; 3],
+  diameters: [Diameter; 2],
+) {
+  sample = short_reel(300, [Splice { frame: 101, step_mm: 0.4 }])
+  scanner = Scanner {
+    ..sample.scanner,
+    gate_mm: 0,
+    spans: lengths.map(length_mm => job.Span { length_mm, max_tension_n: none }),
+    rollers: diameters.map(mm => job.Roller { ..sample.scanner.rollers[0], diameter_mm: F64(mm) }),
+  }
+
+  setup = Setup(Job(sample.film, scanner), sample.film.splices)
+  for splice_mm in -200..600 {
+    rig = Rig(setup, 100.0 * sample.pitch() + F64(splice_mm) / 1000.0)
+    for at, diameter in diameters {
+      past_mm = splice_mm - lengths[..at + 1].sum()
+      bump = model_bump(0.025 + F64(past_mm) / 1000.0, F64(diameter) / 2000.0)
+      expect (2.0 * rig.points[at + 1].lift).is_near(bump, 1e-9)
+    }
+  }
+}
