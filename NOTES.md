@@ -15,7 +15,7 @@
 6. A mistake in my description of the film or the scanner is reported, and never guessed around.
 
 ## Other rules
-- A span's limit is the lowest of the film's, its own, and that of any weak splice in it or on a roller beside it. A splice that's wound on a reel isn't limited.
+- A span's limit is the lowest of the film's, its own, and that of any weak splice in it or on a roller beside it. A splice that's wound on a reel isn't limited, unless a roller is so close that the splice is on it too.
 - A plan is also rejected if the arm reaches the end of its travel, or a motor passes its top speed.
 - It's rejected if the film is ever more than 25 mm from where the plan has it, except during a stop.
 - It's rejected if a stop carries the film more than twice as far as it was told to go, plus those 25 mm.

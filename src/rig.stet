@@ -20,7 +20,8 @@ pub type Setup {
   pub readonly job: Job,
   pub readonly splices: List<Splice>,  // A probe has only some of the job's.
   joins: List<Join>,
-  pub readonly period: F64,  // Of the controller.
+  reach: F64 where 0.0 <= it <= 1.0,  // The largest roller's radius.
+  pub readonly period: F64,           // Of the controller.
   pub readonly steps_per_period: Int where it >= 1,
   step: F64,
 }
@@ -49,9 +50,12 @@ pub fn Setup.new(job: Job, splices: [Splice]) -> Setup {
     max_speed: splice.weak.map(weak => F64(weak.max_fps) * job.pitch()) else F64.infinity(),
   })
 
+  widest_mm =
+    job.scanner.rollers.map(roller => roller.diameter_mm).max() else panic("the arm has a roller")
+  reach = widest_mm / 2000.0
   period = job.scanner.control_period_ms / 1000.0
   steps = (period / stable_step(job)).ceil().to_int() else panic("a job's numbers have ranges")
-  Setup { job, splices, joins, period, steps_per_period: steps, step: period / F64(steps) }
+  Setup { job, splices, joins, reach, period, steps_per_period: steps, step: period / F64(steps) }
 }
 
 fn span_stiffness(job: Job, span: Int) -> F64 {
@@ -258,7 +262,7 @@ fn Rig.move_arm(edit self, arm: job.Arm, step: F64) {
   @arm += @arm_speed * step
 }
 
-// Applies the arm, and each splice that's between the reels.
+// Applies the arm, and each splice that's on the path.
 fn Rig.feel_path(edit self, setup: Setup) {
   claim every at, span in @spans { @allows(setup, at, span.limit) }
 
@@ -269,28 +273,30 @@ fn Rig.feel_path(edit self, setup: Setup) {
 
   @points[setup.job.scanner.arm.roller].lift = @arm
   @worst_excess = none
-  (first, end) = joins_between_reels(setup, @points, @joins_wound)
+  (first, end) = joins_on_path(setup, @points, @joins_wound)
   @joins_wound = first
   joins = setup.joins[first..end]
   for join in joins { @feel(setup.job, join) }
   for at, edit span in @spans { span.limit = span_limit(setup.job, @points, joins, at) }
 }
 
-// The range of joins that aren't wound on either reel. The search starts from `guess`.
-fn joins_between_reels(setup: Setup, points: [Point], guess: Size) -> (Size, Size) {
+// The range of joins that are between the reels, or so near that they may be on a roller. The
+// search starts from `guess`.
+fn joins_on_path(setup: Setup, points: [Point], guess: Size) -> (Size, Size) {
   claim every at, join in setup.joins {
     if is_between_reels(points, join.place) { result.0 <= at < result.1 }
   }
 
   joins = setup.joins
-  takeup_place = points[points.size - 1].place
+  takeup_place = points[points.size - 1].place - setup.reach
+  supply_place = points[0].place + setup.reach
 
   // The film can back up a little after a stop.
   var first = guess
   while first > 0 and joins[first - 1].place >= takeup_place { first -= 1 }
   while first < joins.size and joins[first].place < takeup_place { first += 1 }
   var end = first
-  while end < joins.size and joins[end].place <= points[0].place { end += 1 }
+  while end < joins.size and joins[end].place <= supply_place { end += 1 }
   (first, end)
 }
 
