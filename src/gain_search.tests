@@ -10,6 +10,20 @@ test "any film and motor have designs to try" (film: Film, drive: Drive, frames:
   expect designs(reel).all(gains => gains.supply_p > 0.0 and gains.supply_i > 0.0)
 }
 
+test "a huge flywheel on a tiny core, with the quickest motor, has designs to try" {
+  sample = short_reel(2)
+  supply = Drive {
+    ..sample.scanner.supply,
+    core_diameter_mm: 10.0,
+    inertia_kg_m2: 10.0,
+    lag_ms: 0.1,
+  }
+
+  scanner = Scanner { ..sample.scanner, supply, control_period_ms: 0.05 }
+  reel = Job(Film { ..sample.film, gauge: :standard_8 }, scanner)
+  expect designs(reel).size == 18
+}
+
 test "the chosen gains leave room for a scanner that responds twice or half as strongly" {
   chosen = choose(newsreel(), 16, 10).settings
   factor = each(0.5, 2.0)

@@ -55,6 +55,13 @@ test "mistakes are reported" {
   expect complaint(`{ "length_mm": 150 },`, "").contains("one more span than")
 }
 
+test "a path of hundreds of rollers and kilometres of film is refused" {
+  spans = `{"length_mm": 5000},`.repeat(720)
+  rollers = `{"diameter_mm": 40, "inertia_g_cm2": 120, "drag_n": 0},`.repeat(720)
+  source = newsreel_json.replace(`"spans": [`, `"spans": [` + spans)
+  expect parse(source.replace(`"rollers": [`, `"rollers": [` + rollers)) fails _
+}
+
 test "a damaged file is read or refused, without a crash" (position: u16, new_byte: u8?) {
   var source = copy newsreel_json.bytes
   at = Int(position) % source.size
