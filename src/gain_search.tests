@@ -24,6 +24,26 @@ test "a huge flywheel on a tiny core, with the quickest motor, has designs to tr
   expect designs(reel).size == 18
 }
 
+// A drawn job is hardly ever at several ends of its ranges at once.
+test "there are designs to try at every corner of the ranges that they depend on" {
+  sample = short_reel(2)
+  drive = Drive {
+    ..sample.scanner.supply,
+    core_diameter_mm: each(10.0, 1000.0),
+    inertia_kg_m2: each(0.00001, 10.0),
+    lag_ms: each(0.1, 200.0),
+  }
+
+  (gauge, thickness_mm, density_kg_m3) =
+    each((job.Gauge.standard_8, 0.03, 500.0), (job.Gauge.seventy, 0.5, 3000.0))
+  length = job.Length.frames(each(2, job.max_frames))
+  reel = Job(
+    Film { ..sample.film, gauge, thickness_mm, density_kg_m3, length },
+    Scanner { ..sample.scanner, supply: drive, takeup: drive, control_period_ms: each(0.05, 20.0) },
+  )
+  expect designs(reel).all(gains => gains.supply_i > 0.0 and gains.takeup_i > 0.0)
+}
+
 test "the chosen gains leave room for a scanner that responds twice or half as strongly" {
   chosen = choose(newsreel(), 16, 10).settings
   factor = each(0.5, 2.0)
