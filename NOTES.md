@@ -26,6 +26,6 @@
 - An emergency stop never commands a higher speed than the plan would have. The restart speeds up at the plan's ramp.
 - After a stop, a restart and the last frame, the film is watched until the slower reel should have settled. That's 12 × the mass that it drives ÷ its `_p` gain, but at least half a second and at most a minute. The restart begins at twice the stop's time plus that.
 - The film starts with frame 1 at the gate. Its leader and trailer are taken to be as stiff and strong as the film, and aren't counted in the packs.
-- A length in metres is rounded up to whole frames. A film has 2 to 1,000,000 frames.
+- A length in metres is rounded up to whole frames. A film has 2 to 1,000,000 frames, and a scanner has 1 to 500 rollers.
 - Splices may be logged in any order, but not twice or beyond the last frame. `splices` has to be there, even if it's empty.
 - If `tune` finds no plan, it leaves the `--out` file as it was. It never overwrites the job.

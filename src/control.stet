@@ -3,7 +3,8 @@
 import ./reel { Reel }
 import ./rig { Rig, Setup }
 
-pub type Gain = F64 where 0.0 <= it <= 1e12
+// The range has to hold the search's firmest gains for the heaviest reel and the quickest motor.
+pub type Gain = F64 where 0.0 <= it <= 1e15
 
 // The speed loops' gains give a force on the film, which the reel's radius turns into a torque.
 // That lets one set of gains serve from an empty reel to a full one.

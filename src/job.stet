@@ -6,6 +6,9 @@ import json { Json }
 
 pub const max_frames = 1_000_000
 
+// With more, a splice's way from reel to reel could be too long to probe.
+pub const max_rollers = 500
+
 // A film needs a frame to speed up in, and another to stop in.
 pub type FrameCount = Int where 2 <= it <= max_frames
 pub type Frame = Int where 1 <= it <= max_frames
@@ -109,6 +112,7 @@ pub data Scanner {
   arm: Arm,
 }
   where spans.size == rollers.size + 1, "needs one more span than it has rollers",
+    rollers.size <= max_rollers, "has more than 500 rollers",
     1 <= arm.roller <= rollers.size, "has no roller with the number in arm.roller",
     gate_mm <= spans.sum(span => span.length_mm), "has its gate_mm beyond the last span"
 

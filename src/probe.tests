@@ -1,3 +1,4 @@
+import ./job { Film, Scanner }
 import ./samples { fair_gains, newsreel, short_reel, weak_splice }
 import ./trial { Fault }
 
@@ -20,4 +21,19 @@ test "a thick splice has to run slower than a thin one" {
 test "a splice that can't bear the arm's tension has no safe speed" {
   site = Site.of_splice(short_reel(300), weak_splice(100, 4, max_tension_n: 1.7))
   expect site.top_speed(settings, 4) fails Fault { harm: :over_limit(1, _), frame: 62, .. }
+}
+
+// The film is too frail for the arm, so that the probe ends at its first step.
+test "the longest probe fits the longest path that a scanner can have" {
+  sample = short_reel(300, [Splice { frame: 150 }])
+  film = Film { ..sample.film, gauge: :standard_8, shrinkage_percent: 10.0, max_tension_n: 1.0 }
+  scanner = Scanner {
+    ..sample.scanner,
+    emergency_stop_s: 10.0,
+    spans: List.filled(job.max_rollers + 1, job.Span { length_mm: 5000, max_tension_n: none }),
+    rollers: List.filled(job.max_rollers, sample.scanner.rollers[0]),
+  }
+
+  site = Site.of_splice(Job(film, scanner), film.splices[0])
+  expect site.run(Settings { ..settings, ramp: 1 }, 240) fails Fault { harm: :over_limit(1, _), .. }
 }
