@@ -176,3 +176,15 @@ test "whatever the gains, a stop, a restart and the film's end are watched throu
   run.restart(trial)
   expect_worst_seen(trial, run.watch.extremes, run, 2.0)
 }
+
+// The last thousandth of a frame should take 3.5 s, and this allows 5.
+test "a very gentle slowing comes to an end" {
+  sample = short_reel(20_000)
+  setup = Setup(Job(sample.film, Scanner { ..sample.scanner, control_period_ms: 0.05 }), [])
+  course = segments([(1, 17_000, 0, 1), (17_001, 20_000, 1, 0)])
+  trial = Trial { setup, gains: fair_gains, ramp: 16, margin: 0, segments: course }
+  var run = trial.at_rest()
+  run.move_to(trial, 19_999.999)
+  for _ in 0..100_000 { run.tick(trial) }
+  expect run.is_finished(trial)
+}
