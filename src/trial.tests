@@ -188,3 +188,29 @@ test "a very gentle slowing comes to an end" {
   for _ in 0..100_000 { run.tick(trial) }
   expect run.is_finished(trial)
 }
+
+type Period = F64 where 0.05 <= it <= 20.0
+
+test "an unfinished plan moves on in every control period, however near it is to rest" (
+  frames: job.FrameCount,
+  fps: job.RunningFps,
+  control_period_ms: Period,
+) {
+  sample = short_reel(frames)
+  setup = Setup(Job(sample.film, Scanner { ..sample.scanner, control_period_ms }), [])
+
+  // The film comes to rest in the middle as well as at the end.
+  for (from_fps, to_fps) in [(0, fps), (fps, 0)] {
+    half = frames / 2
+    course = segments([(1, half, to_fps, from_fps), (half + 1, frames, from_fps, to_fps)])
+    trial = Trial { setup, gains: fair_gains, ramp: 16, margin: 0, segments: course }
+    for position in [0.0, just_below(half), F64(half), just_below(frames)] {
+      var run = trial.at_rest()
+      run.move_to(trial, position)
+      run.tick(trial)
+      expect run.position > position
+    }
+  }
+}
+
+fn just_below(frames: Int) -> F64 { F64.from_bits(F64(frames).bits() - 1) }
