@@ -11,6 +11,9 @@ import ./watch { Extremes, Harm, Margin, Watch }
 const min_linger = 0.5
 const max_linger = 60.0
 
+// Much slower than this, and a control period's travel could be lost in rounding the position.
+const least_fps = 0.00001
+
 pub data Trial {
   setup: read Setup,
   gains: Gains,
@@ -75,7 +78,7 @@ fn Run.planned_fps(self, trial: Trial) -> F64 {
   from = F64(segment.from_fps * segment.from_fps)
   to = F64(segment.to_fps * segment.to_fps)
   share = (@position - F64(segment.first_frame - 1)) / F64(segment.frame_count())
-  fps = (from + (to - from) * share).sqrt()
+  fps = max(least_fps, (from + (to - from) * share).sqrt())
 
   // From rest, a speed that depended on distance alone would never begin.
   if segment.from_fps > 0 { return fps }
