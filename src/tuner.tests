@@ -119,6 +119,23 @@ fn quick_reel(frames: Int, splices: [Splice]) -> Job {
   Job(Film { ..sample.film, stiffness_n: 2000.0 }, Scanner { ..sample.scanner, max_fps: 16 })
 }
 
+fn with_motors(sample: Job, supply: job.Drive, takeup: job.Drive) -> Job {
+  Job(sample.film, Scanner { ..sample.scanner, supply, takeup })
+}
+
+test "light reels on slow motors with stiff bearings get a plan" {
+  sample = quick_reel(30, [])
+  drive = job.Drive {
+    ..sample.scanner.supply,
+    inertia_kg_m2: 0.0005,
+    lag_ms: 40.0,
+    friction_nm: 0.01,
+  }
+
+  reel = with_motors(sample, drive, drive)
+  expect_rules_kept(reel, tune(reel, 10))
+}
+
 test "weak splices at the ends, side by side, and on the shortest film" {
   (frames, places) = each((2, [1, 2]), (150, [1, 150]), (150, [70, 71]), (150, [20, 95]))
   reel = quick_reel(frames, [weak_splice(places[0], 6), weak_splice(places[1], 3)])
