@@ -1,3 +1,4 @@
+import ./control
 import ./job { Film, Frame, Scanner }
 import ./plan { Segment }
 import ./rig { Setup }
@@ -133,6 +134,44 @@ test "light reels on slow motors with stiff bearings get a plan" {
   }
 
   reel = with_motors(sample, drive, drive)
+  expect_rules_kept(reel, tune(reel, 10))
+}
+
+data Motor {
+  inertia_g_m2: Int where 1 <= it <= 20,
+  lag_ms: Int where 1 <= it <= 100,
+  friction_mnm: Int where 0 <= it <= 20,
+}
+
+fn Motor.drive(self, sample: job.Drive) -> job.Drive {
+  job.Drive {
+    ..sample,
+    inertia_kg_m2: F64(@inertia_g_m2) / 1000.0,
+    lag_ms: F64(@lag_ms),
+    friction_nm: F64(@friction_mnm) / 1000.0,
+  }
+}
+
+test "whatever the motors, tune finds a plan if a crawl with one fixed set of gains is safe" (
+  supply: Motor,
+  takeup: Motor,
+) {
+  sample = quick_reel(4, [])
+  reel =
+    with_motors(sample, supply.drive(sample.scanner.supply), takeup.drive(sample.scanner.takeup))
+  crawl = Plan {
+    gains: control.Gains {
+      supply_p: 8.0,
+      supply_i: 30.0,
+      takeup_p: 8.0,
+      takeup_i: 30.0,
+      arm_p: 1.0,
+    },
+    ramp_fps_per_s: 1,
+    segments: samples.segments([(1, 2, 0, 1), (3, 4, 1, 0)]),
+  }
+
+  _ = approval.approve(reel, crawl, 10) catch _ { return }
   expect_rules_kept(reel, tune(reel, 10))
 }
 
