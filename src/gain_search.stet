@@ -8,11 +8,17 @@ import ./reel { Pack }
 import ./trial { Outcome }
 import ./watch { Margin }
 
+// Calm speed loops are well damped. Firm ones ring more, but a light reel on a slow motor may need
+// them to overcome its friction.
+pub type Temper = calm | firm
+
 // Each list begins with its most moderate value, whose fault is the one to report if all fail.
 //
-// A speed loop's bandwidth, as a share of what its motor's lag and the control period allow. Up to
-// a half, the loop is well damped.
-const bandwidth_shares = [0.25, 0.5, 0.1]
+// A speed loop's bandwidth, as a share of what its motor's lag and the control period allow.
+table bandwidth_shares(temper: Temper) -> List<F64> {
+  :calm => [0.25, 0.5, 0.1]
+  :firm => [1.0, 2.0]
+}
 
 // Where the integral takes over, and how fast the arm is brought back, as shares of that bandwidth.
 const integral_shares = [0.25, 0.1]
@@ -33,9 +39,9 @@ fn speed_loop(job: Job, drive: Drive, share: F64) -> (F64, F64) {
   (gain, gain / heaviest)
 }
 
-fn designs(job: Job) -> List<Gains> {
+fn designs(job: Job, temper: Temper) -> List<Gains> {
   var all = List<Gains>()
-  for bandwidth_share in bandwidth_shares {
+  for bandwidth_share in bandwidth_shares(temper) {
     (supply_p, supply_bandwidth) = speed_loop(job, job.scanner.supply, bandwidth_share)
     (takeup_p, takeup_bandwidth) = speed_loop(job, job.scanner.takeup, bandwidth_share)
     for integral_share in integral_shares {
@@ -106,8 +112,8 @@ fn assess(job: Job, settings: Settings) -> Choice {
 
 // The design that promises the quickest scan, and of those the gentlest. Fails with a Fault if none
 // is safe.
-pub fn choose(job: Job, ramp: Ramp, margin: Margin) -> Choice {
-  all = designs(job).map(gains => Settings { gains, ramp, margin })
+pub fn choose(job: Job, temper: Temper, ramp: Ramp, margin: Margin) -> Choice {
+  all = designs(job, temper).map(gains => Settings { gains, ramp, margin })
   choices = parallel.map(all, settings => try_assess(job, settings)).filter_map(choice => choice)
   choices.min_by(choice => (choice.seconds, choice.roughness)) else assess(job, all[0])
 }

@@ -7,7 +7,7 @@ expect [three_digits(1234.5), three_digits(0.099996), three_digits(5.678)] == [1
 test "any film and motor have designs to try" (film: Film, drive: Drive, frames: job.FrameCount) {
   scanner = Scanner { ..newsreel().scanner, supply: drive }
   reel = Job(Film { ..film, length: :frames(frames), splices: [] }, scanner)
-  expect designs(reel).all(gains => gains.supply_p > 0.0 and gains.supply_i > 0.0)
+  expect designs(reel, each(Temper.all)).all(gains => gains.supply_p > 0.0 and gains.supply_i > 0.0)
 }
 
 test "a huge flywheel on a tiny core, with the quickest motor, has designs to try" {
@@ -21,7 +21,7 @@ test "a huge flywheel on a tiny core, with the quickest motor, has designs to tr
 
   scanner = Scanner { ..sample.scanner, supply, control_period_ms: 0.05 }
   reel = Job(Film { ..sample.film, gauge: :standard_8 }, scanner)
-  expect designs(reel).size == 18
+  expect designs(reel, :calm).size == 18
 }
 
 // A drawn job is hardly ever at several ends of its ranges at once.
@@ -41,11 +41,11 @@ test "there are designs to try at every corner of the ranges that they depend on
     Film { ..sample.film, gauge, thickness_mm, density_kg_m3, length },
     Scanner { ..sample.scanner, supply: drive, takeup: drive, control_period_ms: each(0.05, 20.0) },
   )
-  expect designs(reel).all(gains => gains.supply_i > 0.0 and gains.takeup_i > 0.0)
+  expect designs(reel, each(Temper.all)).all(gains => gains.supply_i > 0.0 and gains.takeup_i > 0.0)
 }
 
 test "the chosen gains leave room for a scanner that responds twice or half as strongly" {
-  chosen = choose(newsreel(), 16, 10).settings
+  chosen = choose(newsreel(), :calm, 16, 10).settings
   factor = each(0.5, 2.0)
   gains = Gains {
     ..chosen.gains,
@@ -63,5 +63,5 @@ test "the chosen gains leave room for a scanner that responds twice or half as s
 
 test "when no gains are safe, the fault says why" {
   reel = short_reel(300, [weak_splice(100, 4), weak_splice(200, 4, max_tension_n: 1.7)])
-  expect choose(reel, 16, 0) fails Fault { harm: :over_limit(1, _), frame: 162, .. }
+  expect choose(reel, :calm, 16, 0) fails Fault { harm: :over_limit(1, _), frame: 162, .. }
 }

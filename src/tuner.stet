@@ -2,7 +2,7 @@
 // approval.
 import parallel
 import ./approval { Approved, Plan }
-import ./gain_search { allowed_fps }
+import ./gain_search { Temper, allowed_fps }
 import ./job { Job, Ramp, RunningFps, Splice }
 import ./plan { Flaw, Zone }
 import ./planner
@@ -117,13 +117,13 @@ fn plan_with(job: Job, settings: Settings) -> Approved {
 
 // Tries gentler and gentler ramps, for as long as none has worked or the scan gets 1% quicker, as
 // it does when the motors can't keep up with a hard one. Fails with the Fault at the gentlest.
-pub fn tune(job: Job, margin: Margin) -> Approved {
+fn search(job: Job, temper: Temper, margin: Margin) -> Approved {
   claim if succeeds { identical(result.job, job) and result.margin == margin }
 
   var ramp = job.scanner.max_ramp_fps_per_s, best: Approved? = none
   loop {
     {
-      gains = gain_search.choose(job, ramp, margin).settings.gains
+      gains = gain_search.choose(job, temper, ramp, margin).settings.gains
       approved = plan_with(job, Settings { gains, ramp, margin })
       to_beat = best.map(earlier => earlier.plan.seconds()) else F64.infinity()
       seconds = approved.plan.seconds()
@@ -138,4 +138,13 @@ pub fn tune(job: Job, margin: Margin) -> Approved {
   }
 
   best else panic("the gentlest ramp either gave a plan or failed")
+}
+
+// Firm gains are a last resort. If they fail too, the calm ones' Fault is the plainer reason.
+pub fn tune(job: Job, margin: Margin) -> Approved {
+  claim if succeeds { identical(result.job, job) and result.margin == margin }
+
+  search(job, :calm, margin) catch fault {
+    search(job, :firm, margin) catch _ { fail fault }
+  }
 }

@@ -156,7 +156,9 @@ test "whatever the motors, tune finds a plan if a crawl with one fixed set of ga
   supply: Motor,
   takeup: Motor,
 ) {
-  sample = quick_reel(4, [])
+  // With one speed and one ramp, only the gains are searched.
+  short = quick_reel(4, [])
+  sample = Job(short.film, Scanner { ..short.scanner, max_fps: 1, max_ramp_fps_per_s: 1 })
   reel =
     with_motors(sample, supply.drive(sample.scanner.supply), takeup.drive(sample.scanner.takeup))
   crawl = Plan {
