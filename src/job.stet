@@ -162,6 +162,9 @@ pub fn Job.new(take film: Film, take scanner: Scanner) -> Job {
       }
   }
 
+  // So a plan that covers the job's frames covers the ones that were entered.
+  claim if succeeds and (old film).length is :frames(count) { result.frames == count }
+
   pitch = F64(film.gauge.pitch_um) * 10.0 * (100.0 - film.shrinkage_percent)
   pitch_nm = pitch.round().to_int() else panic("the gauge and the shrinkage have ranges")
   frames = match film.length {

@@ -92,6 +92,9 @@ fn Run.tick(edit self, trial: Trial, max_fps: F64 = F64.infinity()) {
   claim if succeeds { Watch.step returned _ }
   claim before Watch.step(setup: stepped) { identical(stepped, trial.setup) }
   claim before Controller.torques(gains: used) { identical(used, trial.gains) }
+  claim before Watch.step(supply_torque: supply, takeup_torque: takeup) {
+    any Controller.torques returned asked { identical(asked, (supply, takeup)) }
+  }
 
   setup = trial.setup
   @fps = min(@planned_fps(trial), max_fps)
@@ -165,6 +168,10 @@ fn Trial.test_stop(self, branch: Run) -> Extremes {
   claim if succeeds { Watch.step never failed }
   claim if succeeds { Run.stop returned _ and Run.restart returned _ }
   claim before Watch.new(_, margin) { margin == @margin }
+  claim before Run.tick(trial: used) { identical(used, self) }
+
+  // The stop begins with the film as the run left it.
+  claim before Run.stop(run, _) { identical(run, Run { ..branch, watch: run.watch }) }
 
   frame = branch.frame(self)
   var run = Run { ..branch, watch: Watch(@setup, @margin) }
@@ -182,6 +189,7 @@ spec fn Run.has_just_reached(self, stop: F64) -> Bool {
 fn Trial.run_through(self, stops: [F64]) -> (Extremes, List<Run>) {
   require every stop in stops { stop >= 0.0 }
   claim before Watch.new(_, margin) { margin == @margin }
+  claim before Run.tick(trial: used) { identical(used, self) }
   claim if succeeds { Watch.step never failed }
   claim if succeeds {
     every stop in stops {
