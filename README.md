@@ -36,6 +36,7 @@ and the frame. It's 2 for a mistake in the input, and 3 if the output couldn't b
 Tuning takes a few seconds for a usual reel, and about a minute for a million frames. Very light
 rollers on short spans need shorter steps, and can take many times longer. So can a weak splice that's
 allowed a high speed on a scanner with a very gentle ramp, since it needs thousands of long restarts.
+Soft gains take longer too, since each stop is watched until the reels have settled.
 
 ## The job file
 
@@ -90,10 +91,11 @@ roller until it has left the last. [NOTES.md](NOTES.md) lists everything that ge
 Proved of every plan that's accepted:
 - It covers every frame exactly once.
 - It starts and ends at rest, never jumps in speed, and keeps to the scanner's top speed and ramp.
-- Every segment that runs while a weak splice is from the first roller to the last, by the plan's own
-  frame count, is within that splice's speed from end to end. So the slowing is over by then.
-- A simulation of its own gains, ramp and speeds ran to the last frame and passed. It had that job,
-  every splice that was logged, and the margin that the search or the check was given.
+- Every segment that runs while a weak splice is on any part of a roller or between two, by the plan's
+  own frame count, is within that splice's speed from end to end. So the slowing to that speed is over
+  by then.
+- A simulation of its own gains, ramp and speeds ran through the last segment and passed. It had that
+  job, every splice that was logged, and the margin that the search or the check was given.
 - In that simulation, a stop and a restart passed every 100 frames, at the start and in the middle
   of each segment, and at each frame in which a weak splice is at the rollers. So did the ones that
   were chosen for each splice's spans and rollers. Each began in the control period in which the run
@@ -112,12 +114,14 @@ that wasn't tried.
 
 Only tested:
 - The physics, against hand arithmetic and a separate plain model. The controller's equations, and
-  the speeds that are commanded in a run, a stop and a restart.
+  the speeds that are commanded in a run, a stop and a restart, and when each segment is over.
+- The length of a shrunken frame, and the number of frames in a length that's given in metres.
 - Where the stops for each splice's spans and rollers lie, and a weak splice's further stops between
   frames and ahead of the rollers.
 - That `tune`'s plans also pass stops between the tested places, for tension and for a weak splice's
-  speed. That's tried on two films, and isn't guaranteed. A plan that `check` accepts with no margin
-  has nothing to spare for those stops.
+  speed. That's tried on two films, and **isn't true of every job**. Nor is a restart after a long
+  pause always safe. [NOTES.md](NOTES.md) says how often each has failed. A plan that `check` accepts
+  with no margin has nothing to spare for either.
 - That a stop, a restart and the film's end are watched for long enough to see their worst swing.
   A slow creep after that isn't followed.
 - The other checks in the simulation: a weak splice's real speed, the arm's travel, the motors'
