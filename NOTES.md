@@ -3,7 +3,7 @@
 ## Open questions about the spec
 - **Which controller does the scanner have?** The spec names none. We assume a speed loop on each reel, with the spring arm trimming the supply reel's speed, and no capstan. The gains mean nothing to a scanner with another control law.
 - **What is an emergency stop?** We assume that the motors keep their power and brake the film. A power cut isn't simulated.
-- **Is it enough to test stops at chosen places?** The spec only speaks of the tested stops. One between them can be worse, and `tune`'s margin doesn't always cover it. In about 1 of 100 drawn jobs, such a stop took a span slack or over its limit, mostly near a thick splice that wasn't marked weak, and once 26% above the tested peak. The alternative is to give every splice the close stops that a weak one gets, or to stop at every frame, at many times the cost. `check` leaves no margin unless it's asked to.
+- **Is it enough to test stops at chosen places?** The spec only speaks of the tested stops. One between them can be worse, and `tune`'s margin doesn't always cover it. In about 1 of 100 drawn jobs with a thick splice that wasn't marked weak, such a stop took a span slack or over its limit, once by 26% more than the tested peak. The alternative is to give every splice the close stops that a weak one gets, or to stop at every frame, at many times the cost. `check` leaves no margin unless it's asked to.
 - **How long does the film stand after a stop, and are the controller's integrals reset?** We restart once the reels should have settled, usually within a few seconds, and don't reset them. While friction holds a reel still its integral keeps winding, so a later restart can be rougher. After a pause of 10 s, about 1 of 100 drawn jobs rushed a weak splice or ran the arm out of travel. The alternative is to test several pauses, or to model a reset.
 - **May the film go on slowing once it's slow enough?** We allow it, while a weak splice is on the rollers, as for a weaker splice behind it or for the end of the film. The alternative is to require a steady speed there.
 - **Should a layout that can't be built be refused?** Each number is only checked against its own range. So an arm with more travel than the spans beside it have room for is simulated as it's given.

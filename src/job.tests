@@ -1,10 +1,12 @@
 import ./samples { newsreel, newsreel_json }
 
-// What's wrong with the sample job once `from` is replaced with `to`.
-fn complaint(from: Str, to: Str) -> Text {
-  _ = parse(newsreel_json.replace(from, to)) catch e { return "{e}" }
+fn complaint_about(source: Str) -> Text {
+  _ = parse(source) catch e { return "{e}" }
   "nothing"
 }
+
+// What's wrong with the sample job once `from` is replaced with `to`.
+fn complaint(from: Str, to: Str) -> Text { complaint_about(newsreel_json.replace(from, to)) }
 
 test "shrinkage shortens each frame, so the same length holds more of them" {
   expect newsreel().pitch_nm == 18_734_000
@@ -59,7 +61,8 @@ test "a path of hundreds of rollers and kilometres of film is refused" {
   spans = `{"length_mm": 5000},`.repeat(720)
   rollers = `{"diameter_mm": 40, "inertia_g_cm2": 120, "drag_n": 0},`.repeat(720)
   source = newsreel_json.replace(`"spans": [`, `"spans": [` + spans)
-  expect parse(source.replace(`"rollers": [`, `"rollers": [` + rollers)) fails _
+  expect complaint_about(source.replace(`"rollers": [`, `"rollers": [` + rollers))
+    == `"scanner.rollers": has more than 500 rollers`
 }
 
 test "a damaged file is read or refused, without a crash" (position: u16, new_byte: u8?) {
