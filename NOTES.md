@@ -1,13 +1,7 @@
 # Notes
 
 ## Open questions about the spec
-- **Which controller does the scanner have?** The spec names none. We assume a speed loop on each reel, with the spring arm trimming the supply reel's speed, and no capstan. The gains mean nothing to a scanner with another control law.
-- **What is an emergency stop?** We assume that the motors keep their power and brake the film. A power cut isn't simulated.
-- **Is it enough to test stops at chosen places?** The spec only speaks of the tested stops. One between them can be worse, and `tune`'s margin doesn't always cover it. In about 1 of 100 drawn jobs with a thick splice that wasn't marked weak, such a stop took a span slack or over its limit, once by 26% more than the tested peak. The alternative is to give every splice the close stops that a weak one gets, or to stop at every frame, at many times the cost. `check` leaves no margin unless it's asked to.
-- **How long does the film stand after a stop, and are the controller's integrals reset?** We restart once the reels should have settled, usually within a few seconds, and don't reset them. While friction holds a reel still its integral keeps winding, so a later restart can be rougher. After a pause of 10 s, about 1 of 100 drawn jobs rushed a weak splice or ran the arm out of travel. The alternative is to test several pauses, or to model a reset.
-- **May the film go on slowing once it's slow enough?** We allow it, while a weak splice is on the rollers, as for a weaker splice behind it or for the end of the film. The alternative is to require a steady speed there.
-- **Should a layout that can't be built be refused?** Each number is only checked against its own range. So an arm with more travel than the spans beside it have room for is simulated as it's given.
-- **How slow is slow enough for a weak splice?** The technician gives each weak splice a top speed and a tension limit of its own.
+None.
 
 ## Rules that must always hold
 1. I'm never given a plan in which a span went slack, in the run or in a tested start or stop.
@@ -16,8 +10,17 @@
 4. The speed plan covers every frame exactly once.
 5. The gains and speeds that I'm given are exactly the ones that were tested.
 6. A mistake in my description of the film or the scanner is reported, and never guessed around.
+7. I'm never given a plan unless a stop and a restart passed in every frame in which a splice that's weak, or has a step, is at the rollers.
+8. The controller never winds up while the film is told to stand still.
 
 ## Other rules
+- The scanner's controller is the one in README.md.
+- An emergency stop is a powered one, in which the motors brake the film.
+- Away from splices, stops are only tested at the places that README.md lists. The margin is 10 for `tune` and 0 for `check`, unless another is asked for.
+- The film may go on slowing with a weak splice on the rollers, if it's already slow enough.
+- A layout is simulated as it's entered, even if it couldn't be built.
+- Each weak splice has its own speed and tension limit.
+- Where a splice's stops call for a lower speed, `tune` slows around that splice, and not along the plain film.
 - A span's limit is the lowest of the film's, its own, and that of any weak splice in it or on a roller beside it. A splice that's wound on a reel isn't limited, unless a roller is so close that the splice is on it too.
 - A plan is also rejected if the arm reaches the end of its travel, or a motor passes its top speed.
 - It's rejected if the film is ever more than 25 mm from where the plan has it, except during a stop.
