@@ -1,6 +1,7 @@
 // Jobs that the tests share.
+import ./approval { Plan }
 import ./control { Gains }
-import ./job { Film, Job, Splice, Weakness }
+import ./job { Arm, Drive, Film, Job, Roller, Scanner, Span, Splice, Weakness }
 import ./plan { Segment }
 
 pub const newsreel_json: Str = embed "../examples/newsreel.json"
@@ -43,4 +44,86 @@ pub const soft_gains = Gains {
   takeup_p: 28.1,
   takeup_i: 49.4,
   arm_p: 0.527,
+}
+
+// Each row is a diameter, an inertia and a drag.
+fn rollers(rows: [(F64, F64, F64)]) -> List<Roller> {
+  rows.map(((diameter_mm, inertia_g_cm2, drag_n)) => Roller { diameter_mm, inertia_g_cm2, drag_n })
+}
+
+// A 16 mm film with a weak splice, on small reels that their bearings' friction can hold still.
+pub fn sticky_reel() -> Job {
+  film = Film {
+    gauge: :sixteen,
+    length: :frames(300),
+    thickness_mm: 0.14,
+    stiffness_n: 5755.0,
+    shrinkage_percent: 1.9,
+    max_tension_n: 1.74,
+    splices: [weak_splice(150, 3, max_tension_n: 1.54)],
+  }
+
+  scanner = Scanner {
+    max_fps: 24,
+    max_ramp_fps_per_s: 16,
+    emergency_stop_s: 0.56,
+    control_period_ms: 1.0,
+    gate_mm: 205,
+    supply: Drive {
+      core_diameter_mm: 50.0,
+      inertia_kg_m2: 0.00096,
+      max_torque_nm: 0.878,
+      max_rpm: 600.0,
+      lag_ms: 15.0,
+      friction_nm: 0.0063,
+      runout_mm: 0.239,
+    },
+    takeup: Drive {
+      core_diameter_mm: 50.0,
+      inertia_kg_m2: 0.00165,
+      max_torque_nm: 1.046,
+      max_rpm: 600.0,
+      lag_ms: 8.0,
+      friction_nm: 0.006,
+      runout_mm: 0.354,
+    },
+    spans: [152, 255, 124, 350, 133, 257].map(length_mm => Span { length_mm, max_tension_n: none }),
+    rollers: rollers([
+      (40.0, 41.2, 0.0062),
+      (30.0, 49.6, 0.0099),
+      (30.0, 89.7, 0.0096),
+      (30.0, 76.8, 0.0161),
+      (30.0, 58.6, 0.0106),
+    ]),
+    arm: Arm {
+      roller: 3,
+      tension_n: 0.96,
+      spring_n_per_m: 10.7,
+      damping_n_s_per_m: 1.2,
+      mass_g: 39.0,
+      travel_mm: 40,
+    },
+  }
+
+  Job(film, scanner) catch e { panic("{e}") }
+}
+
+pub fn sticky_plan() -> Plan {
+  Plan {
+    gains: Gains {
+      supply_p: 41.6,
+      supply_i: 282.0,
+      takeup_p: 127.0,
+      takeup_i: 1520.0,
+      arm_p: 8.12,
+    },
+    ramp_fps_per_s: 8,
+    segments: segments([
+      (1, 36, 0, 24),
+      (37, 74, 24, 24),
+      (75, 110, 24, 3),
+      (111, 299, 3, 3),
+      (300, 300, 3, 0),
+    ]),
+  }
 }

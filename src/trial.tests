@@ -1,3 +1,4 @@
+import ./approval { Plan }
 import ./job { Job, Scanner, Splice }
 import ./samples { fair_gains, newsreel, segments, short_reel }
 
@@ -214,3 +215,15 @@ test "an unfinished plan moves on in every control period, however near it is to
 }
 
 fn just_below(frames: Int) -> F64 { F64.from_bits(F64(frames).bits() - 1) }
+
+test "a restart after a long wait doesn't rush a weak splice" {
+  reel = samples.sticky_reel()
+  setup = Setup(reel, reel.film.splices)
+  Plan { gains, ramp_fps_per_s: ramp, segments: course } = samples.sticky_plan()
+  trial = Trial { setup, gains, ramp, margin: 0, segments: course }
+  (_, branches) = trial.run_through([each(138.0, 138.5)])
+  var run = copy branches[0]
+  run.stop(trial)
+  for _ in 0..each(10_000, 60_000) { run.tick(trial, max_fps: 0.0) }
+  run.restart(trial)
+}
