@@ -38,6 +38,10 @@ pub type Controller { supply: SpeedLoop, takeup: SpeedLoop }
 
 pub fn Controller.new() -> Controller { Controller { supply: SpeedLoop {}, takeup: SpeedLoop {} } }
 
+pub spec fn Controller.is_unwound(self) -> Bool {
+  @supply.integral == 0.0 and @takeup.integral == 0.0
+}
+
 // The supply and take-up torques for the next control period, to move the film at `speed` m/s.
 pub fn Controller.torques(
   edit self,
@@ -46,6 +50,8 @@ pub fn Controller.torques(
   rig: Rig,
   speed: F64,
 ) -> (F64, F64) {
+  claim if speed == 0.0 { @is_unwound() }
+
   tension = setup.job.scanner.arm.tension_n
   trimmed = speed - gains.arm_p * rig.arm
   (

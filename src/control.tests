@@ -35,3 +35,31 @@ test "an integral holds still while its motor is at its limit" {
   expect supply.abs() > 0.6 and takeup.abs() > 0.6
   expect controller.torques(setup, gains, rig, speed) == (supply, takeup)
 }
+
+// In cm/s.
+type Crawl = Int where 0 <= it <= 3
+
+test "at a commanded speed of 0, the controller forgets all that came before" (
+  speeds: List<Crawl>,
+) {
+  setup = Setup(short_reel(300), [])
+  var rig = Rig(setup, 0.0), watch = Watch(setup, 0), controller = Controller()
+  for speed in speeds {
+    for _ in 0..10 {
+      (supply, takeup) = controller.torques(setup, gains, rig, F64(speed) / 100.0)
+      for _ in 0..setup.steps_per_period { watch.step(edit rig, setup, supply, takeup) }
+    }
+  }
+
+  // The other terms go on working, from the first period at rest.
+  supply_force = -1.8 + 11.0 * (-7.0 * rig.arm - rig.supply.speed())
+  takeup_force = 1.8 - 17.0 * rig.takeup.speed()
+  for _ in 0..each(1, 50) {
+    (supply, takeup) = controller.torques(setup, gains, rig, 0.0)
+    expect supply.is_near(rig.supply.radius * supply_force, 1e-12)
+    expect takeup.is_near(rig.takeup.radius * takeup_force, 1e-12)
+  }
+
+  var fresh = Controller()
+  expect controller.torques(setup, gains, rig, 0.02) == fresh.torques(setup, gains, rig, 0.02)
+}

@@ -96,6 +96,9 @@ fn Run.tick(edit self, trial: Trial, max_fps: F64 = F64.infinity()) {
     any Controller.torques returned asked { identical(asked, (supply, takeup)) }
   }
 
+  // The controller never winds up while the film is told to stand still.
+  claim if @fps == 0.0 { @controller.is_unwound() }
+
   setup = trial.setup
   @fps = min(@planned_fps(trial), max_fps)
   @rig.update_packs(setup)

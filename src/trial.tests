@@ -227,3 +227,21 @@ test "a restart after a long wait doesn't rush a weak splice" {
   for _ in 0..each(10_000, 60_000) { run.tick(trial, max_fps: 0.0) }
   run.restart(trial)
 }
+
+type StopTime = F64 where 0.02 <= it <= 10.0
+type Place = F64 where 0.0 <= it <= 10.0
+
+test "any stop, and the film's end, leave the controller as it was at the first start" (
+  place: Place,
+  emergency_stop_s: StopTime,
+) {
+  sample = short_reel(10)
+  setup = Setup(Job(sample.film, Scanner { ..sample.scanner, emergency_stop_s }), [])
+  course = segments([(1, 2, 0, 8), (3, 8, 8, 8), (9, 10, 8, 0)])
+  trial = Trial { setup, gains: fair_gains, ramp: 16, margin: 0, segments: course }
+  (_, branches) = trial.run_through([place, 10.0])
+  var stopped = copy branches[0], ended = copy branches[1]
+  stopped.stop(trial)
+  ended.follow(trial)
+  expect stopped.controller == Controller() and ended.controller == Controller()
+}
