@@ -34,5 +34,5 @@ None.
 - The film starts with frame 1 at the gate. Its leader and trailer are taken to be as stiff and strong as the film, and aren't counted in the packs.
 - A length in metres is rounded up to whole frames. A film has 2 to 1,000,000 frames, and a scanner has 1 to 500 rollers.
 - Splices may be logged in any order, but not twice or beyond the last frame. `splices` has to be there, even if it's empty.
-- `tune` chooses well-damped gains. Only if none of them give a plan does it try firmer ones, which ring more.
+- `tune` chooses well-damped gains. Only if none of them give a plan does it try firmer ones, which ring more. Of gains that are equally quick, it prefers those with which a scanner that responds half as strongly could still run at half the speed.
 - If `tune` finds no plan, it leaves the `--out` file as it was. It never overwrites the job.

@@ -74,12 +74,17 @@ name or a number out of range is refused.
 - The sensors are exact, and the controller knows each reel's radius. Curl, sticky packs, sprockets
   and a power cut aren't modelled.
 
-The gains are for this controller. `v` is the plan's speed in m/s, `T` is the arm's `tension_n`, and
+The gains are for this controller. `v` is the commanded speed in m/s, `T` is the arm's `tension_n`, and
 `y` is the slack that the arm has taken up, as its distance from the middle in metres. An integral
 holds still while its motor is at its limit.
 
     e = v - take-up reel's film speed            torque = radius × ( T + takeup_p × e + takeup_i × ∫e)
     e = v - arm_p × y - supply's film speed      torque = radius × (-T + supply_p × e + supply_i × ∫e)
+
+**In every control period in which `v` is 0, both integrals are 0, for that period's torques too, and
+they don't grow. The scanner has to be set up that way.** That covers the rest of a stop once its speed
+has fallen to 0, and the rest after the last frame. The other terms go on working. So each restart
+begins with both integrals at 0, as the first start does.
 
 An emergency stop and a restart are tested every 100 frames, at the start and in the middle of each
 segment, and as each splice crosses each span and meets each roller. For a weak splice they're also

@@ -59,13 +59,13 @@ test "a restart that overshoots as a weak splice meets a roller is rejected" {
   expect approve(reel, overshooting_plan(steady), 0) fails Fault {
     harm: :fast_at_splice(300),
     phase: :restarting,
-    frame: 272,
+    frame: 270,
   }
 }
 
-// With a step of 0.48 mm, the worst restart is just under 0.5 fps too fast.
+// With a step of 0.33 mm, the worst restart is just under 0.5 fps too fast.
 test "a margin is kept clear of a weak splice's tolerance" {
-  reel = short_reel(600, [Splice { ..weak_splice(300, 8), step_mm: 0.48 }])
+  reel = short_reel(600, [Splice { ..weak_splice(300, 8), step_mm: 0.33 }])
   proposed = overshooting_plan([(254, 325, 8, 8)])
   _ = approve(reel, proposed, 0)
   expect approve(reel, proposed, 10) fails Fault { harm: :fast_at_splice(300), .. }
@@ -117,7 +117,7 @@ test "a plan that only goes over the limit in a stop is rejected" {
 
 test "a plan that only goes slack in a stop is rejected" {
   sample = short_reel(300)
-  arm = job.Arm { ..sample.scanner.arm, tension_n: 0.17 }
+  arm = job.Arm { ..sample.scanner.arm, tension_n: 0.16 }
   reel = Job(sample.film, Scanner { ..sample.scanner, arm })
   expect approve(reel, steady_plan(), 0) fails Fault { harm: :slack(_), phase: :stopping, .. }
 }
@@ -131,11 +131,11 @@ test "any plan reads back exactly as it was saved" (saved: Plan) {
 test "a restart that goes over the limit late is rejected" {
   sample = short_reel(300)
   arm = job.Arm { ..sample.scanner.arm, spring_n_per_m: 100.0 }
-  scanner = Scanner { ..sample.scanner, arm, emergency_stop_s: 1.0 }
-  reel = Job(Film { ..sample.film, max_tension_n: 2.4 }, scanner)
-  gains = Gains { supply_p: 1.8, supply_i: 16.8, takeup_p: 80.0, takeup_i: 25.0, arm_p: 7.5 }
+  scanner = Scanner { ..sample.scanner, arm, emergency_stop_s: 0.5 }
+  reel = Job(Film { ..sample.film, max_tension_n: 2.6 }, scanner)
+  gains = Gains { supply_p: 1.4, supply_i: 16.8, takeup_p: 80.0, takeup_i: 25.0, arm_p: 7.5 }
   proposed = Plan { ..plan_of([(1, 18, 0, 24), (19, 282, 24, 24), (283, 300, 24, 0)]), gains }
-  expect approve(reel, proposed, 0) fails Fault { harm: :over_limit(1, _), .. }
+  expect approve(reel, proposed, 0) fails Fault { harm: :over_limit(5, _), phase: :restarting, .. }
 }
 
 test "so is one that rushes a weak splice late" {

@@ -43,6 +43,7 @@ pub spec fn Controller.is_unwound(self) -> Bool {
 }
 
 // The supply and take-up torques for the next control period, to move the film at `speed` m/s.
+// While that's 0, so are both integrals, or they'd wind up for as long as friction held a reel.
 pub fn Controller.torques(
   edit self,
   setup: Setup,
@@ -54,10 +55,13 @@ pub fn Controller.torques(
 
   tension = setup.job.scanner.arm.tension_n
   trimmed = speed - gains.arm_p * rig.arm
-  (
+  if speed == 0.0 { self = Controller() }
+  torques = (
     @supply.torque(rig.supply, trimmed, -tension, gains.supply_p, gains.supply_i, setup.period),
     @takeup.torque(rig.takeup, speed, tension, gains.takeup_p, gains.takeup_i, setup.period),
   )
+  if speed == 0.0 { self = Controller() }  // Nor does this period's error count.
+  torques
 }
 
 // How long the slower reel takes to stop swinging about a new speed, in seconds. A speed loop damps

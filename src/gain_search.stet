@@ -86,6 +86,10 @@ pub fn allowed_fps(job: Job, splice: Splice) -> RunningFps {
   min(job.scanner.max_fps, splice.weak?.max_fps else job.scanner.max_fps)
 }
 
+fn plain_sites(job: Job) -> List<Site> {
+  [0, job.frames / 2, job.frames].map(position => Site.at(job, position))
+}
+
 // Fails with a Fault if some part of the film isn't safe at any speed.
 fn assess(job: Job, settings: Settings) -> Choice {
   var choice = Choice { settings, seconds: 0.0 }
@@ -97,8 +101,8 @@ fn assess(job: Job, settings: Settings) -> Choice {
     choice.seconds += F64(site.zone.last - site.zone.first + 1) / F64(found.fps)
   }
 
-  for position in [0, job.frames / 2, job.frames] {
-    found = Site.at(job, position).top_speed(settings, job.scanner.max_fps)
+  for site in plain_sites(job) {
+    found = site.top_speed(settings, job.scanner.max_fps)
     fps = F64(found.fps)
 
     // Each weak splice calls for another slowing and speeding up.
@@ -110,12 +114,33 @@ fn assess(job: Job, settings: Settings) -> Choice {
   choice
 }
 
-// The design that promises the quickest scan, and of those the gentlest. Fails with a Fault if none
-// is safe.
+// Whether a scanner that responds half as strongly could still run at half the speed. The softest
+// gains are often the gentlest, but may only just keep the film to the plan.
+fn leaves_room(job: Job, settings: Settings) -> Bool {
+  gains = settings.gains
+  halved = Gains {
+    ..gains,
+    supply_p: gains.supply_p / 2.0,
+    supply_i: gains.supply_i / 2.0,
+    takeup_p: gains.takeup_p / 2.0,
+    takeup_i: gains.takeup_i / 2.0,
+  }
+
+  plain_sites(job).all(site => {
+    found = site.top_speed(settings, job.scanner.max_fps) catch _ { return false }
+    site.try_speed(Settings { ..settings, gains: halved }, found.fps.ceil_div(2)) is not none
+  })
+}
+
+// Of the designs that promise the quickest scan, the gentlest that leaves room, or else just the
+// gentlest. Fails with a Fault if none is safe.
 pub fn choose(job: Job, temper: Temper, ramp: Ramp, margin: Margin) -> Choice {
   all = designs(job, temper).map(gains => Settings { gains, ramp, margin })
   choices = parallel.map(all, settings => try_assess(job, settings)).filter_map(choice => choice)
-  choices.min_by(choice => (choice.seconds, choice.roughness)) else assess(job, all[0])
+  ranked = choices.sorted_by(choice => (choice.seconds, choice.roughness))
+  best = ranked.first() else return assess(job, all[0])
+  ranked.first_where(choice => choice.seconds == best.seconds and leaves_room(job, choice.settings))
+    else best
 }
 
 fn try_assess(job: Job, settings: Settings) -> Choice? {

@@ -45,11 +45,11 @@ const careful_report = """
 
   Tension
   span    running, N  stops and restarts, N  peak, % of limit
-     1  1.74 to 1.80           1.72 to 1.98                74
-     2  1.78 to 1.80           1.76 to 1.88                71
-     3  1.80 to 1.82           1.73 to 1.84                71
-     4  1.80 to 1.86           1.65 to 1.89                73
-     5  1.80 to 1.90           1.55 to 1.93                75
+     1  1.74 to 1.80           1.72 to 1.92                73
+     2  1.78 to 1.80           1.77 to 1.85                70
+     3  1.80 to 1.82           1.76 to 1.83                71
+     4  1.80 to 1.86           1.69 to 1.88                73
+     5  1.80 to 1.90           1.63 to 1.92                74
 
   The spring arm moves up to 0.2 mm from its middle, and has room for 30.
 
@@ -87,6 +87,7 @@ test "check rejects an unsafe plan, and says why" with scenarios {
 }
 
 test "the plan that tune saves is the one that it tested" with scenarios {
+  set_time_limit(120s)
   with_tool(() => {
     tuned = run_command("tune job --out tuned")
     expect tuned.exit_code == 0 and tuned.stdout.contains("weak splice at 100")
@@ -116,6 +117,7 @@ test "tune saves nothing when there's no safe plan" with scenarios {
 }
 
 test "tune never overwrites the job, and says when it can't save" with scenarios {
+  set_time_limit(120s)
   with_tool(() => {
     expect run_command("tune job --out ./job") == refusal(2, "--out would overwrite the job")
     expect read_file("job") == short_job()

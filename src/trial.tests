@@ -22,11 +22,11 @@ fn Extremes.swing(self) -> F64 {
 }
 
 // Half of the arm's roller and two others lie between the arm and the last span. Their drag is 0.07
-// N, and speeding them up takes 0.016 N. The drag turns round when the film backs up as it settles.
+// N, and speeding them up takes 0.016 N. The drag never turns round, as the film doesn't back up.
 test "in a gentle run, the tension differs from the arm's by the rollers' drag and inertia" {
   running = run_at(short_reel(300), 12, []).running
   expect running.spans[4].highest.is_near(1.8 + 0.086, 0.025)
-  expect running.spans[4].lowest.is_near(1.8 - 0.086, 0.025)
+  expect running.spans[4].lowest.is_near(1.8, 0.025)
   expect running.arm < 0.001
 }
 
@@ -110,7 +110,11 @@ test "a stop never commands a higher speed than the plan" {
   var run = trial.at_rest()
   while run.position < 9.0 { run.follow(trial) }
   run.stop(trial)
-  expect run.true_position(trial).is_near(10.0, 0.05)
+  expect run.position.is_near(10.0, 0.001)
+
+  // Braking the reel takes 1.5 N, which its integral gives once it's 0.1 frames ahead. At rest,
+  // there's no integral to pull it back.
+  expect run.true_position(trial).is_near(10.1, 0.05)
 }
 
 test "the film takes the time that the plan says, and ends on its last frame" {
@@ -225,7 +229,7 @@ test "a restart after a long wait doesn't rush a weak splice" {
   var run = copy branches[0]
   run.stop(trial)
   for _ in 0..each(10_000, 60_000) { run.tick(trial, max_fps: 0.0) }
-  run.restart(trial)
+  expect run.restart(trial) succeeds
 }
 
 type StopTime = F64 where 0.02 <= it <= 10.0
