@@ -166,3 +166,54 @@ test "a roller that's close to a reel doesn't make a splice harmful" {
   scanner.rollers[3] = job.Roller { diameter_mm: 60.0, inertia_g_cm2: 270.0, drag_n: 0.03 }
   _ = approve(Job(sample.film, scanner), steady_plan(), 10)
 }
+
+// `tune` once gave this plan and the next.
+test "a restart that goes over the limit with an unmarked splice at the rollers is rejected" {
+  proposed = Plan {
+    gains: Gains { supply_p: 70.3, supply_i: 309.0, takeup_p: 70.3, takeup_i: 309.0, arm_p: 4.39 },
+    ramp_fps_per_s: 60,
+    segments: segments([
+      (1, 8, 0, 30),
+      (9, 242, 30, 30),
+      (243, 247, 30, 19),
+      (248, 325, 19, 19),
+      (326, 330, 19, 30),
+      (331, 592, 30, 30),
+      (593, 600, 30, 0),
+    ]),
+  }
+
+  expect approve(samples.tight_reel(), proposed, 0) fails Fault {
+    harm: :over_limit(5, _),
+    phase: :restarting,
+    ..,
+  }
+}
+
+test "so is one that goes slack after a stop ahead of the rollers" {
+  proposed = Plan {
+    gains: Gains {
+      supply_p: 141.0,
+      supply_i: 1240.0,
+      takeup_p: 141.0,
+      takeup_i: 1240.0,
+      arm_p: 8.79,
+    },
+    ramp_fps_per_s: 60,
+    segments: segments([
+      (1, 20, 0, 48),
+      (21, 230, 48, 48),
+      (231, 243, 48, 28),
+      (244, 325, 28, 28),
+      (326, 338, 28, 48),
+      (339, 580, 48, 48),
+      (581, 600, 48, 0),
+    ]),
+  }
+
+  expect approve(samples.loose_reel(), proposed, 0) fails Fault {
+    harm: :slack(1),
+    phase: :restarting,
+    ..,
+  }
+}
