@@ -85,10 +85,12 @@ spec fn has_splice_stops(positions: [F64], job: Job, splice: Splice) -> Bool {
   }
 }
 
-// A weak splice has a stop at the start of each frame in which it's at the rollers.
-spec fn has_weak_splice_stops(positions: [F64], job: Job, splice: Splice) -> Bool {
+// A splice that's weak or has a step gets a stop at the start of each frame in which it's at the
+// rollers.
+spec fn has_close_stops(positions: [F64], job: Job, splice: Splice) -> Bool {
   every frame in 1..job.frames + 1 {
-    if splice.weak is not none and is_at_rollers(job, splice.frame, frame) {
+    if (splice.weak is not none or splice.step_mm > 0.0)
+        and is_at_rollers(job, splice.frame, frame) {
       is_tested(positions, job, F64(frame - 1))
     }
   }
@@ -98,7 +100,7 @@ spec fn has_every_stop(positions: [F64], job: Job, segments: [Segment]) -> Bool 
   has_regular_stops(positions, job)
     and (every segment in segments { has_segment_stops(positions, job, segment) })
     and (every splice in job.film.splices {
-      has_splice_stops(positions, job, splice) and has_weak_splice_stops(positions, job, splice)
+      has_splice_stops(positions, job, splice) and has_close_stops(positions, job, splice)
     })
 }
 
@@ -119,7 +121,7 @@ fn stops(job: Job, segments: [Segment], ramp: Ramp) -> List<F64> {
     invariant has_regular_stops(positions, job)
     invariant every segment in segments { has_segment_stops(positions, job, segment) }
     invariant every done in job.film.splices[..at] { has_splice_stops(positions, job, done) }
-    invariant every done in job.film.splices[..at] { has_weak_splice_stops(positions, job, done) }
+    invariant every done in job.film.splices[..at] { has_close_stops(positions, job, done) }
 
     positions.extend(splice_stops(job, splice.frame))
     positions.extend(weak_splice_stops(job, splice, ramp))
@@ -163,7 +165,7 @@ pub fn splice_stops(job: Job, splice: Frame) -> List<F64> {
 // stop and the restart. So a splice that has a speed limit gets stops that are close together, from
 // that far ahead of the first roller until it has left the last.
 pub fn weak_splice_stops(job: Job, splice: Splice, ramp: Ramp) -> List<F64> {
-  claim has_weak_splice_stops(result, job, splice)
+  claim has_close_stops(result, job, splice)
 
   weak = splice.weak else return []
   scanner = job.scanner

@@ -1,4 +1,5 @@
 import ./job { Film, Scanner }
+import ./planner
 import ./samples { fair_gains, segments, short_reel, weak_splice }
 import ./trial { Fault }
 
@@ -215,5 +216,30 @@ test "so is one that goes slack after a stop ahead of the rollers" {
     harm: :slack(1),
     phase: :restarting,
     ..,
+  }
+}
+
+type Place = Int where 1 <= it <= 900
+type Step = F64 where 0.0 < it <= 2.0
+type Limit = Int where 1 <= it <= 48
+
+test "any splice with a step is stopped every half frame, from a stop and a restart ahead" (
+  place: Place,
+  step_mm: Step,
+  limits: [Limit; 3],
+  ramp: Ramp,
+) {
+  planned = planner.plan_speeds(limits.flat_map(fps => List.filled(300, job.RunningFps(fps))), ramp)
+  positions = stops(short_reel(900, [Splice { frame: place, step_mm }]), planned, ramp)
+
+  // The rollers reach from 25.09 frames before the gate to 9.07 after it. A stop may take 14.4.
+  for frame in max(1, place - 26)..=min(900, place + 9) {
+    segment = planned.first_where(later => frame <= later.last_frame) else panic("it's covered")
+    ahead = 15 + (segment.top_fps() * segment.top_fps()).ceil_div(2 * ramp)
+    from = max(1, 2 * (frame - 1 - ahead))
+    halves = positions.filter(
+      at => F64(from) <= 2.0 * at < F64(2 * frame) and (2.0 * at).floor() == 2.0 * at
+    )
+    expect halves == List.filled_by(2 * frame - from, half => F64(from + half) / 2.0)
   }
 }

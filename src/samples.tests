@@ -138,7 +138,8 @@ fn jolting_reel(step_mm: F64, max_tension_n: F64, take scanner: Scanner) -> Job 
 pub fn tight_reel() -> Job {
   var scanner = newsreel().scanner
   scanner.emergency_stop_s = 0.2
-  scanner.rollers = rollers([(40.0, 300.0, 0.03), (40.0, 120.0, 0.02), (40.0, 300.0, 0.03), (20.0, 150.0, 0.03)])
+  scanner.rollers =
+    rollers([(40.0, 300.0, 0.03), (40.0, 120.0, 0.02), (40.0, 300.0, 0.03), (20.0, 150.0, 0.03)])
   scanner.arm.tension_n = 0.8
   scanner.arm.mass_g = 40.0
   jolting_reel(0.3, 1.6, scanner)
@@ -148,7 +149,8 @@ pub fn tight_reel() -> Job {
 pub fn loose_reel() -> Job {
   var scanner = newsreel().scanner
   scanner.emergency_stop_s = 0.5
-  scanner.rollers = rollers([(30.0, 338.0, 0.03), (25.0, 234.0, 0.02), (25.0, 47.0, 0.03), (40.0, 120.0, 0.03)])
+  scanner.rollers =
+    rollers([(30.0, 338.0, 0.03), (25.0, 234.0, 0.02), (25.0, 47.0, 0.03), (40.0, 120.0, 0.03)])
   scanner.arm.tension_n = 1.0
   jolting_reel(0.8, 2.5, scanner)
 }
