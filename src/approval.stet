@@ -1,8 +1,10 @@
 // Decides whether a plan is safe for a job. Every plan goes through here, whoever made it.
 import json { Json }
 import ./control { Gains }
-import ./job { Frame, Job, Ramp, Splice }
-import ./plan { Flaw, Segment, covers_once, is_at_rollers, moves_smoothly, spares_weak_splices }
+import ./job { Fps, Frame, Job, Ramp, Splice }
+import ./plan {
+  Flaw, Segment, Zone, covers_once, is_at_rollers, moves_smoothly, spares_weak_splices,
+}
 import ./rig { Setup }
 import ./trial { Outcome, Trial }
 import ./watch { Margin }
@@ -124,7 +126,7 @@ fn stops(job: Job, segments: [Segment], ramp: Ramp) -> List<F64> {
     invariant every done in job.film.splices[..at] { has_close_stops(positions, job, done) }
 
     positions.extend(splice_stops(job, splice.frame))
-    positions.extend(weak_splice_stops(job, splice, ramp))
+    positions.extend(close_stops(job, splice, fps_at_rollers(job, segments, splice.frame), ramp))
   }
 
   tidy(positions, job)
@@ -160,25 +162,47 @@ pub fn splice_stops(job: Job, splice: Frame) -> List<F64> {
   places_mm.map(place => F64(splice - 1) + (place - F64(scanner.gate_mm)) / 1000.0 / job.pitch())
 }
 
+// The top speed of the segments that run while a splice is at the rollers. It's 0 if the splice is
+// so near an end of the film that none do.
+pub fn fps_at_rollers(job: Job, segments: [Segment], splice: Frame) -> Fps {
+  zone = plan.frames_at_rollers(job, splice)
+  var fps: Fps = 0
+  for segment in segments {
+    if segment.overlaps(zone) { fps = max(fps, segment.top_fps()) }
+  }
+
+  fps
+}
+
 // A restart overshoots its speed a little, and a splice jolts each roller. The two only add up
 // after a stop in a narrow range of places, which lies ahead of the roller by the length of the
-// stop and the restart. So a splice that has a speed limit gets stops that are close together, from
-// that far ahead of the first roller until it has left the last.
-pub fn weak_splice_stops(job: Job, splice: Splice, ramp: Ramp) -> List<F64> {
-  claim has_close_stops(result, job, splice)
+// stop and the restart. So a splice that's weak or has a step gets stops that are close together,
+// from that far ahead of the first roller until it has left the last. The restart is up to a weak
+// splice's own top speed, or else to `planned_fps`.
+pub fn close_stop_frames(job: Job, splice: Splice, planned_fps: Fps, ramp: Ramp) -> Zone? {
+  if splice.weak is none and splice.step_mm == 0.0 { return none }
 
-  weak = splice.weak else return []
   scanner = job.scanner
   stopping =
     (F64(scanner.max_fps) * scanner.emergency_stop_s).ceil().to_int() else panic("both have ranges")
-  restarting = plan.ramp_frames(0, min(weak.max_fps, scanner.max_fps), ramp)
-  zone = plan.frames_at_rollers(job, splice.frame)
+  fps: Fps = if splice.weak is some(weak) {
+    min(weak.max_fps, scanner.max_fps)
+  } else {
+    planned_fps
+  }
 
-  first = zone.first - stopping - restarting
+  zone = plan.frames_at_rollers(job, splice.frame)
+  Zone { ..zone, first: zone.first - stopping - plan.ramp_frames(0, fps, ramp) }
+}
+
+pub fn close_stops(job: Job, splice: Splice, planned_fps: Fps, ramp: Ramp) -> List<F64> {
+  claim has_close_stops(result, job, splice)
+
+  zone = close_stop_frames(job, splice, planned_fps, ramp) else return []
   count = stops_per_frame(job)
   var positions = List<F64>()
-  for frame in first..zone.last + 1 {
-    invariant every done in first..frame { is_tested(positions, job, F64(done - 1)) }
+  for frame in zone.first..zone.last + 1 {
+    invariant every done in zone.first..frame { is_tested(positions, job, F64(done - 1)) }
 
     start = F64(frame - 1)
     positions.push(start)

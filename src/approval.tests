@@ -18,7 +18,7 @@ fn careful_plan() -> Plan {
 test "stops are tested at intervals, in each segment and at each splice" {
   steady = steady_plan().segments
   expect stops(short_reel(300), steady, 16) == [10.0, 20.0, 100.0, 150.0, 200.0, 280.0, 290.0]
-  expect stops(short_reel(300, [Splice { frame: 100 }]), steady, 16).size == 7 + 5 + 4
+  expect stops(short_reel(300, [Splice { frame: 100, step_mm: 0.0 }]), steady, 16).size == 7 + 5 + 4
 
   // The first roller begins 470 mm before the gate, which is 25.09 frames.
   expect splice_stops(short_reel(300), 100)[1].is_near(99.0 - 25.09, 0.01)
@@ -28,20 +28,43 @@ test "stops are tested at intervals, in each segment and at each splice" {
 test "a weak splice also gets a stop every half frame, from well ahead of the rollers" {
   reel = short_reel(300, [weak_splice(100, 4)])
   halves = List.filled_by(120, half => 53.0 + F64(half) / 2.0)
-  expect weak_splice_stops(reel, reel.film.splices[0], 16) == halves
+  expect close_stops(reel, reel.film.splices[0], 4, 16) == halves
 
   // Two others are among those: the regular one at 100, and the splice in the middle of span 4.
   expect stops(reel, steady_plan().segments, 16).size == 7 + 5 + 4 + 120 - 2
 
   // A restart to 4 fps at 1 fps/s takes 8 frames.
-  expect weak_splice_stops(reel, reel.film.splices[0], 1)[0] == 46.0
+  expect close_stops(reel, reel.film.splices[0], 4, 1)[0] == 46.0
+}
+
+// A restart to 24 fps takes 18 frames.
+test "an unmarked splice's restart is to the plan's speed, and a weak one's to its own" {
+  reel = short_reel(300, [Splice { frame: 100 }])
+  expect close_stops(reel, Splice { frame: 100 }, 24, 16)
+    == List.filled_by(154, half => 36.0 + F64(half) / 2.0)
+  expect stops(reel, steady_plan().segments, 16).size == 7 + 5 + 4 + 154 - 2
+
+  weak = Splice { ..weak_splice(100, 24), step_mm: each(0.0, 0.1) }
+  expect close_stops(reel, weak, 4, 16)[0] == 36.0
+}
+
+test "a place that two splices share is counted once" {
+  reel = short_reel(300, [Splice { frame: 100 }, Splice { frame: 101 }])
+  expect stops(reel, steady_plan().segments, 16).size == 6 + 2 * 8 + 154 + 2
+}
+
+test "a splice that never gets to the rollers still has the stops that could carry it there" {
+  sample = short_reel(300, [Splice { frame: 300 }])
+  reel = Job(sample.film, Scanner { ..sample.scanner, gate_mm: 0 })
+  expect fps_at_rollers(reel, steady_plan().segments, 300) == 0
+  expect stops(reel, steady_plan().segments, 16).last() == 299.5
 }
 
 test "a small roller brings a weak splice's stops closer together" {
   sample = short_reel(300, [weak_splice(100, 4)])
   var scanner = copy sample.scanner
   scanner.rollers[2].diameter_mm = 12.0
-  positions = weak_splice_stops(Job(sample.film, scanner), sample.film.splices[0], 16)
+  positions = close_stops(Job(sample.film, scanner), sample.film.splices[0], 4, 16)
   expect positions[..6] == [53.0, 53.2, 53.4, 53.6, 53.8, 54.0]
 }
 

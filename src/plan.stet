@@ -22,6 +22,10 @@ pub fn ramp_frames(from_fps: Fps, to_fps: Fps, ramp: Ramp) -> Int {
 // A range of frames, with both ends. It may reach beyond the film.
 pub data Zone { first: Int, last: Int }
 
+pub fn Segment.overlaps(self, zone: Zone) -> Bool {
+  @first_frame <= zone.last and zone.first <= @last_frame
+}
+
 // Why a plan is wrong. Each number is a frame's.
 pub type Flaw =
   | missed(Int)
@@ -217,8 +221,7 @@ fn check_splice(job: Job, segments: [Segment], splice: Frame, max_fps: Fps) {
 
   zone = frames_at_rollers(job, splice)
   for segment in segments {
-    overlaps = segment.first_frame <= zone.last and zone.first <= segment.last_frame
-    if overlaps and segment.top_fps() > max_fps { fail Flaw.fast_at_splice(splice) }
+    if segment.overlaps(zone) and segment.top_fps() > max_fps { fail Flaw.fast_at_splice(splice) }
   }
 }
 

@@ -31,10 +31,10 @@ pub fn Site.of_splice(job: Job, splice: Splice) -> Site {
   }
 }
 
-// The same way, with the many further stops that a weak splice gets. They're too slow to search
-// with.
-pub fn Site.of_weak_splice(job: Job, splice: Splice, ramp: Ramp) -> Site {
-  Site { ..Site.of_splice(job, splice), stops: approval.weak_splice_stops(job, splice, ramp) }
+// The same way, with the close stops that a splice gets at `fps`. They're too many to begin a
+// search with.
+pub fn Site.closely(job: Job, splice: Splice, fps: RunningFps, ramp: Ramp) -> Site {
+  Site { ..Site.of_splice(job, splice), stops: approval.close_stops(job, splice, fps, ramp) }
 }
 
 // Starts just far enough ahead to reach `fps`, which may be on the leader.

@@ -81,7 +81,7 @@ fn splice_limit(
 
   // Approval would find these faults too, but at the cost of a whole run for each splice.
   if splice.weak is not none {
-    closely = Site.of_weak_splice(job, splice, settings.ramp)
+    closely = Site.closely(job, splice, fps, settings.ramp)
     while fps > 1 and closely.try_speed(settings, fps) is none { fps -= 1 }
   }
 
