@@ -84,6 +84,7 @@ test "a restart that overshoots as a weak splice meets a roller is rejected" {
     harm: :fast_at_splice(300),
     phase: :restarting,
     frame: 270,
+    ..,
   }
 }
 

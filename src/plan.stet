@@ -22,6 +22,8 @@ pub fn ramp_frames(from_fps: Fps, to_fps: Fps, ramp: Ramp) -> Int {
 // A range of frames, with both ends. It may reach beyond the film.
 pub data Zone { first: Int, last: Int }
 
+pub fn Zone.has(self, frame: Int) -> Bool { @first <= frame <= @last }
+
 pub fn Segment.overlaps(self, zone: Zone) -> Bool {
   @first_frame <= zone.last and zone.first <= @last_frame
 }

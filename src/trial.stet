@@ -27,8 +27,9 @@ pub data Trial {
 
 pub type Phase = running | stopping | restarting
 
-// `frame` is where the harm was done, or else where the emergency stop that led to it began.
-pub data Fault { harm: Harm, phase: Phase, frame: Int }
+// The harm was done at `harm_frame`. `frame` is the same, or else where the emergency stop that led
+// to it began.
+pub data Fault { harm: Harm, phase: Phase, frame: Int, harm_frame: Int }
 
 pub fn Fault.describe(self) -> Text {
   match @phase {
@@ -178,8 +179,14 @@ fn Trial.test_stop(self, branch: Run) -> Extremes {
 
   frame = branch.frame(self)
   var run = Run { ..branch, watch: Watch(@setup, @margin) }
-  run.stop(self) catch harm { fail Fault { harm, phase: :stopping, frame } }
-  run.restart(self) catch harm { fail Fault { harm, phase: :restarting, frame } }
+  run.stop(self) catch harm {
+    fail Fault { harm, phase: :stopping, frame, harm_frame: run.frame(self) }
+  }
+
+  run.restart(self) catch harm {
+    fail Fault { harm, phase: :restarting, frame, harm_frame: run.frame(self) }
+  }
+
   run.watch.extremes
 }
 
@@ -231,7 +238,7 @@ fn Trial.run_through(self, stops: [F64]) -> (Extremes, List<Run>) {
     while not run.is_finished(self) { run.follow(self) }
     run.follow_for(self, run.linger(self))
   } catch harm {
-    fail Fault { harm, phase: :running, frame: run.frame(self) }
+    fail Fault { harm, phase: :running, frame: run.frame(self), harm_frame: run.frame(self) }
   }
 
   (run.watch.extremes, branches)

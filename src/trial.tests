@@ -86,6 +86,21 @@ test "the restart after a stop is tested" {
   expect trial.run([150.0]) fails Fault { phase: :restarting, frame: 151, .. }
 }
 
+test "a fault says where the harm was done, as well as where its stop began" {
+  reel = samples.loose_reel()
+  setup = Setup(reel, reel.film.splices)
+  course = segments([(1, 7, 0, 28), (8, 593, 28, 28), (594, 600, 28, 0)])
+  trial = Trial { setup, gains: fair_gains, ramp: 60, margin: 0, segments: course }
+
+  // The splice is on the first roller in frames 275 and 276.
+  expect trial.run(List.filled_by(20, half => 255.0 + F64(half) / 2.0)) fails Fault {
+    harm: :slack(1),
+    phase: :restarting,
+    frame: 256..=265,
+    harm_frame: 275 | 276,
+  }
+}
+
 fn Trial.at_rest(self) -> Run {
   Run { rig: Rig(@setup, 0.0), controller: Controller(), watch: Watch(@setup, 0) }
 }

@@ -4,7 +4,7 @@ import parallel
 import ./approval { Approved, Plan }
 import ./gain_search { Temper, allowed_fps }
 import ./job { Job, Ramp, RunningFps, Splice }
-import ./plan { Flaw, Zone }
+import ./plan { Flaw, Zone, frames_on_path }
 import ./planner
 import ./probe { Settings, Site }
 import ./trial { Fault }
@@ -30,16 +30,42 @@ fn Limits.lower_early(edit self, zone: Zone, fps: RunningFps) {
   @lower(Zone { ..zone, first: zone.first - fps.ceil_div(2) }, fps)
 }
 
-// Takes about a tenth off the run of frames that share the limit at the fault, or passes the fault
-// on if that's already as slow as it can be.
-fn Limits.slow_down_for(edit self, fault: Fault) {
-  // The stop that led to a fault at a splice may have begun before the film had slowed for it.
-  frame = if fault.harm is :fast_at_splice(splice) { splice } else { fault.frame }
+// The frame whose speed led to a fault. A restart begins from rest, so the speed at which its stop
+// began hardly matters.
+fn blamed_frame(fault: Fault) -> Int {
+  if fault.harm is :fast_at_splice(splice) { return splice }
+  if fault.phase is :stopping { fault.frame } else { fault.harm_frame }
+}
+
+// The frames that may be slowed for a fault. If it came of a splice or its stops, they leave out
+// the plain film.
+fn blamed_zone(job: Job, proposed: Plan, fault: Fault) -> Zone {
+  frame = blamed_frame(fault)
+  paths = job.film.splices.map(splice => frames_on_path(job, splice.frame))
+  met = paths.filter(path => path.has(frame))
+  if met.last() is some(latest) { return Zone { first: met[0].first, last: latest.last } }
+
+  // A splice's stop may begin before it's on the path, and the restart may end after it has left.
+  for at, splice in job.film.splices {
+    fps = approval.fps_at_rollers(job, proposed.segments, splice.frame)
+    stops = approval.close_stop_frames(job, splice, fps, proposed.ramp_fps_per_s) else continue
+    if fault.phase is not :running and stops.has(fault.frame) {
+      return Zone { first: min(frame, paths[at].first), last: max(frame, paths[at].last) }
+    }
+  }
+
+  Zone { first: 1, last: job.frames }
+}
+
+// Takes about a tenth off the run of frames in `zone` that share the limit at the fault, or passes
+// the fault on if that's already as slow as it can be.
+fn Limits.slow_down_for(edit self, fault: Fault, zone: Zone) {
+  frame = blamed_frame(fault)
   limit = @by_frame[frame - 1]
   slower = RunningFps.of(limit * 9 / 10) else fail fault
   var first = frame, last = frame
-  while first > 1 and @by_frame[first - 2] == limit { first -= 1 }
-  while last < @by_frame.size and @by_frame[last] == limit { last += 1 }
+  while first > zone.first and @by_frame.get(first - 2) == limit { first -= 1 }
+  while last < zone.last and @by_frame.get(last) == limit { last += 1 }
   @lower_early(Zone { first, last }, slower)
 }
 
@@ -80,10 +106,8 @@ fn splice_limit(
   var fps = comfortable_fps(site, settings, min(usual, allowed_fps(job, splice)))
 
   // Approval would find these faults too, but at the cost of a whole run for each splice.
-  if splice.weak is not none {
-    closely = Site.closely(job, splice, fps, settings.ramp)
-    while fps > 1 and closely.try_speed(settings, fps) is none { fps -= 1 }
-  }
+  closely = Site.closely(job, splice, fps, settings.ramp)
+  while fps > 1 and closely.try_speed(settings, fps) is none { fps -= 1 }
 
   if fps < usual { (site.zone, fps) } else { none }
 }
@@ -106,7 +130,7 @@ fn plan_with(job: Job, settings: Settings) -> Approved {
     proposed = Plan { gains: settings.gains, ramp_fps_per_s: settings.ramp, segments }
     return approval.approve(job, proposed, settings.margin) catch e {
       match e {
-        Fault(fault) => limits.slow_down_for(fault)
+        Fault(fault) => limits.slow_down_for(fault, blamed_zone(job, proposed, fault))
         Flaw(flaw) => panic("the planner broke a rule: {flaw}")
       }
 

@@ -10,23 +10,71 @@ fn top_fps(approved: Approved, frame: Int) -> Int {
   (holds else panic("every frame is covered")).top_fps()
 }
 
+fn drifted_at(frame: Int) -> Fault {
+  Fault { harm: :drifted, phase: :running, frame, harm_frame: frame }
+}
+
+const all_nine = Zone { first: 1, last: 9 }
+
 test "a fault slows the frames that share its limit, until they can go no slower" {
   var limits = Limits { by_frame: [9, 9, 9, 9, 4, 4, 4, 9, 1] }
-  limits.slow_down_for(Fault { harm: :drifted, phase: :running, frame: 6 })
+  limits.slow_down_for(drifted_at(6), all_nine)
   expect limits.by_frame == [9, 9, 3, 3, 3, 3, 3, 9, 1]
-  expect limits.slow_down_for(Fault { harm: :drifted, phase: :running, frame: 9 }) fails Fault {
-    ..,
-  }
+  expect limits.slow_down_for(drifted_at(9), all_nine) fails Fault { .. }
 }
 
 test "a splice that's too fast is slowed itself, wherever the stop began" {
   var limits = Limits { by_frame: [9, 9, 9, 9, 4, 4, 4, 9, 1] }
-  limits.slow_down_for(Fault { harm: :fast_at_splice(6), phase: :restarting, frame: 1 })
+  limits.slow_down_for(
+    Fault { harm: :fast_at_splice(6), phase: :restarting, frame: 1, harm_frame: 4 },
+    all_nine,
+  )
   expect limits.by_frame == [9, 9, 3, 3, 3, 3, 3, 9, 1]
 }
 
+test "a fault slows nothing outside its zone, but for half a second to settle in" {
+  var limits = Limits { by_frame: List.filled(9, 4) }
+  limits.slow_down_for(drifted_at(6), Zone { first: 5, last: 7 })
+  expect limits.by_frame == [4, 4, 3, 3, 3, 3, 3, 4, 4]
+}
+
+// The first splice is on the path in frames 258 to 325, and its stops begin in frame 237.
+test "a fault is blamed on the splices that it met, or whose stop it was, or else on the film" {
+  reel = short_reel(600, [Splice { frame: 300 }, Splice { frame: 350 }])
+  segments = samples.segments([(1, 18, 0, 24), (19, 582, 24, 24), (583, 600, 24, 0)])
+  proposed = Plan { gains: samples.fair_gains, ramp_fps_per_s: 16, segments }
+  cases: List<(trial.Phase, Int, Int, Int, Int)> = [
+    (:running, 280, 280, 258, 325),
+    (:running, 320, 320, 258, 375),
+    (:restarting, 201, 280, 258, 325),
+    (:stopping, 250, 260, 250, 325),
+    (:restarting, 360, 380, 308, 380),
+    (:running, 250, 250, 1, 600),
+    (:stopping, 236, 240, 1, 600),
+  ]
+  for (phase, frame, harm_frame, first, last) in cases {
+    fault = Fault { harm: :slack(1), phase, frame, harm_frame }
+    expect blamed_zone(reel, proposed, fault) == Zone { first, last }
+  }
+}
+
+fn with_splices(sample: Job, splices: [Splice], max_fps: Int) -> Job {
+  Job(Film { ..sample.film, splices: copy splices }, Scanner { ..sample.scanner, max_fps })
+}
+
+// At 28 fps, only the splice's close stops call for a lower speed.
+test "a splice whose stops are harmful is slowed for, and the plain film isn't" {
+  set_time_limit(480s)
+  (sample, max_fps) =
+    each((samples.tight_reel(), 48), (samples.loose_reel(), 48), (samples.loose_reel(), 28))
+  tuned = tune(with_splices(sample, sample.film.splices, max_fps), 10)
+  plain_fps = top_fps(tune(with_splices(sample, [], max_fps), 10), 300)
+  expect top_fps(tuned, 100) == plain_fps and top_fps(tuned, 500) == plain_fps
+  expect top_fps(tuned, 300) < plain_fps
+}
+
 test "the film slows for a weak splice and a thick one, and runs at full speed elsewhere" {
-  set_time_limit(120s)
+  set_time_limit(480s)
   splices = [weak_splice(400, 4), Splice { frame: 900, step_mm: 2.0 }, Splice { frame: 1400 }]
   tuned = tune(short_reel(1800, splices), 10)
   expect [200, 400, 1400].map(frame => top_fps(tuned, frame)) == [48, 4, 48]
@@ -34,13 +82,25 @@ test "the film slows for a weak splice and a thick one, and runs at full speed e
 }
 
 test "two splices that jolt together are slowed for, though each passes alone" {
-  set_time_limit(120s)
+  set_time_limit(480s)
 
   // The first two rollers are 8 frames apart.
   one = Splice { frame: 300, step_mm: 1.0 }
   other = Splice { frame: 308, step_mm: 1.0 }
   alone = top_fps(tune(short_reel(600, [one]), 10), 300)
-  expect top_fps(tune(short_reel(600, [one, other]), 10), 300) < alone
+  together = tune(short_reel(600, [one, other]), 10)
+  expect top_fps(together, 300) < alone
+  expect top_fps(together, 100) == 48 and top_fps(together, 500) == 48
+}
+
+test "the plain film keeps its speed when only the whole plan's trial finds a splice's fault" {
+  one = Splice { frame: 300, step_mm: 0.8 }
+  settings = Settings { gains: samples.fair_gains, ramp: 60, margin: 10 }
+  expect top_fps(plan_with(with_splices(samples.loose_reel(), [one], 24), settings), 300) == 24
+
+  tuned =
+    plan_with(with_splices(samples.loose_reel(), [one, Splice { ..one, frame: 308 }], 24), settings)
+  expect top_fps(tuned, 100) == 24 and top_fps(tuned, 300) < 24 and top_fps(tuned, 500) == 24
 }
 
 // The motors manage about 340 fps/s. At 500 they only keep to a slower plan.
@@ -57,7 +117,7 @@ test "a motor that can't hold the tension has no plan" {
 }
 
 test "the margin covers stops at the frames between the tested ones" {
-  set_time_limit(120s)
+  set_time_limit(480s)
   reel =
     short_reel(400, [weak_splice(100, 6, max_tension_n: 2.3), Splice { frame: 300, step_mm: 1.0 }])
   Plan { gains, ramp_fps_per_s: ramp, segments } = tune(reel, 10).plan
