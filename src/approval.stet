@@ -6,7 +6,7 @@ import ./plan {
   Flaw, Segment, Zone, covers_once, is_at_rollers, moves_smoothly, spares_weak_splices,
 }
 import ./rig { Setup }
-import ./trial { Outcome, Trial }
+import ./trial { Fault, Outcome, Trial }
 import ./watch { Margin }
 
 // The most frames that pass between one tested stop and the next.
@@ -62,6 +62,13 @@ pub fn approve(job: Job, proposed: Plan, margin: Margin) -> Approved {
   trial = Trial { setup, gains: proposed.gains, ramp, margin, segments }
   outcome = trial.run(stops(job, segments, ramp))
   Approved { job, plan: proposed, margin, outcome }
+}
+
+// All that the simulation finds wrong with a plan that `approve` has rejected with a Fault.
+pub fn faults(job: Job, rejected: Plan, margin: Margin) -> List<Fault> {
+  Plan { gains, ramp_fps_per_s: ramp, segments } = rejected
+  setup = Setup(job, job.film.splices)
+  Trial { setup, gains, ramp, margin, segments }.faults(stops(job, segments, ramp))
 }
 
 // The film is at rest at each end, so it needs no stop there.

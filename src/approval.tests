@@ -147,6 +147,21 @@ test "a plan that only goes slack in a stop is rejected" {
   expect approve(reel, steady_plan(), 0) fails Fault { harm: :slack(_), phase: :stopping, .. }
 }
 
+test "a rejected plan's faults begin with the one that it was rejected for" {
+  sample = short_reel(300)
+  (tension_n, phase) = each((0.14, trial.Phase.stopping), (0.05, trial.Phase.running))
+  reel =
+    Job(sample.film, Scanner { ..sample.scanner, arm: job.Arm { ..sample.scanner.arm, tension_n } })
+  first = faults(reel, steady_plan(), 0)[0]
+  expect first.phase == phase
+  _ = approve(reel, steady_plan(), 0) catch Fault(fault) {
+    expect fault == first
+    return
+  }
+
+  panic("the plan was accepted")
+}
+
 test "any plan reads back exactly as it was saved" (saved: Plan) {
   expect json.decode_strict<Plan>(json.pretty(json.encode(saved))) == saved
 }

@@ -267,3 +267,15 @@ pub fn Trial.run(self, stops: [F64]) -> Outcome {
 
   Outcome { running, stopping, stop_count: branches.size }
 }
+
+// The fault of each stop that has one, where `run` only gives the first. If the run itself has a
+// fault, there's only that.
+pub fn Trial.faults(self, stops: [F64]) -> List<Fault> {
+  (_, branches) = @run_through(stops) catch fault { return [fault] }
+  parallel.map(branches, branch => @stop_fault(branch)).filter_map(fault => fault)
+}
+
+fn Trial.stop_fault(self, branch: Run) -> Fault? {
+  _ = @test_stop(branch) catch fault { return fault }
+  none
+}

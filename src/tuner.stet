@@ -69,6 +69,16 @@ fn Limits.slow_down_for(edit self, fault: Fault, zone: Zone) {
   @lower_early(Zone { first, last }, slower)
 }
 
+// With many splices, a trial of the whole plan for each fault would take far too long. So this
+// slows for them all, though no further where an earlier one has already slowed the film.
+fn Limits.slow_down_for_all(edit self, job: Job, rejected: Plan, faults: [Fault]) {
+  tried = @by_frame
+  for fault in faults {
+    at = blamed_frame(fault) - 1
+    if @by_frame[at] == tried[at] { @slow_down_for(fault, blamed_zone(job, rejected, fault)) }
+  }
+}
+
 // A speed that a probe only just passed may fail in the whole run, where the reels are at other
 // angles. So unless the ceiling passed, this stays a twentieth below it.
 fn comfortable_fps(site: Site, settings: Settings, ceiling: RunningFps) -> RunningFps {
@@ -130,7 +140,8 @@ fn plan_with(job: Job, settings: Settings) -> Approved {
     proposed = Plan { gains: settings.gains, ramp_fps_per_s: settings.ramp, segments }
     return approval.approve(job, proposed, settings.margin) catch e {
       match e {
-        Fault(fault) => limits.slow_down_for(fault, blamed_zone(job, proposed, fault))
+        Fault(_) =>
+          limits.slow_down_for_all(job, proposed, approval.faults(job, proposed, settings.margin))
         Flaw(flaw) => panic("the planner broke a rule: {flaw}")
       }
 

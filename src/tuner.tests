@@ -62,6 +62,19 @@ fn with_splices(sample: Job, splices: [Splice], max_fps: Int) -> Job {
   Job(Film { ..sample.film, splices: copy splices }, Scanner { ..sample.scanner, max_fps })
 }
 
+test "one trial slows each splice that has faults, and only once" {
+  splices = [100, 300].map(frame => Splice { frame, step_mm: 0.8 })
+  reel = with_splices(samples.loose_reel(), splices, 28)
+  segments = samples.segments([(1, 7, 0, 28), (8, 593, 28, 28), (594, 600, 28, 0)])
+  rejected = Plan { gains: samples.fair_gains, ramp_fps_per_s: 60, segments }
+  faults = approval.faults(reel, rejected, 10)
+  expect faults.size > 2
+
+  var limits = Limits { by_frame: List.filled(600, 28) }
+  limits.slow_down_for_all(reel, rejected, faults)
+  expect [20, 75, 200, 275, 400].map(frame => limits.by_frame[frame - 1]) == [28, 25, 28, 25, 28]
+}
+
 // At 28 fps, only the splice's close stops call for a lower speed.
 test "a splice whose stops are harmful is slowed for, and the plain film isn't" {
   set_time_limit(480s)
