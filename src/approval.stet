@@ -166,7 +166,9 @@ pub fn splice_stops(job: Job, splice: Frame) -> List<F64> {
     }
   }
 
-  places_mm.map(place => F64(splice - 1) + (place - F64(scanner.gate_mm)) / 1000.0 / job.pitch())
+  // Like a close stop, each is only rounded by its division, so that two at one place are equal.
+  at_gate_nm = F64((splice - 1) * job.pitch_nm)
+  places_mm.map(place => (at_gate_nm + (place - F64(scanner.gate_mm)) * 1e6) / F64(job.pitch_nm))
 }
 
 // The top speed of the segments that run while a splice is at the rollers. It's 0 if the splice is
@@ -211,12 +213,16 @@ pub fn close_stops(job: Job, splice: Splice, planned_fps: Fps, ramp: Ramp) -> Li
   for frame in zone.first..zone.last + 1 {
     invariant every done in zone.first..frame { is_tested(positions, job, F64(done - 1)) }
 
-    start = F64(frame - 1)
-    positions.push(start)
-    positions.extend(List.filled_by(count - 1, part => start + F64(part + 1) / F64(count)))
+    positions.push(F64(frame - 1))
+    positions.extend(stops_inside(frame, count))
   }
 
   positions
+}
+
+// The positions that cut a frame into `count` equal parts.
+fn stops_inside(frame: Int, count: Int) -> List<F64> {
+  List.filled_by(count - 1, part => F64((frame - 1) * count + part + 1) / F64(count))
 }
 
 // At least two to a frame, and at least three while a splice crosses the smallest roller.

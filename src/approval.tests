@@ -53,6 +53,17 @@ test "a place that two splices share is counted once" {
   expect stops(reel, steady_plan().segments, 16).size == 6 + 2 * 8 + 154 + 2
 }
 
+// A frame is 7.62 mm, so each 127 mm is 50 thirds of one.
+test "so is a place where a splice's close stop and its stop in a span coincide" {
+  sample = short_reel(300, [Splice { frame: each(51, 60, 100) }])
+  var scanner = copy sample.scanner
+  scanner.rollers[3].diameter_mm = 10.0
+  scanner.gate_mm = 125 + 127 * each(1..=7)
+  reel = Job(Film { ..sample.film, gauge: :sixteen, shrinkage_percent: 0.0 }, scanner)
+  positions = stops(reel, steady_plan().segments, 16)
+  for at in 1..positions.size { expect positions[at] - positions[at - 1] > 1e-9 }
+}
+
 test "a splice that never gets to the rollers still has the stops that could carry it there" {
   sample = short_reel(300, [Splice { frame: 300 }])
   reel = Job(sample.film, Scanner { ..sample.scanner, gate_mm: 0 })
