@@ -94,15 +94,21 @@ spec fn has_splice_stops(positions: [F64], job: Job, splice: Splice) -> Bool {
   }
 }
 
+spec fn needs_stop(job: Job, splice: Splice, frame: Int) -> Bool {
+  (splice.weak is not none or splice.step_mm > 0.0) and is_at_rollers(job, splice.frame, frame)
+}
+
+spec fn has_stop_in_frame_1(positions: [F64]) -> Bool {
+  any position in positions { 0.0 < position < 1.0 }
+}
+
 // A splice that's weak or has a step gets a stop at the start of each frame in which it's at the
-// rollers.
+// rollers. Frame 1 starts at rest, so its stop is further in.
 spec fn has_close_stops(positions: [F64], job: Job, splice: Splice) -> Bool {
-  every frame in 1..job.frames + 1 {
-    if (splice.weak is not none or splice.step_mm > 0.0)
-        and is_at_rollers(job, splice.frame, frame) {
-      is_tested(positions, job, F64(frame - 1))
+  (if needs_stop(job, splice, 1) { has_stop_in_frame_1(positions) })
+    and every frame in 2..job.frames + 1 {
+      if needs_stop(job, splice, frame) { is_tested(positions, job, F64(frame - 1)) }
     }
-  }
 }
 
 spec fn has_every_stop(positions: [F64], job: Job, segments: [Segment]) -> Bool {
@@ -189,6 +195,10 @@ pub fn fps_at_rollers(job: Job, segments: [Segment], splice: Frame) -> Fps {
 // from that far ahead of the first roller until it has left the last. The restart is up to a weak
 // splice's own top speed, or else to `planned_fps`.
 pub fn close_stop_frames(job: Job, splice: Splice, planned_fps: Fps, ramp: Ramp) -> Zone? {
+  claim every frame: Int {
+    if needs_stop(job, splice, frame) { result is some(frames) and frames.has(frame) }
+  }
+
   if splice.weak is none and splice.step_mm == 0.0 { return none }
 
   scanner = job.scanner
@@ -212,6 +222,7 @@ pub fn close_stops(job: Job, splice: Splice, planned_fps: Fps, ramp: Ramp) -> Li
   var positions = List<F64>()
   for frame in zone.first..zone.last + 1 {
     invariant every done in zone.first..frame { is_tested(positions, job, F64(done - 1)) }
+    invariant if zone.first <= 1 < frame { has_stop_in_frame_1(positions) }
 
     positions.push(F64(frame - 1))
     positions.extend(stops_inside(frame, count))
@@ -220,13 +231,18 @@ pub fn close_stops(job: Job, splice: Splice, planned_fps: Fps, ramp: Ramp) -> Li
   positions
 }
 
+// The most is for the longest frame and the smallest roller.
+type StopsPerFrame = Int where 2 <= it <= 15
+
 // The positions that cut a frame into `count` equal parts.
-fn stops_inside(frame: Int, count: Int) -> List<F64> {
+fn stops_inside(frame: Int, count: StopsPerFrame) -> List<F64> {
+  claim if frame == 1 { 0.0 < result[0] < 1.0 }
+
   List.filled_by(count - 1, part => F64((frame - 1) * count + part + 1) / F64(count))
 }
 
 // At least two to a frame, and at least three while a splice crosses the smallest roller.
-fn stops_per_frame(job: Job) -> Int {
+fn stops_per_frame(job: Job) -> StopsPerFrame {
   smallest_mm =
     job.scanner.rollers.map(roller => roller.diameter_mm).min() else panic("the arm has a roller")
   count = (3000.0 * job.pitch() / smallest_mm).ceil().to_int() else panic("both have ranges")

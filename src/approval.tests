@@ -79,6 +79,16 @@ test "a small roller brings a weak splice's stops closer together" {
   expect positions[..6] == [53.0, 53.2, 53.4, 53.6, 53.8, 54.0]
 }
 
+test "the longest frame has 15 stops with the smallest roller" {
+  sample = short_reel(300)
+  var scanner = copy sample.scanner
+  scanner.rollers[0].diameter_mm = 5.0
+  counts = job.Gauge.all.map(
+    gauge => stops_per_frame(Job(Film { ..sample.film, gauge, shrinkage_percent: 0.0 }, scanner))
+  )
+  expect counts.max() == 15
+}
+
 // `steady` has to run frames 254 to 325 at 8 fps.
 fn overshooting_plan(steady: [(Int, Int, Int, Int)]) -> Plan {
   before: List<(Int, Int, Int, Int)> = [(1, 72, 0, 48), (73, 183, 48, 48), (184, 253, 48, 8)]
