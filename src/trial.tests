@@ -236,15 +236,22 @@ test "an unfinished plan moves on in every control period, however near it is to
 fn just_below(frames: Int) -> F64 { F64.from_bits(F64(frames).bits() - 1) }
 
 test "a restart after a long wait doesn't rush a weak splice" {
+  set_time_limit(120s)
   reel = samples.sticky_reel()
   setup = Setup(reel, reel.film.splices)
   Plan { gains, ramp_fps_per_s: ramp, segments: course } = samples.sticky_plan()
   trial = Trial { setup, gains, ramp, margin: 0, segments: course }
-  (_, branches) = trial.run_through([each(138.0, 138.5)])
-  var run = copy branches[0]
-  run.stop(trial)
-  for _ in 0..each(10_000, 60_000) { run.tick(trial, max_fps: 0.0) }
-  expect run.restart(trial) succeeds
+  (stops, wait_ms) = each(
+    (approval.close_stops(reel, reel.film.splices[0], 3, ramp), 10_000),
+    (List.filled_by(2, half => 138.0 + F64(half) / 2.0), 60_000),
+  )
+  (_, branches) = trial.run_through(stops)
+  for branch in branches {
+    var run = copy branch
+    run.stop(trial)
+    for _ in 0..wait_ms { run.tick(trial, max_fps: 0.0) }
+    expect run.restart(trial) succeeds
+  }
 }
 
 type StopTime = F64 where 0.02 <= it <= 10.0

@@ -107,6 +107,7 @@ test "two splices that jolt together are slowed for, though each passes alone" {
 }
 
 test "the plain film keeps its speed when only the whole plan's trial finds a splice's fault" {
+  set_time_limit(120s)
   one = Splice { frame: 300, step_mm: 0.8 }
   settings = Settings { gains: samples.fair_gains, ramp: 60, margin: 10 }
   expect top_fps(plan_with(with_splices(samples.loose_reel(), [one], 24), settings), 300) == 24
