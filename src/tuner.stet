@@ -104,22 +104,44 @@ fn section_limits(job: Job, settings: Settings) -> Limits {
   limits
 }
 
+// Rough probes leave out the close stops, which take most of the time.
+type Probing = rough | close
+
 // Where and how slowly a splice has to run. One that isn't weak may still be thick enough to jolt.
 fn splice_limit(
   job: Job,
   settings: Settings,
   limits: Limits,
   splice: Splice,
+  probing: Probing,
 ) -> (Zone, RunningFps)? {
   site = Site.of_splice(job, splice)
   usual = limits.in_zone(site.zone).max() else panic("a splice's zone is partly on the film")
   var fps = comfortable_fps(site, settings, min(usual, allowed_fps(job, splice)))
 
-  // Approval would find these faults too, but at the cost of a whole run for each splice.
-  closely = Site.closely(job, splice, fps, settings.ramp)
-  while fps > 1 and closely.try_speed(settings, fps) is none { fps -= 1 }
+  // Approval would find these faults too, but with a whole run for each tenth that it took off.
+  if probing is :close {
+    closely = Site.closely(job, splice, fps, settings.ramp)
+    while fps > 1 and closely.try_speed(settings, fps) is none { fps -= 1 }
+  }
 
   if fps < usual { (site.zone, fps) } else { none }
+}
+
+fn probe_limits(job: Job, settings: Settings, probing: Probing) -> Limits {
+  var limits = section_limits(job, settings)
+  slowings =
+    parallel.map(job.film.splices, splice => splice_limit(job, settings, limits, splice, probing))
+  for slowing in slowings {
+    if slowing is some((zone, fps)) { limits.lower_early(zone, fps) }
+  }
+
+  limits
+}
+
+fn Limits.propose(self, settings: Settings) -> Plan {
+  segments = planner.plan_speeds(@by_frame, settings.ramp)
+  Plan { gains: settings.gains, ramp_fps_per_s: settings.ramp, segments }
 }
 
 // The probes can miss things, such as two splices that jolt together. So this slows down wherever
@@ -129,15 +151,9 @@ fn plan_with(job: Job, settings: Settings) -> Approved {
     identical(result.job, job) and result.margin == settings.margin
   }
 
-  var limits = section_limits(job, settings)
-  slowings = parallel.map(job.film.splices, splice => splice_limit(job, settings, limits, splice))
-  for slowing in slowings {
-    if slowing is some((zone, fps)) { limits.lower_early(zone, fps) }
-  }
-
+  var limits = probe_limits(job, settings, :close)
   loop {
-    segments = planner.plan_speeds(limits.by_frame, settings.ramp)
-    proposed = Plan { gains: settings.gains, ramp_fps_per_s: settings.ramp, segments }
+    proposed = limits.propose(settings)
     return approval.approve(job, proposed, settings.margin) catch e {
       match e {
         Fault(_) =>
@@ -159,8 +175,16 @@ fn search(job: Job, temper: Temper, margin: Margin) -> Approved {
   loop {
     {
       gains = gain_search.choose(job, temper, ramp, margin).settings.gains
-      approved = plan_with(job, Settings { gains, ramp, margin })
+      settings = Settings { gains, ramp, margin }
       to_beat = best.map(earlier => earlier.plan.seconds()) else F64.infinity()
+
+      // The close stops can only slow a plan, so one that's already too slow isn't worth them.
+      if best is not none
+          and probe_limits(job, settings, :rough).propose(settings).seconds() >= to_beat {
+        break
+      }
+
+      approved = plan_with(job, settings)
       seconds = approved.plan.seconds()
       if seconds < to_beat { best = approved }
       if seconds > 0.99 * to_beat { break }

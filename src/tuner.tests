@@ -145,7 +145,9 @@ test "the probes slow a weak splice whose restarts overshoot, before the whole p
   settings = Settings { gains: samples.soft_gains, ramp: 16, margin: 0 }
   splice = reel.film.splices[0]
   expect Site.of_splice(reel, splice).top_speed(settings, 8).fps == 8
-  expect splice_limit(reel, settings, Limits { by_frame: List.filled(600, 48) }, splice)?.1 == 7
+  limits = Limits { by_frame: List.filled(600, 48) }
+  expect splice_limit(reel, settings, limits, splice, :rough)?.1 == 8
+  expect splice_limit(reel, settings, limits, splice, :close)?.1 == 7
 }
 
 test "a thick, weak splice keeps to its speed after a stop between the tested ones" {
