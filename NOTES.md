@@ -20,7 +20,8 @@ None.
 - The film may go on slowing with a weak splice on the rollers, if it's already slow enough.
 - A layout is simulated as it's entered, even if it couldn't be built.
 - Each weak splice has its own speed and tension limit.
-- Where a splice's stops call for a lower speed, `tune` slows around that splice, and not along the plain film.
+- Where a splice's stops call for a lower speed, `tune` slows around that splice, and not along the plain film. That's from half a second before it leaves the supply reel until it's on the take-up reel, or further if one of its stops did harm there.
+- A place that's chosen for a stop more than once is tested and counted once.
 - A span's limit is the lowest of the film's, its own, and that of any weak splice in it or on a roller beside it. A splice that's wound on a reel isn't limited, unless a roller is so close that the splice is on it too.
 - A plan is also rejected if the arm reaches the end of its travel, or a motor passes its top speed.
 - It's rejected if the film is ever more than 25 mm from where the plan has it, except during a stop.

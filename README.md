@@ -19,10 +19,8 @@ a plan on scrap film first.
 the speeds:
 
     first   last  fps
-        1     64  0 to 45
-       65   1000  45
-     1001   1009  45 to 48
-     1010   5283  48
+        1     72  0 to 48
+       73   5283  48
      5284   5355  48 to 4
      5356   5425  4         weak splice at 5400
      5426   5497  4 to 48
@@ -30,13 +28,24 @@ the speeds:
 `check` puts a saved plan through the same tests, say after you've edited it or logged another
 splice. `--margin PERCENT` leaves that much of each limit unused. It's 10 for `tune` and 0 for `check`.
 
+**Run `check` again on any plan that an earlier version saved.** It wasn't tested with all of today's
+stops, or with today's rule for the integrals, and may now be rejected.
+
 The exit code is 0 if a plan is accepted, and 1 if it's rejected or none is found, with the reason
 and the frame. It's 2 for a mistake in the input, and 3 if the output couldn't be written.
 
-Tuning takes a few seconds for a usual reel, and about a minute for a million frames. Very light
-rollers on short spans need shorter steps, and can take many times longer. So can a weak splice that's
-allowed a high speed on a scanner with a very gentle ramp, since it needs thousands of long restarts.
-Soft gains take longer too, since each stop is watched until the reels have settled.
+Most of the time goes on the stops at splices. These times were measured on four cores:
+
+| Film | Stops | `tune` | `check` |
+|-|-:|-:|-:|
+| The sample reel, with its 4 splices | 970 | 4 s | 1 s |
+| The sample reel with 100 splices | 26,184 | 1 min | 25 s |
+| A million frames with 200 splices | 71,451 | 6 min | 2 min |
+
+Tuning takes longer where many splices are thick enough to be slowed for. Very light rollers on short
+spans need shorter steps, and can take many times longer. So can a splice that runs at a high speed
+on a scanner with a very gentle ramp, since it needs thousands of long restarts. Soft gains take
+longer too, since each stop is watched until the reels have settled.
 
 ## The job file
 
@@ -87,9 +96,15 @@ has fallen to 0, and the rest after the last frame. The other terms go on workin
 begins with both integrals at 0, as the first start does.
 
 An emergency stop and a restart are tested every 100 frames, at the start and in the middle of each
-segment, and as each splice crosses each span and meets each roller. For a weak splice they're also
-tested every half frame, or closer if a roller is small, from a stop and a restart ahead of the first
-roller until it has left the last. [NOTES.md](NOTES.md) lists everything that gets a plan rejected.
+segment, and as each splice crosses each span and meets each roller.
+
+A splice that's weak, or whose `step_mm` is above 0, also gets close stops. They come every half frame,
+or closer if a roller is small, from a stop and a restart ahead of the first roller until it has left
+the last. That restart is up to a weak splice's own top speed. For any other splice, it's up to the top
+speed of the segments that run while it's at the rollers.
+
+Only one length of wait is simulated: each restart begins once the reels should have settled.
+[NOTES.md](NOTES.md) says how long that is, and lists everything that gets a plan rejected.
 
 ## What's proved, and what isn't
 
@@ -102,9 +117,11 @@ Proved of every plan that's accepted:
 - A simulation of its own gains, ramp and speeds ran through the last segment and passed. It had that
   job, every splice that was logged, and the margin that the search or the check was given.
 - In that simulation, a stop and a restart passed every 100 frames, at the start and in the middle
-  of each segment, and at each frame in which a weak splice is at the rollers. So did the ones that
-  were chosen for each splice's spans and rollers. Each began in the control period in which the run
-  got to its place. The film is at rest at its two ends, so no stop is tried there.
+  of each segment, and in every frame in which a splice that's weak, or has a step, is at the rollers.
+  So did the ones that were chosen for each splice's spans and rollers. Each began in the control
+  period in which the run got to its place. The film is at rest at its two ends, so no stop is tried
+  there, and a splice's stop in frame 1 is further in.
+- In that simulation, each control period in which the commanded speed was 0 left both integrals at 0.
 
 Checked at every step of that simulation: no span is slack or over its limit. It's proved that neither
 the run nor a stop passes once a step has failed, and that a step only passes if each span's tension
@@ -120,13 +137,16 @@ that wasn't tried.
 Only tested:
 - The physics, against hand arithmetic and a separate plain model. The controller's equations, and
   the speeds that are commanded in a run, a stop and a restart, and when each segment is over.
+  That includes that the torques at a commanded speed of 0 have no integral in them.
 - The length of a shrunken frame, and the number of frames in a length that's given in metres.
-- Where the stops for each splice's spans and rollers lie, and a weak splice's further stops between
-  frames and ahead of the rollers.
+- Where the stops for each splice's spans and rollers lie, and its close stops between frames
+  and ahead of the rollers.
 - That `tune`'s plans also pass stops between the tested places, for tension and for a weak splice's
-  speed. That's tried on two films, and **isn't true of every job**. Nor is a restart after a long
-  pause always safe. [NOTES.md](NOTES.md) says how often each has failed. A plan that `check` accepts
-  with no margin has nothing to spare for either.
+  speed. That's tried on two films, and **may not be true of every job**. A plan that `check` accepts
+  with no margin has nothing to spare for them.
+- That a restart is safe after a longer wait. That's tried on one film, with 10 s more after each close
+  stop, and a minute more after two of them.
+- That `tune` slows around a splice whose stops call for it, and not along the plain film.
 - That a stop, a restart and the film's end are watched for long enough to see their worst swing.
   A slow creep after that isn't followed.
 - The other checks in the simulation: a weak splice's real speed, the arm's travel, the motors'
@@ -135,4 +155,5 @@ Only tested:
 - That a safe plan is accepted, and that the search finds one. It may miss a quicker one, or fail
   where a safe one exists.
 
-slow/largest.sh runs the longest film through the built program, which `PROGRAM` names.
+slow/largest.sh runs the longest film through the built program, which `PROGRAM` names, and
+slow/spliced.sh runs the sample reel with 100 splices.
