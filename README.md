@@ -42,7 +42,7 @@ Most of the time goes on the stops at splices. These times were measured on four
 | The sample reel with 100 splices | 26,184 | 1 min | 25 s |
 | A million frames with 200 splices | 71,451 | 6 min | 2 min |
 
-Tuning takes longer where many splices are thick enough to be slowed for. Very light rollers on short
+With 100 splices so thick that each is slowed for, tuning took 65 s. Very light rollers on short
 spans need shorter steps, and can take many times longer. So can a splice that runs at a high speed
 on a scanner with a very gentle ramp, since it needs thousands of long restarts. Soft gains take
 longer too, since each stop is watched until the reels have settled.
