@@ -12,6 +12,8 @@ None.
 6. A mistake in my description of the film or the scanner is reported, and never guessed around.
 7. I'm never given a plan unless a stop and a restart passed in every frame in which a splice that's weak, or has a step, is at the rollers.
 8. The controller never winds up while the film is told to stand still.
+9. I'm never given a plan unless it passed as entered and at every extreme of my tolerances.
+10. Wherever a weak splice really is within its tolerance, the film has finished slowing before it reaches the rollers.
 
 ## Other rules
 - The scanner's controller is the one in README.md.
@@ -37,3 +39,8 @@ None.
 - Splices may be logged in any order, but not twice or beyond the last frame. `splices` has to be there, even if it's empty.
 - `tune` chooses well-damped gains. Only if none of them give a plan does it try firmer ones, which ring more. Of gains that are equally quick, it prefers those with which a scanner that responds half as strongly could still run at half the speed.
 - If `tune` finds no plan, it leaves the `--out` file as it was. It never overwrites the job.
+- A tolerance may take a number right to the end of its range, but no further. A splice that its tolerance would take off the film stays at the first or the last frame, and that's no mistake.
+- The exact rules are checked before anything is simulated. So a plan that's too fast anywhere that a weak splice may be is rejected for that, and the message names no extreme.
+- If several extremes fail, `check` names the first. Low comes before high and early before late, with thickness changing slowest and splices fastest.
+- Where `tune` slows for a splice, it stays that slow wherever the splice may be, and doesn't slow the plain film for it.
+- If `tune` finds no plan, it names an extreme unless the simulation fails as entered. If it would find none without the tolerances either, the message is the one for that job.
