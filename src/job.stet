@@ -3,6 +3,7 @@
 // The ranges are far wider than any real film or scanner. They catch a number in the wrong unit,
 // and keep the simulation's arithmetic finite.
 import json { Json }
+import ./tolerance { FrameTolerance, Tolerances, changed }
 
 pub const max_frames = 1_000_000
 
@@ -21,6 +22,11 @@ pub type RunningFps = Int where 1 <= it <= 240
 pub type Ramp = Int where 1 <= it <= 1000
 
 pub type Newtons = F64 where 0.01 <= it <= 1000.0
+
+// These ranges also hold at each end of a tolerance.
+pub type Thickness = F64 where 0.03 <= it <= 0.5
+pub type Stiffness = F64 where 100.0 <= it <= 100_000.0
+pub type Torque = F64 where 0.001 <= it <= 100.0
 
 pub table Gauge | pitch_um: Int | width_mm: F64 {
   standard_8    | 3810          | 8.0
@@ -50,13 +56,14 @@ pub data Splice {
   frame: Frame,                               // The join is at the start of this frame.
   step_mm: F64 where 0.0 <= it <= 2.0 = 0.1,  // How much longer it makes the path over a roller.
   weak: Weakness? = none,
+  tolerance_frames: FrameTolerance? = none,  // It replaces the job's `splice_frames`.
 }
 
 pub data Film {
   gauge: Gauge,
   length: Length,
-  thickness_mm: F64 where 0.03 <= it <= 0.5,
-  stiffness_n: F64 where 100.0 <= it <= 100_000.0,  // Young's modulus times the cross-section.
+  thickness_mm: Thickness,
+  stiffness_n: Stiffness,  // Young's modulus times the cross-section.
   shrinkage_percent: F64 where 0.0 <= it <= 10.0,
   max_tension_n: Newtons,
   density_kg_m3: F64 where 500.0 <= it <= 3000.0 = 1450.0,
@@ -67,7 +74,7 @@ pub data Film {
 pub data Drive {
   core_diameter_mm: F64 where 10.0 <= it <= 1000.0,
   inertia_kg_m2: F64 where 0.00001 <= it <= 10.0,
-  max_torque_nm: F64 where 0.001 <= it <= 100.0,
+  max_torque_nm: Torque,
   max_rpm: F64 where 1.0 <= it <= 10_000.0,
   lag_ms: F64 where 0.1 <= it <= 200.0,
   friction_nm: F64 where 0.0 <= it <= 10.0,
@@ -116,11 +123,12 @@ pub data Scanner {
     1 <= arm.roller <= rollers.size, "has no roller with the number in arm.roller",
     gate_mm <= spans.sum(span => span.length_mm), "has its gate_mm beyond the last span"
 
-data JobFile is Json { film: Film, scanner: Scanner }
+data JobFile is Json { film: Film, scanner: Scanner, tolerances: Tolerances = Tolerances {} }
 
 pub type Job {
   pub readonly film: Film,
   pub readonly scanner: Scanner,
+  pub readonly tolerances: Tolerances,
   pub readonly frames: FrameCount,
   // The length of one shrunken frame. It's a whole number so that the rules about where a splice is
   // can be exact.
@@ -138,6 +146,9 @@ pub type JobError =
   | bad_length
   | splice_outside(frame: Int, frames: Int)
   | splice_repeated(frame: Int)
+  | thickness_tolerance
+  | stiffness_tolerance
+  | torque_tolerance
 
 pub JobError is Shown {
   fn text(self) -> LogLine {
@@ -146,15 +157,23 @@ pub JobError is Shown {
       :splice_outside(frame, frames) =>
         "there's a splice at frame {frame}, but the film has {frames} frames"
       :splice_repeated(frame) => "the splice at frame {frame} is logged twice"
+      :thickness_tolerance => "thickness_percent takes thickness_mm outside 0.03 to 0.5"
+      :stiffness_tolerance => "stiffness_percent takes stiffness_n outside 100 to 100000"
+      :torque_tolerance => "torque_percent takes a motor's max_torque_nm below 0.001"
     }
   }
 }
 
 // The splices may be logged in any order. The job has them in the order that they're scanned.
-pub fn Job.new(take film: Film, take scanner: Scanner) -> Job {
+pub fn Job.new(
+  take film: Film,
+  take scanner: Scanner,
+  tolerances: Tolerances = Tolerances {},
+) -> Job {
   // Nothing that was entered is lost or changed.
   claim if succeeds {
     identical(result.scanner, old scanner)
+      and result.tolerances == tolerances
       and identical(result.film, Film { ..old film, splices: result.film.splices })
       and result.film.splices.size == (old film).splices.size
       and every logged in (old film).splices {
@@ -184,13 +203,28 @@ pub fn Job.new(take film: Film, take scanner: Scanner) -> Job {
     }
   }
 
-  Job { film, scanner, frames, pitch_nm }
+  check_tolerances(film, scanner, tolerances)
+  Job { film, scanner, tolerances, frames, pitch_nm }
+}
+
+fn check_tolerances(film: Film, scanner: Scanner, tolerances: Tolerances) {
+  for sign in [-1, 1] {
+    thickness_mm = changed(film.thickness_mm, sign * tolerances.thickness_percent)
+    if Thickness.of(thickness_mm) is none { fail JobError.thickness_tolerance }
+    stiffness_n = changed(film.stiffness_n, sign * tolerances.stiffness_percent)
+    if Stiffness.of(stiffness_n) is none { fail JobError.stiffness_tolerance }
+  }
+
+  weaker_nm = min(scanner.supply.max_torque_nm, scanner.takeup.max_torque_nm)
+  if Torque.of(changed(weaker_nm, -tolerances.torque_percent)) is none {
+    fail JobError.torque_tolerance
+  }
 }
 
 // An unknown name is refused, since a misspelled "weak" would leave a splice unprotected.
 pub fn parse(source: [u8]) -> Job {
   file = json.decode_strict<JobFile>(source, accepts_non_finite: false)
-  Job(file.film, file.scanner)
+  Job(file.film, file.scanner, file.tolerances)
 }
 
 // The length of a frame, in metres.

@@ -1,4 +1,4 @@
-import ./samples { newsreel, newsreel_json }
+import ./samples { newsreel, newsreel_json, with_tolerances, with_tolerances_json }
 
 fn complaint_about(source: Str) -> Text {
   _ = parse(source) catch e { return "{e}" }
@@ -70,4 +70,62 @@ test "a damaged file is read or refused, without a crash" (position: u16, new_by
   at = Int(position) % source.size
   if new_byte is some(byte) { source[at] = byte } else { source.truncate(at) }
   _ = parse(source) catch _ { return }
+}
+
+test "tolerances are read, and are 0 if they're left out" {
+  members =
+    `"thickness_percent": 15, "stiffness_percent": 50, "torque_percent": 10, "splice_frames": 1000`
+  expect parse(with_tolerances_json(newsreel_json, members)).tolerances == Tolerances {
+    thickness_percent: 15,
+    stiffness_percent: 50,
+    torque_percent: 10,
+    splice_frames: 1000,
+  }
+
+  expect parse(with_tolerances_json(newsreel_json, "")).tolerances == newsreel().tolerances
+  splices = parse(newsreel_json.replace("2210", `2210, "tolerance_frames": 7`)).film.splices
+  expect splices[0].tolerance_frames == 7 and splices[1].tolerance_frames is none
+}
+
+test "a tolerance is a whole number in its range" {
+  (name, too_much) = each(
+    ("thickness_percent", "51"),
+    ("stiffness_percent", "51"),
+    ("torque_percent", "51"),
+    ("splice_frames", "1001"),
+  )
+  value = each(too_much, "-1", "1.5")
+  expect complaint_about(with_tolerances_json(newsreel_json, "\"{name}\": {value}")).contains(name)
+}
+
+test "so is a splice's own, and a misspelled one is refused" {
+  value = each("1001", "-1", "1.5")
+  expect complaint("2210", `2210, "tolerance_frames": ` + value).contains("tolerance_frames")
+  expect complaint_about(with_tolerances_json(newsreel_json, `"torque": 5`))
+    .contains("isn't allowed here. Did you mean torque_percent?")
+}
+
+// Each row's tolerance takes its number exactly to an end of the range.
+test "a tolerance may take a number to the end of its range, and is named if it goes further" {
+  (name, entered, rows) = each(
+    ("thickness_percent", "0.14", [("0.05", 40), ("0.04", 25), ("0.0375", 20), ("0.4", 25)]),
+    ("stiffness_percent", "15000", [("125", 20), ("156.25", 36), ("80000", 25), ("78125", 28)]),
+  )
+  for (value, percent) in rows {
+    source = newsreel_json.replace(entered, value)
+    expect complaint_about(with_tolerances_json(source, "\"{name}\": {percent}")) == "nothing"
+    expect complaint_about(with_tolerances_json(source, "\"{name}\": {percent + 1}"))
+      .starts_with(name)
+  }
+}
+
+test "that goes for either motor's torque" {
+  (torque_nm, percent) = each((0.00125, 20), (0.0015625, 36))
+  var scanner = newsreel().scanner
+  edit drive = if each(true, false) { scanner.supply } else { scanner.takeup }
+  drive.max_torque_nm = torque_nm
+  _ = with_tolerances(Job(newsreel().film, scanner), Tolerances { torque_percent: percent })
+  expect Job(newsreel().film, scanner, Tolerances {
+    torque_percent: percent + 1,
+  }) fails JobError.torque_tolerance
 }

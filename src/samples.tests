@@ -3,6 +3,7 @@ import ./approval { Plan }
 import ./control { Gains }
 import ./job { Arm, Drive, Film, Job, Roller, Scanner, Span, Splice, Weakness }
 import ./plan { Segment }
+import ./tolerance { Tolerances }
 
 pub const newsreel_json: Str = embed "../examples/newsreel.json"
 
@@ -15,6 +16,15 @@ pub fn short_reel(frames: Int, splices: [Splice] = []) -> Job {
   sample = newsreel()
   film = Film { ..sample.film, length: :frames(frames), splices: copy splices }
   Job(film, sample.scanner) catch e { panic("{e}") }
+}
+
+// `members` go inside the braces of "tolerances".
+pub fn with_tolerances_json(source: Str, members: Str) -> Text {
+  source.replace(`"scanner"`, `"tolerances": {` + members + `}, "scanner"`)
+}
+
+pub fn with_tolerances(sample: Job, tolerances: Tolerances) -> Job {
+  Job(sample.film, sample.scanner, tolerances) catch e { panic("{e}") }
 }
 
 pub fn weak_splice(frame: Int, max_fps: Int, max_tension_n: F64 = 2.6) -> Splice {
