@@ -233,6 +233,17 @@ pub fn Job.pitch(self) -> F64 { F64(@pitch_nm) * 1e-9 }
 // The length of the film, in metres.
 pub fn Job.length(self) -> F64 { F64(@frames) * @pitch() }
 
+pub fn Job.tolerance_of(self, splice: Splice) -> FrameTolerance {
+  splice.tolerance_frames else @tolerances.splice_frames
+}
+
+// The first and the last frame at which a splice may really be.
+pub fn Job.earliest(self, splice: Splice) -> Frame { max(1, splice.frame - @tolerance_of(splice)) }
+
+pub fn Job.latest(self, splice: Splice) -> Frame {
+  min(@frames, splice.frame + @tolerance_of(splice))
+}
+
 // How far along the film a point is from the supply reel. Point 0 is that reel, the rollers follow,
 // and the last point is the take-up reel.
 pub fn Scanner.point_mm(self, point: Int) -> Int { @spans[..point].sum(span => span.length_mm) }

@@ -1,5 +1,5 @@
 // A speed plan, and the rules about it that can be checked exactly, with no simulation.
-import ./job { Fps, Frame, FrameCount, Job, Ramp, Scanner }
+import ./job { Fps, Frame, FrameCount, Job, Ramp, Scanner, Splice }
 
 // How far the film may be from where the plan thinks it is. The simulation holds it to this.
 pub const max_drift_mm = 25
@@ -23,6 +23,14 @@ pub fn ramp_frames(from_fps: Fps, to_fps: Fps, ramp: Ramp) -> Int {
 pub data Zone { first: Int, last: Int }
 
 pub fn Zone.has(self, frame: Int) -> Bool { @first <= frame <= @last }
+
+// Stretches a zone that goes with a splice, to cover every frame at which that splice may be.
+pub fn Zone.wherever(self, job: Job, splice: Splice) -> Zone {
+  Zone {
+    first: @first - (splice.frame - job.earliest(splice)),
+    last: @last + (job.latest(splice) - splice.frame),
+  }
+}
 
 pub fn Segment.overlaps(self, zone: Zone) -> Bool {
   @first_frame <= zone.last and zone.first <= @last_frame
@@ -210,20 +218,34 @@ spec fn is_slow_for(job: Job, segments: [Segment], splice: Int, max_fps: Int) ->
   }
 }
 
-// No segment that runs while a weak splice is at the rollers is ever faster than that splice
-// allows. So one that slows down for it has ended by then.
-pub spec fn spares_weak_splices(job: Job, segments: [Segment]) -> Bool {
-  every splice in job.film.splices {
-    if splice.weak is some(weak) { is_slow_for(job, segments, splice.frame, weak.max_fps) }
+// `place` is a frame of the film, and is within the splice's tolerance.
+spec fn may_be_at(job: Job, splice: Splice, place: Int) -> Bool {
+  tolerance = splice.tolerance_frames else job.tolerances.splice_frames
+  1 <= place <= job.frames and -tolerance <= place - splice.frame <= tolerance
+}
+
+spec fn is_slow_wherever(job: Job, segments: [Segment], splice: Splice, max_fps: Int) -> Bool {
+  is_slow_for(job, segments, splice.frame, max_fps) and every place: Int {
+    if may_be_at(job, splice, place) { is_slow_for(job, segments, place, max_fps) }
   }
 }
 
-fn check_splice(job: Job, segments: [Segment], splice: Frame, max_fps: Fps) {
-  claim if succeeds { is_slow_for(job, segments, splice, max_fps) }
+// No segment that runs while a weak splice may be at the rollers is ever faster than that splice
+// allows. So one that slows down for it has ended by then.
+pub spec fn spares_weak_splices(job: Job, segments: [Segment]) -> Bool {
+  every splice in job.film.splices {
+    if splice.weak is some(weak) { is_slow_wherever(job, segments, splice, weak.max_fps) }
+  }
+}
 
-  zone = frames_at_rollers(job, splice)
+fn check_splice(job: Job, segments: [Segment], splice: Splice, max_fps: Fps) {
+  claim if succeeds { is_slow_wherever(job, segments, splice, max_fps) }
+
+  zone = frames_at_rollers(job, splice.frame).wherever(job, splice)
   for segment in segments {
-    if segment.overlaps(zone) and segment.top_fps() > max_fps { fail Flaw.fast_at_splice(splice) }
+    if segment.overlaps(zone) and segment.top_fps() > max_fps {
+      fail Flaw.fast_at_splice(splice.frame)
+    }
   }
 }
 
@@ -231,6 +253,6 @@ pub fn check_weak_splices(job: Job, segments: [Segment]) {
   claim if succeeds { spares_weak_splices(job, segments) }
 
   for splice in job.film.splices {
-    if splice.weak is some(weak) { check_splice(job, segments, splice.frame, weak.max_fps) }
+    if splice.weak is some(weak) { check_splice(job, segments, splice, weak.max_fps) }
   }
 }

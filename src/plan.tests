@@ -1,4 +1,5 @@
-import ./samples { segments, short_reel, weak_splice }
+import ./samples { segments, short_reel, weak_splice, with_tolerances }
+import ./tolerance { Tolerances }
 
 test "every frame has to be covered, once" {
   check_coverage(segments([(1, 4, 0, 8), (5, 10, 8, 0)]), 10)
@@ -36,4 +37,39 @@ test "slowing has to end before a weak splice arrives, and last until it has gon
     rows = [(1, first - 1, 9, fps), (first, last, fps, fps), (last + 1, 200, fps, 9)]
     expect check_weak_splices(reel, segments(rows)) fails :fast_at_splice(100)
   }
+}
+
+// Whether a plan of 200 frames may run at 9 fps in just this one.
+fn may_hurry_in(reel: Job, frame: Int) -> Bool {
+  rows = List.filled_by(200, at => (at + 1, at + 1, 4, if at + 1 == frame { 9 } else { 4 }))
+  check_weak_splices(reel, segments(rows)) catch _ { return false }
+  true
+}
+
+test "the film is slow wherever a weak splice may be, and its own tolerance replaces the job's" {
+  (splice_frames, own, first, last) = each(
+    (10, none, 60, 123),
+    (10, some(0), 70, 113),
+    (0, some(60), 10, 173),
+    (1000, some(1), 69, 114),
+  )
+  splice = Splice { ..weak_splice(100, 4), tolerance_frames: own }
+  reel = with_tolerances(short_reel(200, [splice]), Tolerances { splice_frames })
+  for frame in 1..=200 {
+    expect may_hurry_in(reel, frame) == not (first <= frame <= last)
+  }
+}
+
+type Place = Int where 1 <= it <= 200
+type Slip = Int where 0 <= it <= 220
+
+test "a tolerance forbids just what one of its places would" (
+  logged: Place,
+  slip: Slip,
+  frame: Place,
+) {
+  reel = short_reel(200, [Splice { ..weak_splice(logged, 4), tolerance_frames: slip }])
+  places = List.filled_by(200, at => at + 1).filter(place => (place - logged).abs() <= slip)
+  expect may_hurry_in(reel, frame)
+    == places.all(place => may_hurry_in(short_reel(200, [weak_splice(place, 4)]), frame))
 }

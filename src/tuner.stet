@@ -21,6 +21,10 @@ fn Limits.in_zone(self, zone: Zone) -> edit [RunningFps] {
   @by_frame[max(zone.first, 1) - 1..min(zone.last, @by_frame.size)]
 }
 
+fn Limits.highest(self, zone: Zone) -> RunningFps {
+  @in_zone(zone).max() else panic("a splice's zone is partly on the film")
+}
+
 fn Limits.lower(edit self, zone: Zone, fps: RunningFps) {
   for edit limit in @in_zone(zone) { limit = min(limit, fps) }
 }
@@ -116,8 +120,9 @@ fn splice_limit(
   probing: Probing,
 ) -> (Zone, RunningFps)? {
   site = Site.of_splice(job, splice)
-  usual = limits.in_zone(site.zone).max() else panic("a splice's zone is partly on the film")
-  var fps = comfortable_fps(site, settings, min(usual, allowed_fps(job, splice)))
+  usual = limits.highest(site.zone)
+  allowed = allowed_fps(job, splice)
+  var fps = comfortable_fps(site, settings, min(usual, allowed))
 
   // Approval would find these faults too, but with a whole run for each tenth that it took off.
   if probing is :close {
@@ -125,7 +130,11 @@ fn splice_limit(
     while fps > 1 and closely.try_speed(settings, fps) is none { fps -= 1 }
   }
 
-  if fps < usual { (site.zone, fps) } else { none }
+  zone = site.zone.wherever(job, splice)
+  if fps < usual { return (zone, fps) }
+
+  // The film may be quicker somewhere else that the splice may be.
+  if allowed < limits.highest(zone) { (zone, allowed) } else { none }
 }
 
 fn probe_limits(job: Job, settings: Settings, probing: Probing) -> Limits {

@@ -278,3 +278,14 @@ test "any short film with a weak splice gets a plan that keeps the rules" (
   settings = Settings { gains: samples.fair_gains, ramp: 16, margin: 10 }
   expect_rules_kept(reel, plan_with(reel, settings))
 }
+
+test "a weak splice is slowed for wherever it may be, even if its logged place is slow already" {
+  reel = quick_reel(600, [Splice { ..weak_splice(300, 8), step_mm: 0.0, tolerance_frames: 100 }])
+  settings = Settings { gains: samples.fair_gains, ramp: 16, margin: 10 }
+  var limits = Limits { by_frame: List.filled(600, 16) }
+  limits.lower(Zone { first: 200, last: 400 }, each(16, 6))
+
+  // As it's logged, the splice is on the path in frames 258 to 325.
+  expect splice_limit(reel, settings, limits, reel.film.splices[0], :rough)
+    == (Zone { first: 158, last: 425 }, 8)
+}
