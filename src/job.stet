@@ -3,7 +3,7 @@
 // The ranges are far wider than any real film or scanner. They catch a number in the wrong unit,
 // and keep the simulation's arithmetic finite.
 import json { Json }
-import ./tolerance { FrameTolerance, Tolerances, changed }
+import ./tolerance { Deviation, FrameTolerance, Shift, Tolerances, as_entered, changed }
 
 pub const max_frames = 1_000_000
 
@@ -57,7 +57,13 @@ pub data Splice {
   step_mm: F64 where 0.0 <= it <= 2.0 = 0.1,  // How much longer it makes the path over a roller.
   weak: Weakness? = none,
   tolerance_frames: FrameTolerance? = none,  // It replaces the job's `splice_frames`.
+  moved_from: Frame? = none,  // Where it was logged, if it's been moved to an end of its tolerance.
 }
+
+Splice is Json { skip moved_from }
+
+// The frame by which the technician knows it.
+pub fn Splice.logged_frame(self) -> Frame { @moved_from else @frame }
 
 pub data Film {
   gauge: Gauge,
@@ -129,6 +135,7 @@ pub type Job {
   pub readonly film: Film,
   pub readonly scanner: Scanner,
   pub readonly tolerances: Tolerances,
+  pub readonly deviation: Deviation = as_entered,  // The film and the scanner already include it.
   pub readonly frames: FrameCount,
   // The length of one shrunken frame. It's a whole number so that the rules about where a splice is
   // can be exact.
@@ -238,10 +245,45 @@ pub fn Job.tolerance_of(self, splice: Splice) -> FrameTolerance {
 }
 
 // The first and the last frame at which a splice may really be.
-pub fn Job.earliest(self, splice: Splice) -> Frame { max(1, splice.frame - @tolerance_of(splice)) }
+pub fn Job.earliest(self, splice: Splice) -> Frame {
+  max(1, splice.logged_frame() - @tolerance_of(splice))
+}
 
 pub fn Job.latest(self, splice: Splice) -> Frame {
-  min(@frames, splice.frame + @tolerance_of(splice))
+  min(@frames, splice.logged_frame() + @tolerance_of(splice))
+}
+
+pub fn Job.extremes(self) -> List<Deviation> {
+  @tolerances.extremes(@film.splices.any(splice => @tolerance_of(splice) > 0))
+}
+
+fn Job.moved(self, splice: Splice, shift: Shift) -> Splice {
+  frame = match shift {
+    :as_logged => return splice
+    :early => @earliest(splice)
+    :late => @latest(splice)
+  }
+
+  Splice { ..splice, frame, moved_from: splice.logged_frame() }
+}
+
+// This job with the numbers of one of its extremes. Its splices may then share a frame.
+pub fn Job.at_extreme(self, extreme: Deviation) -> Job {
+  var film = copy @film, scanner = copy @scanner
+  film.thickness_mm = changed(film.thickness_mm, extreme.thickness_percent)
+  film.stiffness_n = changed(film.stiffness_n, extreme.stiffness_percent)
+  scanner.supply.max_torque_nm = changed(scanner.supply.max_torque_nm, extreme.torque_percent)
+  scanner.takeup.max_torque_nm = changed(scanner.takeup.max_torque_nm, extreme.torque_percent)
+  film.splices = @film.splices.map(splice => @moved(splice, extreme.splices))
+  film.splices.sort_by(splice => splice.frame)
+  Job { ..self, film, scanner, deviation: extreme }
+}
+
+// The jobs that a plan has to pass: this one, and then one for each extreme.
+pub fn Job.cases(self) -> List<Job> {
+  var cases: List<Job> = [self]
+  cases.append(@extremes().map(extreme => @at_extreme(extreme)))
+  cases
 }
 
 // How far along the film a point is from the supply reel. Point 0 is that reel, the rollers follow,

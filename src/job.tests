@@ -1,4 +1,4 @@
-import ./samples { newsreel, newsreel_json, with_tolerances, with_tolerances_json }
+import ./samples { newsreel, newsreel_json, short_reel, with_tolerances, with_tolerances_json }
 
 fn complaint_about(source: Str) -> Text {
   _ = parse(source) catch e { return "{e}" }
@@ -128,4 +128,42 @@ test "that goes for either motor's torque" {
   expect Job(newsreel().film, scanner, Tolerances {
     torque_percent: percent + 1,
   }) fails JobError.torque_tolerance
+}
+
+test "an extreme changes the thickness, the stiffness and both torques, and nothing else" {
+  tolerances = Tolerances { thickness_percent: 15, stiffness_percent: 30, torque_percent: 10 }
+  cases = with_tolerances(newsreel(), tolerances).cases()
+  expect cases.size == 5 and cases[0].deviation == as_entered
+  expect cases[0].film == newsreel().film and cases[0].scanner == newsreel().scanner
+
+  numbers = [(0.119, 10_500.0), (0.119, 19_500.0), (0.161, 10_500.0), (0.161, 19_500.0)]
+  for at, (thickness_mm, stiffness_n) in numbers {
+    extreme = cases[at + 1]
+    expect extreme.film.thickness_mm.is_near(thickness_mm, 1e-15)
+    expect Film { ..extreme.film, thickness_mm: 0.14 } == Film { ..newsreel().film, stiffness_n }
+    var weaker = newsreel().scanner
+    weaker.supply.max_torque_nm = 0.54
+    weaker.takeup.max_torque_nm = 0.54
+    expect extreme.scanner == weaker
+  }
+}
+
+test "moved splices stay on the film, may pass each other or meet, and keep their logged frames" {
+  splices = [Splice { frame: 3, tolerance_frames: 40 }, Splice { frame: 6 }]
+  cases = with_tolerances(short_reel(30, splices), Tolerances { splice_frames: 7 }).cases()
+  places = cases.map(reel => reel.film.splices.map(splice => (splice.frame, splice.logged_frame())))
+  expect places.size == 3 and places[0] == [(3, 3), (6, 6)]
+  expect places[1] == [(1, 3), (1, 6)] and places[2] == [(13, 6), (30, 3)]
+}
+
+test "splices only count if one has a tolerance above 0" {
+  loose = Tolerances { splice_frames: 5 }
+  expect with_tolerances(short_reel(30), loose).extremes().is_empty()
+  exact = Splice { frame: 20, tolerance_frames: 0 }
+  expect with_tolerances(short_reel(30, [exact]), loose).extremes().is_empty()
+  expect short_reel(30, [exact, Splice { frame: 5, tolerance_frames: 1 }]).extremes().size == 2
+}
+
+test "a file can't say that a splice was moved" {
+  expect complaint("2210", `2210, "moved_from": 5`).contains("isn't allowed here")
 }

@@ -221,7 +221,7 @@ spec fn is_slow_for(job: Job, segments: [Segment], splice: Int, max_fps: Int) ->
 // `place` is a frame of the film, and is within the splice's tolerance.
 spec fn may_be_at(job: Job, splice: Splice, place: Int) -> Bool {
   tolerance = splice.tolerance_frames else job.tolerances.splice_frames
-  1 <= place <= job.frames and -tolerance <= place - splice.frame <= tolerance
+  1 <= place <= job.frames and -tolerance <= place - splice.logged_frame() <= tolerance
 }
 
 spec fn is_slow_wherever(job: Job, segments: [Segment], splice: Splice, max_fps: Int) -> Bool {
