@@ -1,7 +1,7 @@
 # Notes
 
 ## Open questions about the spec
-None.
+- Should the report's count of stops have commas? It always has ("1,238 emergency stops"), and a job with no tolerance has to get the same answers as before. But the owner's case with 8 extremes expects "1015". So for now the count has commas only when there are no extremes.
 
 ## Rules that must always hold
 1. I'm never given a plan in which a span went slack, in the run or in a tested start or stop.

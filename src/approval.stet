@@ -1,11 +1,13 @@
 // Decides whether a plan is safe for a job. Every plan goes through here, whoever made it.
 import json { Json }
+import parallel
 import ./control { Gains }
 import ./job { Fps, Frame, Job, Ramp, Splice }
 import ./plan {
   Flaw, Segment, Zone, covers_once, is_at_rollers, moves_smoothly, spares_weak_splices,
 }
 import ./rig { Setup }
+import ./tolerance { Deviation }
 import ./trial { Fault, Outcome, Trial }
 import ./watch { Margin }
 
@@ -24,12 +26,24 @@ pub type Approved {
   pub readonly job: Job,
   pub readonly plan: Plan,
   pub readonly margin: Margin,
-  pub readonly outcome: Outcome,
+  pub readonly outcome: Outcome,  // Of all the job's cases together.
 }
   claim covers_once(@plan.segments, @job.frames)
   claim spares_weak_splices(@job, @plan.segments)
   claim moves_smoothly(@plan.segments, @job.scanner.max_fps, @plan.ramp_fps_per_s)
   claim @plan.ramp_fps_per_s <= @job.scanner.max_ramp_fps_per_s
+  claim passes(@job, @plan, @margin)
+  claim every extreme: Deviation {
+    if @job.has_extreme(extreme) { passes_at(@job, extreme, @plan, @margin) }
+  }
+
+spec fn passes(job: Job, proposed: Plan, margin: Margin) -> Bool {
+  run_trial(job, proposed, margin) returns _
+}
+
+spec fn passes_at(job: Job, extreme: Deviation, proposed: Plan, margin: Margin) -> Bool {
+  job.at_extreme(extreme) returns _ and passes(job.at_extreme(extreme), proposed, margin)
+}
 
 // Fails with a Flaw in the plan itself, or with a Fault that the simulation found.
 pub fn approve(job: Job, proposed: Plan, margin: Margin) -> Approved {
@@ -37,6 +51,23 @@ pub fn approve(job: Job, proposed: Plan, margin: Margin) -> Approved {
     identical(result.job, job) and identical(result.plan, proposed) and result.margin == margin
   }
 
+  segments = proposed.segments
+  ramp = proposed.ramp_fps_per_s
+  plan.check_coverage(segments, job.frames)
+  if ramp > job.scanner.max_ramp_fps_per_s { fail Flaw.ramp_too_high }
+  plan.check_motion(segments, job.scanner.max_fps, ramp)
+  plan.check_weak_splices(job, segments)
+
+  var outcome = run_trial(job, proposed, margin)
+  extremes = job.extremes()
+  others = parallel.map(extremes, extreme => run_trial(job.at_extreme(extreme), proposed, margin))
+  for other in others { outcome.include(other) }
+
+  Approved { job, plan: proposed, margin, outcome }
+}
+
+// Simulates the plan and all its stops, taking the job's numbers as exact.
+fn run_trial(job: Job, proposed: Plan, margin: Margin) -> Outcome {
   claim if succeeds {
     any Trial.run(tried, positions) returned outcome {
       identical(tried.setup.job, job)
@@ -47,28 +78,24 @@ pub fn approve(job: Job, proposed: Plan, margin: Margin) -> Approved {
         and tried.margin == margin
         and tried.skipped == 0
         and has_every_stop(positions, job, proposed.segments)
-        and identical(outcome, result.outcome)
+        and identical(outcome, result)
     }
   }
 
-  segments = proposed.segments
-  ramp = proposed.ramp_fps_per_s
-  plan.check_coverage(segments, job.frames)
-  if ramp > job.scanner.max_ramp_fps_per_s { fail Flaw.ramp_too_high }
-  plan.check_motion(segments, job.scanner.max_fps, ramp)
-  plan.check_weak_splices(job, segments)
-
+  Plan { gains, ramp_fps_per_s: ramp, segments } = proposed
   setup = Setup(job, job.film.splices)
-  trial = Trial { setup, gains: proposed.gains, ramp, margin, segments }
-  outcome = trial.run(stops(job, segments, ramp))
-  Approved { job, plan: proposed, margin, outcome }
+  Trial { setup, gains, ramp, margin, segments }.run(stops(job, segments, ramp))
 }
 
 // All that the simulation finds wrong with a plan that `approve` has rejected with a Fault.
 pub fn faults(job: Job, rejected: Plan, margin: Margin) -> List<Fault> {
   Plan { gains, ramp_fps_per_s: ramp, segments } = rejected
-  setup = Setup(job, job.film.splices)
-  Trial { setup, gains, ramp, margin, segments }.faults(stops(job, segments, ramp))
+  by_case = parallel.map(job.cases(), case => {
+    setup = Setup(case, case.film.splices)
+    Trial { setup, gains, ramp, margin, segments }.faults(stops(case, segments, ramp))
+  })
+
+  by_case.flat_map(found => found)
 }
 
 // The film is at rest at each end, so it needs no stop there.

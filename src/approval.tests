@@ -1,6 +1,7 @@
 import ./job { Film, Scanner }
 import ./planner
-import ./samples { fair_gains, segments, short_reel, weak_splice }
+import ./samples { fair_gains, segments, short_reel, weak_splice, with_tolerances }
+import ./tolerance { Tolerances }
 import ./trial { Fault }
 
 fn plan_of(rows: [(Int, Int, Int, Int)]) -> Plan {
@@ -302,4 +303,59 @@ test "any splice with a step is stopped every half frame, from a stop and a rest
     )
     expect halves == List.filled_by(2 * frame - from, half => F64(from + half) / 2.0)
   }
+}
+
+fn reason(reel: Job, proposed: Plan) -> Text {
+  _ = approve(reel, proposed, 0) catch Fault(fault) { return fault.describe() }
+  "none"
+}
+
+test "the sample's plan fails if its film is a little thicker and its motors a little weaker" {
+  set_time_limit(240s)
+  proposed = Plan {
+    gains: Gains { supply_p: 21.1, supply_i: 69.8, takeup_p: 21.1, takeup_i: 69.8, arm_p: 3.96 },
+    ramp_fps_per_s: 16,
+    segments: segments([
+      (1, 72, 0, 48),
+      (73, 5283, 48, 48),
+      (5284, 5355, 48, 4),
+      (5356, 5425, 4, 4),
+      (5426, 5497, 4, 48),
+      (5498, 13_002, 48, 48),
+      (13_003, 13_073, 48, 7),
+      (13_074, 13_145, 7, 7),
+      (13_146, 13_216, 7, 48),
+      (13_217, 15_942, 48, 48),
+      (15_943, 16_014, 48, 0),
+    ]),
+  }
+
+  reel = with_tolerances(samples.newsreel(), Tolerances { thickness_percent: 8, torque_percent: 5 })
+  expect reason(reel, proposed)
+    == "the spring arm runs out of travel in an emergency stop at frame 73 (thickness +8%, torque -5%)"
+}
+
+test "a plan that fails as entered has the same message with tolerances as without" {
+  reel = short_reel(60, [weak_splice(50, 4, max_tension_n: 1.7)])
+  crawl = plan_of([(1, 1, 0, 4), (2, 59, 4, 4), (60, 60, 4, 0)])
+  expect reason(reel, crawl) == "span 1 exceeds its limit of 1.7 N at frame 12"
+  expect reason(with_tolerances(reel, samples.rough), crawl) == reason(reel, crawl)
+}
+
+// As it's logged, the weak splice has passed the rollers before the film starts. When it's late, it
+// has passed another splice too.
+test "a moved splice is named by its logged frame" {
+  splices = [
+    Splice { ..weak_splice(2, 4), tolerance_frames: 58 },
+    Splice { frame: 30, step_mm: 0.0 },
+  ]
+  sample = short_reel(120, splices)
+  reel = Job(sample.film, Scanner { ..sample.scanner, gate_mm: 1100 })
+  gains = Gains { ..fair_gains, supply_p: 6.0, supply_i: 5.0, arm_p: 1.0 }
+  proposed = Plan { ..plan_of([(1, 1, 0, 4), (2, 119, 4, 4), (120, 120, 4, 0)]), gains }
+  exact = Job(Film { ..reel.film, splices: [splices[1], weak_splice(60, 4)] }, reel.scanner)
+  expect reason(exact, proposed).starts_with("the weak splice at frame 60 crosses the rollers")
+  expect reason(reel, proposed)
+    == reason(exact, proposed).replace("splice at frame 60", "splice at frame 2")
+      + " (splices late)"
 }

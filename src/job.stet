@@ -253,7 +253,17 @@ pub fn Job.latest(self, splice: Splice) -> Frame {
   min(@frames, splice.logged_frame() + @tolerance_of(splice))
 }
 
+pub spec fn Job.has_extreme(self, deviation: Deviation) -> Bool {
+  splices_count = any splice in @film.splices {
+    (splice.tolerance_frames else @tolerances.splice_frames) > 0
+  }
+
+  @tolerances.has_extreme(splices_count, deviation)
+}
+
 pub fn Job.extremes(self) -> List<Deviation> {
+  claim every deviation: Deviation { result.has(deviation) == @has_extreme(deviation) }
+
   @tolerances.extremes(@film.splices.any(splice => @tolerance_of(splice) > 0))
 }
 

@@ -1,6 +1,6 @@
 // These tests run the real main on a simulated machine.
 import server/scenarios { CommandResult, read_file, run_command, start_command, write_file }
-import ./samples { newsreel_json }
+import ./samples { newsreel_json, with_tolerances_json }
 
 // The newsreel's scanner, and 300 frames with a weak splice at frame 100.
 fn short_job() -> Text {
@@ -132,6 +132,12 @@ test "a mistake in the input is exit code 2" with scenarios {
     write_file("typo", short_job().replace("15000", "15"))
     expect run_command("check typo plan")
       == refusal(2, `in the job: "film.stiffness_n": must be 100.0 to 100000.0`)
+    write_file(
+      "stiff",
+      with_tolerances_json(short_job().replace("15000", "80000"), `"stiffness_percent": 30`),
+    )
+    expect run_command("check stiff plan")
+      == refusal(2, "in the job: stiffness_percent takes stiffness_n outside 100 to 100000")
     write_file("backward", careful_plan.replace(": 201", ": 301"))
     expect run_command("check job backward")
       == refusal(2, `in the plan: "segments[4]": ends before it begins`)

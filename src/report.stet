@@ -11,14 +11,23 @@ pub fn text(approved: Approved) -> Text {
   job = approved.job
   segments = approved.plan.segments
   time = clock_time(approved.plan.seconds())
-  stops = approved.outcome.stop_count.with_noun("emergency stop", "emergency stops")
   [
-    "Accepted: {job.frames} frames in {time}, with {stops} tested.\n",
+    "Accepted: {job.frames} frames in {time}, with {what_was_tested(job, approved.outcome)}",
     "Controller gains\n{gains_table(approved.plan.gains, approved.plan.ramp_fps_per_s)}",
     "Speed plan\n{speed_table(job, segments)}",
     "Tension\n{tension_table(approved.outcome)}",
     "{arm_line(job, approved.outcome)}\n",
   ].join("\n")
+}
+
+// The count of stops only has commas if there are no extremes. See the open question in NOTES.md.
+fn what_was_tested(job: Job, outcome: Outcome) -> Text {
+  stops = outcome.stop_count.with_noun("emergency stop", "emergency stops")
+  count = job.extremes().size
+  if count == 0 { return "{stops} tested.\n" }
+
+  extremes = count.with_noun("extreme", "extremes")
+  "{stops.replace(",", "")} tested.\nTested as entered and at {extremes} of the tolerances.\n"
 }
 
 fn clock_time(seconds: F64) -> Text {

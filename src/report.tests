@@ -1,6 +1,9 @@
 import ./approval { Plan }
 import ./job { Roller, Splice }
+import ./plan { Flaw }
 import ./samples
+import ./tolerance { Tolerances }
+import ./watch
 
 test "each gain is printed beside its own name, and reads back exactly" (gains: Gains) {
   rows = gains_table(gains, 16).lines().map(line => line.words().list())
@@ -48,18 +51,31 @@ test "the report on reels that friction holds still" {
 
 // Thirty frames, with a splice that isn't marked weak.
 fn scrap(step_mm: F64, tension_n: F64) -> Job {
-  sample = samples.short_reel(30, [Splice { frame: 20, step_mm }])
+  scrap_with(30, [Splice { frame: 20, step_mm }], tension_n, Tolerances {})
+}
+
+fn scrap_with(frames: Int, splices: [Splice], tension_n: F64, tolerances: Tolerances) -> Job {
+  sample = samples.short_reel(frames, splices)
   var scanner = copy sample.scanner
   scanner.arm.tension_n = tension_n
-  Job(sample.film, scanner)
+  Job(sample.film, scanner, tolerances)
+}
+
+fn report_on(reel: Job, rows: [(Int, Int, Int, Int)]) -> Text {
+  gains = Gains { supply_p: 70.0, supply_i: 300.0, takeup_p: 70.0, takeup_i: 300.0, arm_p: 4.0 }
+  text(
+    approval.approve(reel, Plan { gains, ramp_fps_per_s: 16, segments: samples.segments(rows) }, 0)
+  )
 }
 
 // The plan takes `edge` frames to speed up, and as many to slow down.
 fn scrap_report(reel: Job, fps: Int, edge: Int) -> Text {
-  gains = Gains { supply_p: 70.0, supply_i: 300.0, takeup_p: 70.0, takeup_i: 300.0, arm_p: 4.0 }
-  segments =
-    samples.segments([(1, edge, 0, fps), (edge + 1, 30 - edge, fps, fps), (31 - edge, 30, fps, 0)])
-  text(approval.approve(reel, Plan { gains, ramp_fps_per_s: 16, segments }, 0))
+  steady_end = reel.frames - edge
+  report_on(reel, [
+    (1, edge, 0, fps),
+    (edge + 1, steady_end, fps, fps),
+    (steady_end + 1, reel.frames, fps, 0),
+  ])
 }
 
 const stepped_report = """
@@ -162,4 +178,188 @@ const flush_report = """
 
 test "an unmarked splice with no step gets no close stops" {
   expect scrap_report(scrap(0.0, 1.7), 11, 4) == flush_report
+}
+
+const eight_extremes_report = """
+  Accepted: 60 frames in 0:00:06, with 1015 emergency stops tested.
+  Tested as entered and at 8 extremes of the tolerances.
+
+  Controller gains
+  supply_p   70  N per m/s
+  supply_i  300  N per m
+  takeup_p   70  N per m/s
+  takeup_i  300  N per m
+  arm_p       4  m/s per m
+  ramp       16  fps per s
+
+  Speed plan
+  first  last  fps
+      1     4  0 to 11
+      5    56  11       weak splice at 40
+     57    60  11 to 0
+
+  Tension
+  span    running, N  stops and restarts, N  peak, % of limit
+     1  1.63 to 1.70           1.62 to 1.72                67
+     2  1.67 to 1.71           1.67 to 1.72                67
+     3  1.69 to 1.73           1.68 to 1.74                67
+     4  1.70 to 1.77           1.68 to 1.79                69
+     5  1.69 to 1.80           1.67 to 1.83                71
+
+  The spring arm moves up to 0.2 mm from its middle, and has room for 30.
+
+  """
+
+test "the report sums the stops of all the extremes, and gives the widest tensions" {
+  set_time_limit(120s)
+  splice = Splice { ..samples.weak_splice(40, 12), step_mm: 0.2 }
+  tolerances = Tolerances { ..samples.rough, splice_frames: 8 }
+  expect scrap_report(scrap_with(60, [splice], 1.7, tolerances), 11, 4) == eight_extremes_report
+}
+
+test "with no extremes, there's no second line, and the count of stops keeps its comma" {
+  reel = scrap_with(30, [], 1.7, Tolerances { splice_frames: each(0, 5) })
+  outcome = Outcome { running: watch.Extremes(5), stopping: watch.Extremes(5), stop_count: 1015 }
+  expect what_was_tested(reel, outcome) == "1,015 emergency stops tested.\n"
+}
+
+const one_extreme_report = """
+  Accepted: 30 frames in 0:00:03, with 20 emergency stops tested.
+  Tested as entered and at 1 extreme of the tolerances.
+
+  Controller gains
+  supply_p   70  N per m/s
+  supply_i  300  N per m
+  takeup_p   70  N per m/s
+  takeup_i  300  N per m
+  arm_p       4  m/s per m
+  ramp       16  fps per s
+
+  Speed plan
+  first  last  fps
+      1     4  0 to 11
+      5    26  11
+     27    30  11 to 0
+
+  Tension
+  span    running, N  stops and restarts, N  peak, % of limit
+     1  1.54 to 1.60           1.54 to 1.59                46
+     2  1.58 to 1.60           1.58 to 1.60                46
+     3  1.60 to 1.62           1.60 to 1.62                47
+     4  1.60 to 1.66           1.61 to 1.66                56
+     5  1.59 to 1.70           1.60 to 1.70                49
+
+  The spring arm moves up to 0.2 mm from its middle, and has room for 30.
+
+  """
+
+test "weaker motors alone are one extreme" {
+  splice = Splice { frame: 20, step_mm: 0.0, tolerance_frames: 0 }
+  tolerances = Tolerances { torque_percent: 50, splice_frames: 5 }
+  expect scrap_report(scrap_with(30, [splice], 1.6, tolerances), 11, 4) == one_extreme_report
+}
+
+const crossing_report = """
+  Accepted: 30 frames in 0:00:03, with 142 emergency stops tested.
+  Tested as entered and at 2 extremes of the tolerances.
+
+  Controller gains
+  supply_p   70  N per m/s
+  supply_i  300  N per m
+  takeup_p   70  N per m/s
+  takeup_i  300  N per m
+  arm_p       4  m/s per m
+  ramp       16  fps per s
+
+  Speed plan
+  first  last  fps
+      1     4  0 to 11
+      5    26  11
+     27    30  11 to 0
+
+  Tension
+  span    running, N  stops and restarts, N  peak, % of limit
+     1  1.62 to 1.70           1.61 to 1.73                50
+     2  1.66 to 1.72           1.66 to 1.73                50
+     3  1.68 to 1.74           1.67 to 1.75                50
+     4  1.69 to 1.80           1.66 to 1.80                60
+     5  1.68 to 1.87           1.63 to 1.90                55
+
+  The spring arm moves up to 0.3 mm from its middle, and has room for 30.
+
+  """
+
+test "splices that share a frame both act, and so do ones that pass each other" {
+  splices = [
+    Splice { frame: 3, step_mm: 0.3, tolerance_frames: 40 },
+    Splice { frame: 6, step_mm: 0.3, tolerance_frames: 7 },
+  ]
+  expect scrap_report(scrap_with(30, splices, 1.7, Tolerances {}), 11, 4) == crossing_report
+}
+
+// Its weak splice has no step, and bears 8 fps.
+fn slipping_reel(frames: Int, logged: Int, splice_frames: Int) -> Job {
+  splice = Splice { ..samples.weak_splice(logged, 8), step_mm: 0.0 }
+  scrap_with(frames, [splice], 1.7, Tolerances { splice_frames })
+}
+
+const just_slow_enough_report = """
+  Accepted: 120 frames in 0:00:17, with 422 emergency stops tested.
+  Tested as entered and at 2 extremes of the tolerances.
+
+  Controller gains
+  supply_p   70  N per m/s
+  supply_i  300  N per m
+  takeup_p   70  N per m/s
+  takeup_i  300  N per m
+  arm_p       4  m/s per m
+  ramp       16  fps per s
+
+  Speed plan
+  first  last  fps
+      1     4  0 to 10
+      5    27  10
+     28    29  10 to 6
+     30    93  6        weak splice at 70
+     94    95  6 to 10
+     96   116  10
+    117   120  10 to 0
+
+  Tension
+  span    running, N  stops and restarts, N  peak, % of limit
+     1  1.65 to 1.73           1.64 to 1.73                65
+     2  1.68 to 1.70           1.68 to 1.70                66
+     3  1.70 to 1.72           1.70 to 1.72                67
+     4  1.70 to 1.76           1.71 to 1.76                68
+     5  1.70 to 1.80           1.69 to 1.80                70
+
+  The spring arm moves up to 0.2 mm from its middle, and has room for 30.
+
+  """
+
+test "a plan that's slow for a weak splice's whole tolerance isn't for a frame more" {
+  rows = [
+    (1, 4, 0, 10),
+    (5, 27, 10, 10),
+    (28, 29, 10, 6),
+    (30, 93, 6, 6),
+    (94, 95, 6, 10),
+    (96, 116, 10, 10),
+    (117, 120, 10, 0),
+  ]
+  expect report_on(slipping_reel(120, 70, 10), rows) == just_slow_enough_report
+  expect report_on(slipping_reel(120, 70, 11), rows) fails Flaw.fast_at_splice(70)
+}
+
+test "a plan that speeds up between a weak splice's early and late places has no report" {
+  rows = [
+    (1, 2, 0, 6),
+    (3, 125, 6, 6),
+    (126, 129, 6, 12),
+    (130, 145, 12, 12),
+    (146, 149, 12, 6),
+    (150, 398, 6, 6),
+    (399, 400, 6, 0),
+  ]
+  expect report_on(slipping_reel(400, 200, 100), rows) fails Flaw.fast_at_splice(200)
 }

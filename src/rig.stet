@@ -13,7 +13,13 @@ const film_lag = 0.00005
 // Short enough to follow a splice over a small roller, however soft the film is.
 const longest_step = 0.00025
 
-data Join { frame: Int, place: F64, height: F64, max_tension: F64 where it > 0.0, max_speed: F64 }
+data Join {
+  logged_frame: Int,
+  place: F64,
+  height: F64,
+  max_tension: F64 where it > 0.0,
+  max_speed: F64,
+}
 
 // What doesn't change during a run. The rigs that branch off to test stops all share one.
 pub type Setup {
@@ -43,7 +49,7 @@ pub fn Setup.new(job: Job, splices: [Splice]) -> Setup {
   claim identical(result.job, job) and identical(result.splices[..], splices)
 
   joins = splices.map(splice => Join {
-    frame: splice.frame,
+    logged_frame: splice.logged_frame(),
     place: F64(splice.frame - 1) * job.pitch(),
     height: splice.step_mm / 1000.0,
     max_tension: splice.weak?.max_tension_n else F64.infinity(),
@@ -349,5 +355,5 @@ fn Rig.feel(edit self, job: Job, join: Join) {
 fn Rig.note_speed(edit self, roller: Int, join: Join) {
   speed = @rollers[roller].speed - join.max_speed
   if @worst_excess is some(worst) and worst.speed >= speed { return }
-  @worst_excess = Excess { splice_frame: join.frame, speed }
+  @worst_excess = Excess { splice_frame: join.logged_frame, speed }
 }

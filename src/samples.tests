@@ -18,6 +18,13 @@ pub fn short_reel(frames: Int, splices: [Splice] = []) -> Job {
   Job(film, sample.scanner) catch e { panic("{e}") }
 }
 
+pub const rough = Tolerances {
+  thickness_percent: 15,
+  stiffness_percent: 30,
+  torque_percent: 10,
+  splice_frames: 32,
+}
+
 // `members` go inside the braces of "tolerances".
 pub fn with_tolerances_json(source: Str, members: Str) -> Text {
   source.replace(`"scanner"`, `"tolerances": {` + members + `}, "scanner"`)

@@ -4,6 +4,7 @@ import ./control { Controller, Gains }
 import ./job { Ramp }
 import ./plan { Segment, max_drift_mm }
 import ./rig { Rig, Setup }
+import ./tolerance { Deviation, as_entered }
 import ./watch { Extremes, Harm, Margin, Watch }
 
 // The least and the most time that the film is still watched after its commanded speed has stopped
@@ -28,18 +29,32 @@ pub data Trial {
 pub type Phase = running | stopping | restarting
 
 // The harm was done at `harm_frame`. `frame` is the same, or else where the emergency stop that led
-// to it began.
-pub data Fault { harm: Harm, phase: Phase, frame: Int, harm_frame: Int }
+// to it began. `deviation` is that of the job which was tried.
+pub data Fault {
+  harm: Harm,
+  phase: Phase,
+  frame: Int,
+  harm_frame: Int,
+  deviation: Deviation = as_entered,
+}
 
 pub fn Fault.describe(self) -> Text {
-  match @phase {
+  what = match @phase {
     :running => "{@harm.describe()} at frame {@frame}"
     :stopping => "{@harm.describe()} in an emergency stop at frame {@frame}"
     :restarting => "{@harm.describe()} on restarting after a stop at frame {@frame}"
   }
+
+  if @deviation == as_entered { what } else { "{what} ({@deviation.describe()})" }
 }
 
 pub data Outcome { running: Extremes, stopping: Extremes, stop_count: Int }
+
+pub fn Outcome.include(edit self, other: Outcome) {
+  @running.include(other.running)
+  @stopping.include(other.stopping)
+  @stop_count += other.stop_count
+}
 
 // One history of the film. A copy of it is a branch, in which a stop can be tried.
 type Run {
@@ -178,13 +193,14 @@ fn Trial.test_stop(self, branch: Run) -> Extremes {
   claim before Run.stop(run, _) { identical(run, Run { ..branch, watch: run.watch }) }
 
   frame = branch.frame(self)
+  deviation = @setup.job.deviation
   var run = Run { ..branch, watch: Watch(@setup, @margin) }
   run.stop(self) catch harm {
-    fail Fault { harm, phase: :stopping, frame, harm_frame: run.frame(self) }
+    fail Fault { harm, phase: :stopping, frame, harm_frame: run.frame(self), deviation }
   }
 
   run.restart(self) catch harm {
-    fail Fault { harm, phase: :restarting, frame, harm_frame: run.frame(self) }
+    fail Fault { harm, phase: :restarting, frame, harm_frame: run.frame(self), deviation }
   }
 
   run.watch.extremes
@@ -238,7 +254,8 @@ fn Trial.run_through(self, stops: [F64]) -> (Extremes, List<Run>) {
     while not run.is_finished(self) { run.follow(self) }
     run.follow_for(self, run.linger(self))
   } catch harm {
-    fail Fault { harm, phase: :running, frame: run.frame(self), harm_frame: run.frame(self) }
+    frame = run.frame(self)
+    fail Fault { harm, phase: :running, frame, harm_frame: frame, deviation: @setup.job.deviation }
   }
 
   (run.watch.extremes, branches)

@@ -98,6 +98,7 @@ test "a fault says where the harm was done, as well as where its stop began" {
     phase: :restarting,
     frame: 256..=265,
     harm_frame: 275 | 276,
+    ..,
   }
 }
 
