@@ -1,5 +1,5 @@
 // Chooses controller gains, by probing a spread of designs at the start, middle and end of the
-// film.
+// film, as entered and at each extreme.
 import parallel
 import ./control { Gains }
 import ./job { Drive, Job, Ramp, RunningFps, Splice }
@@ -91,7 +91,7 @@ fn plain_sites(job: Job) -> List<Site> {
 }
 
 // Fails with a Fault if some part of the film isn't safe at any speed.
-fn assess(job: Job, settings: Settings) -> Choice {
+fn assess_case(job: Job, settings: Settings) -> Choice {
   var choice = Choice { settings, seconds: 0.0 }
 
   // This comes first because it's the likeliest to fail, and the quickest.
@@ -114,6 +114,18 @@ fn assess(job: Job, settings: Settings) -> Choice {
   choice
 }
 
+// A design is only as quick and as gentle as it is in the worst of the job's cases.
+fn assess(job: Job, settings: Settings) -> Choice {
+  var worst = Choice { settings, seconds: 0.0 }
+  for case in job.cases() {
+    choice = assess_case(case, settings)
+    worst.seconds = max(worst.seconds, choice.seconds)
+    worst.roughness = max(worst.roughness, choice.roughness)
+  }
+
+  worst
+}
+
 // Whether a scanner that responds half as strongly could still run at half the speed. The softest
 // gains are often the gentlest, but may only just keep the film to the plan.
 fn leaves_room(job: Job, settings: Settings) -> Bool {
@@ -126,7 +138,7 @@ fn leaves_room(job: Job, settings: Settings) -> Bool {
     takeup_i: gains.takeup_i / 2.0,
   }
 
-  plain_sites(job).all(site => {
+  job.cases().flat_map(case => plain_sites(case)).all(site => {
     found = site.top_speed(settings, job.scanner.max_fps) catch _ { return false }
     site.try_speed(Settings { ..settings, gains: halved }, found.fps.ceil_div(2)) is not none
   })

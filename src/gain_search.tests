@@ -1,5 +1,6 @@
 import ./job { Film, Scanner }
 import ./samples { newsreel, short_reel, weak_splice }
+import ./tolerance
 import ./trial { Fault }
 
 expect [three_digits(1234.5), three_digits(0.099996), three_digits(5.678)] == [1230.0, 0.1, 5.68]
@@ -64,4 +65,11 @@ test "the chosen gains leave room for a scanner that responds twice or half as s
 test "when no gains are safe, the fault says why" {
   reel = short_reel(300, [weak_splice(100, 4), weak_splice(200, 4, max_tension_n: 1.7)])
   expect choose(reel, :calm, 16, 0) fails Fault { harm: :over_limit(1, _), frame: 162, .. }
+}
+
+test "gains are judged by their worst extreme" {
+  settings = Settings { gains: samples.fair_gains, ramp: 16, margin: 10 }
+  reel = samples.with_tolerances(newsreel(), tolerance.Tolerances { torque_percent: 30 })
+  expect assess(reel, settings).seconds == assess_case(reel.cases()[1], settings).seconds
+  expect assess(reel, settings).seconds > assess(newsreel(), settings).seconds
 }

@@ -93,8 +93,10 @@ fn comfortable_fps(site: Site, settings: Settings, ceiling: RunningFps) -> Runni
 fn section_limits(job: Job, settings: Settings) -> Limits {
   count = min(job.frames.ceil_div(min_section_frames), max_sections)
   edges = List.filled_by(count + 1, edge => job.frames * edge / count)
+  cases = job.cases()
   speeds = parallel.map(edges, edge => {
-    comfortable_fps(Site.at(job, edge), settings, job.scanner.max_fps)
+    by_case = cases.map(case => comfortable_fps(Site.at(case, edge), settings, job.scanner.max_fps))
+    by_case.min() else panic("the job as it was entered is a case")
   })
 
   var limits = Limits { by_frame: List.filled(job.frames, job.scanner.max_fps) }
@@ -139,8 +141,10 @@ fn splice_limit(
 
 fn probe_limits(job: Job, settings: Settings, probing: Probing) -> Limits {
   var limits = section_limits(job, settings)
-  slowings =
-    parallel.map(job.film.splices, splice => splice_limit(job, settings, limits, splice, probing))
+  slowings = job.cases().flat_map(case => {
+    parallel.map(case.film.splices, splice => splice_limit(case, settings, limits, splice, probing))
+  })
+
   for slowing in slowings {
     if slowing is some((zone, fps)) { limits.lower_early(zone, fps) }
   }

@@ -3,7 +3,8 @@ import ./job { Film, Frame, Scanner }
 import ./plan { Segment }
 import ./rig { Setup }
 import ./trial { Trial }
-import ./samples { short_reel, weak_splice }
+import ./samples { short_reel, weak_splice, with_tolerances }
+import ./tolerance { Tolerances }
 
 fn top_fps(approved: Approved, frame: Int) -> Int {
   holds = approved.plan.segments.first_where(segment => frame <= segment.last_frame)
@@ -288,4 +289,28 @@ test "a weak splice is slowed for wherever it may be, even if its logged place i
   // As it's logged, the splice is on the path in frames 258 to 325.
   expect splice_limit(reel, settings, limits, reel.film.splices[0], :rough)
     == (Zone { first: 158, last: 425 }, 8)
+}
+
+test "the probes allow for weaker motors" {
+  set_time_limit(240s)
+  reel = with_tolerances(samples.newsreel(), Tolerances { torque_percent: 50 })
+  settings = Settings { gains: samples.fair_gains, ramp: 16, margin: 10 }
+  supply = job.Drive { ..reel.scanner.supply, max_torque_nm: 0.3 }
+  weaker = with_motors(reel, supply, job.Drive { ..reel.scanner.takeup, max_torque_nm: 0.3 })
+  limits = section_limits(reel, settings)
+  expect limits == section_limits(weaker, settings)
+  expect limits.by_frame[0] < section_limits(samples.newsreel(), settings).by_frame[0]
+}
+
+// At the rollers, the splice may be in frames 220 to 363.
+test "a thick splice is slowed for wherever it may be, as much as the stiffest film needs" {
+  set_time_limit(240s)
+  exact = with_splices(short_reel(600), [Splice { frame: 300, step_mm: 2.0 }], 32)
+  reel = with_tolerances(exact, Tolerances { stiffness_percent: 50, splice_frames: 50 })
+  settings = Settings { gains: samples.fair_gains, ramp: 16, margin: 10 }
+  limits = probe_limits(reel, settings, :rough).by_frame
+  slowed = limits[300]
+  expect slowed < probe_limits(exact, settings, :rough).by_frame[300]
+  expect limits[219..363].all(fps => fps == slowed)
+  expect limits[..190].all(fps => fps == 32) and limits[375..].all(fps => fps == 32)
 }
