@@ -34,52 +34,101 @@ fn Limits.lower_early(edit self, zone: Zone, fps: RunningFps) {
   @lower(Zone { ..zone, first: zone.first - fps.ceil_div(2) }, fps)
 }
 
-// The frame whose speed led to a fault. A restart begins from rest, so the speed at which its stop
-// began hardly matters.
-fn blamed_frame(fault: Fault) -> Int {
-  if fault.harm is :fast_at_splice(splice) { return splice }
+// The frame whose speed led to a fault in `case`, which is the job that was tried. A restart begins
+// from rest, so the speed at which its stop began hardly matters.
+fn blamed_frame(case: Job, fault: Fault) -> Int {
+  if fault.harm is :fast_at_splice(logged) {
+    named = case.film.splices.first_where(splice => splice.logged_frame() == logged)
+    return (named else panic("a harm names one of the job's splices")).frame
+  }
+
   if fault.phase is :stopping { fault.frame } else { fault.harm_frame }
+}
+
+// A splice that may have led to a fault, and the frames to slow for it.
+data Suspect { splice: Splice, zone: Zone }
+
+// The splices that a fault met, or else the one whose stop it was.
+fn suspects(case: Job, proposed: Plan, fault: Fault) -> List<Suspect> {
+  frame = blamed_frame(case, fault)
+  all = case.film.splices.map(splice => Suspect {
+    splice,
+    zone: frames_on_path(case, splice.frame),
+  })
+
+  met = all.filter(suspect => suspect.zone.has(frame))
+  if not met.is_empty() or fault.phase is :running { return met }
+
+  // A splice's stop may begin before it's on the path, and the restart may end after it has left.
+  for Suspect { splice, zone } in all {
+    fps = approval.fps_at_rollers(case, proposed.segments, splice.frame)
+    stops = approval.close_stop_frames(case, splice, fps, proposed.ramp_fps_per_s) else continue
+    if stops.has(fault.frame) {
+      return [
+        Suspect {
+          splice,
+          zone: Zone { first: min(frame, zone.first), last: max(frame, zone.last) },
+        },
+      ]
+    }
+  }
+
+  []
 }
 
 // The frames that may be slowed for a fault. If it came of a splice or its stops, they leave out
 // the plain film.
-fn blamed_zone(job: Job, proposed: Plan, fault: Fault) -> Zone {
-  frame = blamed_frame(fault)
-  paths = job.film.splices.map(splice => frames_on_path(job, splice.frame))
-  met = paths.filter(path => path.has(frame))
-  if met.last() is some(latest) { return Zone { first: met[0].first, last: latest.last } }
-
-  // A splice's stop may begin before it's on the path, and the restart may end after it has left.
-  for at, splice in job.film.splices {
-    fps = approval.fps_at_rollers(job, proposed.segments, splice.frame)
-    stops = approval.close_stop_frames(job, splice, fps, proposed.ramp_fps_per_s) else continue
-    if fault.phase is not :running and stops.has(fault.frame) {
-      return Zone { first: min(frame, paths[at].first), last: max(frame, paths[at].last) }
-    }
-  }
-
-  Zone { first: 1, last: job.frames }
+fn blamed_zone(case: Job, proposed: Plan, fault: Fault) -> Zone {
+  found = suspects(case, proposed, fault)
+  latest = found.last() else return Zone { first: 1, last: case.frames }
+  Zone { first: found[0].zone.first, last: latest.zone.last }
 }
 
-// Takes about a tenth off the run of frames in `zone` that share the limit at the fault, or passes
-// the fault on if that's already as slow as it can be.
-fn Limits.slow_down_for(edit self, fault: Fault, zone: Zone) {
-  frame = blamed_frame(fault)
+// The suspects that the film is slowed for. One that only happened to be beside a weaker splice
+// isn't, or the film would crawl through all of its tolerance.
+fn culprits(case: Job, proposed: Plan, fault: Fault) -> List<Suspect> {
+  found = suspects(case, proposed, fault)
+  if fault.harm is :fast_at_splice(logged) {
+    return found.filter(suspect => suspect.splice.logged_frame() == logged)
+  }
+
+  weakest_fps = found.map(suspect => allowed_fps(case, suspect.splice)).min()
+  found.filter(suspect => allowed_fps(case, suspect.splice) == weakest_fps)
+}
+
+// About a tenth less, or passes the fault on if `fps` is already as slow as it can be.
+fn slower_for(fault: Fault, fps: RunningFps) -> RunningFps {
+  RunningFps.of(fps * 9 / 10) else fail fault
+}
+
+// Slows the run of frames in `zone` that share the limit at the fault.
+fn Limits.slow_down_for(edit self, case: Job, fault: Fault, zone: Zone) {
+  frame = blamed_frame(case, fault)
   limit = @by_frame[frame - 1]
-  slower = RunningFps.of(limit * 9 / 10) else fail fault
   var first = frame, last = frame
   while first > zone.first and @by_frame.get(first - 2) == limit { first -= 1 }
   while last < zone.last and @by_frame.get(last) == limit { last += 1 }
-  @lower_early(Zone { first, last }, slower)
+  @lower_early(Zone { first, last }, slower_for(fault, limit))
 }
 
 // With many splices, a trial of the whole plan for each fault would take far too long. So this
 // slows for them all, though no further where an earlier one has already slowed the film.
 fn Limits.slow_down_for_all(edit self, job: Job, rejected: Plan, faults: [Fault]) {
   tried = @by_frame
-  for fault in faults {
-    at = blamed_frame(fault) - 1
-    if @by_frame[at] == tried[at] { @slow_down_for(fault, blamed_zone(job, rejected, fault)) }
+  for case in job.cases() {
+    for fault in faults.filter(fault => fault.deviation == case.deviation) {
+      at = blamed_frame(case, fault) - 1
+      if @by_frame[at] == tried[at] {
+        @slow_down_for(case, fault, blamed_zone(case, rejected, fault))
+      }
+
+      // The splice could do the same anywhere else that it may be.
+      for Suspect { splice, zone } in culprits(case, rejected, fault) {
+        if case.tolerance_of(splice) > 0 {
+          @lower_early(zone.wherever(case, splice), slower_for(fault, tried[at]))
+        }
+      }
+    }
   }
 }
 

@@ -4,7 +4,8 @@ import ./plan { Segment }
 import ./rig { Setup }
 import ./trial { Trial }
 import ./samples { short_reel, weak_splice, with_tolerances }
-import ./tolerance { Tolerances }
+import ./watch
+import ./tolerance { Deviation, Tolerances }
 
 fn top_fps(approved: Approved, frame: Int) -> Int {
   holds = approved.plan.segments.first_where(segment => frame <= segment.last_frame)
@@ -17,16 +18,19 @@ fn drifted_at(frame: Int) -> Fault {
 
 const all_nine = Zone { first: 1, last: 9 }
 
+fn nine_frames() -> Job { short_reel(9, [weak_splice(6, 4)]) }
+
 test "a fault slows the frames that share its limit, until they can go no slower" {
   var limits = Limits { by_frame: [9, 9, 9, 9, 4, 4, 4, 9, 1] }
-  limits.slow_down_for(drifted_at(6), all_nine)
+  limits.slow_down_for(nine_frames(), drifted_at(6), all_nine)
   expect limits.by_frame == [9, 9, 3, 3, 3, 3, 3, 9, 1]
-  expect limits.slow_down_for(drifted_at(9), all_nine) fails Fault { .. }
+  expect limits.slow_down_for(nine_frames(), drifted_at(9), all_nine) fails Fault { .. }
 }
 
 test "a splice that's too fast is slowed itself, wherever the stop began" {
   var limits = Limits { by_frame: [9, 9, 9, 9, 4, 4, 4, 9, 1] }
   limits.slow_down_for(
+    nine_frames(),
     Fault { harm: :fast_at_splice(6), phase: :restarting, frame: 1, harm_frame: 4 },
     all_nine,
   )
@@ -35,7 +39,7 @@ test "a splice that's too fast is slowed itself, wherever the stop began" {
 
 test "a fault slows nothing outside its zone, but for half a second to settle in" {
   var limits = Limits { by_frame: List.filled(9, 4) }
-  limits.slow_down_for(drifted_at(6), Zone { first: 5, last: 7 })
+  limits.slow_down_for(nine_frames(), drifted_at(6), Zone { first: 5, last: 7 })
   expect limits.by_frame == [4, 4, 3, 3, 3, 3, 3, 4, 4]
 }
 
@@ -313,4 +317,45 @@ test "a thick splice is slowed for wherever it may be, as much as the stiffest f
   expect slowed < probe_limits(exact, settings, :rough).by_frame[300]
   expect limits[219..363].all(fps => fps == slowed)
   expect limits[..190].all(fps => fps == 32) and limits[375..].all(fps => fps == 32)
+}
+
+// The limits after a fault with the splices late, in a film that had been given 4 fps throughout.
+fn slowed_for_late(splices: [Splice], harm: watch.Harm, frame: Int) -> List<RunningFps> {
+  segments = samples.segments([(1, 1, 0, 4), (2, 899, 4, 4), (900, 900, 4, 0)])
+  rejected = Plan { gains: samples.fair_gains, ramp_fps_per_s: 16, segments }
+  fault = Fault { ..drifted_at(frame), harm, deviation: Deviation { splices: :late } }
+  var limits = Limits { by_frame: List.filled(900, 4) }
+  limits.slow_down_for_all(short_reel(900, splices), rejected, [fault, fault])
+  limits.by_frame
+}
+
+fn slowed_between(first: Int, last: Int) -> List<RunningFps> {
+  List.filled_by(900, at => if first <= at + 1 <= last { 3 } else { 4 })
+}
+
+// A splice is on the path from 42 frames before its own until 25 after, and settling takes 2 more.
+test "a fault at one end of a splice's tolerance slows all of it, and no more" {
+  splice = Splice { ..weak_splice(300, 4), tolerance_frames: 100 }
+  harm = each(watch.Harm.slack(1), watch.Harm.fast_at_splice(300))
+  expect slowed_for_late([splice], harm, 390) == slowed_between(156, 425)
+}
+
+test "a splice that's only beside a weaker one at a fault isn't slowed for elsewhere" {
+  splices = [Splice { frame: 300, tolerance_frames: 100 }, weak_splice(400, 4)]
+  harm = each(watch.Harm.slack(1), watch.Harm.fast_at_splice(400))
+  expect slowed_for_late(splices, harm, 390) == slowed_between(356, 425)
+}
+
+// They're 8 frames apart, like the first two rollers, only when the first is late.
+test "two splices that only jolt together at an extreme are slowed for wherever they may be" {
+  set_time_limit(240s)
+  one = Splice { frame: 200, step_mm: 0.8, tolerance_frames: 100 }
+  settings = Settings { gains: samples.fair_gains, ramp: 60, margin: 10 }
+  reel = with_splices(samples.loose_reel(), [one, Splice { frame: 308, step_mm: 0.8 }], 24)
+  expect probe_limits(reel, settings, :close).by_frame.all(fps => fps == 24)
+
+  tuned = plan_with(reel, settings)
+  slowed = top_fps(tuned, 300)
+  expect slowed < 24 and top_fps(tuned, 30) == 24 and top_fps(tuned, 400) == 24
+  for frame in 70..=313 { expect top_fps(tuned, frame) == slowed }
 }
