@@ -289,6 +289,11 @@ pub fn Job.at_extreme(self, extreme: Deviation) -> Job {
   Job { ..self, film, scanner, deviation: extreme }
 }
 
+pub fn Job.without_tolerances(self) -> Job {
+  splices = @film.splices.map(splice => Splice { ..splice, tolerance_frames: none })
+  Job { ..self, film: Film { ..@film, splices }, tolerances: Tolerances {} }
+}
+
 // The jobs that a plan has to pass: this one, and then one for each extreme.
 pub fn Job.cases(self) -> List<Job> {
   var cases: List<Job> = [self]

@@ -116,6 +116,30 @@ test "tune saves nothing when there's no safe plan" with scenarios {
   })
 }
 
+test "tune names the extreme that has no plan, unless there's none as entered" with scenarios {
+  set_time_limit(240s)
+  with_tool(() => {
+    // A motor of 0.14 N m can hold the arm's 1.8 N, and one of half that can't.
+    crawling = short_job()
+      .replace(`"frames": 300`, `"frames": 4`)
+      .replace(`"frame": 100`, `"frame": 1`)
+      .replace(`"max_fps": 48`, `"max_fps": 4`)
+      .replace(`fps_per_s": 16`, `fps_per_s": 1`)
+    weak_motors = crawling.replace(`"max_torque_nm": 0.6`, `"max_torque_nm": 0.14`)
+    write_file("tired", with_tolerances_json(weak_motors, `"torque_percent": 50`))
+    tired = run_command("tune tired --out plan")
+    expect tired.exit_code == 1 and tired.stderr.starts_with("filmtune: no safe plan was found.")
+    expect tired.stderr.ends_with(" (torque -50%)\n") and read_file("plan") == careful_plan
+
+    write_file(
+      "frail",
+      with_tolerances_json(short_job().replace("2.6", "1.7"), `"splice_frames": 9`),
+    )
+    reason = "Even at 1 fps, span 1 exceeds its limit of 1.7 N at frame 62"
+    expect run_command("tune frail") == refusal(1, "no safe plan was found. {reason}")
+  })
+}
+
 test "tune never overwrites the job, and says when it can't save" with scenarios {
   set_time_limit(120s)
   with_tool(() => {

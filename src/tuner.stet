@@ -262,10 +262,23 @@ fn search(job: Job, temper: Temper, margin: Margin) -> Approved {
 }
 
 // Firm gains are a last resort. If they fail too, the calm ones' Fault is the plainer reason.
-pub fn tune(job: Job, margin: Margin) -> Approved {
+fn search_both_tempers(job: Job, margin: Margin) -> Approved {
   claim if succeeds { identical(result.job, job) and result.margin == margin }
 
   search(job, :calm, margin) catch fault {
     search(job, :firm, margin) catch _ { fail fault }
+  }
+}
+
+// The search's own Fault may be at an extreme though the job has no plan as entered, or as entered
+// though only an extreme stands in the way. So the reason comes from the job without its tolerances
+// if that has no plan, and otherwise from trying that plan's gains at the extremes.
+pub fn tune(job: Job, margin: Margin) -> Approved {
+  claim if succeeds { identical(result.job, job) and result.margin == margin }
+
+  search_both_tempers(job, margin) catch fault {
+    if job.extremes().is_empty() { fail fault }
+    exact = search_both_tempers(job.without_tolerances(), margin).plan
+    plan_with(job, Settings { gains: exact.gains, ramp: exact.ramp_fps_per_s, margin })
   }
 }

@@ -359,3 +359,31 @@ test "two splices that only jolt together at an extreme are slowed for wherever 
   expect slowed < 24 and top_fps(tuned, 30) == 24 and top_fps(tuned, 400) == 24
   for frame in 70..=313 { expect top_fps(tuned, frame) == slowed }
 }
+
+fn reason_for_no_plan(reel: Job) -> Fault? {
+  _ = tune(reel, 10) catch fault { return fault }
+  none
+}
+
+// The gains' probes leave the thick splice out, so they fail at the extreme before it's tried.
+test "a job with no plan as entered says so, though its search met an extreme's fault first" {
+  set_time_limit(240s)
+  sample = quick_reel(30, [Splice { frame: 28, step_mm: 2.0 }])
+  drive = job.Drive { ..sample.scanner.supply, max_torque_nm: 0.14 }
+  scanner = Scanner {
+    ..sample.scanner,
+    supply: drive,
+    takeup: drive,
+    max_fps: 1,
+    max_ramp_fps_per_s: 1,
+  }
+
+  exact = Job(Film { ..sample.film, max_tension_n: 2.2 }, scanner)
+  reel = with_tolerances(exact, Tolerances { torque_percent: 50 })
+  expect search_both_tempers(reel, 10) fails Fault {
+    deviation: Deviation { torque_percent: -50, .. },
+    ..,
+  }
+
+  expect reason_for_no_plan(reel) is some(fault) and reason_for_no_plan(exact) == fault
+}
