@@ -65,6 +65,12 @@ Splice is Json { skip moved_from }
 // The frame by which the technician knows it.
 pub fn Splice.logged_frame(self) -> Frame { @moved_from else @frame }
 
+// `place` is one of the film's `frames`, and is within the splice's tolerance of where it's logged.
+pub spec fn Splice.may_be_at(self, place: Int, tolerances: Tolerances, frames: Int) -> Bool {
+  tolerance = @tolerance_frames else tolerances.splice_frames
+  1 <= place <= frames and -tolerance <= place - @logged_frame() <= tolerance
+}
+
 pub data Film {
   gauge: Gauge,
   length: Length,
@@ -142,6 +148,9 @@ pub type Job {
   pub readonly pitch_nm: Int where 1_000_000 <= it <= 25_000_000,
 }
   claim are_in_order(@film.splices)
+  claim every splice in @film.splices {
+    splice.logged_frame() <= @frames and splice.may_be_at(splice.frame, @tolerances, @frames)
+  }
 
 pub spec fn are_in_order(splices: [Splice]) -> Bool {
   every later in 0..splices.size {
@@ -177,6 +186,8 @@ pub fn Job.new(
   take scanner: Scanner,
   tolerances: Tolerances = Tolerances {},
 ) -> Job {
+  require film.splices.all(splice => splice.moved_from is none)
+
   // Nothing that was entered is lost or changed.
   claim if succeeds {
     identical(result.scanner, old scanner)
@@ -277,8 +288,55 @@ fn Job.moved(self, splice: Splice, shift: Shift) -> Splice {
   Splice { ..splice, frame, moved_from: splice.logged_frame() }
 }
 
+// `real` is `entered`, give or take that percentage.
+spec fn is_off_by(real: F64, entered: F64, percent: Int) -> Bool {
+  real == if percent == 0 { entered } else { entered * F64(100 + percent) / 100.0 }
+}
+
+spec fn is_weakened(real: Drive, entered: Drive, percent: Int) -> Bool {
+  is_off_by(real.max_torque_nm, entered.max_torque_nm, percent)
+    and identical(real, Drive { ..entered, max_torque_nm: real.max_torque_nm })
+}
+
+spec fn Job.is_shifted(self, real: Splice, entered: Splice, shift: Shift) -> Bool {
+  tolerance = entered.tolerance_frames else @tolerances.splice_frames
+  frame = match shift {
+    :as_logged => entered.frame
+    :early => max(1, entered.logged_frame() - tolerance)
+    :late => min(@frames, entered.logged_frame() + tolerance)
+  }
+
+  real.frame == frame
+    and real.logged_frame() == entered.logged_frame()
+    and identical(real.step_mm, entered.step_mm)
+    and identical(real.weak, entered.weak)
+}
+
 // This job with the numbers of one of its extremes. Its splices may then share a frame.
 pub fn Job.at_extreme(self, extreme: Deviation) -> Job {
+  claim is_off_by(result.film.thickness_mm, @film.thickness_mm, extreme.thickness_percent)
+  claim is_off_by(result.film.stiffness_n, @film.stiffness_n, extreme.stiffness_percent)
+  claim is_weakened(result.scanner.supply, @scanner.supply, extreme.torque_percent)
+  claim is_weakened(result.scanner.takeup, @scanner.takeup, extreme.torque_percent)
+  claim result.film.splices.size == @film.splices.size and every entered in @film.splices {
+    any real in result.film.splices { @is_shifted(real, entered, extreme.splices) }
+  }
+
+  // Nothing else changes.
+  claim result.frames == @frames and result.pitch_nm == @pitch_nm
+  claim identical(@film, Film {
+    ..result.film,
+    thickness_mm: @film.thickness_mm,
+    stiffness_n: @film.stiffness_n,
+    splices: @film.splices,
+  })
+
+  claim identical(@scanner, Scanner {
+    ..result.scanner,
+    supply: @scanner.supply,
+    takeup: @scanner.takeup,
+  })
+
   var film = copy @film, scanner = copy @scanner
   film.thickness_mm = changed(film.thickness_mm, extreme.thickness_percent)
   film.stiffness_n = changed(film.stiffness_n, extreme.stiffness_percent)
@@ -290,7 +348,8 @@ pub fn Job.at_extreme(self, extreme: Deviation) -> Job {
 }
 
 pub fn Job.without_tolerances(self) -> Job {
-  splices = @film.splices.map(splice => Splice { ..splice, tolerance_frames: none })
+  splices =
+    @film.splices.map(splice => Splice { ..splice, tolerance_frames: none, moved_from: none })
   Job { ..self, film: Film { ..@film, splices }, tolerances: Tolerances {} }
 }
 

@@ -218,15 +218,11 @@ spec fn is_slow_for(job: Job, segments: [Segment], splice: Int, max_fps: Int) ->
   }
 }
 
-// `place` is a frame of the film, and is within the splice's tolerance.
-spec fn may_be_at(job: Job, splice: Splice, place: Int) -> Bool {
-  tolerance = splice.tolerance_frames else job.tolerances.splice_frames
-  1 <= place <= job.frames and -tolerance <= place - splice.logged_frame() <= tolerance
-}
-
 spec fn is_slow_wherever(job: Job, segments: [Segment], splice: Splice, max_fps: Int) -> Bool {
   is_slow_for(job, segments, splice.frame, max_fps) and every place: Int {
-    if may_be_at(job, splice, place) { is_slow_for(job, segments, place, max_fps) }
+    if splice.may_be_at(place, job.tolerances, job.frames) {
+      is_slow_for(job, segments, place, max_fps)
+    }
   }
 }
 
@@ -238,10 +234,31 @@ pub spec fn spares_weak_splices(job: Job, segments: [Segment]) -> Bool {
   }
 }
 
+// A splice that's at another place meets the rollers just that many frames earlier or later.
+proof fn rollers_follow_splice(job: Job, splice: Int, place: Int, frame: Int) {
+  claim is_at_rollers(job, place, frame) == is_at_rollers(job, splice, frame - place + splice)
+
+  prove every roller in 0..job.scanner.rollers.size {
+    is_on_roller(job, place, frame, roller)
+      == is_on_roller(job, splice, frame - place + splice, roller)
+  }
+}
+
 fn check_splice(job: Job, segments: [Segment], splice: Splice, max_fps: Fps) {
+  proved require splice.may_be_at(splice.frame, job.tolerances, job.frames)
   claim if succeeds { is_slow_wherever(job, segments, splice, max_fps) }
 
   zone = frames_at_rollers(job, splice.frame).wherever(job, splice)
+  prove every place: Int {
+    every frame: Int {
+      if splice.may_be_at(place, job.tolerances, job.frames) and is_at_rollers(job, place, frame) {
+        zone.has(frame)
+      }
+    }
+  } by {
+    rollers_follow_splice(job, splice.frame, place, frame)
+  }
+
   for segment in segments {
     if segment.overlaps(zone) and segment.top_fps() > max_fps {
       fail Flaw.fast_at_splice(splice.frame)

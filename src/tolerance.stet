@@ -56,16 +56,14 @@ pub fn Tolerances.extremes(self, splices_count: Bool) -> List<Deviation> {
 
   shifts: List<Shift> = if splices_count { [:early, :late] } else { [:as_logged] }
   torque_percent = -@torque_percent
-  all = ends(@thickness_percent).flat_map(thickness_percent => {
-    ends(@stiffness_percent).flat_map(stiffness_percent => {
-      shifts.map(splices => Deviation {
-        thickness_percent,
-        stiffness_percent,
-        torque_percent,
-        splices,
-      })
-    })
-  })
+  var all = List<Deviation>()
+  for thickness_percent in ends(@thickness_percent) {
+    for stiffness_percent in ends(@stiffness_percent) {
+      for splices in shifts {
+        all.push(Deviation { thickness_percent, stiffness_percent, torque_percent, splices })
+      }
+    }
+  }
 
   all.filter(deviation => deviation != as_entered)
 }
