@@ -206,6 +206,14 @@ fn Trial.test_stop(self, branch: Run) -> Extremes {
   run.watch.extremes
 }
 
+fn Trial.test_stops(self, branches: [Run]) -> List<Extremes> {
+  claim if succeeds {
+    every branch in branches { @test_stop(branch) returns _ }
+  }
+
+  parallel.map(branches, branch => @test_stop(branch))
+}
+
 // This is the control period in which the run got to `stop`.
 spec fn Run.has_just_reached(self, stop: F64) -> Bool {
   stop <= @position and not (stop <= @last_position)
@@ -276,11 +284,8 @@ pub fn Trial.run(self, stops: [F64]) -> Outcome {
   claim if succeeds { @passes(stops) }
 
   (running, branches) = @run_through(stops)
-  tested = parallel.map(branches, branch => @test_stop(branch))
-  prove every at in 0..branches.size { @test_stop(branches[at]) returns _ }
-
   var stopping = Extremes(running.spans.size)
-  for extremes in tested { stopping.include(extremes) }
+  for extremes in @test_stops(branches) { stopping.include(extremes) }
 
   Outcome { running, stopping, stop_count: branches.size }
 }
