@@ -237,11 +237,6 @@ pub spec fn spares_weak_splices(job: Job, segments: [Segment]) -> Bool {
 // A splice that's at another place meets the rollers just that many frames earlier or later.
 proof fn rollers_follow_splice(job: Job, splice: Int, place: Int, frame: Int) {
   claim is_at_rollers(job, place, frame) == is_at_rollers(job, splice, frame - place + splice)
-
-  prove every roller in 0..job.scanner.rollers.size {
-    is_on_roller(job, place, frame, roller)
-      == is_on_roller(job, splice, frame - place + splice, roller)
-  }
 }
 
 fn check_splice(job: Job, segments: [Segment], splice: Splice, max_fps: Fps) {
