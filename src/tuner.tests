@@ -387,3 +387,54 @@ test "a job with no plan as entered says so, though its search met an extreme's 
 
   expect reason_for_no_plan(reel) is some(fault) and reason_for_no_plan(exact) == fault
 }
+
+data Doubts {
+  thickness_percent: Int where 0 <= it <= 50,
+  stiffness_percent: Int where 0 <= it <= 50,
+  torque_percent: Int where 0 <= it <= 50,
+  slip: Int where 0 <= it <= 70,
+}
+
+// A job that's typed in with one extreme's numbers, and has no tolerances.
+fn typed_in(thickness: Int, stiffness: Int, torque: Int, splice: Splice) -> Job {
+  sample = quick_reel(60, [splice])
+  film = Film {
+    ..sample.film,
+    thickness_mm: 0.0014 * F64(100 + thickness),
+    stiffness_n: 20.0 * F64(100 + stiffness),
+  }
+
+  max_torque_nm = 0.006 * F64(100 + torque)
+  with_motors(
+    Job(film, sample.scanner),
+    job.Drive { ..sample.scanner.supply, max_torque_nm },
+    job.Drive { ..sample.scanner.takeup, max_torque_nm },
+  )
+}
+
+test "a tuned plan passes a job that's typed in with any extreme's numbers" (
+  doubts: Doubts,
+  place: Frame,
+  signs: [Bool; 3],
+) {
+  set_time_limit(240s)
+  Doubts { thickness_percent, stiffness_percent, torque_percent, slip } = doubts
+  splice = weak_splice(place % 60 + 1, 8)
+  tolerances = Tolerances {
+    thickness_percent,
+    stiffness_percent,
+    torque_percent,
+    splice_frames: slip,
+  }
+
+  settings = Settings { gains: samples.fair_gains, ramp: 16, margin: 10 }
+  tuned = plan_with(with_tolerances(quick_reel(60, [splice]), tolerances), settings)
+
+  sign = signs.map(is_high => if is_high { 1 } else { -1 })
+  moved = Splice { ..splice, frame: (splice.frame + sign[2] * slip).clamp(1, 60) }
+  real = typed_in(sign[0] * thickness_percent, sign[1] * stiffness_percent, -torque_percent, moved)
+  _ = approval.approve(real, tuned.plan, 10)
+  for frame in max(1, splice.frame - slip)..=min(60, splice.frame + slip) {
+    expect_rules_kept(quick_reel(60, [Splice { ..splice, frame }]), tuned)
+  }
+}
