@@ -51,6 +51,10 @@ pub fn approve(job: Job, proposed: Plan, margin: Margin) -> Approved {
     identical(result.job, job) and identical(result.plan, proposed) and result.margin == margin
   }
 
+  claim if succeeds and job.extremes().is_empty() {
+    run_trial(job, proposed, margin) returns outcome and identical(outcome, result.outcome)
+  }
+
   segments = proposed.segments
   ramp = proposed.ramp_fps_per_s
   plan.check_coverage(segments, job.frames)
