@@ -22,7 +22,7 @@
 - The film may go on slowing with a weak splice on the rollers, if it's already slow enough.
 - A layout is simulated as it's entered, even if it couldn't be built.
 - Each weak splice has its own speed and tension limit.
-- Where a splice's stops call for a lower speed, `tune` slows around that splice, and not along the plain film. That's from half a second before it leaves the supply reel until it's on the take-up reel, or further if one of its stops did harm there.
+- Where a splice's stops call for a lower speed, `tune` slows around that splice, and not along the plain film. That's from half a second before it leaves the supply reel until it's on the take-up reel, wherever it may be, or further if one of its stops did harm there.
 - A place that's chosen for a stop more than once is tested and counted once.
 - A span's limit is the lowest of the film's, its own, and that of any weak splice in it or on a roller beside it. A splice that's wound on a reel isn't limited, unless a roller is so close that the splice is on it too.
 - A plan is also rejected if the arm reaches the end of its travel, or a motor passes its top speed.
@@ -42,5 +42,6 @@
 - A tolerance may take a number right to the end of its range, but no further. A splice that its tolerance would take off the film stays at the first or the last frame, and that's no mistake.
 - The exact rules are checked before anything is simulated. So a plan that's too fast anywhere that a weak splice may be is rejected for that, and the message names no extreme.
 - If several extremes fail, `check` names the first. Low comes before high and early before late, with thickness changing slowest and splices fastest.
-- Where `tune` slows for a splice, it stays that slow wherever the splice may be, and doesn't slow the plain film for it.
+- Rules 1, 2 and 7 hold of the job as entered and at each extreme. A splice gets no stops for the places in between.
+- If a fault meets several splices, `tune` slows through the whole tolerance of those with the lowest top speed. One that only happens to be beside a weaker splice isn't slowed for elsewhere.
 - If `tune` finds no plan, it names an extreme unless the simulation fails as entered. If it would find none without the tolerances either, the message is the one for that job.

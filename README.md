@@ -60,7 +60,7 @@ name or a number out of range is refused.
 | `shrinkage_percent` | Shortens every frame |
 | `max_tension_n` | The limit in every span |
 | `thickness_mm`, `density_kg_m3` | These set each pack's size and weight. The density is 1,450 if left out |
-| `splices` | Each has the `frame` that follows the join. `step_mm` (0.1 if left out) is how much it lengthens the path over a roller. `weak` marks it, with its own `max_fps` and `max_tension_n` |
+| `splices` | Each has the `frame` that follows the join. `step_mm` (0.1 if left out) is how much it lengthens the path over a roller. `weak` marks it, with its own `max_fps` and `max_tension_n`. `tolerance_frames` is under Tolerances, below |
 
 | In `scanner` | |
 |-|-|
@@ -72,6 +72,47 @@ name or a number out of range is refused.
 | `rollers` | One between each two spans, with its diameter, inertia and drag |
 | `gate_mm` | How far along the film the gate is from the supply reel. Frame numbers are counted there |
 | `arm` | Which `roller` it carries, from 1, and the film's tension with it in mid-travel. Its spring, damping, mass and whole travel are measured at that roller |
+
+## Tolerances
+
+If some numbers are only roughly known, put this beside `film` and `scanner`:
+
+    "tolerances": {"thickness_percent": 15, "stiffness_percent": 30, "torque_percent": 10, "splice_frames": 32}
+
+| In `tolerances` | |
+|-|-|
+| `thickness_percent`, `stiffness_percent` | The film's may be this much lower or higher, from 0 to 50 |
+| `torque_percent` | Both motors' top torque may be this much lower, from 0 to 50 |
+| `splice_frames` | Each splice may be this many frames earlier or later, from 0 to 1,000, though not off the film. A splice's own `tolerance_frames` replaces it, even with no `tolerances` |
+
+Each is a whole number, and 0 if left out. One that would take a number out of its range is refused.
+
+A plan then has to pass as entered, and at every extreme. An extreme takes one end of each tolerance
+that's above 0: thickness low or high, stiffness low or high, torque low, and splices all early or
+all late. So there are 8 at most. Each is tested like a job with those numbers, with its own stops
+and the same margin. Moved splices may pass each other, or share a frame, where both act.
+
+**Places in between aren't simulated.** Nor are thicknesses, stiffnesses or torques in between, or
+some splices early while others are late. So two splices that only jolt together at such places are
+missed. But the film has to be slow for a weak splice at **every** frame where it may be, and where
+`tune` slows for any splice, it stays that slow wherever the splice may be.
+
+The report's second line counts the extremes. Its stops are summed over all that were tested, and
+its tensions, peaks and arm's travel are the widest in any. A splice is always named by its logged
+frame. If a plan passes as entered but not at an extreme, the message ends by naming one:
+
+    rejected: the spring arm runs out of travel in an emergency stop at frame 73 (thickness +8%, torque -5%)
+
+With the tolerances above, the sample reel scans in 6:42, against 6:06 without. Eight extremes are
+up to nine times the work. These times were measured on four cores, a little over twice as quick as
+those in the first table:
+
+| Film, with those tolerances | Stops | `tune` | `check` |
+|-|-:|-:|-:|
+| The sample reel | 8,554 | 11 s | 3 s |
+| The sample reel with 100 splices | 226,148 | 3.5 min | 95 s |
+
+With the sample's motors too weak for one extreme, `tune` took a minute to find that there's no plan.
 
 ## The model
 
@@ -113,17 +154,19 @@ Proved of every plan that's accepted:
 - It starts and ends at rest, never jumps in speed, and keeps to the scanner's top speed and ramp.
 - Every segment that runs while a weak splice is on any part of a roller or between two, by the plan's
   own frame count, is within that splice's speed from end to end. So the slowing to that speed is over
-  by then.
+  by then. That holds at every frame of the film that's within the splice's tolerance.
 - A simulation of its own gains, ramp and speeds ran through the last segment and passed. It had that
   job, every splice that was logged, and the margin that the search or the check was given.
-- In that simulation, a stop and a restart passed every 100 frames, at the start and in the middle
+- Another passed at every extreme of the tolerances. It had that extreme's thickness, stiffness and
+  torques, every splice at that extreme's place for it, and the rest of the job as it was entered.
+- In each simulation, a stop and a restart passed every 100 frames, at the start and in the middle
   of each segment, and in every frame in which a splice that's weak, or has a step, is at the rollers.
   So did the ones that were chosen for each splice's spans and rollers. Each began in the control
   period in which the run got to its place. The film is at rest at its two ends, so no stop is tried
   there, and a splice's stop in frame 1 is further in.
-- In that simulation, each control period in which the commanded speed was 0 left both integrals at 0.
+- In each simulation, each control period in which the commanded speed was 0 left both integrals at 0.
 
-Checked at every step of that simulation: no span is slack or over its limit. It's proved that neither
+Checked at every step of each simulation: no span is slack or over its limit. It's proved that neither
 the run nor a stop passes once a step has failed, and that a step only passes if each span's tension
 is above 0 and at most:
 - the film's limit,
@@ -132,7 +175,7 @@ is above 0 and at most:
   roller beside it.
 
 The proofs say nothing of whether the simulated tensions and places are the real film's, or of a stop
-that wasn't tried.
+that wasn't tried. With tolerances, a splice only has stops as it's logged, earliest and latest.
 
 Only tested:
 - The physics, against hand arithmetic and a separate plain model. The controller's equations, and
@@ -146,7 +189,10 @@ Only tested:
   with no margin has nothing to spare for them.
 - That a restart is safe after a longer wait. That's tried on one film, with 10 s more after each close
   stop, and a minute more after two of them.
-- That `tune` slows around a splice whose stops call for it, and not along the plain film.
+- That `tune` slows around a splice whose stops call for it, wherever it may be, and not along the
+  plain film.
+- Refusing a tolerance that's out of range, adding up the extremes' results, and naming the extreme
+  and the splice in a message.
 - That a stop, a restart and the film's end are watched for long enough to see their worst swing.
   A slow creep after that isn't followed.
 - The other checks in the simulation: a weak splice's real speed, the arm's travel, the motors'
