@@ -103,14 +103,16 @@ frame. If a plan passes as entered but not at an extreme, the message ends by na
 
     rejected: the spring arm runs out of travel in an emergency stop at frame 73 (thickness +8%, torque -5%)
 
-With the tolerances above, the sample reel scans in 6:42, against 6:06 without. Eight extremes are
-up to nine times the work. These times were measured on four cores, a little over twice as quick as
-those in the first table:
+With the tolerances above, the sample reel scans in 6:42, against 6:06 without. Eight extremes make
+each trial about nine times the work, and `tune` may need more trials. These times were measured on
+four cores that are about twice as quick as those in the first table:
 
 | Film, with those tolerances | Stops | `tune` | `check` |
 |-|-:|-:|-:|
 | The sample reel | 8,554 | 11 s | 3 s |
 | The sample reel with 100 splices | 226,148 | 3.5 min | 95 s |
+| 100,000 frames with 20 splices | 49,935 | 2 min | 19 s |
+| A million frames with 200 splices | | Unfinished after 30 min | Not measured |
 
 With the sample's motors too weak for one extreme, `tune` took a minute to find that there's no plan.
 
