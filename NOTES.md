@@ -1,7 +1,7 @@
 # Notes
 
 ## Open questions about the spec
-- Should the report's count of stops have commas? It always has ("1,238 emergency stops"), and a job with no tolerance has to get the same answers as before. But the owner's case with 8 extremes expects "1015". So for now the count has commas only when there are no extremes.
+- What should happen if a weak splice's `max_fps` is below the scanner's `min_fps`? No plan can keep both rule 3 and rule 11, so for now neither gives way: `check` rejects every plan, and `tune` exits with 1 and names the splice. A technician who would rather spoil those frames has to lower `min_fps`.
 
 ## Rules that must always hold
 1. I'm never given a plan in which a span went slack, in the run or in a tested start or stop.
@@ -14,6 +14,7 @@
 8. The controller never winds up while the film is told to stand still.
 9. I'm never given a plan unless it passed as entered and at every extreme of my tolerances.
 10. Wherever a weak splice really is within its tolerance, the film has finished slowing before it reaches the rollers.
+11. Once the film is up to speed, my plan never takes it below the scanner's lowest speed until it slows for the end.
 
 ## Other rules
 - The scanner's controller is the one in README.md.
@@ -45,3 +46,8 @@
 - Rules 1, 2 and 7 hold of the job as entered and at each extreme. A splice gets no stops for the places in between.
 - If a fault meets several splices, `tune` slows through the whole tolerance of those with the lowest top speed. One that only happens to be beside a weaker splice isn't slowed for elsewhere.
 - If `tune` finds no plan, it names an extreme unless the simulation fails as entered. If it would find none without the tolerances either, the message is the one for that job.
+- A `min_fps` of 1 isn't the same as none, since it forbids a pause. A `min_fps` of `null` is a mistake.
+- `min_fps` only limits the plan's own speeds. A stop and a restart go below it, and the film's real speed isn't held to it.
+- A plan that's both too slow for the scanner and too fast for a weak splice is rejected as too slow.
+- `tune` tries `min_fps` itself before it gives up, and never a ramp that's too gentle to reach it and stop again within the film.
+- The report's count of stops always has commas.
