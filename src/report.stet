@@ -20,14 +20,13 @@ pub fn text(approved: Approved) -> Text {
   ].join("\n")
 }
 
-// The count of stops only has commas if there are no extremes. See the open question in NOTES.md.
 fn what_was_tested(job: Job, outcome: Outcome) -> Text {
   stops = outcome.stop_count.with_noun("emergency stop", "emergency stops")
   count = job.extremes().size
   if count == 0 { return "{stops} tested.\n" }
 
   extremes = count.with_noun("extreme", "extremes")
-  "{stops.replace(",", "")} tested.\nTested as entered and at {extremes} of the tolerances.\n"
+  "{stops} tested.\nTested as entered and at {extremes} of the tolerances.\n"
 }
 
 fn clock_time(seconds: F64) -> Text {

@@ -181,7 +181,7 @@ test "an unmarked splice with no step gets no close stops" {
 }
 
 const eight_extremes_report = """
-  Accepted: 60 frames in 0:00:06, with 1015 emergency stops tested.
+  Accepted: 60 frames in 0:00:06, with 1,015 emergency stops tested.
   Tested as entered and at 8 extremes of the tolerances.
 
   Controller gains
