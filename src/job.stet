@@ -119,6 +119,7 @@ pub data Arm {
 }
 
 pub data Scanner {
+  min_fps: RunningFps? = none,  // Even 1 differs from none, since it forbids a pause.
   max_fps: RunningFps,
   max_ramp_fps_per_s: Ramp,
   emergency_stop_s: F64 where 0.02 <= it <= 10.0,
@@ -133,7 +134,13 @@ pub data Scanner {
   where spans.size == rollers.size + 1, "needs one more span than it has rollers",
     rollers.size <= max_rollers, "has more than 500 rollers",
     1 <= arm.roller <= rollers.size, "has no roller with the number in arm.roller",
-    gate_mm <= spans.sum(span => span.length_mm), "has its gate_mm beyond the last span"
+    gate_mm <= spans.sum(span => span.length_mm), "has its gate_mm beyond the last span",
+    (min_fps else 1) <= max_fps, "has its min_fps above its max_fps"
+
+Scanner is Json { null_is_none = false }
+
+// The lowest speed at which a plan may run the film.
+pub fn Scanner.lowest_fps(self) -> RunningFps { @min_fps else 1 }
 
 data JobFile is Json { film: Film, scanner: Scanner, tolerances: Tolerances = Tolerances {} }
 

@@ -1,4 +1,6 @@
-import ./samples { newsreel, newsreel_json, short_reel, with_tolerances, with_tolerances_json }
+import ./samples {
+  newsreel, newsreel_json, short_reel, with_min_fps_json, with_tolerances, with_tolerances_json,
+}
 
 fn complaint_about(source: Str) -> Text {
   _ = parse(source) catch e { return "{e}" }
@@ -166,4 +168,19 @@ test "splices only count if one has a tolerance above 0" {
 
 test "a file can't say that a splice was moved" {
   expect complaint("2210", `2210, "moved_from": 5`).contains("isn't allowed here")
+}
+
+test "the scanner's lowest speed may be from 1 up to its top speed, or left out" {
+  fps = each(1, 12, 48)
+  expect parse(with_min_fps_json(newsreel_json, "{fps}")).scanner.min_fps == fps
+  expect newsreel().scanner.min_fps is none
+}
+
+test "any other lowest speed is a mistake that names it" {
+  value = each("49", "241", "0", "-1", "1.5", `"12"`, "true", "null", "[12]", "1e99")
+  expect complaint_about(with_min_fps_json(newsreel_json, value)).contains("min_fps")
+}
+
+test "a span's own limit may still be null" {
+  expect complaint(`"max_tension_n": 3 `, `"max_tension_n": null `) == "nothing"
 }

@@ -34,6 +34,10 @@ pub fn with_tolerances(sample: Job, tolerances: Tolerances) -> Job {
   Job(sample.film, sample.scanner, tolerances) catch e { panic("{e}") }
 }
 
+pub fn with_min_fps_json(source: Str, value: Str) -> Text {
+  source.replace(`"scanner": {`, `"scanner": {"min_fps": ` + value + ",")
+}
+
 pub fn weak_splice(frame: Int, max_fps: Int, max_tension_n: F64 = 2.6) -> Splice {
   Splice { frame, weak: Weakness { max_fps, max_tension_n } }
 }
