@@ -19,6 +19,9 @@ pub fn ramp_frames(from_fps: Fps, to_fps: Fps, ramp: Ramp) -> Int {
   (to_fps * to_fps - from_fps * from_fps).abs().ceil_div(2 * ramp)
 }
 
+// The fewest frames in which a plan can get up to `fps` and stop again.
+pub fn start_and_stop_frames(fps: Fps, ramp: Ramp) -> Int { 2 * ramp_frames(0, fps, ramp) }
+
 // A range of frames, with both ends. It may reach beyond the film.
 pub data Zone { first: Int, last: Int }
 

@@ -1,6 +1,6 @@
 // Turns a speed limit for each frame into a speed plan that starts and ends at rest.
 import ./job { Fps, Frame, Ramp, RunningFps, max_frames }
-import ./plan { Segment, covers_once, ramp_frames }
+import ./plan { Segment, covers_once, ramp_frames, start_and_stop_frames }
 
 // Consecutive frames with the same speed limit.
 data Stretch { first: Frame, last: Frame, limit: RunningFps } where first <= last
@@ -71,13 +71,27 @@ fn cross(edit segments: List<Segment>, stretch: Stretch, entry: Fps, exit: Fps, 
   append(edit segments, stretch.first + rising + steady, falling, peak, exit)
 }
 
-// `limits` begins with frame 1. A segment never crosses a change of limit, so the slowing for a
-// lower one is over before its first frame.
-pub fn plan_speeds(limits: [RunningFps], ramp: Ramp) -> List<Segment> {
-  require 2 <= limits.size <= max_frames
+// Gives all these frames the lowest of their limits.
+fn level(edit limits: [RunningFps]) {
+  lowest = limits.min() else panic("a change of speed takes at least a frame")
+  for edit limit in limits { limit = lowest }
+}
+
+// `limits` begins with frame 1. The slowing for a lower limit is over before its first frame. Each
+// segment but the last ends at `lowest_fps` or more.
+pub fn plan_speeds(limits: [RunningFps], ramp: Ramp, lowest_fps: RunningFps = 1) -> List<Segment> {
+  require start_and_stop_frames(lowest_fps, ramp) <= limits.size <= max_frames
+  require limits.all(limit => limit >= lowest_fps)
   claim covers_once(result, limits.size)
 
-  stretches = find_stretches(limits)
+  // A segment ends at each change of limit, so none may come before the film is up to speed, or
+  // after it has to start slowing for the end.
+  edge = ramp_frames(0, lowest_fps, ramp)
+  var leveled = copy limits
+  level(edit leveled[..edge])
+  level(edit leveled[limits.size - edge..])
+
+  stretches = find_stretches(leveled)
   exits = max_exits(stretches, ramp)
   var segments = List<Segment>(), entry: Fps = 0
   for at, stretch in stretches {

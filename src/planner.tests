@@ -22,8 +22,17 @@ test "a short film never reaches its limit" {
   expect plan_speeds(limits_of([(20, 240)]), 5) == segments([(1, 10, 0, 10), (11, 20, 10, 0)])
 }
 
-fn expect_sound_plan(limits: [RunningFps], ramp: Ramp) {
-  planned = plan_speeds(limits, ramp)
+// At this ramp, it takes 5 frames to reach 12 fps.
+test "the first and last segments take in a change of limit that would cut them short" {
+  expect plan_speeds(limits_of([(2, 20), (26, 14), (2, 12)]), 16, 12)
+    == segments([(1, 7, 0, 14), (8, 23, 14, 14), (24, 25, 14, 12), (26, 30, 12, 0)])
+  expect plan_speeds(limits_of([(3, 48), (4, 12), (3, 48)]), 16, 12)
+    == segments([(1, 5, 0, 12), (6, 10, 12, 0)])
+}
+
+fn expect_sound_plan(limits: [RunningFps], ramp: Ramp, lowest_fps: RunningFps = 1) {
+  planned = plan_speeds(limits, ramp, lowest_fps)
+  expect planned[1..].all(segment => segment.from_fps >= lowest_fps)
   check_coverage(planned, limits.size)
   check_motion(planned, 240, ramp)
   for segment in planned {
@@ -38,4 +47,17 @@ test "any limits get a plan that keeps to them" (runs: List<(u8, RunningFps)>, r
 
 test "so do limits that change at every frame" (limits: List<RunningFps>, ramp: Ramp) {
   if limits.size >= 2 { expect_sound_plan(limits, ramp) }
+}
+
+test "so do any limits from a lowest speed up, on a film that's long enough to reach it" (
+  runs: List<(u8, RunningFps)>,
+  ramp: Ramp,
+  wanted_fps: RunningFps,
+) {
+  limits = limits_of(runs.map(((count, limit)) => (count % 16, limit)))
+  if limits.size < 2 { return }
+
+  // The second is the highest speed that the film has room for.
+  lowest_fps = min(wanted_fps, (2 * ramp * (limits.size / 2)).isqrt())
+  expect_sound_plan(limits.map(limit => max(limit, lowest_fps)), ramp, lowest_fps)
 }
