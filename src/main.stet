@@ -12,7 +12,7 @@ import ./job { Job }
 import ./plan { Flaw }
 import ./report
 import ./trial { Fault }
-import ./tuner
+import ./tuner { TooShort }
 import ./watch { Margin }
 
 // Finds scanner speeds and controller gains that keep a fragile film's tension safe.
@@ -84,8 +84,13 @@ fn run_tune(options: Tune) {
     if is_the_job { fail Failure.bad_input("--out would overwrite the job") }
   }
 
-  approved = tuner.tune(reel, options.margin) catch fault {
-    fail Failure.rejected("no safe plan was found. Even at 1 fps, {fault.describe()}")
+  fps = reel.scanner.lowest_fps()
+  approved = tuner.tune(reel, options.margin) catch e {
+    fail Failure.rejected(match e {
+      TooShort(_) => "no safe plan was found: the film is too short to reach {fps} fps"
+      Flaw(flaw) => "no safe plan was found. Even at {fps} fps, {flaw}"
+      Fault(fault) => "no safe plan was found. Even at 1 fps, {fault.describe()}"
+    })
   }
 
   if options.out is some(out) { save_plan(out.path(), approved) }

@@ -1,6 +1,6 @@
 // These tests run the real main on a simulated machine.
 import server/scenarios { CommandResult, read_file, run_command, start_command, write_file }
-import ./samples { newsreel_json, with_tolerances_json }
+import ./samples { newsreel_json, with_min_fps_json, with_tolerances_json }
 
 // The newsreel's scanner, and 300 frames with a weak splice at frame 100.
 fn short_job() -> Text {
@@ -8,6 +8,12 @@ fn short_job() -> Text {
   (_, some(scanner)) = newsreel_json.cut_text(`"scanner"`) else panic("the sample has a scanner")
   splices = `"splices": [{"frame": 100, "weak": {"max_fps": 4, "max_tension_n": 2.6}}]}, "scanner"`
   head.replace(`"metres": 300`, `"frames": 300`) + splices + scanner
+}
+
+// The newsreel's scanner, and a film with no splices.
+fn plain_job(frames: Int) -> Text {
+  splice = `{"frame": 100, "weak": {"max_fps": 4, "max_tension_n": 2.6}}`
+  short_job().replace(splice, "").replace(`"frames": 300`, "\"frames\": {frames}")
 }
 
 const careful_plan = `
@@ -137,6 +143,19 @@ test "tune names the extreme that has no plan, unless there's none as entered" w
     )
     reason = "Even at 1 fps, span 1 exceeds its limit of 1.7 N at frame 62"
     expect run_command("tune frail") == refusal(1, "no safe plan was found. {reason}")
+  })
+}
+
+test "tune says when the film rules out the scanner's lowest speed" with scenarios {
+  with_tool(() => {
+    write_file("scrap", with_min_fps_json(plain_job(9), "12"))
+    expect run_command("tune scrap --out plan")
+      == refusal(1, "no safe plan was found: the film is too short to reach 12 fps")
+
+    write_file("frail", with_min_fps_json(short_job(), "5"))
+    reason = "Even at 5 fps, the weak splice at frame 100 meets the rollers too fast"
+    expect run_command("tune frail --out plan") == refusal(1, "no safe plan was found. {reason}")
+    expect read_file("plan") == careful_plan
   })
 }
 

@@ -34,6 +34,12 @@ pub fn with_tolerances(sample: Job, tolerances: Tolerances) -> Job {
   Job(sample.film, sample.scanner, tolerances) catch e { panic("{e}") }
 }
 
+pub fn with_min_fps(sample: Job, min_fps: Int) -> Job {
+  Job(sample.film, Scanner { ..sample.scanner, min_fps }, sample.tolerances) catch e {
+    panic("{e}")
+  }
+}
+
 pub fn with_min_fps_json(source: Str, value: Str) -> Text {
   source.replace(`"scanner": {`, `"scanner": {"min_fps": ` + value + ",")
 }

@@ -4,7 +4,7 @@ import parallel
 import ./approval { Approved, Plan }
 import ./gain_search { Temper, allowed_fps }
 import ./job { Job, Ramp, RunningFps, Splice }
-import ./plan { Flaw, Zone, frames_on_path }
+import ./plan { Flaw, Segment, Zone, frames_on_path, start_and_stop_frames }
 import ./planner
 import ./probe { Settings, Site }
 import ./trial { Fault }
@@ -270,12 +270,33 @@ fn search_both_tempers(job: Job, margin: Margin) -> Approved {
   }
 }
 
+// The film has too few frames to reach the scanner's lowest speed and stop again.
+pub data TooShort {}
+
+fn has_room(job: Job, ramp: Ramp) -> Bool {
+  start_and_stop_frames(job.scanner.lowest_fps(), ramp) <= job.frames
+}
+
+// The whole film at the scanner's lowest speed.
+fn slowest_segments(job: Job, ramp: Ramp) -> List<Segment> {
+  fps = job.scanner.lowest_fps()
+  planner.plan_speeds(List.filled(job.frames, fps), ramp, fps)
+}
+
+// Fails with TooShort, or with a Flaw if a weak splice can't bear the scanner's lowest speed.
+fn check_lowest_speed(job: Job) {
+  ramp = job.scanner.max_ramp_fps_per_s
+  if not has_room(job, ramp) { fail TooShort {} }
+  plan.check_weak_splices(job, slowest_segments(job, ramp))
+}
+
 // The search's own Fault may be at an extreme though the job has no plan as entered, or as entered
 // though only an extreme stands in the way. So the reason comes from the job without its tolerances
 // if that has no plan, and otherwise from trying that plan's gains at the extremes.
 pub fn tune(job: Job, margin: Margin) -> Approved {
   claim if succeeds { identical(result.job, job) and result.margin == margin }
 
+  check_lowest_speed(job)
   search_both_tempers(job, margin) catch fault {
     if job.extremes().is_empty() { fail fault }
     exact = search_both_tempers(job.without_tolerances(), margin).plan

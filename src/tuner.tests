@@ -3,7 +3,7 @@ import ./job { Film, Frame, Scanner }
 import ./plan { Segment }
 import ./rig { Setup }
 import ./trial { Trial }
-import ./samples { short_reel, weak_splice, with_tolerances }
+import ./samples { short_reel, weak_splice, with_min_fps, with_tolerances }
 import ./watch
 import ./tolerance { Deviation, Tolerances }
 
@@ -361,7 +361,7 @@ test "two splices that only jolt together at an extreme are slowed for wherever 
 }
 
 fn reason_for_no_plan(reel: Job) -> Fault? {
-  _ = tune(reel, 10) catch fault { return fault }
+  _ = tune(reel, 10) catch Fault(fault) { return fault }
   none
 }
 
@@ -437,4 +437,24 @@ test "a tuned plan passes a job that's typed in with any extreme's numbers" (
   for frame in max(1, splice.frame - slip)..=min(60, splice.frame + slip) {
     expect_rules_kept(quick_reel(60, [Splice { ..splice, frame }]), tuned)
   }
+}
+
+test "at a ramp of 16, it takes 10 frames to reach 12 fps and stop again" {
+  expect tune(with_min_fps(quick_reel(each(2, 9), []), 12), 10) fails TooShort {}
+  check_lowest_speed(with_min_fps(quick_reel(10, []), 12))
+}
+
+// With the gate at the supply reel, only a splice up to frame 53 gets to the rollers.
+fn early_gate_reel(splice: Splice) -> Job {
+  sample = quick_reel(60, [splice])
+  Job(sample.film, Scanner { ..sample.scanner, gate_mm: 0, min_fps: 12 })
+}
+
+test "a weak splice that can't bear the lowest speed has no plan, if it may meet the rollers" {
+  check_lowest_speed(early_gate_reel(weak_splice(30, 12)))
+  expect tune(early_gate_reel(weak_splice(30, 11)), 10) fails Flaw.fast_at_splice(30)
+
+  check_lowest_speed(early_gate_reel(weak_splice(60, 4)))
+  slipping = Splice { ..weak_splice(60, 4), tolerance_frames: 10 }
+  expect tune(early_gate_reel(slipping), 10) fails Flaw.fast_at_splice(60)
 }
