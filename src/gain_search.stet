@@ -77,13 +77,19 @@ fn roughness(job: Job, outcome: Outcome) -> F64 {
 }
 
 fn frailest_splice(job: Job) -> Splice? {
-  weak = job.film.splices.filter(splice => splice.weak is not none)
+  weak = job.film.splices.filter(splice => splice.weak is not none and can_probe(job, splice))
   weak.min_by(splice => splice.weak?.max_tension_n else F64.infinity())
 }
 
 // The fastest that the scanner and the technician let a splice run.
 pub fn allowed_fps(job: Job, splice: Splice) -> RunningFps {
   min(job.scanner.max_fps, splice.weak?.max_fps else job.scanner.max_fps)
+}
+
+// A probe takes a splice over the rollers. One that can't bear the scanner's lowest speed may still
+// have a plan, if it's so near an end of the film that it's never at the rollers.
+pub fn can_probe(job: Job, splice: Splice) -> Bool {
+  allowed_fps(job, splice) >= job.scanner.lowest_fps()
 }
 
 fn plain_sites(job: Job) -> List<Site> {

@@ -89,7 +89,7 @@ fn run_tune(options: Tune) {
     fail Failure.rejected(match e {
       TooShort(_) => "no safe plan was found: the film is too short to reach {fps} fps"
       Flaw(flaw) => "no safe plan was found. Even at {fps} fps, {flaw}"
-      Fault(fault) => "no safe plan was found. Even at 1 fps, {fault.describe()}"
+      Fault(fault) => "no safe plan was found. Even at {fps} fps, {fault.describe()}"
     })
   }
 

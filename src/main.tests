@@ -159,6 +159,18 @@ test "tune says when the film rules out the scanner's lowest speed" with scenari
   })
 }
 
+test "tune gives the scanner's lowest speed as the one that failed" with scenarios {
+  set_time_limit(120s)
+  with_tool(() => {
+    (head, some(tail)) = plain_job(300).cut_text(`"takeup"`) else panic("it has two reels")
+    feeble = head + `"takeup"` + tail.replace(`"max_torque_nm": 0.6`, `"max_torque_nm": 0.05`)
+    write_file("feeble", with_min_fps_json(feeble, "12"))
+    tuned = run_command("tune feeble")
+    expect tuned.exit_code == 1 and tuned.stdout == ""
+    expect tuned.stderr.starts_with("filmtune: no safe plan was found. Even at 12 fps, ")
+  })
+}
+
 test "tune never overwrites the job, and says when it can't save" with scenarios {
   set_time_limit(120s)
   with_tool(() => {

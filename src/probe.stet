@@ -65,11 +65,14 @@ fn Site.run(self, settings: Settings, fps: RunningFps) -> Outcome {
 pub data Found { fps: RunningFps, outcome: Outcome }
 
 // A speed that's safe here, which is `ceiling` or else one less than a speed that isn't. Fails with
-// the Fault at 1 fps if even that is unsafe.
+// the Fault at the scanner's lowest speed if even that is unsafe.
 pub fn Site.top_speed(self, settings: Settings, ceiling: RunningFps) -> Found {
+  require ceiling >= @setup.job.scanner.lowest_fps()
+
   if @try_speed(settings, ceiling) is some(found) { return found }
 
-  var safe = Found { fps: 1, outcome: @run(settings, 1) }, unsafe_fps: Int = ceiling
+  lowest = @setup.job.scanner.lowest_fps()
+  var safe = Found { fps: lowest, outcome: @run(settings, lowest) }, unsafe_fps: Int = ceiling
   while unsafe_fps - safe.fps > 1 {
     fps = (safe.fps + unsafe_fps) / 2
     if @try_speed(settings, fps) is some(found) { safe = found } else { unsafe_fps = fps }

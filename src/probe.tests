@@ -1,5 +1,5 @@
 import ./job { Film, Scanner }
-import ./samples { fair_gains, newsreel, short_reel, weak_splice }
+import ./samples { fair_gains, newsreel, short_reel, weak_splice, with_min_fps }
 import ./trial { Fault }
 
 const settings = Settings { gains: fair_gains, ramp: 16, margin: 10 }
@@ -10,6 +10,12 @@ test "the top speed is the last safe one" {
   expect 1 < fps < 48
   expect site.try_speed(settings, fps) is not none and site.try_speed(settings, fps + 1) is none
   expect site.top_speed(settings, 20).fps == 20
+}
+
+test "the scanner's lowest speed is tried itself, and nothing slower" {
+  fps = Site.at(newsreel(), 0).top_speed(settings, 48).fps
+  expect Site.at(with_min_fps(newsreel(), fps), 0).top_speed(settings, 48).fps == fps
+  expect Site.at(with_min_fps(newsreel(), fps + 1), 0).top_speed(settings, 48) fails Fault { .. }
 }
 
 test "a thick splice has to run slower than a thin one" {

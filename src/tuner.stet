@@ -2,7 +2,7 @@
 // approval.
 import parallel
 import ./approval { Approved, Plan }
-import ./gain_search { Temper, allowed_fps }
+import ./gain_search { Temper, allowed_fps, can_probe }
 import ./job { Job, Ramp, RunningFps, Splice }
 import ./plan { Flaw, Segment, Zone, frames_on_path, start_and_stop_frames }
 import ./planner
@@ -97,8 +97,10 @@ fn culprits(case: Job, proposed: Plan, fault: Fault) -> List<Suspect> {
 }
 
 // About a tenth less, or passes the fault on if `fps` is already as slow as it can be.
-fn slower_for(fault: Fault, fps: RunningFps) -> RunningFps {
-  RunningFps.of(fps * 9 / 10) else fail fault
+fn slower_for(job: Job, fault: Fault, fps: RunningFps) -> RunningFps {
+  lowest = job.scanner.lowest_fps()
+  if fps == lowest { fail fault }
+  max(lowest, fps * 9 / 10)
 }
 
 // Slows the run of frames in `zone` that share the limit at the fault.
@@ -108,7 +110,7 @@ fn Limits.slow_down_for(edit self, case: Job, fault: Fault, zone: Zone) {
   var first = frame, last = frame
   while first > zone.first and @by_frame.get(first - 2) == limit { first -= 1 }
   while last < zone.last and @by_frame.get(last) == limit { last += 1 }
-  @lower_early(Zone { first, last }, slower_for(fault, limit))
+  @lower_early(Zone { first, last }, slower_for(case, fault, limit))
 }
 
 // With many splices, a trial of the whole plan for each fault would take far too long. So this
@@ -125,7 +127,7 @@ fn Limits.slow_down_for_all(edit self, job: Job, rejected: Plan, faults: [Fault]
       // The splice could do the same anywhere else that it may be.
       for Suspect { splice, zone } in culprits(case, rejected, fault) {
         if case.tolerance_of(splice) > 0 {
-          @lower_early(zone.wherever(case, splice), slower_for(fault, tried[at]))
+          @lower_early(zone.wherever(case, splice), slower_for(case, fault, tried[at]))
         }
       }
     }
@@ -133,10 +135,10 @@ fn Limits.slow_down_for_all(edit self, job: Job, rejected: Plan, faults: [Fault]
 }
 
 // A speed that a probe only just passed may fail in the whole run, where the reels are at other
-// angles. So unless the ceiling passed, this stays a twentieth below it.
-fn comfortable_fps(site: Site, settings: Settings, ceiling: RunningFps) -> RunningFps {
+// angles. So unless the ceiling passed, this stays a twentieth below it if the scanner can.
+fn comfortable_fps(job: Job, site: Site, settings: Settings, ceiling: RunningFps) -> RunningFps {
   fps = site.top_speed(settings, ceiling).fps
-  if fps == ceiling { fps } else { fps - fps / 20 }
+  if fps == ceiling { fps } else { max(job.scanner.lowest_fps(), fps - fps / 20) }
 }
 
 fn section_limits(job: Job, settings: Settings) -> Limits {
@@ -144,7 +146,8 @@ fn section_limits(job: Job, settings: Settings) -> Limits {
   edges = List.filled_by(count + 1, edge => job.frames * edge / count)
   cases = job.cases()
   speeds = parallel.map(edges, edge => {
-    by_case = cases.map(case => comfortable_fps(Site.at(case, edge), settings, job.scanner.max_fps))
+    by_case =
+      cases.map(case => comfortable_fps(case, Site.at(case, edge), settings, job.scanner.max_fps))
     by_case.min() else panic("the job as it was entered is a case")
   })
 
@@ -170,15 +173,17 @@ fn splice_limit(
   splice: Splice,
   probing: Probing,
 ) -> (Zone, RunningFps)? {
+  if not can_probe(job, splice) { return none }
+
   site = Site.of_splice(job, splice)
   usual = limits.highest(site.zone)
   allowed = allowed_fps(job, splice)
-  var fps = comfortable_fps(site, settings, min(usual, allowed))
+  var fps = comfortable_fps(job, site, settings, min(usual, allowed))
 
   // Approval would find these faults too, but with a whole run for each tenth that it took off.
   if probing is :close {
     closely = Site.closely(job, splice, fps, settings.ramp)
-    while fps > 1 and closely.try_speed(settings, fps) is none { fps -= 1 }
+    while fps > job.scanner.lowest_fps() and closely.try_speed(settings, fps) is none { fps -= 1 }
   }
 
   zone = site.zone.wherever(job, splice)
@@ -201,8 +206,8 @@ fn probe_limits(job: Job, settings: Settings, probing: Probing) -> Limits {
   limits
 }
 
-fn Limits.propose(self, settings: Settings) -> Plan {
-  segments = planner.plan_speeds(@by_frame, settings.ramp)
+fn Limits.propose(self, job: Job, settings: Settings) -> Plan {
+  segments = planner.plan_speeds(@by_frame, settings.ramp, job.scanner.lowest_fps())
   Plan { gains: settings.gains, ramp_fps_per_s: settings.ramp, segments }
 }
 
@@ -215,7 +220,7 @@ fn plan_with(job: Job, settings: Settings) -> Approved {
 
   var limits = probe_limits(job, settings, :close)
   loop {
-    proposed = limits.propose(settings)
+    proposed = limits.propose(job, settings)
     return approval.approve(job, proposed, settings.margin) catch e {
       match e {
         Fault(_) =>
@@ -226,6 +231,19 @@ fn plan_with(job: Job, settings: Settings) -> Approved {
       continue
     }
   }
+}
+
+fn has_room(job: Job, ramp: Ramp) -> Bool {
+  start_and_stop_frames(job.scanner.lowest_fps(), ramp) <= job.frames
+}
+
+// Half of `ramp`, or as near to that as the film has room for.
+fn gentler_ramp(job: Job, ramp: Ramp) -> Ramp? {
+  for gentler in max(1, ramp / 2)..ramp {
+    if has_room(job, gentler) { return gentler }
+  }
+
+  none
 }
 
 // Tries gentler and gentler ramps, for as long as none has worked or the scan gets 1% quicker, as
@@ -242,7 +260,7 @@ fn search(job: Job, temper: Temper, margin: Margin) -> Approved {
 
       // The close stops can only slow a plan, so one that's already too slow isn't worth them.
       if best is not none
-          and probe_limits(job, settings, :rough).propose(settings).seconds() >= to_beat {
+          and probe_limits(job, settings, :rough).propose(job, settings).seconds() >= to_beat {
         break
       }
 
@@ -252,10 +270,10 @@ fn search(job: Job, temper: Temper, margin: Margin) -> Approved {
       if seconds > 0.99 * to_beat { break }
     } catch fault {
       if best is not none { break }
-      if ramp == 1 { fail fault }
+      if gentler_ramp(job, ramp) is none { fail fault }
     }
 
-    ramp = Ramp.of(ramp / 2) else break
+    ramp = gentler_ramp(job, ramp) else break
   }
 
   best else panic("the gentlest ramp either gave a plan or failed")
@@ -272,10 +290,6 @@ fn search_both_tempers(job: Job, margin: Margin) -> Approved {
 
 // The film has too few frames to reach the scanner's lowest speed and stop again.
 pub data TooShort {}
-
-fn has_room(job: Job, ramp: Ramp) -> Bool {
-  start_and_stop_frames(job.scanner.lowest_fps(), ramp) <= job.frames
-}
 
 // The whole film at the scanner's lowest speed.
 fn slowest_segments(job: Job, ramp: Ramp) -> List<Segment> {

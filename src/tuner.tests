@@ -178,6 +178,10 @@ fn expect_rules_kept(reel: Job, tuned: Approved) {
   }
 
   expect running_in.size == reel.frames
+  if reel.scanner.min_fps is some(min_fps) {
+    speeds = tuned.plan.segments.flat_map(segment => [segment.from_fps, segment.to_fps])
+    expect speeds[1..speeds.size - 1].all(fps => fps >= min_fps)
+  }
 
   for splice in reel.film.splices {
     weak = splice.weak else continue
@@ -441,7 +445,8 @@ test "a tuned plan passes a job that's typed in with any extreme's numbers" (
 
 test "at a ramp of 16, it takes 10 frames to reach 12 fps and stop again" {
   expect tune(with_min_fps(quick_reel(each(2, 9), []), 12), 10) fails TooShort {}
-  check_lowest_speed(with_min_fps(quick_reel(10, []), 12))
+  expect tune(with_min_fps(quick_reel(10, []), 12), 10).plan.segments
+    == samples.segments([(1, 5, 0, 12), (6, 10, 12, 0)])
 }
 
 // With the gate at the supply reel, only a splice up to frame 53 gets to the rollers.
@@ -451,10 +456,47 @@ fn early_gate_reel(splice: Splice) -> Job {
 }
 
 test "a weak splice that can't bear the lowest speed has no plan, if it may meet the rollers" {
-  check_lowest_speed(early_gate_reel(weak_splice(30, 12)))
+  expect top_fps(tune(early_gate_reel(weak_splice(30, 12)), 10), 45) == 12
   expect tune(early_gate_reel(weak_splice(30, 11)), 10) fails Flaw.fast_at_splice(30)
 
-  check_lowest_speed(early_gate_reel(weak_splice(60, 4)))
+  expect top_fps(tune(early_gate_reel(weak_splice(60, 4)), 10), 45) == 16
   slipping = Splice { ..weak_splice(60, 4), tolerance_frames: 10 }
   expect tune(early_gate_reel(slipping), 10) fails Flaw.fast_at_splice(60)
+}
+
+test "a fault slows the film to the lowest speed itself, and no further" {
+  reel = with_min_fps(short_reel(9), 19)
+  var limits = Limits { by_frame: List.filled(9, 20) }
+  limits.slow_down_for(reel, drifted_at(6), all_nine)
+  expect limits.by_frame == List.filled(9, 19)
+  expect limits.slow_down_for(reel, drifted_at(6), all_nine) fails Fault { .. }
+}
+
+test "the probes keep nothing in hand if that would take them below the lowest speed" {
+  settings = Settings { gains: samples.fair_gains, ramp: 16, margin: 10 }
+  fps = Site.at(samples.newsreel(), 0).top_speed(settings, 48).fps
+  expect section_limits(samples.newsreel(), settings).by_frame[0] < fps
+  expect section_limits(with_min_fps(samples.newsreel(), fps), settings).by_frame[0] == fps
+}
+
+// At a ramp of 5, it takes 15 frames to reach 12 fps, and at 4 it takes 18.
+test "the ramp is halved, but not below the gentlest that the film has room for" {
+  reel = with_min_fps(short_reel(31), 12)
+  expect [16, 8, 5].map(ramp => gentler_ramp(reel, ramp) else 0) == [8, 5, 0]
+  expect [16, 3, 2, 1].map(ramp => gentler_ramp(short_reel(2), ramp) else 0) == [8, 1, 1, 0]
+}
+
+test "any short film with room for the lowest speed gets a plan that keeps to it" (
+  frames: ShortLength,
+  place: Frame,
+  speeds: [SlowFps; 2],
+  is_rough: Bool,
+) {
+  set_time_limit(240s)
+  splice = weak_splice(place % frames + 1, max(speeds[0], speeds[1]))
+  tolerances = if is_rough { Tolerances { splice_frames: 3 } } else { Tolerances {} }
+  min_fps = min(min(speeds[0], speeds[1]), (32 * (frames / 2)).isqrt())
+  reel = with_min_fps(with_tolerances(quick_reel(frames, [splice]), tolerances), min_fps)
+  settings = Settings { gains: samples.fair_gains, ramp: 16, margin: 10 }
+  expect_rules_kept(reel, plan_with(reel, settings))
 }
