@@ -4,7 +4,7 @@ import parallel
 import ./control { Gains }
 import ./job { Fps, Frame, Job, Ramp, Splice }
 import ./plan {
-  Flaw, Segment, Zone, covers_once, is_at_rollers, moves_smoothly, spares_weak_splices,
+  Flaw, Segment, Zone, covers_once, is_at_rollers, keeps_up, moves_smoothly, spares_weak_splices,
 }
 import ./rig { Setup }
 import ./tolerance { Deviation }
@@ -31,6 +31,7 @@ pub type Approved {
   claim covers_once(@plan.segments, @job.frames)
   claim spares_weak_splices(@job, @plan.segments)
   claim moves_smoothly(@plan.segments, @job.scanner.max_fps, @plan.ramp_fps_per_s)
+  claim keeps_up(@plan.segments, @job.scanner.min_fps)
   claim @plan.ramp_fps_per_s <= @job.scanner.max_ramp_fps_per_s
   claim passes(@job, @plan, @margin)
   claim every extreme: Deviation {
@@ -59,7 +60,7 @@ pub fn approve(job: Job, proposed: Plan, margin: Margin) -> Approved {
   ramp = proposed.ramp_fps_per_s
   plan.check_coverage(segments, job.frames)
   if ramp > job.scanner.max_ramp_fps_per_s { fail Flaw.ramp_too_high }
-  plan.check_motion(segments, job.scanner.max_fps, ramp)
+  plan.check_motion(segments, job.scanner.max_fps, ramp, job.scanner.min_fps)
   plan.check_weak_splices(job, segments)
 
   var outcome = run_trial(job, proposed, margin)

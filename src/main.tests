@@ -92,6 +92,19 @@ test "check rejects an unsafe plan, and says why" with scenarios {
   })
 }
 
+// The simulation would reject this job too, for the splice's tension limit.
+test "check holds a plan to the scanner's lowest speed before it simulates it" with scenarios {
+  with_tool(() => {
+    frail = short_job().replace("2.6", "1.7")
+    write_file("steady", with_min_fps_json(frail, "5"))
+    expect run_command("check steady plan")
+      == refusal(1, "rejected: the segment from frame 21 ends slower than the scanner can run")
+    write_file("beyond", with_min_fps_json(frail, "49"))
+    expect run_command("check beyond plan")
+      == refusal(2, `in the job: "scanner": has its min_fps above its max_fps`)
+  })
+}
+
 test "the plan that tune saves is the one that it tested" with scenarios {
   set_time_limit(120s)
   with_tool(() => {

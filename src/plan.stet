@@ -1,5 +1,5 @@
 // A speed plan, and the rules about it that can be checked exactly, with no simulation.
-import ./job { Fps, Frame, FrameCount, Job, Ramp, Scanner, Splice }
+import ./job { Fps, Frame, FrameCount, Job, Ramp, RunningFps, Scanner, Splice }
 
 // How far the film may be from where the plan thinks it is. The simulation holds it to this.
 pub const max_drift_mm = 25
@@ -47,6 +47,7 @@ pub type Flaw =
   | jumps(Int)
   | stalls(Int)
   | too_fast(Int)
+  | too_slow(Int)
   | too_steep(Int)
   | fast_at_splice(Int)
   | ramp_too_high
@@ -60,6 +61,7 @@ pub Flaw is Shown {
       :jumps(frame) => "the speed jumps at frame {frame}"
       :stalls(frame) => "the film never moves at frame {frame}"
       :too_fast(frame) => "the segment from frame {frame} is faster than the scanner can run"
+      :too_slow(frame) => "the segment from frame {frame} ends slower than the scanner can run"
       :too_steep(frame) => "the segment from frame {frame} changes speed faster than the ramp"
       :fast_at_splice(frame) => "the weak splice at frame {frame} meets the rollers too fast"
       :ramp_too_high => "the ramp is faster than the scanner's"
@@ -113,8 +115,15 @@ pub spec fn moves_smoothly(segments: [Segment], max_fps: Int, ramp: Int) -> Bool
   }
 }
 
-pub fn check_motion(segments: [Segment], max_fps: Fps, ramp: Ramp) {
-  claim succeeds == moves_smoothly(segments, max_fps, ramp)
+// Each segment but the last ends at the scanner's lowest speed or more, if it has one.
+pub spec fn keeps_up(segments: [Segment], min_fps: RunningFps?) -> Bool {
+  if min_fps is some(lowest) {
+    every at in 0..segments.size - 1 { segments[at].to_fps >= lowest }
+  }
+}
+
+pub fn check_motion(segments: [Segment], max_fps: Fps, ramp: Ramp, min_fps: RunningFps? = none) {
+  claim succeeds == (moves_smoothly(segments, max_fps, ramp) and keeps_up(segments, min_fps))
 
   var speed: Fps = 0
   for at, segment in segments {
@@ -126,6 +135,10 @@ pub fn check_motion(segments: [Segment], max_fps: Fps, ramp: Ramp) {
     if segment.top_fps() > max_fps { fail Flaw.too_fast(frame) }
     if ramp_frames(segment.from_fps, segment.to_fps, ramp) > segment.frame_count() {
       fail Flaw.too_steep(frame)
+    }
+
+    if min_fps is some(lowest) and at < segments.size - 1 and segment.to_fps < lowest {
+      fail Flaw.too_slow(frame)
     }
 
     speed = segment.to_fps

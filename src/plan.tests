@@ -22,6 +22,22 @@ test "the motion has to be one that the scanner can make" {
   expect check_motion(segments([(1, 10, 0, 0)]), 8, 8) fails :stalls(1)
 }
 
+test "the first segment that ends below the scanner's lowest speed is named" {
+  dipping = segments([(1, 4, 0, 8), (5, 8, 8, 6), (9, 12, 6, 4), (13, 16, 4, 0)])
+  check_motion(dipping, 8, 8, 4)
+  expect check_motion(dipping, 8, 8, 5) fails :too_slow(9)
+  expect check_motion(dipping, 8, 8, 7) fails :too_slow(5)
+  expect check_motion(dipping, 9, 8, 9) fails :too_slow(1)
+
+  // That's so even if a later one has another flaw.
+  expect check_motion(
+    segments([(1, 4, 0, 8), (5, 8, 8, 0), (9, 9, 0, 0)]),
+    8,
+    8,
+    1,
+  ) fails :too_slow(5)
+}
+
 test "a splice meets the rollers well before its frame reaches the gate" {
   // The rollers are 450 mm (24.02 frames) before the gate to 150 mm (8.01 frames) after it.
   expect frames_between(short_reel(200), 100, 250, 850) == Zone { first: 75, last: 108 }

@@ -1,7 +1,7 @@
 import ./approval { Plan }
 import ./job { Roller, Splice }
 import ./plan { Flaw }
-import ./samples
+import ./samples { with_min_fps }
 import ./tolerance { Tolerances }
 import ./watch
 
@@ -362,4 +362,103 @@ test "a plan that speeds up between a weak splice's early and late places has no
     (399, 400, 6, 0),
   ]
   expect report_on(slipping_reel(400, 200, 100), rows) fails Flaw.fast_at_splice(200)
+}
+
+const dipping_report = """
+  Accepted: 60 frames in 0:00:07, with 13 emergency stops tested.
+
+  Controller gains
+  supply_p   70  N per m/s
+  supply_i  300  N per m
+  takeup_p   70  N per m/s
+  takeup_i  300  N per m
+  arm_p       4  m/s per m
+  ramp       16  fps per s
+
+  Speed plan
+  first  last  fps
+      1     5  0 to 12
+      6    20  12
+     21    23  12 to 8
+     24    37  8
+     38    40  8 to 12
+     41    55  12
+     56    60  12 to 0
+
+  Tension
+  span    running, N  stops and restarts, N  peak, % of limit
+     1  1.74 to 1.80           1.74 to 1.79                52
+     2  1.78 to 1.80           1.78 to 1.80                52
+     3  1.80 to 1.82           1.80 to 1.82                52
+     4  1.80 to 1.86           1.81 to 1.86                63
+     5  1.79 to 1.90           1.80 to 1.90                55
+
+  The spring arm moves up to 0.2 mm from its middle, and has room for 30.
+
+  """
+
+test "a plan may dip to the scanner's lowest speed, and no lower" {
+  rows = [
+    (1, 5, 0, 12),
+    (6, 20, 12, 12),
+    (21, 23, 12, 8),
+    (24, 37, 8, 8),
+    (38, 40, 8, 12),
+    (41, 55, 12, 12),
+    (56, 60, 12, 0),
+  ]
+  expect report_on(with_min_fps(samples.short_reel(60), 8), rows) == dipping_report
+
+  rough = samples.with_tolerances(samples.short_reel(60), Tolerances { torque_percent: 10 })
+  expect report_on(with_min_fps(rough, 9), rows) fails Flaw.too_slow(21)
+}
+
+const pausing_report = """
+  Accepted: 30 frames in 0:00:04, with 11 emergency stops tested.
+
+  Controller gains
+  supply_p   70  N per m/s
+  supply_i  300  N per m
+  takeup_p   70  N per m/s
+  takeup_i  300  N per m
+  arm_p       4  m/s per m
+  ramp       16  fps per s
+
+  Speed plan
+  first  last  fps
+      1     4  0 to 11
+      5    11  11
+     12    15  11 to 0
+     16    19  0 to 11
+     20    26  11
+     27    30  11 to 0
+
+  Tension
+  span    running, N  stops and restarts, N  peak, % of limit
+     1  1.74 to 1.86           1.74 to 1.87                54
+     2  1.78 to 1.83           1.78 to 1.83                53
+     3  1.77 to 1.82           1.77 to 1.82                53
+     4  1.73 to 1.87           1.72 to 1.87                63
+     5  1.70 to 1.91           1.69 to 1.91                55
+
+  The spring arm moves up to 0.2 mm from its middle, and has room for 30.
+
+  """
+
+test "a plan may only pause if the scanner has no lowest speed" {
+  rows = [
+    (1, 4, 0, 11),
+    (5, 11, 11, 11),
+    (12, 15, 11, 0),
+    (16, 19, 0, 11),
+    (20, 26, 11, 11),
+    (27, 30, 11, 0),
+  ]
+  expect report_on(samples.short_reel(30), rows) == pausing_report
+  expect report_on(with_min_fps(samples.short_reel(30), 1), rows) fails Flaw.too_slow(12)
+}
+
+test "the first segment has to reach the lowest speed by itself" {
+  rows = [(1, 1, 0, 5), (2, 4, 5, 11), (5, 26, 11, 11), (27, 30, 11, 0)]
+  expect report_on(with_min_fps(samples.short_reel(30), 6), rows) fails Flaw.too_slow(1)
 }
