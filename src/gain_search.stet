@@ -61,6 +61,9 @@ fn designs(job: Job, temper: Temper) -> List<Gains> {
   all
 }
 
+// The design to fall back on when the probes can't choose one.
+pub fn moderate_gains(job: Job) -> Gains { designs(job, :calm)[0] }
+
 // `seconds` is an estimate of the whole scan's time.
 pub data Choice { settings: Settings, seconds: F64, roughness: F64 = 0.0 }
 

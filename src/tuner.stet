@@ -279,7 +279,7 @@ fn search(job: Job, temper: Temper, margin: Margin) -> Approved {
   best else panic("the gentlest ramp either gave a plan or failed")
 }
 
-// Firm gains are a last resort. If they fail too, the calm ones' Fault is the plainer reason.
+// Firm gains are a second choice. If they fail too, the calm ones' Fault is the plainer reason.
 fn search_both_tempers(job: Job, margin: Margin) -> Approved {
   claim if succeeds { identical(result.job, job) and result.margin == margin }
 
@@ -288,14 +288,46 @@ fn search_both_tempers(job: Job, margin: Margin) -> Approved {
   }
 }
 
-// The film has too few frames to reach the scanner's lowest speed and stop again.
-pub data TooShort {}
-
 // The whole film at the scanner's lowest speed.
 fn slowest_segments(job: Job, ramp: Ramp) -> List<Segment> {
   fps = job.scanner.lowest_fps()
   planner.plan_speeds(List.filled(job.frames, fps), ramp, fps)
 }
+
+fn slowest_plan_with(job: Job, settings: Settings) -> Approved {
+  claim if succeeds {
+    identical(result.job, job) and result.margin == settings.margin
+  }
+
+  Settings { gains, ramp, margin } = settings
+  proposed = Plan { gains, ramp_fps_per_s: ramp, segments: slowest_segments(job, ramp) }
+  approval.approve(job, proposed, margin) catch Flaw(flaw) {
+    panic("the planner broke a rule: {flaw}")
+  }
+}
+
+// A probe runs at full speed even where a plan would be starting or ending, so the probes can fail
+// at a `min_fps` that the film would bear. So the whole film is tried at that speed, with each
+// ramp, before the search's Fault is passed on.
+fn find_plan(job: Job, margin: Margin) -> Approved {
+  claim if succeeds { identical(result.job, job) and result.margin == margin }
+
+  search_both_tempers(job, margin) catch fault {
+    if job.scanner.min_fps is none { fail fault }
+
+    gains = gain_search.moderate_gains(job)
+    var ramp = job.scanner.max_ramp_fps_per_s
+    loop {
+      return slowest_plan_with(job, Settings { gains, ramp, margin }) catch _ {
+        ramp = gentler_ramp(job, ramp) else fail fault
+        continue
+      }
+    }
+  }
+}
+
+// The film has too few frames to reach the scanner's lowest speed and stop again.
+pub data TooShort {}
 
 // Fails with TooShort, or with a Flaw if a weak splice can't bear the scanner's lowest speed.
 fn check_lowest_speed(job: Job) {
@@ -311,9 +343,13 @@ pub fn tune(job: Job, margin: Margin) -> Approved {
   claim if succeeds { identical(result.job, job) and result.margin == margin }
 
   check_lowest_speed(job)
-  search_both_tempers(job, margin) catch fault {
+  find_plan(job, margin) catch fault {
     if job.extremes().is_empty() { fail fault }
-    exact = search_both_tempers(job.without_tolerances(), margin).plan
-    plan_with(job, Settings { gains: exact.gains, ramp: exact.ramp_fps_per_s, margin })
+    exact = find_plan(job.without_tolerances(), margin).plan
+    settings = Settings { gains: exact.gains, ramp: exact.ramp_fps_per_s, margin }
+    plan_with(job, settings) catch reason {
+      if job.scanner.min_fps is none { fail reason }
+      slowest_plan_with(job, settings)
+    }
   }
 }

@@ -500,3 +500,27 @@ test "any short film with room for the lowest speed gets a plan that keeps to it
   settings = Settings { gains: samples.fair_gains, ramp: 16, margin: 10 }
   expect_rules_kept(reel, plan_with(reel, settings))
 }
+
+// Its splice jolts too much at 7 fps, but with a gentle ramp the film is hardly ever that fast.
+fn brief_reel() -> Job {
+  splice = Splice { ..weak_splice(18, 7, max_tension_n: 3.0), step_mm: 2.0 }
+  sample = quick_reel(20, [splice])
+  Job(Film { ..sample.film, stiffness_n: 3000.0 }, Scanner { ..sample.scanner, min_fps: 7 })
+}
+
+test "the whole film is tried at the lowest speed, though the probes fail at it" {
+  set_time_limit(120s)
+  reel = with_tolerances(brief_reel(), Tolerances { torque_percent: each(0, 10) })
+  expect search_both_tempers(reel, 10) fails Fault { .. }
+
+  tuned = tune(reel, 10)
+  expect_rules_kept(reel, tuned)
+  expect tuned.plan.ramp_fps_per_s == 3 and top_fps(tuned, 10) == 7
+}
+
+test "an extreme that rules out that plan is named, though the probes fail as entered" {
+  set_time_limit(120s)
+  drive = job.Drive { ..brief_reel().scanner.supply, max_torque_nm: 0.16 }
+  reel = with_tolerances(with_motors(brief_reel(), drive, drive), Tolerances { torque_percent: 50 })
+  expect reason_for_no_plan(reel)?.deviation == Deviation { torque_percent: -50 }
+}

@@ -43,6 +43,19 @@ mv out tuned
 expect_exit 0 "$PROGRAM" check rough.json rough_plan.json
 diff tuned out
 
+# The first plan slows to 4 fps for a weak splice. If that bears 6, a scanner that needs 6 has a plan.
+sed 's/"scanner": {/& "min_fps": 6,/' "$job" > steady.json
+expect_exit 1 "$PROGRAM" check steady.json plan.json
+expect_text err 'the segment from frame 5284 ends slower than the scanner can run'
+expect_exit 1 "$PROGRAM" tune steady.json
+expect_text err 'Even at 6 fps, the weak splice at frame 5400 meets the rollers too fast'
+sed 's/"max_fps": 4,/"max_fps": 6,/' steady.json > sturdier.json
+expect_exit 0 "$PROGRAM" tune sturdier.json --out steady_plan.json
+expect_text out '48 to 6'
+mv out tuned
+expect_exit 0 "$PROGRAM" check sturdier.json steady_plan.json
+diff tuned out
+
 expect_exit 2 "$PROGRAM" check missing plan
 expect_text err 'no such file or folder'
 
