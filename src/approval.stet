@@ -4,7 +4,8 @@ import parallel
 import ./control { Gains }
 import ./job { Fps, Frame, Job, Ramp, Splice }
 import ./plan {
-  Flaw, Segment, Zone, covers_once, is_at_rollers, keeps_up, moves_smoothly, spares_weak_splices,
+  Flaw, Segment, Zone, covers_once, is_at_rollers, keeps_up, moves_smoothly, never_sags,
+  spares_weak_splices,
 }
 import ./rig { Setup }
 import ./tolerance { Deviation }
@@ -32,6 +33,7 @@ pub type Approved {
   claim spares_weak_splices(@job, @plan.segments)
   claim moves_smoothly(@plan.segments, @job.scanner.max_fps, @plan.ramp_fps_per_s)
   claim keeps_up(@plan.segments, @job.scanner.min_fps)
+  claim if @job.scanner.min_fps is some(fps) { never_sags(@plan.segments, fps) }
   claim @plan.ramp_fps_per_s <= @job.scanner.max_ramp_fps_per_s
   claim passes(@job, @plan, @margin)
   claim every extreme: Deviation {

@@ -124,6 +124,7 @@ pub spec fn keeps_up(segments: [Segment], min_fps: RunningFps?) -> Bool {
 
 pub fn check_motion(segments: [Segment], max_fps: Fps, ramp: Ramp, min_fps: RunningFps? = none) {
   claim succeeds == (moves_smoothly(segments, max_fps, ramp) and keeps_up(segments, min_fps))
+  claim if succeeds and min_fps is some(lowest) { never_sags(segments, lowest) }
 
   var speed: Fps = 0
   for at, segment in segments {
@@ -145,6 +146,61 @@ pub fn check_motion(segments: [Segment], max_fps: Fps, ramp: Ramp, min_fps: Runn
   }
 
   if segments.last() is some(last) and last.to_fps != 0 { fail Flaw.jumps(last.last_frame) }
+  if min_fps is some(lowest) {
+    proof keeping_up_never_sags(segments, max_fps, ramp, lowest)
+  }
+}
+
+// The film is below `fps` once `done` of the segment's frames have passed.
+spec fn is_below(segment: Segment, done: Int, fps: Int) -> Bool {
+  (from, to, count) = (segment.from_fps, segment.to_fps, segment.frame_count())
+  from * from * (count - done) + to * to * done < fps * fps * count
+}
+
+// The film is only ever below `fps` in one rise from rest at the start, which gets up to that
+// speed, and in one fall from that speed to rest at the end.
+pub spec fn never_sags(segments: [Segment], fps: Int) -> Bool {
+  every at, segment in segments {
+    is_start = at == 0 and segment.from_fps == 0 and segment.to_fps >= fps
+    is_end = at == segments.size - 1 and segment.from_fps >= fps and segment.to_fps == 0
+    is_start
+      or is_end
+      or every done in 0..=segment.frame_count() { not is_below(segment, done, fps) }
+  }
+}
+
+// A segment is never slower than both of its ends.
+proof fn stays_between_ends(segment: Segment, done: Int, fps: Int) {
+  claim if 0 <= fps <= min(segment.from_fps, segment.to_fps)
+      and 0 <= done <= segment.frame_count() {
+    not is_below(segment, done, fps)
+  }
+
+  (from, to, left) = (segment.from_fps, segment.to_fps, segment.frame_count() - done)
+  if 0 <= fps <= min(from, to) and done >= 0 and left >= 0 {
+    weighted_square(fps, from, left)
+    weighted_square(fps, to, done)
+  }
+}
+
+proof fn weighted_square(low: Int, high: Int, weight: Int) {
+  require 0 <= low <= high and weight >= 0
+  claim low * low * weight <= high * high * weight
+
+  prove low * low <= high * high
+}
+
+proof fn keeping_up_never_sags(segments: [Segment], max_fps: Int, ramp: Int, fps: RunningFps) {
+  require moves_smoothly(segments, max_fps, ramp) and keeps_up(segments, fps)
+  claim never_sags(segments, fps)
+
+  prove every segment in segments {
+    every done in 0..=segment.frame_count() {
+      if fps <= min(segment.from_fps, segment.to_fps) { not is_below(segment, done, fps) }
+    }
+  } by {
+    stays_between_ends(segment, done, fps)
+  }
 }
 
 // How far a splice is from the supply reel as `frame` starts to enter the gate.
