@@ -179,6 +179,8 @@ proof fn stays_between_ends(segment: Segment, done: Int, fps: Int) {
   (from, to, left) = (segment.from_fps, segment.to_fps, segment.frame_count() - done)
   if 0 <= fps <= min(from, to) and done >= 0 and left >= 0 {
     weighted_square(fps, from, left)
+
+    // The same holds of the other end's share.
     weighted_square(fps, to, done)
   }
 }
@@ -186,8 +188,6 @@ proof fn stays_between_ends(segment: Segment, done: Int, fps: Int) {
 proof fn weighted_square(low: Int, high: Int, weight: Int) {
   require 0 <= low <= high and weight >= 0
   claim low * low * weight <= high * high * weight
-
-  prove low * low <= high * high
 }
 
 proof fn keeping_up_never_sags(segments: [Segment], max_fps: Int, ramp: Int, fps: RunningFps) {
