@@ -49,5 +49,6 @@
 - A `min_fps` of 1 isn't the same as none, since it forbids a pause. A `min_fps` of `null` is a mistake.
 - `min_fps` only limits the plan's own speeds. A stop and a restart go below it, and the film's real speed isn't held to it.
 - A plan that's both too slow for the scanner and too fast for a weak splice is rejected as too slow.
-- `tune` tries `min_fps` itself before it gives up, and never a ramp that's too gentle to reach it and stop again within the film.
+- `tune` never tries a ramp that's too gentle to reach `min_fps` and stop again within the film.
+- A weak splice that can't bear `min_fps` is no obstacle if it's so near an end of the film that it's never at the rollers.
 - The report's count of stops always has commas.

@@ -65,6 +65,7 @@ name or a number out of range is refused.
 | In `scanner` | |
 |-|-|
 | `max_fps`, `max_ramp_fps_per_s` | The fastest that it may run, and change speed |
+| `min_fps` | The slowest that it may run, from 1 up to `max_fps`. It may be left out. See The lowest speed, below |
 | `emergency_stop_s` | The time in which a stop takes the commanded speed to 0 |
 | `control_period_ms` | The time between the controller's updates |
 | `supply`, `takeup` | Each reel's core, its inertia with the motor but no film, the motor's top torque, top speed, lag and friction, and how far the pack runs off centre |
@@ -72,6 +73,26 @@ name or a number out of range is refused.
 | `rollers` | One between each two spans, with its diameter, inertia and drag |
 | `gate_mm` | How far along the film the gate is from the supply reel. Frame numbers are counted there |
 | `arm` | Which `roller` it carries, from 1, and the film's tension with it in mid-travel. Its spring, damping, mass and whole travel are measured at that roller |
+
+## The lowest speed
+
+If the scanner only captures a steady picture above some speed, give that as `min_fps`. Every speed in
+a plan is then at least that, apart from the 0 at each end. So the first segment has to reach it, and
+the plan can't pause. Emergency stops and restarts are tested as usual. `check` rejects any other plan
+before it simulates it:
+
+    rejected: the segment from frame 21 ends slower than the scanner can run
+
+`tune` only gives plans that keep to it. There are none if the film is too short to reach that speed
+and stop again at the top ramp, or if a weak splice that can't bear it may meet the rollers:
+
+    no safe plan was found: the film is too short to reach 12 fps
+    no safe plan was found. Even at 6 fps, the weak splice at frame 5400 meets the rollers too fast
+
+Where it can't slow the film any further, `tune` turns to gentler ramps, which take longer to test.
+Before it gives up, it tries the whole film at `min_fps` with each ramp and one moderate set of gains.
+On the quicker cores below, a million frames with 200 splices and a `min_fps` of 6 took 6.5 min to tune
+and 2 min to check. With a splice near the end that no speed was safe for, giving up took 4 min.
 
 ## Tolerances
 
@@ -154,6 +175,9 @@ Only one length of wait is simulated: each restart begins once the reels should 
 Proved of every plan that's accepted:
 - It covers every frame exactly once.
 - It starts and ends at rest, never jumps in speed, and keeps to the scanner's top speed and ramp.
+- If the scanner has a `min_fps`, each segment but the last ends at that speed or more. So the planned
+  speed is only below it as the first segment rises from rest, and as the last falls to rest. The last
+  may be as long as you like. The film's real speed isn't held to `min_fps`, and nor is a stop or a restart.
 - Every segment that runs while a weak splice is on any part of a roller or between two, by the plan's
   own frame count, is within that splice's speed from end to end. So the slowing to that speed is over
   by then. That holds at every frame of the film that's within the splice's tolerance.
@@ -195,6 +219,8 @@ Only tested:
   plain film.
 - Refusing a tolerance that's out of range, adding up the extremes' results, and naming the extreme
   and the splice in a message.
+- Refusing a `min_fps` that's out of range, naming the first segment that's too slow, and that a film
+  which `tune` calls too short or too weak for it really is.
 - That a stop, a restart and the film's end are watched for long enough to see their worst swing.
   A slow creep after that isn't followed.
 - The other checks in the simulation: a weak splice's real speed, the arm's travel, the motors'
