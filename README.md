@@ -172,36 +172,44 @@ Only one length of wait is simulated: each restart begins once the reels should 
 
 ## What's proved, and what isn't
 
-Proved of every plan that's accepted:
-- It covers every frame exactly once.
-- It starts and ends at rest, never jumps in speed, and keeps to the scanner's top speed and ramp.
-- If the scanner has a `min_fps`, each segment but the last ends at that speed or more. So the planned
-  speed is only below it as the first segment rises from rest, and as the last falls to rest. The last
-  may be as long as you like. The film's real speed isn't held to `min_fps`, and nor is a stop or a restart.
-- Every segment that runs while a weak splice is on any part of a roller or between two, by the plan's
-  own frame count, is within that splice's speed from end to end. So the slowing to that speed is over
-  by then. That holds at every frame of the film that's within the splice's tolerance.
-- A simulation of its own gains, ramp and speeds ran through the last segment and passed. It had that
-  job, every splice that was logged, and the margin that the search or the check was given.
-- Another passed at every extreme of the tolerances. It had that extreme's thickness, stiffness and
-  torques, every splice at that extreme's place for it, and the rest of the job as it was entered.
-- In each simulation, a stop and a restart passed every 100 frames, at the start and in the middle
-  of each segment, and in every frame in which a splice that's weak, or has a step, is at the rollers.
-  So did the ones that were chosen for each splice's spans and rollers. Each began in the control
-  period in which the run got to its place. The film is at rest at its two ends, so no stop is tried
-  there, and a splice's stop in frame 1 is further in.
-- In each simulation, each control period in which the commanded speed was 0 left both integrals at 0.
+Proved of the speeds in every plan that's accepted:
+- They cover every frame exactly once.
+- They start and end at rest, never jump, and keep to the scanner's top speed and ramp.
+- If the scanner has a `min_fps`, they're only below it as the first segment rises from rest, and as the
+  last falls to rest. **Nothing limits how long those two are**, so a plan that you write yourself can be
+  below `min_fps` for the whole film, and still be accepted.
+- While a weak splice is on a roller or between two, each segment that runs is within that splice's
+  speed from end to end. So the slowing to that speed is over by then. That holds wherever the splice
+  is within its tolerance.
 
-Checked at every step of each simulation: no span is slack or over its limit. It's proved that neither
-the run nor a stop passes once a step has failed, and that a step only passes if each span's tension
-is above 0 and at most:
+Those rules are about the planned speeds and places, and not the film's real ones. A stop and a restart
+go below `min_fps`.
+
+Proved of how every accepted plan was simulated:
+- It passed a simulation to the end of its last segment, with its own gains, ramp and speeds, your job,
+  every logged splice and the margin.
+- It passed another at every extreme of the tolerances, with that extreme's thickness, stiffness,
+  torques and splice places, and the rest of the job as it was entered.
+- In each simulation, a stop and a restart passed at each of these places, to within a control period:
+  - every 100 frames, and at the start and in the middle of each segment, except where the film is at
+    rest before its first frame;
+  - in every frame in which the plan has a splice at the rollers, if that splice is weak or has a step;
+  - those that were chosen for each splice's spans and rollers.
+- Each control period in which the commanded speed was 0 left both integrals at 0.
+
+Tension is checked at every step of each simulation, in the run and in each stop and restart. It's proved
+that a plan is only accepted if, at every step, each span's tension was above 0 and at most:
 - the film's limit,
 - the span's own, and
-- that of each weak splice which the simulation has between the reels, and in that span or on a
-  roller beside it.
+- that of each weak splice in that span or on a roller beside it, unless the splice is wound on a reel.
 
-The proofs say nothing of whether the simulated tensions and places are the real film's, or of a stop
-that wasn't tried. With tolerances, a splice only has stops as it's logged, earliest and latest.
+The proofs don't say that the simulated tensions and places are the real film's. Nor do they cover what
+isn't simulated:
+- A stop at any other place.
+- Numbers between the extremes. A splice is only simulated as it's logged, earliest and latest, so a plan
+  can pass and still be too fast for two splices that turn out to be close together.
+- Threading the film and winding it off. A simulation starts with frame 1 at the gate and ends with the
+  last frame there, so a splice near either end isn't tested on the rollers that it doesn't cross.
 
 Only tested:
 - The physics, against hand arithmetic and a separate plain model. The controller's equations, and
@@ -212,7 +220,8 @@ Only tested:
   and ahead of the rollers.
 - That `tune`'s plans also pass stops between the tested places, for tension and for a weak splice's
   speed. That's tried on two films, and **may not be true of every job**. A plan that `check` accepts
-  with no margin has nothing to spare for them.
+  with no margin has nothing to spare for them. The stopping distance never has a margin, and such a stop
+  can run on too far.
 - That a restart is safe after a longer wait. That's tried on one film, with 10 s more after each close
   stop, and a minute more after two of them.
 - That `tune` slows around a splice whose stops call for it, wherever it may be, and not along the
@@ -227,7 +236,7 @@ Only tested:
   speeds, the drift and the stopping distance. Also how the margin narrows each limit.
 - Reading the options and the files, and printing and saving the plan.
 - That a safe plan is accepted, and that the search finds one. It may miss a quicker one, or fail
-  where a safe one exists.
+  where a safe one exists, even when its message says "Even at 1 fps".
 
 slow/largest.sh runs the longest film through the built program, which `PROGRAM` names, and
 slow/spliced.sh runs the sample reel with 100 splices.
