@@ -359,3 +359,9 @@ test "a moved splice is named by its logged frame" {
     == reason(exact, proposed).replace("splice at frame 60", "splice at frame 2")
       + " (splices late)"
 }
+
+// `tune` once gave this plan.
+test "a plan that's only safe while the reels' runouts cancel is rejected" {
+  expect reason(samples.wobbling_reel(), samples.wobbling_plan(26, 22))
+    == "span 5 exceeds its limit of 2.25 N at frame 10 (take-up reel half a turn round)"
+}

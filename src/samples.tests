@@ -181,3 +181,32 @@ pub fn loose_reel() -> Job {
   scanner.arm.tension_n = 1.0
   jolting_reel(0.8, 2.5, scanner)
 }
+
+// A short film between like reels that are well off centre, with an arm too stiff to hide it.
+pub fn wobbling_reel() -> Job {
+  sample = short_reel(150)
+  var scanner = copy sample.scanner
+  scanner.supply.runout_mm = 2.0
+  scanner.takeup.runout_mm = 2.0
+  scanner.arm.spring_n_per_m = 1000.0
+  Job(Film { ..sample.film, max_tension_n: 2.25 }, scanner) catch e { panic("{e}") }
+}
+
+// The whole of that film at `fps`, which it takes `edge` frames to reach.
+pub fn wobbling_plan(fps: Int, edge: Int) -> Plan {
+  Plan {
+    gains: Gains {
+      supply_p: 154.0,
+      supply_i: 1490.0,
+      takeup_p: 154.0,
+      takeup_i: 1490.0,
+      arm_p: 28.9,
+    },
+    ramp_fps_per_s: 16,
+    segments: segments([
+      (1, edge, 0, fps),
+      (edge + 1, 150 - edge, fps, fps),
+      (151 - edge, 150, fps, 0),
+    ]),
+  }
+}
