@@ -35,7 +35,7 @@ pub type Approved {
   claim keeps_up(@plan.segments, @job.scanner.min_fps)
   claim if @job.scanner.min_fps is some(fps) { never_sags(@plan.segments, fps) }
   claim @plan.ramp_fps_per_s <= @job.scanner.max_ramp_fps_per_s
-  claim passes(@job, @plan, @margin)
+  claim passes_both_ways(@job, @plan, @margin)
   claim every extreme: Deviation {
     if @job.has_extreme(extreme) { passes_at(@job, extreme, @plan, @margin) }
   }
@@ -44,8 +44,15 @@ spec fn passes(job: Job, proposed: Plan, margin: Margin) -> Bool {
   run_trial(job, proposed, margin) returns _
 }
 
+// It passes with the reels in step, and with the take-up reel half a turn round.
+spec fn passes_both_ways(job: Job, proposed: Plan, margin: Margin) -> Bool {
+  passes(job, proposed, margin)
+    and job.turned() returns _
+    and passes(job.turned(), proposed, margin)
+}
+
 spec fn passes_at(job: Job, extreme: Deviation, proposed: Plan, margin: Margin) -> Bool {
-  job.at_extreme(extreme) returns _ and passes(job.at_extreme(extreme), proposed, margin)
+  job.at_extreme(extreme) returns _ and passes_both_ways(job.at_extreme(extreme), proposed, margin)
 }
 
 // Fails with a Flaw in the plan itself, or with a Fault that the simulation found.

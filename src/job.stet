@@ -354,6 +354,13 @@ pub fn Job.at_extreme(self, extreme: Deviation) -> Job {
   Job { ..self, film, scanner, deviation: extreme }
 }
 
+// This job with its take-up reel mounted half a turn round, which nobody can rule out.
+pub fn Job.turned(self) -> Job {
+  claim result.deviation.is_turned and identical(self, Job { ..result, deviation: @deviation })
+
+  Job { ..self, deviation: Deviation { ..@deviation, is_turned: true } }
+}
+
 pub fn Job.without_tolerances(self) -> Job {
   splices =
     @film.splices.map(splice => Splice { ..splice, tolerance_frames: none, moved_from: none })

@@ -63,11 +63,19 @@ pub type Reel {
   pub readonly travel: F64 = 0.0,
   // The reel's angle. Turning these a little each step is much quicker than calling `sin`.
   sine: F64 = 0.0,
-  cosine: F64 = 1.0,
+  cosine: F64,
 }
 
-// A reel at rest, whose motor holds the film's `pull`.
-pub fn Reel.new(drive: Drive, film: Film, wound: F64, pull: F64, step: F64) -> Reel {
+// A reel at rest, whose motor holds the film's `pull`. If it `is_turned`, it starts half a turn
+// round.
+pub fn Reel.new(
+  drive: Drive,
+  film: Film,
+  wound: F64,
+  pull: F64,
+  step: F64,
+  is_turned: Bool = false,
+) -> Reel {
   pack = Pack(drive, film)
   radius = pack.radius(wound)
   Reel {
@@ -80,6 +88,7 @@ pub fn Reel.new(drive: Drive, film: Film, wound: F64, pull: F64, step: F64) -> R
     radius,
     inertia: pack.inertia(radius),
     torque: (-pull * radius).clamp(-drive.max_torque_nm, drive.max_torque_nm),
+    cosine: if is_turned { -1.0 } else { 1.0 },
   }
 }
 

@@ -100,13 +100,13 @@ test "the step is short enough for any film, roller and arm" (
 // A plain model of the sample scanner with 300 frames, written from the equations in README.md. Its
 // state is the film that has passed each of the six points, the arm, their seven speeds, and the
 // two motors' forces. A splice of 0.4 mm begins 25 mm ahead of the first roller.
-fn model_tensions(state: [F64]) -> List<F64> {
+fn model_tensions(state: [F64], takeup_angle: F64) -> List<F64> {
   radii = [0.0, 0.02, 0.015, 0.02, 0.02, 0.0]
   lengths = [0.25, 0.15, 0.15, 0.3, 0.25]
   later = List.filled_by(7, at => state[at] + 0.00005 * state[at + 7])
   var film = copy later[..6]
   film[0] += 0.0004 * (later[0] / model_radius(300.0)).sin()
-  film[5] += 0.0001 * (later[5] / 0.05).sin()
+  film[5] += 0.0001 * (takeup_angle + later[5] / 0.05).sin()
   List.filled_by(5, span => {
     var stretch = film[span + 1] - film[span]
     if span == 1 or span == 2 { stretch += later[6] }
@@ -121,11 +121,11 @@ fn model_bump(passed: F64, radius: F64) -> F64 {
   0.0004 * max(0.0, 1.0 - ((passed - 0.025) / radius).powi(2)).powi(3)
 }
 
-fn model_rates(state: [F64], supply: F64, takeup: F64) -> List<F64> {
+fn model_rates(state: [F64], supply: F64, takeup: F64, takeup_angle: F64) -> List<F64> {
   full = model_radius(300.0)
   full_inertia = 0.004 + 3.14159265 / 2.0 * 1450.0 * 0.035 * (full.powi(4) - 0.05.powi(4))
   masses = [full_inertia / (full * full), 0.03, 0.05 / 2.25, 0.03, 0.03, 1.6]
-  tensions = model_tensions(state)
+  tensions = model_tensions(state, takeup_angle)
   slope = (model_bump(state[1] + 1e-7, 0.02) - model_bump(state[1] - 1e-7, 0.02)) / 2e-7
   var forces = List.filled_by(6, point => {
     (if point < 5 { tensions[point] } else { -state[15] })
@@ -153,19 +153,26 @@ test "the tensions match a plain model that takes much shorter steps" {
     rollers: sample.scanner.rollers.map(roller => job.Roller { ..roller, drag_n: 0.0 }),
   }
 
-  var setup = Setup(Job(sample.film, smooth), [Splice { frame: 1, step_mm: 0.4 }])
+  in_step = Job(sample.film, smooth)
+  (reel, takeup_angle) = each((in_step, 0.0), (in_step.turned(), 3.14159265))
+  var setup = Setup(reel, [Splice { frame: 1, step_mm: 0.4 }])
   setup.joins[0].place = 0.45 + 0.025
   var rig = Rig(setup, 0.0), state = List.filled(14, 0.0) + [-1.8, -1.8]
   var peak = 0.0, model_peak = 0.0
   rig.push(setup, 2.0, 3.0, 0.3, now => {
     step = setup.step / 4.0
     for _ in 0..4 {
-      early = model_rates(state, 2.0, 3.0)
-      middle = model_rates(List.filled_by(16, at => state[at] + early[at] * step / 2.0), 2.0, 3.0)
+      early = model_rates(state, 2.0, 3.0, takeup_angle)
+      middle = model_rates(
+        List.filled_by(16, at => state[at] + early[at] * step / 2.0),
+        2.0,
+        3.0,
+        takeup_angle,
+      )
       for at in 0..16 { state[at] += middle[at] * step }
     }
 
-    for span, tension in model_tensions(state) {
+    for span, tension in model_tensions(state, takeup_angle) {
       expect now.spans[span].tension.is_near(tension, 40.0 * setup.step)
       peak = max(peak, now.spans[span].tension)
       model_peak = max(model_peak, tension)
