@@ -15,6 +15,7 @@
 9. I'm never given a plan unless it passed as entered and at every extreme of my tolerances.
 10. Wherever a weak splice really is within its tolerance, the film has finished slowing before it reaches the rollers.
 11. Once the film is up to speed, my plan never takes it below the scanner's lowest speed until it slows for the end.
+12. I'm never given a plan unless it passed with the reels mounted both ways.
 
 ## Other rules
 - The scanner's controller is the one in README.md.
@@ -43,7 +44,8 @@
 - A tolerance may take a number right to the end of its range, but no further. A splice that its tolerance would take off the film stays at the first or the last frame, and that's no mistake.
 - The exact rules are checked before anything is simulated. So a plan that's too fast anywhere that a weak splice may be is rejected for that, and the message names no extreme.
 - If several extremes fail, `check` names the first. Low comes before high and early before late, with thickness changing slowest and splices fastest.
-- Rules 1, 2 and 7 hold of the job as entered and at each extreme. A splice gets no stops for the places in between.
+- The trials with the take-up reel half a turn round come after all the others, in the same order.
+- Rules 1, 2 and 7 hold of the job as entered and at each extreme, with the reels mounted either way. A splice gets no stops for the places in between.
 - If a fault meets several splices, `tune` slows through the whole tolerance of those with the lowest top speed. One that only happens to be beside a weaker splice isn't slowed for elsewhere.
 - If `tune` finds no plan, it names an extreme unless the simulation fails as entered. If it would find none without the tolerances either, the message is the one for that job.
 - A `min_fps` of 1 isn't the same as none, since it forbids a pause. A `min_fps` of `null` is a mistake.

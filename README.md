@@ -137,6 +137,17 @@ four cores that are about twice as quick as those in the first table:
 
 With the sample's motors too weak for one extreme, `tune` took a minute to find that there's no plan.
 
+## How the reels are mounted
+
+Each pack runs off centre, so the two reels' wobbles may cancel or add up, and nobody knows at what angle
+a reel goes on. So everything is simulated twice, at every extreme too: first with the reels starting in
+step, and then with the take-up reel half a turn round. **Other angles aren't simulated.**
+
+The report's tensions, peaks and arm's travel are the widest of both mountings, but each stop and each
+extreme is counted once. If a plan only fails with the reel turned, the message ends by saying so:
+
+    rejected: span 5 exceeds its limit of 2.25 N at frame 10 (take-up reel half a turn round)
+
 ## The model
 
 - A span is a spring of `stiffness_n / length`, with light damping (a lag of 50 µs).
@@ -190,6 +201,8 @@ Proved of how every accepted plan was simulated:
   every logged splice and the margin.
 - It passed another at every extreme of the tolerances, with that extreme's thickness, stiffness,
   torques and splice places, and the rest of the job as it was entered.
+- It passed each of those again with the take-up reel marked as half a turn round. That the reel then
+  starts at that angle is part of the physics, which is only tested.
 - In each simulation, a stop and a restart passed at each of these places, to within a control period:
   - every 100 frames, and at the start and in the middle of each segment, except where the film is at
     rest before its first frame;
@@ -206,6 +219,7 @@ that a plan is only accepted if, at every step, each span's tension was above 0 
 The proofs don't say that the simulated tensions and places are the real film's. Nor do they cover what
 isn't simulated:
 - A stop at any other place.
+- Reels that are mounted at any other angle.
 - Numbers between the extremes. A splice is only simulated as it's logged, earliest and latest, so a plan
   can pass and still be too fast for two splices that turn out to be close together.
 - Threading the film and winding it off. A simulation starts with frame 1 at the gate and ends with the

@@ -62,7 +62,9 @@ pub fn approve(job: Job, proposed: Plan, margin: Margin) -> Approved {
   }
 
   claim if succeeds and job.extremes().is_empty() {
-    run_trial(job, proposed, margin) returns outcome and identical(outcome, result.outcome)
+    run_trial(job, proposed, margin) returns in_step
+      and run_trial(job.turned(), proposed, margin) returns turned
+      and identical(in_step.widened(turned), result.outcome)
   }
 
   segments = proposed.segments
@@ -76,6 +78,11 @@ pub fn approve(job: Job, proposed: Plan, margin: Margin) -> Approved {
   extremes = job.extremes()
   others = parallel.map(extremes, extreme => run_trial(job.at_extreme(extreme), proposed, margin))
   for other in others { outcome.include(other) }
+
+  outcome = outcome.widened(run_trial(job.turned(), proposed, margin))
+  turned_others =
+    parallel.map(extremes, extreme => run_trial(job.at_extreme(extreme).turned(), proposed, margin))
+  for other in turned_others { outcome = outcome.widened(other) }
 
   Approved { job, plan: proposed, margin, outcome }
 }

@@ -365,3 +365,18 @@ test "a plan that's only safe while the reels' runouts cancel is rejected" {
   expect reason(samples.wobbling_reel(), samples.wobbling_plan(26, 22))
     == "span 5 exceeds its limit of 2.25 N at frame 10 (take-up reel half a turn round)"
 }
+
+// With these weak motors, the plan passes as entered only while the reels are in step, or the film
+// bears 2.4 N.
+test "each extreme is tried turned too, once everything has passed in step" {
+  sample = samples.wobbling_reel()
+  drive = job.Drive { ..sample.scanner.supply, max_torque_nm: 0.2 }
+  scanner = Scanner { ..sample.scanner, supply: drive, takeup: drive }
+  (max_tension_n, torque_percent, ending) = each(
+    (2.25, 50, " (torque -50%)"),
+    (2.25, 5, " (take-up reel half a turn round)"),
+    (2.4, 5, " (torque -5%, take-up reel half a turn round)"),
+  )
+  reel = Job(Film { ..sample.film, max_tension_n }, scanner, Tolerances { torque_percent })
+  expect reason(reel, samples.wobbling_plan(26, 22)).ends_with(ending)
+}

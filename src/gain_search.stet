@@ -1,5 +1,5 @@
 // Chooses controller gains, by probing a spread of designs at the start, middle and end of the
-// film, as entered and at each extreme.
+// film, in each of the job's cases.
 import parallel
 import ./control { Gains }
 import ./job { Drive, Job, Ramp, RunningFps, Splice }

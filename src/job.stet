@@ -367,11 +367,11 @@ pub fn Job.without_tolerances(self) -> Job {
   Job { ..self, film: Film { ..@film, splices }, tolerances: Tolerances {} }
 }
 
-// The jobs that a plan has to pass: this one, and then one for each extreme.
+// The jobs that a plan has to pass: this one, one for each extreme, and then each of those turned.
 pub fn Job.cases(self) -> List<Job> {
   var cases: List<Job> = [self]
   cases.append(@extremes().map(extreme => @at_extreme(extreme)))
-  cases
+  cases + cases.map(case => case.turned())
 }
 
 // How far along the film a point is from the supply reel. Point 0 is that reel, the rollers follow,

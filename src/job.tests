@@ -135,7 +135,7 @@ test "that goes for either motor's torque" {
 test "an extreme changes the thickness, the stiffness and both torques, and nothing else" {
   tolerances = Tolerances { thickness_percent: 15, stiffness_percent: 30, torque_percent: 10 }
   cases = with_tolerances(newsreel(), tolerances).cases()
-  expect cases.size == 5 and cases[0].deviation == as_entered
+  expect cases.size == 10 and cases[0].deviation == as_entered
   expect cases[0].film == newsreel().film and cases[0].scanner == newsreel().scanner
 
   numbers = [(0.119, 10_500.0), (0.119, 19_500.0), (0.161, 10_500.0), (0.161, 19_500.0)]
@@ -150,11 +150,21 @@ test "an extreme changes the thickness, the stiffness and both torques, and noth
   }
 }
 
+test "the turned cases come after all of the others" {
+  cases = with_tolerances(newsreel(), Tolerances { torque_percent: 5 }).cases()
+  expect cases.map(case => case.deviation.describe()) == [
+    "",
+    "torque -5%",
+    "take-up reel half a turn round",
+    "torque -5%, take-up reel half a turn round",
+  ]
+}
+
 test "moved splices stay on the film, may pass each other or meet, and keep their logged frames" {
   splices = [Splice { frame: 3, tolerance_frames: 40 }, Splice { frame: 6 }]
   cases = with_tolerances(short_reel(30, splices), Tolerances { splice_frames: 7 }).cases()
   places = cases.map(reel => reel.film.splices.map(splice => (splice.frame, splice.logged_frame())))
-  expect places.size == 3 and places[0] == [(3, 3), (6, 6)]
+  expect places.size == 6 and places[3..] == places[..3] and places[0] == [(3, 3), (6, 6)]
   expect places[1] == [(1, 3), (1, 6)] and places[2] == [(13, 6), (30, 3)]
 }
 

@@ -52,12 +52,12 @@ const careful_report = """
   Tension
   span    running, N  stops and restarts, N  peak, % of limit
      1  1.74 to 1.80           1.72 to 1.92                73
-     2  1.78 to 1.80           1.77 to 1.85                70
-     3  1.80 to 1.82           1.76 to 1.83                71
+     2  1.78 to 1.80           1.76 to 1.85                70
+     3  1.80 to 1.82           1.76 to 1.84                71
      4  1.80 to 1.86           1.69 to 1.88                73
-     5  1.80 to 1.90           1.63 to 1.92                74
+     5  1.80 to 1.90           1.63 to 1.92                75
 
-  The spring arm moves up to 0.2 mm from its middle, and has room for 30.
+  The spring arm moves up to 0.3 mm from its middle, and has room for 30.
 
   """
 

@@ -100,10 +100,10 @@ const stepped_report = """
      1  1.62 to 1.70           1.60 to 1.72                50
      2  1.65 to 1.73           1.64 to 1.73                50
      3  1.67 to 1.75           1.66 to 1.76                51
-     4  1.68 to 1.80           1.66 to 1.82                61
+     4  1.68 to 1.81           1.66 to 1.82                61
      5  1.70 to 1.84           1.68 to 1.86                54
 
-  The spring arm moves up to 0.3 mm from its middle, and has room for 30.
+  The spring arm moves up to 0.4 mm from its middle, and has room for 30.
 
   """
 
@@ -132,11 +132,11 @@ const small_roller_report = """
   span    running, N  stops and restarts, N  peak, % of limit
      1  1.72 to 1.80           1.71 to 1.82                53
      2  1.75 to 1.83           1.75 to 1.84                53
-     3  1.77 to 1.85           1.76 to 1.86                54
+     3  1.76 to 1.85           1.76 to 1.86                54
      4  1.78 to 1.91           1.76 to 1.93                65
      5  1.74 to 2.01           1.71 to 2.04                59
 
-  The spring arm moves up to 0.3 mm from its middle, and has room for 30.
+  The spring arm moves up to 0.4 mm from its middle, and has room for 30.
 
   """
 
@@ -166,13 +166,13 @@ const flush_report = """
 
   Tension
   span    running, N  stops and restarts, N  peak, % of limit
-     1  1.64 to 1.70           1.64 to 1.69                49
+     1  1.64 to 1.70           1.64 to 1.72                50
      2  1.68 to 1.70           1.68 to 1.70                49
      3  1.70 to 1.72           1.70 to 1.72                50
      4  1.70 to 1.76           1.71 to 1.76                59
      5  1.69 to 1.80           1.70 to 1.80                52
 
-  The spring arm moves up to 0.2 mm from its middle, and has room for 30.
+  The spring arm moves up to 0.3 mm from its middle, and has room for 30.
 
   """
 
@@ -200,13 +200,13 @@ const eight_extremes_report = """
 
   Tension
   span    running, N  stops and restarts, N  peak, % of limit
-     1  1.63 to 1.70           1.62 to 1.72                67
+     1  1.63 to 1.70           1.62 to 1.73                67
      2  1.67 to 1.71           1.67 to 1.72                67
      3  1.69 to 1.73           1.68 to 1.74                67
      4  1.70 to 1.77           1.68 to 1.79                69
-     5  1.69 to 1.80           1.67 to 1.83                71
+     5  1.69 to 1.81           1.67 to 1.83                71
 
-  The spring arm moves up to 0.2 mm from its middle, and has room for 30.
+  The spring arm moves up to 0.3 mm from its middle, and has room for 30.
 
   """
 
@@ -243,13 +243,13 @@ const one_extreme_report = """
 
   Tension
   span    running, N  stops and restarts, N  peak, % of limit
-     1  1.54 to 1.60           1.54 to 1.59                46
+     1  1.54 to 1.60           1.54 to 1.62                47
      2  1.58 to 1.60           1.58 to 1.60                46
      3  1.60 to 1.62           1.60 to 1.62                47
      4  1.60 to 1.66           1.61 to 1.66                56
      5  1.59 to 1.70           1.60 to 1.70                49
 
-  The spring arm moves up to 0.2 mm from its middle, and has room for 30.
+  The spring arm moves up to 0.3 mm from its middle, and has room for 30.
 
   """
 
@@ -279,13 +279,13 @@ const crossing_report = """
 
   Tension
   span    running, N  stops and restarts, N  peak, % of limit
-     1  1.62 to 1.70           1.61 to 1.73                50
+     1  1.62 to 1.70           1.60 to 1.73                50
      2  1.66 to 1.72           1.66 to 1.73                50
-     3  1.68 to 1.74           1.67 to 1.75                50
+     3  1.68 to 1.75           1.67 to 1.75                50
      4  1.69 to 1.80           1.66 to 1.80                60
      5  1.68 to 1.87           1.63 to 1.90                55
 
-  The spring arm moves up to 0.3 mm from its middle, and has room for 30.
+  The spring arm moves up to 0.4 mm from its middle, and has room for 30.
 
   """
 
@@ -327,13 +327,13 @@ const just_slow_enough_report = """
 
   Tension
   span    running, N  stops and restarts, N  peak, % of limit
-     1  1.65 to 1.73           1.64 to 1.73                65
-     2  1.68 to 1.70           1.68 to 1.70                66
-     3  1.70 to 1.72           1.70 to 1.72                67
+     1  1.65 to 1.74           1.64 to 1.74                66
+     2  1.68 to 1.71           1.68 to 1.71                66
+     3  1.69 to 1.72           1.69 to 1.72                67
      4  1.70 to 1.76           1.71 to 1.76                68
      5  1.70 to 1.80           1.69 to 1.80                70
 
-  The spring arm moves up to 0.2 mm from its middle, and has room for 30.
+  The spring arm moves up to 0.3 mm from its middle, and has room for 30.
 
   """
 
@@ -387,13 +387,13 @@ const dipping_report = """
 
   Tension
   span    running, N  stops and restarts, N  peak, % of limit
-     1  1.74 to 1.80           1.74 to 1.79                52
+     1  1.74 to 1.80           1.74 to 1.80                52
      2  1.78 to 1.80           1.78 to 1.80                52
      3  1.80 to 1.82           1.80 to 1.82                52
-     4  1.80 to 1.86           1.81 to 1.86                63
+     4  1.80 to 1.86           1.80 to 1.86                63
      5  1.79 to 1.90           1.80 to 1.90                55
 
-  The spring arm moves up to 0.2 mm from its middle, and has room for 30.
+  The spring arm moves up to 0.3 mm from its middle, and has room for 30.
 
   """
 
@@ -441,7 +441,7 @@ const pausing_report = """
      4  1.73 to 1.87           1.72 to 1.87                63
      5  1.70 to 1.91           1.69 to 1.91                55
 
-  The spring arm moves up to 0.2 mm from its middle, and has room for 30.
+  The spring arm moves up to 0.3 mm from its middle, and has room for 30.
 
   """
 

@@ -124,6 +124,7 @@ test "the plain film keeps its speed when only the whole plan's trial finds a sp
 
 // The motors manage about 340 fps/s. At 500 they only keep to a slower plan.
 test "a ramp that's too hard for the motors is eased" {
+  set_time_limit(120s)
   sample = short_reel(600)
   tuned = tune(Job(sample.film, Scanner { ..sample.scanner, max_ramp_fps_per_s: 1000 }), 10)
   expect tuned.plan.ramp_fps_per_s == 250 and top_fps(tuned, 300) == 48
@@ -523,4 +524,13 @@ test "an extreme that rules out that plan is named, though the probes fail as en
   drive = job.Drive { ..brief_reel().scanner.supply, max_torque_nm: 0.16 }
   reel = with_tolerances(with_motors(brief_reel(), drive, drive), Tolerances { torque_percent: 50 })
   expect reason_for_no_plan(reel)?.deviation == Deviation { torque_percent: -50 }
+}
+
+test "reels whose runouts can add up are run slowly enough for that" {
+  set_time_limit(120s)
+  reel = samples.wobbling_reel()
+  Plan { gains, ramp_fps_per_s: ramp, segments } = tune(reel, 10).plan
+  setup = Setup(reel.turned(), [])
+  running = Trial { setup, gains, ramp, margin: 0, segments }.run([]).running
+  expect running.spans.all(span => span.highest <= 0.9 * 2.25)
 }
