@@ -184,6 +184,82 @@ test "tune gives the scanner's lowest speed as the one that failed" with scenari
   })
 }
 
+const unheld = "can't hold the arm's tension on a full reel"
+
+// `motor` is "supply" or "takeup", in a job with the newsreel's motors.
+fn with_torque(source: Str, motor: Str, max_torque_nm: Str) -> Text {
+  (head, some(tail)) = source.cut_text(motor) else panic("it has two reels")
+  (middle, some(rest)) = tail.cut_text(`"max_torque_nm": 0.6`) else panic("each has a motor")
+  head + motor + middle + `"max_torque_nm": ` + max_torque_nm + rest
+}
+
+const crawling_plan = `
+  {
+    "gains": {"supply_p": 70, "supply_i": 300, "takeup_p": 70, "takeup_i": 300, "arm_p": 4},
+    "ramp_fps_per_s": 4,
+    "segments": [
+      {"first_frame": 1, "last_frame": 2, "from_fps": 0, "to_fps": 4},
+      {"first_frame": 3, "last_frame": 298, "from_fps": 4, "to_fps": 4},
+      {"first_frame": 299, "last_frame": 300, "from_fps": 4, "to_fps": 0}
+    ]
+  }
+  `
+
+const just_held_report = """
+  Accepted: 300 frames in 0:01:16, with 14 emergency stops tested.
+  Tested as entered and at 1 extreme of the tolerances.
+
+  Controller gains
+  supply_p   70  N per m/s
+  supply_i  300  N per m
+  takeup_p   70  N per m/s
+  takeup_i  300  N per m
+  arm_p       4  m/s per m
+  ramp        4  fps per s
+
+  Speed plan
+  first  last  fps
+      1     2  0 to 4
+      3   298  4
+    299   300  4 to 0
+
+  Tension
+  span    running, N  stops and restarts, N  peak, % of limit
+     1  1.75 to 1.80           1.75 to 1.78                52
+     2  1.78 to 1.80           1.78 to 1.80                52
+     3  1.80 to 1.81           1.80 to 1.82                52
+     4  1.80 to 1.85           1.83 to 1.85                62
+     5  1.80 to 1.88           1.84 to 1.88                54
+
+  The spring arm moves up to 0.3 mm from its middle, and has room for 30.
+
+  """
+
+// On this full reel, the arm pulls with 0.2268 N m.
+test "neither command gives a plan if a motor can't hold the film still" with scenarios {
+  with_tool(() => {
+    (head, some(tail)) =
+      plain_job(300).cut_text(`"core_diameter_mm": 100`) else panic("it has cores")
+    wide = with_torque(head + `"core_diameter_mm": 250` + tail, "supply", "0.25")
+    write_file("crawl", crawling_plan)
+    write_file("held", with_tolerances_json(wide, `"torque_percent": 9`))
+    expect run_command("check held crawl") == CommandResult { stdout: just_held_report }
+    write_file("unheld", with_tolerances_json(wide, `"torque_percent": 10`))
+    expect run_command("check unheld crawl")
+      == refusal(1, "rejected: the supply motor {unheld} (torque -10%)")
+
+    stiffer = newsreel_json.replace(`"spring_n_per_m": 25`, `"spring_n_per_m": 60`)
+    write_file("creeping", with_torque(stiffer, "supply", "0.16"))
+    expect run_command("tune creeping --out plan")
+      == refusal(1, "no safe plan was found: the supply motor {unheld}")
+    expect read_file("plan") == careful_plan
+
+    write_file("feeble", with_min_fps_json(with_torque(plain_job(300), "takeup", "0.05"), "12"))
+    expect run_command("tune feeble")
+      == refusal(1, "no safe plan was found: the take-up motor {unheld}")
+  })
+}
+
 test "tune never overwrites the job, and says when it can't save" with scenarios {
   set_time_limit(120s)
   with_tool(() => {
