@@ -7,6 +7,7 @@ import ./plan {
   Flaw, Segment, Zone, covers_once, is_at_rollers, keeps_up, moves_smoothly, never_sags,
   spares_weak_splices,
 }
+import ./reel { Pack }
 import ./rig { Setup }
 import ./tolerance { Deviation }
 import ./trial { Fault, Outcome, Trial }
@@ -35,10 +36,25 @@ pub type Approved {
   claim keeps_up(@plan.segments, @job.scanner.min_fps)
   claim if @job.scanner.min_fps is some(fps) { never_sags(@plan.segments, fps) }
   claim @plan.ramp_fps_per_s <= @job.scanner.max_ramp_fps_per_s
+  claim holds_still(@job)
+  claim every extreme: Deviation {
+    if @job.has_extreme(extreme) { holds_still_at(@job, extreme) }
+  }
   claim passes_both_ways(@job, @plan, @margin)
   claim every extreme: Deviation {
     if @job.has_extreme(extreme) { passes_at(@job, extreme, @plan, @margin) }
   }
+
+// Each motor can hold the arm's tension with the whole film on its reel.
+spec fn holds_still(job: Job) -> Bool {
+  every drive in [job.scanner.supply, job.scanner.takeup] {
+    drive.max_torque_nm >= job.scanner.arm.tension_n * Pack(drive, job.film).radius(job.length())
+  }
+}
+
+spec fn holds_still_at(job: Job, extreme: Deviation) -> Bool {
+  job.at_extreme(extreme) returns _ and holds_still(job.at_extreme(extreme))
+}
 
 spec fn passes(job: Job, proposed: Plan, margin: Margin) -> Bool {
   run_trial(job, proposed, margin) returns _

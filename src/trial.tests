@@ -272,3 +272,31 @@ test "any stop, and the film's end, leave the controller as it was at the first 
   ended.follow(trial)
   expect stopped.controller == Controller() and ended.controller == Controller()
 }
+
+// With a `share` of 1, the weaker motor only just holds the arm on its bare core.
+test "however weak a motor is, an accepted plan's film stays at rest after a stop" {
+  sample = short_reel(10)
+  var scanner = copy sample.scanner
+  edit drive = if each(true, false) { scanner.supply } else { scanner.takeup }
+  drive.core_diameter_mm = each(100.0, 250.0)
+  share = F64(each(6..=12)) / 10.0 + 0.01
+  drive.max_torque_nm = share * 1.8 * drive.core_diameter_mm / 2000.0
+  scanner.arm.spring_n_per_m = 100.0
+  reel = Job(job.Film { ..sample.film, stiffness_n: 2000.0 }, scanner)
+  course = segments([(1, 1, 0, 2), (2, 9, 2, 2), (10, 10, 2, 0)])
+  _ = approval.approve(
+    reel,
+    Plan { gains: fair_gains, ramp_fps_per_s: 2, segments: course },
+    0,
+  ) catch _ {
+    return
+  }
+
+  setup = Setup(reel, [])
+  trial = Trial { setup, gains: fair_gains, ramp: 2, margin: 0, segments: course }
+  var run = copy trial.run_through([5.0]).1[0]
+  run.stop(trial)
+  stopped_at = run.rig.position()
+  for _ in 0..10_000 { run.tick(trial, max_fps: 0.0) }
+  expect run.rig.position().is_near(stopped_at, 0.001)
+}
