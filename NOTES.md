@@ -16,6 +16,7 @@
 10. Wherever a weak splice really is within its tolerance, the film has finished slowing before it reaches the rollers.
 11. Once the film is up to speed, my plan never takes it below the scanner's lowest speed until it slows for the end.
 12. I'm never given a plan unless it passed with the reels mounted both ways.
+13. I'm never given a plan if a motor can't hold the film still.
 
 ## Other rules
 - The scanner's controller is the one in README.md.
@@ -43,6 +44,7 @@
 - If `tune` finds no plan, it leaves the `--out` file as it was. It never overwrites the job.
 - A tolerance may take a number right to the end of its range, but no further. A splice that its tolerance would take off the film stays at the first or the last frame, and that's no mistake.
 - The exact rules are checked before anything is simulated. So a plan that's too fast anywhere that a weak splice may be is rejected for that, and the message names no extreme.
+- The motors' holding torque is checked after the exact rules and before anything is simulated: as entered and then at each extreme, and in each the supply motor first.
 - If several extremes fail, `check` names the first. Low comes before high and early before late, with thickness changing slowest and splices fastest.
 - The trials with the take-up reel half a turn round come after all the others, in the same order.
 - Rules 1, 2 and 7 hold of the job as entered and at each extreme, with the reels mounted either way. A splice gets no stops for the places in between.

@@ -135,8 +135,6 @@ four cores that are about twice as quick as those in the first table:
 | 100,000 frames with 20 splices | 49,935 | 2 min | 19 s |
 | A million frames with 200 splices | | Unfinished after 30 min | Not measured |
 
-With the sample's motors too weak for one extreme, `tune` took a minute to find that there's no plan.
-
 ## How the reels are mounted
 
 Each pack runs off centre, so the two reels' wobbles may cancel or add up, and nobody knows at what angle
@@ -147,6 +145,14 @@ The report's tensions, peaks and arm's travel are the widest of both mountings, 
 extreme is counted once. If a plan only fails with the reel turned, the message ends by saying so:
 
     rejected: span 5 exceeds its limit of 2.25 N at frame 10 (take-up reel half a turn round)
+
+## Holding the film still
+
+Each motor's top torque has to be at least the arm's tension times its reel's radius with the whole film
+on it, as entered and at every extreme. Otherwise the film would creep on after a stop, so both commands
+refuse the job. The margin, friction and runout play no part in this.
+
+    rejected: the supply motor can't hold the arm's tension on a full reel (torque -10%)
 
 ## The model
 
@@ -195,6 +201,10 @@ Proved of the speeds in every plan that's accepted:
 
 Those rules are about the planned speeds and places, and not the film's real ones. A stop and a restart
 go below `min_fps`.
+
+It's proved that a plan is only accepted if each motor's top torque is at least the arm's tension times
+its full reel's radius, as entered and at every extreme. Working out that radius is only tested, and so
+is that the film then stays at rest.
 
 Proved of how every accepted plan was simulated:
 - It passed a simulation to the end of its last segment, with its own gains, ramp and speeds, your job,

@@ -11,7 +11,7 @@ import ./reel { Pack }
 import ./rig { Setup }
 import ./tolerance { Deviation }
 import ./trial { Fault, Outcome, Trial }
-import ./watch { Margin }
+import ./watch { Margin, Side }
 
 // The most frames that pass between one tested stop and the next.
 const stop_spacing = 100
@@ -71,7 +71,36 @@ spec fn passes_at(job: Job, extreme: Deviation, proposed: Plan, margin: Margin) 
   job.at_extreme(extreme) returns _ and passes_both_ways(job.at_extreme(extreme), proposed, margin)
 }
 
-// Fails with a Flaw in the plan itself, or with a Fault that the simulation found.
+// No plan is safe with such a motor, since the film would creep on after a stop.
+pub data WeakMotor { side: Side, deviation: Deviation }
+
+pub fn WeakMotor.describe(self) -> Text {
+  @deviation.named_after("{@side.motor} can't hold the arm's tension on a full reel")
+}
+
+// Fails with the first WeakMotor, as entered and then at each extreme.
+pub fn check_motors(job: Job) {
+  claim if succeeds { holds_still(job) }
+  claim if succeeds {
+    every extreme: Deviation {
+      if job.has_extreme(extreme) { holds_still_at(job, extreme) }
+    }
+  }
+
+  check_case_motors(job)
+  for extreme in job.extremes() { check_case_motors(job.at_extreme(extreme)) }
+}
+
+fn check_case_motors(case: Job) {
+  claim succeeds == holds_still(case)
+
+  for (side, drive) in [(Side.supply, case.scanner.supply), (Side.takeup, case.scanner.takeup)] {
+    needed_nm = case.scanner.arm.tension_n * Pack(drive, case.film).radius(case.length())
+    if not (drive.max_torque_nm >= needed_nm) { fail WeakMotor { side, deviation: case.deviation } }
+  }
+}
+
+// Fails with a Flaw in the plan itself, a WeakMotor, or a Fault that the simulation found.
 pub fn approve(job: Job, proposed: Plan, margin: Margin) -> Approved {
   claim if succeeds {
     identical(result.job, job) and identical(result.plan, proposed) and result.margin == margin
@@ -89,6 +118,7 @@ pub fn approve(job: Job, proposed: Plan, margin: Margin) -> Approved {
   if ramp > job.scanner.max_ramp_fps_per_s { fail Flaw.ramp_too_high }
   plan.check_motion(segments, job.scanner.max_fps, ramp, job.scanner.min_fps)
   plan.check_weak_splices(job, segments)
+  check_motors(job)
 
   var outcome = run_trial(job, proposed, margin)
   extremes = job.extremes()

@@ -380,3 +380,42 @@ test "each extreme is tried turned too, once everything has passed in step" {
   reel = Job(Film { ..sample.film, max_tension_n }, scanner, Tolerances { torque_percent })
   expect reason(reel, samples.wobbling_plan(26, 22)).ends_with(ending)
 }
+
+// On its full reel, the sample's arm pulls with 0.2264 N m, or 0.2404 N m if the film is 15%
+// thicker.
+fn sample_with_torques(supply_nm: F64, takeup_nm: F64, tolerances: Tolerances) -> Job {
+  sample = samples.newsreel()
+  var scanner = copy sample.scanner
+  scanner.supply.max_torque_nm = supply_nm
+  scanner.takeup.max_torque_nm = takeup_nm
+  Job(sample.film, scanner, tolerances)
+}
+
+test "the first weak motor is named, case by case and with the supply motor first" {
+  thick = Tolerances { thickness_percent: 15, stiffness_percent: 30 }
+  extreme = Deviation { thickness_percent: 15, stiffness_percent: -30 }
+  (supply_nm, takeup_nm, side, deviation) = each(
+    (0.226, 0.1, Side.supply, tolerance.as_entered),
+    (0.227, 0.226, Side.takeup, tolerance.as_entered),
+    (0.24, 0.227, Side.supply, extreme),
+    (0.241, 0.24, Side.takeup, extreme),
+  )
+  expect check_motors(sample_with_torques(supply_nm, takeup_nm, thick)) fails WeakMotor(found)
+    and found == WeakMotor { side, deviation }
+  expect check_motors(sample_with_torques(0.241, 0.241, thick)) succeeds
+}
+
+test "a weak motor is rejected after the exact rules, and before anything is simulated" {
+  sample = short_reel(300)
+  reel = Job(sample.film, Scanner {
+    ..sample.scanner,
+    arm: job.Arm { ..sample.scanner.arm, tension_n: 12.0 },
+  })
+
+  expect approve(reel, steady_plan(), 0) fails WeakMotor { side: :supply, .. }
+  expect approve(
+    Job(Film { ..reel.film, splices: [weak_splice(100, 4)] }, reel.scanner),
+    steady_plan(),
+    0,
+  ) fails Flaw.fast_at_splice(100)
+}

@@ -7,7 +7,7 @@ import cli
 import io
 import json
 import system
-import ./approval { Approved, Plan }
+import ./approval { Approved, Plan, WeakMotor }
 import ./job { Job }
 import ./plan { Flaw }
 import ./report
@@ -89,6 +89,7 @@ fn run_tune(options: Tune) {
     fail Failure.rejected(match e {
       TooShort(_) => "no safe plan was found: the film is too short to reach {fps} fps"
       Flaw(flaw) => "no safe plan was found. Even at {fps} fps, {flaw}"
+      WeakMotor(motor) => "no safe plan was found: {motor.describe()}"
       Fault(fault) => "no safe plan was found. Even at {fps} fps, {fault.describe()}"
     })
   }
@@ -103,6 +104,7 @@ fn run_check(options: Check) {
   approved = approval.approve(reel, proposed, options.margin) catch e {
     fail Failure.rejected(match e {
       Flaw(flaw) => "rejected: {flaw}"
+      WeakMotor(motor) => "rejected: {motor.describe()}"
       Fault(fault) => "rejected: {fault.describe()}"
     })
   }

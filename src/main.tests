@@ -138,13 +138,13 @@ test "tune saves nothing when there's no safe plan" with scenarios {
 test "tune names the extreme that has no plan, unless there's none as entered" with scenarios {
   set_time_limit(240s)
   with_tool(() => {
-    // A motor of 0.14 N m can hold the arm's 1.8 N, and one of half that can't.
+    // A motor of 0.184 N m can move the film, and one of half that can only hold it still.
     crawling = short_job()
       .replace(`"frames": 300`, `"frames": 4`)
       .replace(`"frame": 100`, `"frame": 1`)
       .replace(`"max_fps": 48`, `"max_fps": 4`)
       .replace(`fps_per_s": 16`, `fps_per_s": 1`)
-    weak_motors = crawling.replace(`"max_torque_nm": 0.6`, `"max_torque_nm": 0.14`)
+    weak_motors = crawling.replace(`"max_torque_nm": 0.6`, `"max_torque_nm": 0.184`)
     write_file("tired", with_tolerances_json(weak_motors, `"torque_percent": 50`))
     tired = run_command("tune tired --out plan")
     expect tired.exit_code == 1 and tired.stderr.starts_with("filmtune: no safe plan was found.")
@@ -175,8 +175,7 @@ test "tune says when the film rules out the scanner's lowest speed" with scenari
 test "tune gives the scanner's lowest speed as the one that failed" with scenarios {
   set_time_limit(120s)
   with_tool(() => {
-    (head, some(tail)) = plain_job(300).cut_text(`"takeup"`) else panic("it has two reels")
-    feeble = head + `"takeup"` + tail.replace(`"max_torque_nm": 0.6`, `"max_torque_nm": 0.05`)
+    feeble = with_torque(plain_job(300), "takeup", "0.1")
     write_file("feeble", with_min_fps_json(feeble, "12"))
     tuned = run_command("tune feeble")
     expect tuned.exit_code == 1 and tuned.stdout == ""

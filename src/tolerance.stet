@@ -41,6 +41,11 @@ pub fn Deviation.describe(self) -> Text {
   parts.join(", ")
 }
 
+// Ends a message with this deviation in brackets, if there is one.
+pub fn Deviation.named_after(self, message: Str) -> Text {
+  if self == as_entered { message } else { "{message} ({@describe()})" }
+}
+
 // It takes one end of each tolerance that's above 0, and there's at least one of those.
 pub spec fn Tolerances.has_extreme(self, splices_count: Bool, deviation: Deviation) -> Bool {
   deviation.thickness_percent.abs() == @thickness_percent

@@ -45,7 +45,7 @@ pub fn Fault.describe(self) -> Text {
     :restarting => "{@harm.describe()} on restarting after a stop at frame {@frame}"
   }
 
-  if @deviation == as_entered { what } else { "{what} ({@deviation.describe()})" }
+  @deviation.named_after(what)
 }
 
 pub data Outcome { running: Extremes, stopping: Extremes, stop_count: Int }

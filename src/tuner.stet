@@ -1,7 +1,7 @@
 // Searches for a quick plan that's safe. Nothing here is trusted, since it only proposes plans for
 // approval.
 import parallel
-import ./approval { Approved, Plan }
+import ./approval { Approved, Plan, WeakMotor }
 import ./gain_search { Temper, allowed_fps, can_probe }
 import ./job { Job, Ramp, RunningFps, Splice }
 import ./plan { Flaw, Segment, Zone, frames_on_path, start_and_stop_frames }
@@ -226,6 +226,7 @@ fn plan_with(job: Job, settings: Settings) -> Approved {
         Fault(_) =>
           limits.slow_down_for_all(job, proposed, approval.faults(job, proposed, settings.margin))
         Flaw(flaw) => panic("the planner broke a rule: {flaw}")
+        WeakMotor(_) => panic("the motors were checked before the search")
       }
 
       continue
@@ -343,6 +344,7 @@ pub fn tune(job: Job, margin: Margin) -> Approved {
   claim if succeeds { identical(result.job, job) and result.margin == margin }
 
   check_lowest_speed(job)
+  approval.check_motors(job)
   find_plan(job, margin) catch fault {
     if job.extremes().is_empty() { fail fault }
     exact = find_plan(job.without_tolerances(), margin).plan

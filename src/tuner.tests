@@ -133,7 +133,10 @@ test "a ramp that's too hard for the motors is eased" {
 test "a motor that can't hold the tension has no plan" {
   sample = short_reel(300)
   takeup = job.Drive { ..sample.scanner.takeup, max_torque_nm: 0.03 }
-  expect tune(Job(sample.film, Scanner { ..sample.scanner, takeup }), 0) fails Fault { .. }
+  expect tune(Job(sample.film, Scanner { ..sample.scanner, takeup }), 0) fails WeakMotor {
+    side: :takeup,
+    ..,
+  }
 }
 
 test "the margin covers stops at the frames between the tested ones" {
@@ -374,7 +377,7 @@ fn reason_for_no_plan(reel: Job) -> Fault? {
 test "a job with no plan as entered says so, though its search met an extreme's fault first" {
   set_time_limit(240s)
   sample = quick_reel(30, [Splice { frame: 28, step_mm: 2.0 }])
-  drive = job.Drive { ..sample.scanner.supply, max_torque_nm: 0.14 }
+  drive = job.Drive { ..sample.scanner.supply, max_torque_nm: 0.184 }
   scanner = Scanner {
     ..sample.scanner,
     supply: drive,
@@ -521,7 +524,7 @@ test "the whole film is tried at the lowest speed, though the probes fail at it"
 
 test "an extreme that rules out that plan is named, though the probes fail as entered" {
   set_time_limit(120s)
-  drive = job.Drive { ..brief_reel().scanner.supply, max_torque_nm: 0.16 }
+  drive = job.Drive { ..brief_reel().scanner.supply, max_torque_nm: 0.184 }
   reel = with_tolerances(with_motors(brief_reel(), drive, drive), Tolerances { torque_percent: 50 })
   expect reason_for_no_plan(reel)?.deviation == Deviation { torque_percent: -50 }
 }

@@ -7,7 +7,10 @@ const fps_tolerance = 0.5
 // The percentage of each limit that has to be left unused.
 pub type Margin = Int where 0 <= it <= 50
 
-pub type Side = supply | takeup
+pub table Side | motor: Str {
+  supply       | "the supply motor"
+  takeup       | "the take-up motor"
+}
 
 // Spans are numbered from 1 here, as the technician sees them.
 pub type Harm =
@@ -28,8 +31,7 @@ pub fn Harm.describe(self) -> Text {
     :nearly_slack(span) => "span {span} comes too near to going slack"
     :near_limit(span, limit) => "span {span} comes too near its limit of {limit} N"
     :arm_at_end => "the spring arm runs out of travel"
-    :overspeed(:supply) => "the supply motor runs out of speed"
-    :overspeed(:takeup) => "the take-up motor runs out of speed"
+    :overspeed(side) => "{side.motor} runs out of speed"
     :fast_at_splice(frame) => "the weak splice at frame {frame} crosses the rollers too fast"
     :drifted => "the film doesn't keep to the plan"
     :overran => "the film runs on too far"
