@@ -496,3 +496,54 @@ test "the report has the widest tensions of both mountings, and counts each stop
   approved = approval.approve(samples.wobbling_reel(), samples.wobbling_plan(12, 5), 0)
   expect text(approved) == wobbling_report
 }
+
+const last_splice_report = """
+  Accepted: 16014 frames in 0:06:55, with 270 emergency stops tested.
+
+  Controller gains
+  supply_p  52.8  N per m/s
+  supply_i   436  N per m
+  takeup_p  52.8  N per m/s
+  takeup_i   436  N per m
+  arm_p      3.3  m/s per m
+  ramp         8  fps per s
+
+  Speed plan
+  first   last  fps
+      1    100  0 to 40
+    101  15850  40
+  15851  15948  40 to 6
+  15949  16011  6
+  16012  16014  6 to 0   weak splice at 16014
+
+  Tension
+  span    running, N  stops and restarts, N  peak, % of limit
+     1  1.74 to 1.80           1.62 to 1.93                90
+     2  1.78 to 1.80           1.60 to 1.85                88
+     3  1.80 to 1.82           1.57 to 1.84                88
+     4  1.80 to 1.85           1.53 to 1.86                90
+     5  1.79 to 1.89           1.48 to 1.90                55
+
+  The spring arm moves up to 14.6 mm from its middle, and has room for 30.
+
+  """
+
+test "a weak splice at the last frame doesn't limit the span that it never reaches" {
+  set_time_limit(120s)
+  sample = samples.newsreel()
+  splices: List<Splice> = [samples.weak_splice(16_014, 8, max_tension_n: 2.08)]
+  proposed = Plan {
+    gains: Gains { supply_p: 52.8, supply_i: 436.0, takeup_p: 52.8, takeup_i: 436.0, arm_p: 3.3 },
+    ramp_fps_per_s: 8,
+    segments: samples.segments([
+      (1, 100, 0, 40),
+      (101, 15_850, 40, 40),
+      (15_851, 15_948, 40, 6),
+      (15_949, 16_011, 6, 6),
+      (16_012, 16_014, 6, 0),
+    ]),
+  }
+
+  reel = Job(job.Film { ..sample.film, splices }, sample.scanner)
+  expect text(approval.approve(reel, proposed, 10)) == last_splice_report
+}

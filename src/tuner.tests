@@ -537,3 +537,18 @@ test "reels whose runouts can add up are run slowly enough for that" {
   running = Trial { setup, gains, ramp, margin: 0, segments }.run([]).running
   expect running.spans.all(span => span.highest <= 0.9 * 2.25)
 }
+
+// The film ends with this splice in span 4. It couldn't bear span 5, which it never reaches.
+test "a weak splice at the last frame is only slowed for as far as it gets" {
+  set_time_limit(240s)
+  tuned = tune(short_reel(600, [weak_splice(600, 8, max_tension_n: 2.08)]), 10)
+  expect top_fps(tuned, 300) >= 40 and top_fps(tuned, 590) <= 8
+}
+
+test "a motor that's too slow for the lowest speed is blamed where the film gets too fast for it" {
+  set_time_limit(120s)
+  sample = samples.newsreel()
+  takeup = job.Drive { ..sample.scanner.takeup, max_rpm: 150.0 }
+  reel = Job(Film { ..sample.film, splices: [] }, Scanner { ..sample.scanner, takeup, min_fps: 48 })
+  expect reason_for_no_plan(reel)?.describe() == "the take-up motor runs out of speed at frame 46"
+}

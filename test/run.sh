@@ -56,6 +56,15 @@ mv out tuned
 expect_exit 0 "$PROGRAM" check sturdier.json steady_plan.json
 diff tuned out
 
+# The film ends before this splice gets to the span that it couldn't bear. A plan of 6:55 is known.
+splice='{ "frame": 16014, "weak": { "max_fps": 8, "max_tension_n": 2.08 } }'
+sed -e '/"frame"/d' -e "s/\"splices\": \[/&$splice/" "$job" > last.json
+sed 's/"scanner": {/& "min_fps": 6,/' last.json > steady_last.json
+for ending in last.json steady_last.json; do
+  expect_exit 0 "$PROGRAM" tune $ending
+  grep -Eq '^Accepted: 16014 frames in 0:0[56]:' out || { echo "too slow: $(cat out)"; exit 1; }
+done
+
 expect_exit 2 "$PROGRAM" check missing plan
 expect_text err 'no such file or folder'
 
