@@ -133,6 +133,11 @@ pub fn approve(job: Job, proposed: Plan, margin: Margin) -> Approved {
   Approved { job, plan: proposed, margin, outcome }
 }
 
+// `check` would give this Fault as its reason for rejecting the plan.
+pub spec fn rejects(job: Job, proposed: Plan, margin: Margin, fault: Fault) -> Bool {
+  approve(job, proposed, margin) fails Fault(found) and identical(found, fault)
+}
+
 // Simulates the plan and all its stops, taking the job's numbers as exact.
 fn run_trial(job: Job, proposed: Plan, margin: Margin) -> Outcome {
   claim if succeeds {

@@ -1,7 +1,7 @@
 // Searches for a quick plan that's safe. Nothing here is trusted, since it only proposes plans for
 // approval.
 import parallel
-import ./approval { Approved, Plan, WeakMotor }
+import ./approval { Approved, Plan, WeakMotor, rejects }
 import ./gain_search { Temper, allowed_fps, can_probe }
 import ./job { Job, Ramp, RunningFps, Splice }
 import ./plan { Flaw, Segment, Zone, frames_on_path, start_and_stop_frames }
@@ -342,6 +342,11 @@ fn check_lowest_speed(job: Job) {
 // if that has no plan, and otherwise from trying that plan's gains at the extremes.
 pub fn tune(job: Job, margin: Margin) -> Approved {
   claim if succeeds { identical(result.job, job) and result.margin == margin }
+
+  // A Fault is never just a probe's. It's what's wrong with a whole plan for this job.
+  claim if fails Fault(fault) {
+    any proposed: Plan { rejects(job, proposed, margin, fault) }
+  }
 
   check_lowest_speed(job)
   approval.check_motors(job)

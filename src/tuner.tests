@@ -552,3 +552,26 @@ test "a motor that's too slow for the lowest speed is blamed where the film gets
   reel = Job(Film { ..sample.film, splices: [] }, Scanner { ..sample.scanner, takeup, min_fps: 48 })
   expect reason_for_no_plan(reel)?.describe() == "the take-up motor runs out of speed at frame 46"
 }
+
+// Each splice is too much for some part of the path, which the film may start after or end before.
+test "wherever the gate is, a splice at either end gets a plan if a crawl past it is safe" {
+  set_time_limit(240s)
+  frame = each(1, 30)
+  splice = each(weak_splice(frame, 2, max_tension_n: 2.06), Splice {
+    ..weak_splice(frame, 2, max_tension_n: 2.2),
+    step_mm: 2.0,
+  })
+
+  sample = quick_reel(30, [splice])
+  scanner = Scanner {
+    ..sample.scanner,
+    gate_mm: each(0, 200, 700, 1100),
+    max_fps: 2,
+    max_ramp_fps_per_s: 1,
+  }
+
+  reel = Job(sample.film, scanner)
+  crawl = Plan { gains: samples.fair_gains, ramp_fps_per_s: 1, segments: slowest_segments(reel, 1) }
+  _ = approval.approve(reel, crawl, 10) catch _ { return }
+  expect tune(reel, 10) succeeds
+}
