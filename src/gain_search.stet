@@ -112,7 +112,9 @@ fn assess_case(job: Job, settings: Settings) -> Choice {
 
   for site in plain_sites(job) {
     found = site.top_speed(settings, job.scanner.max_fps)
-    fps = F64(found.fps)
+
+    // A short film has to start slowing before it's reached a high speed.
+    fps = min(F64(found.fps), F64(job.frames * settings.ramp).sqrt())
 
     // Each weak splice calls for another slowing and speeding up.
     slowings = 1 + job.film.splices.count(splice => splice.weak is not none)

@@ -3,7 +3,8 @@
 import ./approval
 import ./control { Gains }
 import ./job { Job, Ramp, RunningFps, Splice }
-import ./plan { Segment, Zone, frames_on_path, ramp_frames }
+import ./plan { Zone, frames_on_path, ramp_frames }
+import ./planner
 import ./rig { Setup }
 import ./trial { Outcome, Trial }
 import ./watch { Margin }
@@ -11,7 +12,12 @@ import ./watch { Margin }
 pub data Settings { gains: Gains, ramp: Ramp, margin: Margin }
 
 // A part of the film to run at a steady speed, and where in it to test stops.
-pub type Site { setup: Setup, pub readonly zone: Zone, stops: List<F64> }
+pub type Site {
+  setup: Setup,
+  pub readonly zone: Zone,
+  stops: List<F64>,
+  is_plain: Bool = false,  // So it can be moved a little.
+}
 
 // The plain film at one position, where only the sizes of the two packs matter.
 pub fn Site.at(job: Job, position: Int) -> Site {
@@ -19,6 +25,7 @@ pub fn Site.at(job: Job, position: Int) -> Site {
     setup: Setup(job, []),
     zone: Zone { first: position - 9, last: position + 1 },
     stops: [F64(position)],
+    is_plain: true,
   }
 }
 
@@ -37,29 +44,34 @@ pub fn Site.closely(job: Job, splice: Splice, fps: RunningFps, ramp: Ramp) -> Si
   Site { ..Site.of_splice(job, splice), stops: approval.close_stops(job, splice, fps, ramp) }
 }
 
-// Starts just far enough ahead to reach `fps`, which may be on the leader.
+// How far to move plain film in from an end, to where a plan is at full speed. That takes `rising`
+// frames, unless the film is so short that it's quickest in the middle.
+fn Site.shift(self, rising: Int) -> Int {
+  if not @is_plain { return 0 }
+
+  frames = @setup.job.frames
+  position = @zone.last - 1
+  edge = min(rising + 10, frames / 2)
+  position.clamp(edge, frames - edge) - position
+}
+
+// Starts just far enough ahead to reach `fps`. Like a plan, it never runs off either end of the
+// film.
 fn Site.run(self, settings: Settings, fps: RunningFps) -> Outcome {
-  rising = ramp_frames(0, fps, settings.ramp)
+  Settings { gains, ramp, margin } = settings
+  job = @setup.job
+  rising = ramp_frames(0, fps, ramp)
+  shift = @shift(rising)
 
   // After the zone, there has to be room to stop and to get back up to speed.
-  seconds_after = @setup.job.scanner.emergency_stop_s + 0.5
+  seconds_after = job.scanner.emergency_stop_s + 0.5
   frames_after =
     rising + ((F64(fps) * seconds_after).ceil().to_int() else panic("both have ranges"))
-  steady_end = rising + @zone.last - @zone.first + 1 + frames_after
-  segments = [
-    Segment { first_frame: 1, last_frame: rising, from_fps: 0, to_fps: fps },
-    Segment { first_frame: rising + 1, last_frame: steady_end, from_fps: fps, to_fps: fps },
-    Segment {
-      first_frame: steady_end + 1,
-      last_frame: steady_end + rising,
-      from_fps: fps,
-      to_fps: 0,
-    },
-  ]
-  skipped = @zone.first - 1 - rising
-  Settings { gains, ramp, margin } = settings
-  trial = Trial { setup: @setup, gains, ramp, margin, segments, skipped }
-  trial.run(@stops.map(stop => stop - F64(skipped)).filter(stop => stop > 0.0))
+  skipped = max(0, @zone.first + shift - 1 - rising)
+  count = min(job.frames, @zone.last + shift + frames_after + rising) - skipped
+  segments = planner.plan_speeds(List.filled(count, fps), ramp)
+  stops = @stops.map(stop => stop + F64(shift - skipped)).filter(stop => 0.0 < stop < F64(count))
+  Trial { setup: @setup, gains, ramp, margin, segments, skipped }.run(stops)
 }
 
 pub data Found { fps: RunningFps, outcome: Outcome }

@@ -43,3 +43,15 @@ test "the longest probe fits the longest path that a scanner can have" {
   site = Site.of_splice(Job(film, scanner), film.splices[0])
   expect site.run(Settings { ..settings, ramp: 1 }, 240) fails Fault { harm: :over_limit(1, _), .. }
 }
+
+// At this ramp, it takes 72 frames to reach 48 fps.
+test "plain film at either end is probed where a plan would be up to speed" {
+  sample = short_reel(600)
+  reel = Job(sample.film, Scanner { ..sample.scanner, emergency_stop_s: 0.02 })
+  (position, frame) = each((0, 83), (300, 301), (600, 519))
+  expect Site.at(reel, position).run(settings, 48) fails Fault {
+    phase: :stopping,
+    frame: found,
+    ..,
+  } and found == frame
+}

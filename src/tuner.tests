@@ -512,17 +512,15 @@ fn brief_reel() -> Job {
   Job(Film { ..sample.film, stiffness_n: 3000.0 }, Scanner { ..sample.scanner, min_fps: 7 })
 }
 
-test "the whole film is tried at the lowest speed, though the probes fail at it" {
+test "a film that only bears the lowest speed for a moment gets a ramp that's gentle enough" {
   set_time_limit(120s)
   reel = with_tolerances(brief_reel(), Tolerances { torque_percent: each(0, 10) })
-  expect search_both_tempers(reel, 10) fails Fault { .. }
-
   tuned = tune(reel, 10)
   expect_rules_kept(reel, tuned)
   expect tuned.plan.ramp_fps_per_s == 3 and top_fps(tuned, 10) == 7
 }
 
-test "an extreme that rules out that plan is named, though the probes fail as entered" {
+test "an extreme that rules out that plan is named" {
   set_time_limit(120s)
   drive = job.Drive { ..brief_reel().scanner.supply, max_torque_nm: 0.184 }
   reel = with_tolerances(with_motors(brief_reel(), drive, drive), Tolerances { torque_percent: 50 })
