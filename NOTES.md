@@ -17,6 +17,7 @@
 11. Once the film is up to speed, my plan never takes it below the scanner's lowest speed until it slows for the end.
 12. I'm never given a plan unless it passed with the reels mounted both ways.
 13. I'm never given a plan if a motor can't hold the film still.
+14. When `tune` finds no plan, its reason and frame are true of a plan for my job.
 
 ## Other rules
 - The scanner's controller is the one in README.md.
@@ -49,7 +50,8 @@
 - The trials with the take-up reel half a turn round come after all the others, in the same order.
 - Rules 1, 2 and 7 hold of the job as entered and at each extreme, with the reels mounted either way. A splice gets no stops for the places in between.
 - If a fault meets several splices, `tune` slows through the whole tolerance of those with the lowest top speed. One that only happens to be beside a weaker splice isn't slowed for elsewhere.
-- If `tune` finds no plan, it names an extreme unless the simulation fails as entered. If it would find none without the tolerances either, the message is the one for that job.
+- When `tune` says "Even at 1 fps", the reason is the one that `check` gives for a plan that's slowed to that speed where the fault is, and may be quicker elsewhere.
+- If `tune` finds no plan, it names an extreme unless the simulation fails as entered. If it would find none without the tolerances either, the reason is for the plan that it gave up on for that job, slowed wherever a weak splice may be.
 - A `min_fps` of 1 isn't the same as none, since it forbids a pause. A `min_fps` of `null` is a mistake.
 - `min_fps` only limits the plan's own speeds. A stop and a restart go below it, and the film's real speed isn't held to it.
 - A plan that's both too slow for the scanner and too fast for a weak splice is rejected as too slow.

@@ -226,6 +226,10 @@ that a plan is only accepted if, at every step, each span's tension was above 0 
 - the span's own, and
 - that of each weak splice in that span or on a roller beside it, unless the splice is wound on a reel.
 
+It's proved that when `tune` gives a fault in the simulation as its reason, there's a plan for your job
+that `check`, with the same margin, rejects for just that fault, at that frame. That the plan is at the lowest
+speed there, as "Even at 1 fps" says, is only tested.
+
 The proofs don't say that the simulated tensions and places are the real film's. Nor do they cover what
 isn't simulated:
 - A stop at any other place.

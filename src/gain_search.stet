@@ -6,7 +6,7 @@ import ./job { Drive, Job, Ramp, RunningFps, Splice }
 import ./probe { Settings, Site }
 import ./reel { Pack }
 import ./trial { Outcome }
-import ./watch { Margin }
+import ./watch { Harm, Margin }
 
 // Calm speed loops are well damped. Firm ones ring more, but a light reel on a slow motor may need
 // them to overcome its friction.
@@ -168,4 +168,10 @@ pub fn choose(job: Job, temper: Temper, ramp: Ramp, margin: Margin) -> Choice {
 
 fn try_assess(job: Job, settings: Settings) -> Choice? {
   assess(job, settings) catch _ { return none }
+}
+
+// What these settings come to at the lowest speed, if some part of the film is safe at none.
+pub fn probed_harm(job: Job, settings: Settings) -> Harm? {
+  _ = assess(job, settings) catch fault { return fault.harm }
+  none
 }

@@ -374,6 +374,11 @@ pub fn Job.cases(self) -> List<Job> {
   cases + cases.map(case => case.turned())
 }
 
+pub fn Job.case(self, deviation: Deviation) -> Job {
+  @cases().first_where(case => case.deviation == deviation)
+    else panic("it's one of the job's cases")
+}
+
 // How far along the film a point is from the supply reel. Point 0 is that reel, the rollers follow,
 // and the last point is the take-up reel.
 pub fn Scanner.point_mm(self, point: Int) -> Int { @spans[..point].sum(span => span.length_mm) }

@@ -6,9 +6,9 @@ import ./gain_search { Temper, allowed_fps, can_probe }
 import ./job { Job, Ramp, RunningFps, Splice }
 import ./plan { Flaw, Segment, Zone, frames_on_path, start_and_stop_frames }
 import ./planner
-import ./probe { Settings, Site }
+import ./probe { Found, Settings, Site }
 import ./trial { Fault }
-import ./watch { Margin }
+import ./watch { Harm, Margin }
 
 // The film is divided into sections, whose speeds follow the sizes of the packs.
 const max_sections = 16
@@ -96,11 +96,12 @@ fn culprits(case: Job, proposed: Plan, fault: Fault) -> List<Suspect> {
   found.filter(suspect => allowed_fps(case, suspect.splice) == weakest_fps)
 }
 
-// About a tenth less, or passes the fault on if `fps` is already as slow as it can be.
-fn slower_for(job: Job, fault: Fault, fps: RunningFps) -> RunningFps {
-  lowest = job.scanner.lowest_fps()
-  if fps == lowest { fail fault }
-  max(lowest, fps * 9 / 10)
+// About a tenth less, if the scanner can run that slowly.
+fn slower(job: Job, fps: RunningFps) -> RunningFps { max(job.scanner.lowest_fps(), fps * 9 / 10) }
+
+// The film can't be slowed any further for this fault.
+fn Limits.is_lowest_at(self, job: Job, fault: Fault) -> Bool {
+  @by_frame[blamed_frame(job.case(fault.deviation), fault) - 1] == job.scanner.lowest_fps()
 }
 
 // Slows the run of frames in `zone` that share the limit at the fault.
@@ -110,7 +111,7 @@ fn Limits.slow_down_for(edit self, case: Job, fault: Fault, zone: Zone) {
   var first = frame, last = frame
   while first > zone.first and @by_frame.get(first - 2) == limit { first -= 1 }
   while last < zone.last and @by_frame.get(last) == limit { last += 1 }
-  @lower_early(Zone { first, last }, slower_for(case, fault, limit))
+  @lower_early(Zone { first, last }, slower(case, limit))
 }
 
 // With many splices, a trial of the whole plan for each fault would take far too long. So this
@@ -127,7 +128,7 @@ fn Limits.slow_down_for_all(edit self, job: Job, rejected: Plan, faults: [Fault]
       // The splice could do the same anywhere else that it may be.
       for Suspect { splice, zone } in culprits(case, rejected, fault) {
         if case.tolerance_of(splice) > 0 {
-          @lower_early(zone.wherever(case, splice), slower_for(case, fault, tried[at]))
+          @lower_early(zone.wherever(case, splice), slower(case, tried[at]))
         }
       }
     }
@@ -135,10 +136,12 @@ fn Limits.slow_down_for_all(edit self, job: Job, rejected: Plan, faults: [Fault]
 }
 
 // A speed that a probe only just passed may fail in the whole run, where the reels are at other
-// angles. So unless the ceiling passed, this stays a twentieth below it if the scanner can.
+// angles. So unless the ceiling passed, this stays a twentieth below it if the scanner can. If no
+// speed passed, it's the lowest, and the whole plan's trial has the last word.
 fn comfortable_fps(job: Job, site: Site, settings: Settings, ceiling: RunningFps) -> RunningFps {
-  fps = site.top_speed(settings, ceiling).fps
-  if fps == ceiling { fps } else { max(job.scanner.lowest_fps(), fps - fps / 20) }
+  lowest = job.scanner.lowest_fps()
+  Found { fps, .. } = site.top_speed(settings, ceiling) catch _ { return lowest }
+  if fps == ceiling { fps } else { max(lowest, fps - fps / 20) }
 }
 
 fn section_limits(job: Job, settings: Settings) -> Limits {
@@ -211,20 +214,37 @@ fn Limits.propose(self, job: Job, settings: Settings) -> Plan {
   Plan { gains: settings.gains, ramp_fps_per_s: settings.ramp, segments }
 }
 
+// A plan that was rejected for a fault at the scanner's lowest speed, and what it was made from.
+type Refusal { plan: Plan, fault: Fault, settings: Settings, limits: Limits }
+
+spec fn Refusal.is_true_of(self, job: Job, margin: Margin) -> Bool {
+  rejects(job, @plan, margin, @fault)
+}
+
+spec fn are_true_of(refusals: [Refusal], job: Job, margin: Margin) -> Bool {
+  every refusal in refusals { refusal.is_true_of(job, margin) }
+}
+
 // The probes can miss things, such as two splices that jolt together. So this slows down wherever
-// the whole plan's trial finds a fault, until there's none.
-fn plan_with(job: Job, settings: Settings) -> Approved {
+// the whole plan's trial finds a fault, until there's none or it fails with a Refusal.
+fn slow_until_safe(job: Job, settings: Settings, take limits: Limits) -> Approved {
   claim if succeeds {
     identical(result.job, job) and result.margin == settings.margin
   }
 
-  var limits = probe_limits(job, settings, :close)
+  claim if fails Refusal(refusal) { refusal.is_true_of(job, settings.margin) }
+
   loop {
     proposed = limits.propose(job, settings)
     return approval.approve(job, proposed, settings.margin) catch e {
       match e {
-        Fault(_) =>
+        Fault(fault) => {
+          if limits.is_lowest_at(job, fault) {
+            fail Refusal { plan: proposed, fault, settings, limits }
+          }
+
           limits.slow_down_for_all(job, proposed, approval.faults(job, proposed, settings.margin))
+        }
         Flaw(flaw) => panic("the planner broke a rule: {flaw}")
         WeakMotor(_) => panic("the motors were checked before the search")
       }
@@ -232,6 +252,16 @@ fn plan_with(job: Job, settings: Settings) -> Approved {
       continue
     }
   }
+}
+
+fn plan_with(job: Job, settings: Settings, probing: Probing = :close) -> Approved {
+  claim if succeeds {
+    identical(result.job, job) and result.margin == settings.margin
+  }
+
+  claim if fails Refusal(refusal) { refusal.is_true_of(job, settings.margin) }
+
+  slow_until_safe(job, settings, probe_limits(job, settings, probing))
 }
 
 fn has_room(job: Job, ramp: Ramp) -> Bool {
@@ -248,9 +278,11 @@ fn gentler_ramp(job: Job, ramp: Ramp) -> Ramp? {
 }
 
 // Tries gentler and gentler ramps, for as long as none has worked or the scan gets 1% quicker, as
-// it does when the motors can't keep up with a hard one. Fails with the Fault at the gentlest.
-fn search(job: Job, temper: Temper, margin: Margin) -> Approved {
+// it does when the motors can't keep up with a hard one. Fails with the Fault at the gentlest,
+// which may only be a probe's. Each whole plan that's given up is added to `refusals`.
+fn search(job: Job, temper: Temper, margin: Margin, edit refusals: List<Refusal>) -> Approved {
   claim if succeeds { identical(result.job, job) and result.margin == margin }
+  claim if are_true_of(old refusals, job, margin) { are_true_of(refusals, job, margin) }
 
   var ramp = job.scanner.max_ramp_fps_per_s, best: Approved? = none
   loop {
@@ -265,7 +297,11 @@ fn search(job: Job, temper: Temper, margin: Margin) -> Approved {
         break
       }
 
-      approved = plan_with(job, settings)
+      approved = plan_with(job, settings) catch refusal {
+        refusals.push(refusal)
+        fail refusal.fault
+      }
+
       seconds = approved.plan.seconds()
       if seconds < to_beat { best = approved }
       if seconds > 0.99 * to_beat { break }
@@ -280,13 +316,34 @@ fn search(job: Job, temper: Temper, margin: Margin) -> Approved {
   best else panic("the gentlest ramp either gave a plan or failed")
 }
 
-// Firm gains are a second choice. If they fail too, the calm ones' Fault is the plainer reason.
+// Firm gains are a second choice. If they fail too, the calm ones give the plainer reason. That's
+// their last Refusal, or a probe's Fault if none of them got as far as a whole plan.
 fn search_both_tempers(job: Job, margin: Margin) -> Approved {
   claim if succeeds { identical(result.job, job) and result.margin == margin }
+  claim if fails Refusal(refusal) { refusal.is_true_of(job, margin) }
 
-  search(job, :calm, margin) catch fault {
-    search(job, :firm, margin) catch _ { fail fault }
+  var refusals = List<Refusal>()
+  search(job, :calm, margin, edit refusals) catch fault {
+    last_calm = copy refusals.last()
+    search(job, :firm, margin, edit refusals) catch _ {
+      if last_calm is some(refusal) { fail refusal }
+      fail fault
+    }
   }
+}
+
+// Moderate gains, with the hardest ramp at which their probes come to `harm`. A harder one would
+// give a reason that a gentler one can mend, and a gentler one takes longer to test.
+fn last_resort(job: Job, margin: Margin, harm: Harm) -> Settings {
+  claim result.margin == margin
+
+  gains = gain_search.moderate_gains(job)
+  var settings = Settings { gains, ramp: job.scanner.max_ramp_fps_per_s, margin }
+  while gain_search.probed_harm(job, settings) != harm {
+    settings.ramp = gentler_ramp(job, settings.ramp) else break
+  }
+
+  settings
 }
 
 // The whole film at the scanner's lowest speed.
@@ -307,22 +364,25 @@ fn slowest_plan_with(job: Job, settings: Settings) -> Approved {
   }
 }
 
-// A probe runs at full speed even where a plan would be starting or ending, so the probes can fail
-// at a `min_fps` that the film would bear. So the whole film is tried at that speed, with each
-// ramp, before the search's Fault is passed on.
+// The whole film is tried at a `min_fps`, with each ramp, before the search's reason is passed on.
+// A probe's Fault is no reason, so a whole plan is tried in its place.
 fn find_plan(job: Job, margin: Margin) -> Approved {
   claim if succeeds { identical(result.job, job) and result.margin == margin }
+  claim if fails Refusal(refusal) { refusal.is_true_of(job, margin) }
 
-  search_both_tempers(job, margin) catch fault {
-    if job.scanner.min_fps is none { fail fault }
-
+  search_both_tempers(job, margin) catch reason {
     gains = gain_search.moderate_gains(job)
     var ramp = job.scanner.max_ramp_fps_per_s
-    loop {
+    while job.scanner.min_fps is not none {
       return slowest_plan_with(job, Settings { gains, ramp, margin }) catch _ {
-        ramp = gentler_ramp(job, ramp) else fail fault
+        ramp = gentler_ramp(job, ramp) else break
         continue
       }
+    }
+
+    match reason {
+      Refusal(refusal) => fail refusal
+      Fault(fault) => plan_with(job, last_resort(job, margin, fault.harm), :rough)
     }
   }
 }
@@ -337,9 +397,46 @@ fn check_lowest_speed(job: Job) {
   plan.check_weak_splices(job, slowest_segments(job, ramp))
 }
 
+// Limits that were made for the logged places have to allow for wherever a weak splice may be.
+fn Limits.allow_for_tolerances(edit self, job: Job) {
+  for splice in job.film.splices {
+    if can_probe(job, splice) {
+      @lower(frames_on_path(job, splice.frame).wherever(job, splice), allowed_fps(job, splice))
+    }
+  }
+}
+
 // The search's own Fault may be at an extreme though the job has no plan as entered, or as entered
-// though only an extreme stands in the way. So the reason comes from the job without its tolerances
-// if that has no plan, and otherwise from trying that plan's gains at the extremes.
+// though only an extreme stands in the way. So the last try starts from the plan that was accepted
+// or refused for the job without its tolerances.
+fn plan_from_exact_job(job: Job, margin: Margin) -> Approved {
+  claim if succeeds { identical(result.job, job) and result.margin == margin }
+  claim if fails Refusal(refusal) { refusal.is_true_of(job, margin) }
+
+  exact = find_plan(job.without_tolerances(), margin) catch refusal {
+    var limits = copy refusal.limits
+    limits.allow_for_tolerances(job)
+    return slow_until_safe(job, Settings { ..refusal.settings, margin }, limits)
+  }
+
+  settings = Settings { gains: exact.plan.gains, ramp: exact.plan.ramp_fps_per_s, margin }
+  plan_with(job, settings, :rough) catch refusal {
+    if job.scanner.min_fps is none { fail refusal }
+    slowest_plan_with(job, settings) catch _ { fail refusal }
+  }
+}
+
+// Fails with a Refusal where `tune` fails with its Fault.
+fn plan_or_refuse(job: Job, margin: Margin) -> Approved {
+  claim if succeeds { identical(result.job, job) and result.margin == margin }
+  claim if fails Refusal(refusal) { refusal.is_true_of(job, margin) }
+
+  find_plan(job, margin) catch refusal {
+    if job.extremes().is_empty() { fail refusal }
+    plan_from_exact_job(job, margin)
+  }
+}
+
 pub fn tune(job: Job, margin: Margin) -> Approved {
   claim if succeeds { identical(result.job, job) and result.margin == margin }
 
@@ -350,13 +447,8 @@ pub fn tune(job: Job, margin: Margin) -> Approved {
 
   check_lowest_speed(job)
   approval.check_motors(job)
-  find_plan(job, margin) catch fault {
-    if job.extremes().is_empty() { fail fault }
-    exact = find_plan(job.without_tolerances(), margin).plan
-    settings = Settings { gains: exact.gains, ramp: exact.ramp_fps_per_s, margin }
-    plan_with(job, settings) catch reason {
-      if job.scanner.min_fps is none { fail reason }
-      slowest_plan_with(job, settings)
-    }
+  plan_or_refuse(job, margin) catch refusal {
+    prove rejects(job, refusal.plan, margin, refusal.fault)
+    fail refusal.fault
   }
 }

@@ -24,7 +24,8 @@ test "a fault slows the frames that share its limit, until they can go no slower
   var limits = Limits { by_frame: [9, 9, 9, 9, 4, 4, 4, 9, 1] }
   limits.slow_down_for(nine_frames(), drifted_at(6), all_nine)
   expect limits.by_frame == [9, 9, 3, 3, 3, 3, 3, 9, 1]
-  expect limits.slow_down_for(nine_frames(), drifted_at(9), all_nine) fails Fault { .. }
+  expect limits.is_lowest_at(nine_frames(), drifted_at(9))
+  expect not limits.is_lowest_at(nine_frames(), drifted_at(6))
 }
 
 test "a splice that's too fast is slowed itself, wherever the stop began" {
@@ -473,7 +474,8 @@ test "a fault slows the film to the lowest speed itself, and no further" {
   var limits = Limits { by_frame: List.filled(9, 20) }
   limits.slow_down_for(reel, drifted_at(6), all_nine)
   expect limits.by_frame == List.filled(9, 19)
-  expect limits.slow_down_for(reel, drifted_at(6), all_nine) fails Fault { .. }
+  limits.slow_down_for(reel, drifted_at(6), all_nine)
+  expect limits.by_frame == List.filled(9, 19) and limits.is_lowest_at(reel, drifted_at(6))
 }
 
 test "the probes keep nothing in hand if that would take them below the lowest speed" {
@@ -572,4 +574,24 @@ test "wherever the gate is, a splice at either end gets a plan if a crawl past i
   crawl = Plan { gains: samples.fair_gains, ramp_fps_per_s: 1, segments: slowest_segments(reel, 1) }
   _ = approval.approve(reel, crawl, 10) catch _ { return }
   expect tune(reel, 10) succeeds
+}
+
+// The splice can't bear the arm's tension.
+test "a refusal is check's reason for a plan that's no faster there than the lowest speed" {
+  set_time_limit(240s)
+  sample = quick_reel(150, [weak_splice(each(1, 100, 150), 8, max_tension_n: 1.7)])
+  scanner = Scanner { ..sample.scanner, min_fps: each(none, 6), max_ramp_fps_per_s: 4 }
+  reel = Job(sample.film, scanner, Tolerances { splice_frames: each(0, 40) })
+  _ = plan_or_refuse(reel, 10) catch Refusal { plan: refused, fault, .. } {
+    expect approval.approve(reel, refused, 10) fails Fault(found) and found == fault
+    expect fault.harm is :over_limit(_, _) and fault.deviation == tolerance.as_entered
+    there = Zone { first: fault.frame, last: fault.frame }
+    expect refused.segments
+        .filter(segment => segment.overlaps(there))
+        .map(segment => segment.top_fps())
+      == [scanner.lowest_fps()]
+    return
+  }
+
+  panic("a plan was found")
 }
