@@ -23,3 +23,13 @@ with_splice() { printf 's/"splices": \\[/&%s/' "$1"; }
 # A thick splice beside a weak one. This is 20 s on four cores.
 expect_refusal 80 'Even at 1 fps, span 5 comes too near its limit of 2.15 N at frame 5410' \
   -e 's/2\.4 /2.15 /' -e "$(with_splice '{ "frame": 5403, "step_mm": 0.6 },')"
+
+# So it is for whatever the gains' own probes leave out: a thick splice by itself, a weak splice that
+# isn't the frailest, and a run of thick ones near the end.
+expect_refusal 80 'Even at 1 fps, span 1 comes too near its limit of 2.2 N at frame 9026' \
+  -e 's/3\.5,/2.2,/' -e 's/"step_mm": 0\.4/"step_mm": 2/'
+expect_refusal 80 'Even at 1 fps, span 1 comes too near its limit of 2.2 N at frame 13096' \
+  -e 's/2\.4 /2.19 /' -e 's/2\.6 }/2.2 }, "step_mm": 2/'
+thick=$(printf '{ "frame": %d, "step_mm": 1.5 },' 15000 15008 15016)
+expect_refusal 80 'Even at 1 fps, span 1 comes too near its limit of 2.3 N at frame 14984' \
+  -e 's/3\.5,/2.3,/' -e "$(with_splice "$thick")"
