@@ -220,7 +220,7 @@ spec fn has_every_stop(positions: [F64], job: Job, segments: [Segment]) -> Bool 
 
 // Where to test emergency stops, in frames that have passed the gate: at regular intervals, at the
 // start and in the middle of each segment, and all along each splice's way through the scanner.
-fn stops(job: Job, segments: [Segment], ramp: Ramp) -> List<F64> {
+pub fn stops(job: Job, segments: [Segment], ramp: Ramp) -> List<F64> {
   claim has_every_stop(result, job, segments)
 
   var positions = regular_stops(job)

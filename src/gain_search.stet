@@ -125,8 +125,11 @@ fn assess_case(job: Job, settings: Settings) -> Choice {
   choice
 }
 
-// A design is only as quick and as gentle as it is in the worst of the job's cases.
-fn assess(job: Job, settings: Settings) -> Choice {
+// A design is only as quick and as gentle as it is in the worst of the job's cases. It has to get
+// past each of `obstacles` at the lowest speed.
+fn assess(job: Job, settings: Settings, obstacles: [Site] = []) -> Choice {
+  for site in obstacles { _ = site.run(settings, job.scanner.lowest_fps()) }
+
   var worst = Choice { settings, seconds: 0.0 }
   for case in job.cases() {
     choice = assess_case(case, settings)
@@ -157,17 +160,24 @@ fn leaves_room(job: Job, settings: Settings) -> Bool {
 
 // Of the designs that promise the quickest scan, the gentlest that leaves room, or else just the
 // gentlest. Fails with a Fault if none is safe.
-pub fn choose(job: Job, temper: Temper, ramp: Ramp, margin: Margin) -> Choice {
+pub fn choose(
+  job: Job,
+  temper: Temper,
+  ramp: Ramp,
+  margin: Margin,
+  obstacles: [Site] = [],
+) -> Choice {
   all = designs(job, temper).map(gains => Settings { gains, ramp, margin })
-  choices = parallel.map(all, settings => try_assess(job, settings)).filter_map(choice => choice)
+  choices =
+    parallel.map(all, settings => try_assess(job, settings, obstacles)).filter_map(choice => choice)
   ranked = choices.sorted_by(choice => (choice.seconds, choice.roughness))
-  best = ranked.first() else return assess(job, all[0])
+  best = ranked.first() else return assess(job, all[0], obstacles)
   ranked.first_where(choice => choice.seconds == best.seconds and leaves_room(job, choice.settings))
     else best
 }
 
-fn try_assess(job: Job, settings: Settings) -> Choice? {
-  assess(job, settings) catch _ { return none }
+fn try_assess(job: Job, settings: Settings, obstacles: [Site]) -> Choice? {
+  assess(job, settings, obstacles) catch _ { return none }
 }
 
 // What these settings come to at the lowest speed, if some part of the film is safe at none.

@@ -3,10 +3,10 @@
 import ./approval
 import ./control { Gains }
 import ./job { Job, Ramp, RunningFps, Splice }
-import ./plan { Zone, frames_on_path, ramp_frames }
+import ./plan { Segment, Zone, frames_on_path, ramp_frames }
 import ./planner
 import ./rig { Setup }
-import ./trial { Outcome, Trial }
+import ./trial { Fault, Outcome, Trial }
 import ./watch { Margin }
 
 pub data Settings { gains: Gains, ramp: Ramp, margin: Margin }
@@ -44,6 +44,24 @@ pub fn Site.closely(job: Job, splice: Splice, fps: RunningFps, ramp: Ramp) -> Si
   Site { ..Site.of_splice(job, splice), stops: approval.close_stops(job, splice, fps, ramp) }
 }
 
+// Where a whole plan had a fault, in the case that had it. Unlike the other sites, it has every
+// splice, and the stops that a plan of `segments` gets there.
+pub fn Site.of_fault(job: Job, fault: Fault, segments: [Segment], ramp: Ramp) -> Site {
+  case = job.case(fault.deviation)
+  var zone = Zone { first: fault.frame - 9, last: fault.harm_frame + 1 }
+  for splice in case.film.splices {
+    path = frames_on_path(case, splice.frame)
+    if path.has(fault.frame) or path.has(fault.harm_frame) {
+      zone = Zone { first: min(zone.first, path.first), last: max(zone.last, path.last) }
+    }
+  }
+
+  var stops = approval.stops(case, segments, ramp)
+    .filter(stop => F64(zone.first - 1) <= stop < F64(zone.last))
+  stops.push(F64(fault.frame - 1))
+  Site { setup: Setup(case, case.film.splices), zone, stops }
+}
+
 // How far to move plain film in from an end, to where a plan is at full speed. That takes `rising`
 // frames, unless the film is so short that it's quickest in the middle.
 fn Site.shift(self, rising: Int) -> Int {
@@ -57,7 +75,7 @@ fn Site.shift(self, rising: Int) -> Int {
 
 // Starts just far enough ahead to reach `fps`. Like a plan, it never runs off either end of the
 // film.
-fn Site.run(self, settings: Settings, fps: RunningFps) -> Outcome {
+pub fn Site.run(self, settings: Settings, fps: RunningFps) -> Outcome {
   Settings { gains, ramp, margin } = settings
   job = @setup.job
   rising = ramp_frames(0, fps, ramp)

@@ -287,7 +287,12 @@ fn search(job: Job, temper: Temper, margin: Margin, edit refusals: List<Refusal>
   var ramp = job.scanner.max_ramp_fps_per_s, best: Approved? = none
   loop {
     {
-      gains = gain_search.choose(job, temper, ramp, margin).settings.gains
+      // It takes far longer to meet an earlier Refusal's fault again in a whole plan than in a
+      // probe.
+      obstacles = refusals.map(
+        refusal => Site.of_fault(job, refusal.fault, slowest_segments(job, ramp), ramp)
+      )
+      gains = gain_search.choose(job, temper, ramp, margin, obstacles).settings.gains
       settings = Settings { gains, ramp, margin }
       to_beat = best.map(earlier => earlier.plan.seconds()) else F64.infinity()
 

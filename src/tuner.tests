@@ -595,3 +595,21 @@ test "a refusal is check's reason for a plan that's no faster there than the low
 
   panic("a plan was found")
 }
+
+// The splices are 8 frames apart, like the first two rollers, only when the second is early.
+test "a whole plan's fault is met again by its probe, in the case that had it" {
+  set_time_limit(120s)
+  one = Splice { frame: 60, step_mm: 2.0 }
+  sample = quick_reel(150, [one, Splice { ..one, frame: 138, tolerance_frames: 70 }])
+  reel = Job(Film { ..sample.film, max_tension_n: 2.65 }, with_min_fps(sample, 8).scanner)
+  settings = Settings { gains: samples.fair_gains, ramp: 16, margin: 10 }
+  _ = plan_with(reel, settings, :rough) catch Refusal { fault, .. } {
+    expect fault.deviation == Deviation { splices: :early }
+    site = Site.of_fault(reel, fault, slowest_segments(reel, 16), 16)
+    expect site.run(settings, 8) fails Fault(found) and found.harm == fault.harm
+    expect Site.of_splice(reel.case(fault.deviation), one).run(settings, 8) succeeds
+    return
+  }
+
+  panic("a plan was found")
+}
