@@ -33,3 +33,14 @@ expect_refusal 80 'Even at 1 fps, span 1 comes too near its limit of 2.2 N at fr
 thick=$(printf '{ "frame": %d, "step_mm": 1.5 },' 15000 15008 15016)
 expect_refusal 80 'Even at 1 fps, span 1 comes too near its limit of 2.3 N at frame 14984' \
   -e 's/3\.5,/2.3,/' -e "$(with_splice "$thick")"
+
+# Takes the limit, the reason, the only splice in 600 m of 16 mm, the lowest speed, and any tolerances.
+expect_long_refusal() {
+  expect_refusal "$1" "Even at $4 fps, $2" -e 's/35mm/16mm/' -e 's/"metres": 300/"metres": 600/' \
+    -e '/"frame"/d' -e "$(with_splice "$3")" \
+    -e "s/\"scanner\": {/\"tolerances\": { ${5-} }, & \"min_fps\": $4,/"
+}
+
+# The splice can't bear the arm's tension. This is 5 s on four cores.
+frail='{ "frame": 75000, "weak": { "max_fps": 8, "max_tension_n": 1.5 } }'
+expect_long_refusal 20 'span 1 exceeds its limit of 1.5 N at frame 74906' "$frail" 1
