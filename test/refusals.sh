@@ -44,3 +44,8 @@ expect_long_refusal() {
 # The splice can't bear the arm's tension. This is 5 s on four cores.
 frail='{ "frame": 75000, "weak": { "max_fps": 8, "max_tension_n": 1.5 } }'
 expect_long_refusal 20 'span 1 exceeds its limit of 1.5 N at frame 74906' "$frail" 1
+
+# So it is with tolerances, and with a splice that only fails once it's moving.
+expect_long_refusal 40 'span 1 exceeds its limit of 1.5 N at frame 74906' "$frail" 1 '"splice_frames": 30'
+jolting='{ "frame": 75000, "step_mm": 2, "weak": { "max_fps": 8, "max_tension_n": 2.2 } }'
+expect_long_refusal 20 'span 1 comes too near its limit of 2.2 N at frame 74940' "$jolting" 2
