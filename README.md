@@ -90,9 +90,6 @@ and stop again at the top ramp, or if a weak splice that can't bear it may meet 
     no safe plan was found. Even at 6 fps, the weak splice at frame 5400 meets the rollers too fast
 
 Where it can't slow the film any further, `tune` turns to gentler ramps, which take longer to test.
-Before it gives up, it tries the whole film at `min_fps` with each ramp and one moderate set of gains.
-On the quicker cores below, a million frames with 200 splices and a `min_fps` of 6 took 6.5 min to tune
-and 2 min to check. With a splice near the end that no speed was safe for, giving up took 4 min.
 
 ## Tolerances
 

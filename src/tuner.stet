@@ -357,38 +357,13 @@ fn slowest_segments(job: Job, ramp: Ramp) -> List<Segment> {
   planner.plan_speeds(List.filled(job.frames, fps), ramp, fps)
 }
 
-fn slowest_plan_with(job: Job, settings: Settings) -> Approved {
-  claim if succeeds {
-    identical(result.job, job) and result.margin == settings.margin
-  }
-
-  Settings { gains, ramp, margin } = settings
-  proposed = Plan { gains, ramp_fps_per_s: ramp, segments: slowest_segments(job, ramp) }
-  approval.approve(job, proposed, margin) catch Flaw(flaw) {
-    panic("the planner broke a rule: {flaw}")
-  }
-}
-
-// The whole film is tried at a `min_fps`, with each ramp, before the search's reason is passed on.
-// A probe's Fault is no reason, so a whole plan is tried in its place.
+// A probe's Fault is no reason to give up, so a whole plan is tried in its place.
 fn find_plan(job: Job, margin: Margin) -> Approved {
   claim if succeeds { identical(result.job, job) and result.margin == margin }
   claim if fails Refusal(refusal) { refusal.is_true_of(job, margin) }
 
-  search_both_tempers(job, margin) catch reason {
-    gains = gain_search.moderate_gains(job)
-    var ramp = job.scanner.max_ramp_fps_per_s
-    while job.scanner.min_fps is not none {
-      return slowest_plan_with(job, Settings { gains, ramp, margin }) catch _ {
-        ramp = gentler_ramp(job, ramp) else break
-        continue
-      }
-    }
-
-    match reason {
-      Refusal(refusal) => fail refusal
-      Fault(fault) => plan_with(job, last_resort(job, margin, fault.harm), :rough)
-    }
+  search_both_tempers(job, margin) catch Fault(fault) {
+    plan_with(job, last_resort(job, margin, fault.harm), :rough)
   }
 }
 
@@ -425,10 +400,7 @@ fn plan_from_exact_job(job: Job, margin: Margin) -> Approved {
   }
 
   settings = Settings { gains: exact.plan.gains, ramp: exact.plan.ramp_fps_per_s, margin }
-  plan_with(job, settings, :rough) catch refusal {
-    if job.scanner.min_fps is none { fail refusal }
-    slowest_plan_with(job, settings) catch _ { fail refusal }
-  }
+  plan_with(job, settings, :rough)
 }
 
 // Fails with a Refusal where `tune` fails with its Fault.
