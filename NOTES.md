@@ -42,7 +42,7 @@
 - A length in metres is rounded up to whole frames. A film has 2 to 1,000,000 frames, and a scanner has 1 to 500 rollers.
 - Splices may be logged in any order, but not twice or beyond the last frame. `splices` has to be there, even if it's empty.
 - `tune` chooses well-damped gains. Only if none of them give a plan does it try firmer ones, which ring more. Of gains that are equally quick, it prefers those with which a scanner that responds half as strongly could still run at half the speed.
-- Once `tune` has given up on a plan, it only goes on to gains and ramps that get past the place of that plan's fault at the lowest speed.
+- Once `tune` has given up on a plan, it only goes on to gains and ramps that get past the place of that plan's fault, and prefers those that do so quickly.
 - If `tune` finds no plan, it leaves the `--out` file as it was. It never overwrites the job.
 - A tolerance may take a number right to the end of its range, but no further. A splice that its tolerance would take off the film stays at the first or the last frame, and that's no mistake.
 - The exact rules are checked before anything is simulated. So a plan that's too fast anywhere that a weak splice may be is rejected for that, and the message names no extreme.

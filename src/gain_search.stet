@@ -99,15 +99,18 @@ fn plain_sites(job: Job) -> List<Site> {
   [0, job.frames / 2, job.frames].map(position => Site.at(job, position))
 }
 
+// How long the site takes at its top speed.
+fn seconds_for(site: Site, settings: Settings, ceiling: RunningFps) -> F64 {
+  F64(site.zone.last - site.zone.first + 1) / F64(site.top_speed(settings, ceiling).fps)
+}
+
 // Fails with a Fault if some part of the film isn't safe at any speed.
 fn assess_case(job: Job, settings: Settings) -> Choice {
   var choice = Choice { settings, seconds: 0.0 }
 
   // This comes first because it's the likeliest to fail, and the quickest.
   if frailest_splice(job) is some(splice) {
-    site = Site.of_splice(job, splice)
-    found = site.top_speed(settings, allowed_fps(job, splice))
-    choice.seconds += F64(site.zone.last - site.zone.first + 1) / F64(found.fps)
+    choice.seconds += seconds_for(Site.of_splice(job, splice), settings, allowed_fps(job, splice))
   }
 
   for site in plain_sites(job) {
@@ -125,15 +128,16 @@ fn assess_case(job: Job, settings: Settings) -> Choice {
   choice
 }
 
-// A design is only as quick and as gentle as it is in the worst of the job's cases. It has to get
-// past each of `obstacles` at the lowest speed.
+// A design is only as quick and as gentle as it is in the worst of the job's cases. It also has to
+// get past each of `obstacles`, which come first since they're the likeliest to fail.
 fn assess(job: Job, settings: Settings, obstacles: [Site] = []) -> Choice {
-  for site in obstacles { _ = site.run(settings, job.scanner.lowest_fps()) }
+  var delay = 0.0
+  for site in obstacles { delay += seconds_for(site, settings, job.scanner.max_fps) }
 
   var worst = Choice { settings, seconds: 0.0 }
   for case in job.cases() {
     choice = assess_case(case, settings)
-    worst.seconds = max(worst.seconds, choice.seconds)
+    worst.seconds = max(worst.seconds, choice.seconds + delay)
     worst.roughness = max(worst.roughness, choice.roughness)
   }
 

@@ -73,3 +73,18 @@ test "gains are judged by their worst extreme" {
   expect assess(reel, settings).seconds == assess_case(reel.cases()[1], settings).seconds
   expect assess(reel, settings).seconds > assess(newsreel(), settings).seconds
 }
+
+test "gains are judged by how quickly they get past an earlier plan's fault, if they do at all" {
+  settings = Settings { gains: samples.fair_gains, ramp: 16, margin: 10 }
+  reel = short_reel(300)
+  thick = Site.of_splice(reel, Splice { frame: 150, step_mm: 2.0 })
+  thin = Site.of_splice(reel, Splice { frame: 150, step_mm: 0.1 })
+  expect assess(reel, settings, [thick]).seconds > assess(reel, settings, [thin]).seconds
+
+  frail = Site.of_splice(reel, weak_splice(100, 4, max_tension_n: 1.7))
+  expect choose(reel, :calm, 16, 10, [thin, frail]) fails Fault {
+    harm: :over_limit(1, _),
+    frame: 62,
+    ..,
+  }
+}

@@ -287,8 +287,7 @@ fn search(job: Job, temper: Temper, margin: Margin, edit refusals: List<Refusal>
   var ramp = job.scanner.max_ramp_fps_per_s, best: Approved? = none
   loop {
     {
-      // It takes far longer to meet an earlier Refusal's fault again in a whole plan than in a
-      // probe.
+      // A probe meets an earlier Refusal's fault again far sooner than a whole plan would.
       obstacles = refusals.map(
         refusal => Site.of_fault(job, refusal.fault, slowest_segments(job, ramp), ramp)
       )
