@@ -178,6 +178,7 @@ proof fn stays_between_ends(segment: Segment, done: Int, fps: Int) {
 
   (from, to, left) = (segment.from_fps, segment.to_fps, segment.frame_count() - done)
   if 0 <= fps <= min(from, to) and done >= 0 and left >= 0 {
+    // The first end's share of the speed's square is at least what `fps` would give.
     weighted_square(fps, from, left)
 
     // The same holds of the other end's share.

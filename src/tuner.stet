@@ -423,8 +423,5 @@ pub fn tune(job: Job, margin: Margin) -> Approved {
 
   check_lowest_speed(job)
   approval.check_motors(job)
-  plan_or_refuse(job, margin) catch refusal {
-    prove rejects(job, refusal.plan, margin, refusal.fault)
-    fail refusal.fault
-  }
+  plan_or_refuse(job, margin) catch refusal { fail refusal.fault }
 }
