@@ -1,7 +1,7 @@
 # Notes
 
 ## Open questions about the spec
-- What should happen if a weak splice's `max_fps` is below the scanner's `min_fps`? No plan can keep both rule 3 and rule 11, so for now neither gives way: `check` rejects every plan, and `tune` exits with 1 and names the splice. A technician who would rather spoil those frames has to lower `min_fps`.
+None.
 
 ## Rules that must always hold
 1. I'm never given a plan in which a span went slack, in the run or in a tested start or stop.
@@ -57,5 +57,5 @@
 - `min_fps` only limits the plan's own speeds. A stop and a restart go below it, and the film's real speed isn't held to it.
 - A plan that's both too slow for the scanner and too fast for a weak splice is rejected as too slow.
 - `tune` never tries a ramp that's too gentle to reach `min_fps` and stop again within the film.
-- A weak splice that can't bear `min_fps` is no obstacle if it's so near an end of the film that it's never at the rollers.
+- If a weak splice's `max_fps` is below `min_fps`, neither gives way: `check` rejects every plan, and `tune` names the splice. It's no obstacle if it's so near an end of the film that it's never at the rollers.
 - The report's count of stops always has commas.

@@ -29,23 +29,31 @@ the speeds:
 splice. `--margin PERCENT` leaves that much of each limit unused. It's 10 for `tune` and 0 for `check`.
 
 **Run `check` again on any plan that an earlier version saved.** It wasn't tested with all of today's
-stops, or with today's rule for the integrals, and may now be rejected.
+stops and rules, or with the reels mounted both ways, and may now be rejected.
 
 The exit code is 0 if a plan is accepted, and 1 if it's rejected or none is found, with the reason
 and the frame. It's 2 for a mistake in the input, and 3 if the output couldn't be written.
+
+When `tune` finds no plan, it has slowed the film as far as it can where the fault is. The reason and the
+frame are the ones that `check` would give for that plan:
+
+    no safe plan was found. Even at 1 fps, span 5 comes too near its limit of 2.15 N at frame 5410
 
 Most of the time goes on the stops at splices. These times were measured on four cores:
 
 | Film | Stops | `tune` | `check` |
 |-|-:|-:|-:|
-| The sample reel, with its 4 splices | 970 | 4 s | 1 s |
-| The sample reel with 100 splices | 26,184 | 1 min | 25 s |
-| A million frames with 200 splices | 71,451 | 6 min | 2 min |
+| The sample reel, with its 4 splices | 970 | 3 s | 1 s |
+| The sample reel with 100 splices | 26,184 | 75 s | 30 s |
+| A million frames with 200 splices | 71,451 | 7 min | 2.5 min |
 
-With 100 splices so thick that each is slowed for, tuning took 65 s. Very light rollers on short
-spans need shorter steps, and can take many times longer. So can a splice that runs at a high speed
-on a scanner with a very gentle ramp, since it needs thousands of long restarts. Soft gains take
-longer too, since each stop is watched until the reels have settled.
+Very light rollers on short spans need shorter steps, and can take many times longer. So can a splice
+that runs at a high speed on a scanner with a very gentle ramp, since it needs thousands of long restarts.
+Soft gains take longer too, since each stop is watched until the reels have settled.
+
+A refusal has to run the film as far as the fault. It took 5 s for the sample reel with two splices that
+are only unsafe together, or 45 s if they only meet at an extreme. It took 1 s for 600 m of 16 mm with a
+hopeless splice near its end.
 
 ## The job file
 
@@ -122,15 +130,9 @@ frame. If a plan passes as entered but not at an extreme, the message ends by na
     rejected: the spring arm runs out of travel in an emergency stop at frame 73 (thickness +8%, torque -5%)
 
 With the tolerances above, the sample reel scans in 6:42, against 6:06 without. Eight extremes make
-each trial about nine times the work, and `tune` may need more trials. These times were measured on
-four cores that are about twice as quick as those in the first table:
-
-| Film, with those tolerances | Stops | `tune` | `check` |
-|-|-:|-:|-:|
-| The sample reel | 8,554 | 11 s | 3 s |
-| The sample reel with 100 splices | 226,148 | 3.5 min | 95 s |
-| 100,000 frames with 20 splices | 49,935 | 2 min | 19 s |
-| A million frames with 200 splices | | Unfinished after 30 min | Not measured |
+each trial about nine times the work, and `tune` may need more trials. On four cores, `tune` took 25 s for
+that reel and `check` took 8 s, with 8,554 stops. A million frames with 200 splices and those tolerances
+would take well over half an hour.
 
 ## How the reels are mounted
 
@@ -251,8 +253,8 @@ Only tested:
   stop, and a minute more after two of them.
 - That `tune` slows around a splice whose stops call for it, wherever it may be, and not along the
   plain film.
-- Refusing a tolerance that's out of range, adding up the extremes' results, and naming the extreme
-  and the splice in a message.
+- Refusing a tolerance that's out of range, adding up the results of the extremes and the two mountings,
+  and naming the extreme, the mounting, the motor and the splice in a message.
 - Refusing a `min_fps` that's out of range, naming the first segment that's too slow, and that a film
   which `tune` calls too short or too weak for it really is.
 - That a stop, a restart and the film's end are watched for long enough to see their worst swing.
@@ -263,5 +265,6 @@ Only tested:
 - That a safe plan is accepted, and that the search finds one. It may miss a quicker one, or fail
   where a safe one exists, even when its message says "Even at 1 fps".
 
+test/refusals.sh limits the time that some refusals take.
 slow/largest.sh runs the longest film through the built program, which `PROGRAM` names, and
 slow/spliced.sh runs the sample reel with 100 splices.
