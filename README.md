@@ -52,7 +52,7 @@ that runs at a high speed on a scanner with a very gentle ramp, since it needs t
 Soft gains take longer too, since each stop is watched until the reels have settled.
 
 A refusal has to run the film as far as the fault. It took 5 s for the sample reel with two splices that
-are only unsafe together, or 45 s if they only meet at an extreme. It took 1 s for 600 m of 16 mm with a
+are only unsafe together, or 75 s if they only meet at an extreme. It took 1 s for 600 m of 16 mm with a
 hopeless splice near its end.
 
 ## The job file

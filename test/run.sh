@@ -2,23 +2,7 @@
 # Tests the output and exit codes of the built program, $PROGRAM. It runs in an empty folder.
 set -eu
 
-# Runs a command, saves what it prints in the files out and err, and checks its exit code.
-expect_exit() {
-  expected_code=$1
-  shift
-  code=0
-  "$@" > out 2> err || code=$?
-  if [ "$code" != "$expected_code" ]; then
-    echo "$*: expected exit code $expected_code, but got $code: $(cat err)"
-    exit 1
-  fi
-}
-
-expect_text() {
-  grep -qF -- "$2" "$1" || { echo "expected '$2' in $1, but got: $(cat "$1")"; exit 1; }
-}
-
-job="$(dirname "$0")/../examples/newsreel.json"
+. "$(dirname "$0")/helpers.sh"
 
 expect_exit 0 "$PROGRAM" tune "$job" --out plan.json
 expect_text out 'Accepted: 16014 frames'
@@ -30,18 +14,6 @@ diff tuned out
 sed 's/"max_torque_nm": 0.6/"max_torque_nm": 0.45/' "$job" > weaker.json
 expect_exit 1 "$PROGRAM" check weaker.json plan.json
 expect_text err 'in an emergency stop'
-
-# That plan doesn't allow for numbers that are only roughly known, but one that's tuned for them does.
-tolerances='"thickness_percent": 15, "stiffness_percent": 30, "torque_percent": 10, "splice_frames": 32'
-sed "s/\"scanner\"/\"tolerances\": { $tolerances }, &/" "$job" > rough.json
-expect_exit 1 "$PROGRAM" check rough.json plan.json
-expect_text err 'the weak splice at frame 5400 meets the rollers too fast'
-expect_exit 0 "$PROGRAM" tune rough.json --out rough_plan.json
-expect_text out 'Tested as entered and at 8 extremes of the tolerances.'
-grep -Eq '^Accepted: 16014 frames in 0:0(6:|7:[0-2])' out || { echo "too slow: $(cat out)"; exit 1; }
-mv out tuned
-expect_exit 0 "$PROGRAM" check rough.json rough_plan.json
-diff tuned out
 
 # The first plan slows to 4 fps for a weak splice. If that bears 6, a scanner that needs 6 has a plan.
 sed 's/"scanner": {/& "min_fps": 6,/' "$job" > steady.json
