@@ -1,6 +1,6 @@
 import ./job { Film, Scanner }
 import ./planner
-import ./samples { fair_gains, segments, short_reel, weak_splice, with_tolerances }
+import ./samples { edited, fair_gains, segments, short_reel, weak_splice, with_tolerances }
 import ./tolerance { Tolerances }
 import ./trial { Fault }
 
@@ -383,16 +383,9 @@ test "each extreme is tried turned too, once everything has passed in step" {
 
 // On its full reel, the sample's arm pulls with 0.2264 N m, or 0.2404 N m if the film is 15%
 // thicker.
-fn sample_with_torques(supply_nm: F64, takeup_nm: F64, tolerances: Tolerances) -> Job {
-  sample = samples.newsreel()
-  var scanner = copy sample.scanner
-  scanner.supply.max_torque_nm = supply_nm
-  scanner.takeup.max_torque_nm = takeup_nm
-  Job(sample.film, scanner, tolerances)
-}
-
 test "the first weak motor is named, case by case and with the supply motor first" {
-  thick = Tolerances { thickness_percent: 15, stiffness_percent: 30 }
+  thick =
+    with_tolerances(samples.newsreel(), Tolerances { thickness_percent: 15, stiffness_percent: 30 })
   extreme = Deviation { thickness_percent: 15, stiffness_percent: -30 }
   (supply_nm, takeup_nm, side, deviation) = each(
     (0.226, 0.1, Side.supply, tolerance.as_entered),
@@ -400,9 +393,13 @@ test "the first weak motor is named, case by case and with the supply motor firs
     (0.24, 0.227, Side.supply, extreme),
     (0.241, 0.24, Side.takeup, extreme),
   )
-  expect check_motors(sample_with_torques(supply_nm, takeup_nm, thick)) fails WeakMotor(found)
-    and found == WeakMotor { side, deviation }
-  expect check_motors(sample_with_torques(0.241, 0.241, thick)) succeeds
+  weak = edited(thick, (edit entry) => {
+    entry.scanner.supply.max_torque_nm = supply_nm
+    entry.scanner.takeup.max_torque_nm = takeup_nm
+  })
+
+  expect check_motors(weak) fails WeakMotor(found) and found == WeakMotor { side, deviation }
+  expect check_motors(edited(thick, (edit entry) => entry.set_torques(0.241))) succeeds
 }
 
 test "a weak motor is rejected after the exact rules, and before anything is simulated" {

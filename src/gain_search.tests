@@ -1,5 +1,5 @@
 import ./job { Film, Scanner }
-import ./samples { newsreel, short_reel, weak_splice }
+import ./samples { fair_settings, newsreel, short_reel, weak_splice }
 import ./tolerance
 import ./trial { Fault }
 
@@ -68,18 +68,16 @@ test "when no gains are safe, the fault says why" {
 }
 
 test "gains are judged by their worst extreme" {
-  settings = Settings { gains: samples.fair_gains, ramp: 16, margin: 10 }
   reel = samples.with_tolerances(newsreel(), tolerance.Tolerances { torque_percent: 30 })
-  expect assess(reel, settings).seconds == assess_case(reel.cases()[1], settings).seconds
-  expect assess(reel, settings).seconds > assess(newsreel(), settings).seconds
+  expect assess(reel, fair_settings).seconds == assess_case(reel.cases()[1], fair_settings).seconds
+  expect assess(reel, fair_settings).seconds > assess(newsreel(), fair_settings).seconds
 }
 
 test "gains are judged by how quickly they get past an earlier plan's fault, if they do at all" {
-  settings = Settings { gains: samples.fair_gains, ramp: 16, margin: 10 }
   reel = short_reel(300)
   thick = Site.of_splice(reel, Splice { frame: 150, step_mm: 2.0 })
   thin = Site.of_splice(reel, Splice { frame: 150, step_mm: 0.1 })
-  expect assess(reel, settings, [thick]).seconds > assess(reel, settings, [thin]).seconds
+  expect assess(reel, fair_settings, [thick]).seconds > assess(reel, fair_settings, [thin]).seconds
 
   frail = Site.of_splice(reel, weak_splice(100, 4, max_tension_n: 1.7))
   expect choose(reel, :calm, 16, 10, [thin, frail]) fails Fault {

@@ -1,32 +1,33 @@
 import ./job { Film, Scanner }
-import ./samples { fair_gains, newsreel, short_reel, weak_splice, with_min_fps }
+import ./samples { fair_settings, newsreel, short_reel, weak_splice, with_min_fps }
 import ./trial { Fault }
-
-const settings = Settings { gains: fair_gains, ramp: 16, margin: 10 }
 
 test "the top speed is the last safe one" {
   site = Site.at(newsreel(), 0)
-  fps = site.top_speed(settings, 48).fps
+  fps = site.top_speed(fair_settings, 48).fps
   expect 1 < fps < 48
-  expect site.try_speed(settings, fps) is not none and site.try_speed(settings, fps + 1) is none
-  expect site.top_speed(settings, 20).fps == 20
+  expect site.try_speed(fair_settings, fps) is not none
+    and site.try_speed(fair_settings, fps + 1) is none
+  expect site.top_speed(fair_settings, 20).fps == 20
 }
 
 test "the scanner's lowest speed is tried itself, and nothing slower" {
-  fps = Site.at(newsreel(), 0).top_speed(settings, 48).fps
-  expect Site.at(with_min_fps(newsreel(), fps), 0).top_speed(settings, 48).fps == fps
-  expect Site.at(with_min_fps(newsreel(), fps + 1), 0).top_speed(settings, 48) fails Fault { .. }
+  fps = Site.at(newsreel(), 0).top_speed(fair_settings, 48).fps
+  expect Site.at(with_min_fps(newsreel(), fps), 0).top_speed(fair_settings, 48).fps == fps
+  expect Site.at(with_min_fps(newsreel(), fps + 1), 0).top_speed(fair_settings, 48) fails Fault {
+    ..,
+  }
 }
 
 test "a thick splice has to run slower than a thin one" {
   thin = Site.of_splice(short_reel(300), Splice { frame: 150, step_mm: 0.1 })
   thick = Site.of_splice(short_reel(300), Splice { frame: 150, step_mm: 2.0 })
-  expect thick.top_speed(settings, 40).fps < thin.top_speed(settings, 40).fps
+  expect thick.top_speed(fair_settings, 40).fps < thin.top_speed(fair_settings, 40).fps
 }
 
 test "a splice that can't bear the arm's tension has no safe speed" {
   site = Site.of_splice(short_reel(300), weak_splice(100, 4, max_tension_n: 1.7))
-  expect site.top_speed(settings, 4) fails Fault { harm: :over_limit(1, _), frame: 62, .. }
+  expect site.top_speed(fair_settings, 4) fails Fault { harm: :over_limit(1, _), frame: 62, .. }
 }
 
 // The film is too frail for the arm, so that the probe ends at its first step.
@@ -41,7 +42,10 @@ test "the longest probe fits the longest path that a scanner can have" {
   }
 
   site = Site.of_splice(Job(film, scanner), film.splices[0])
-  expect site.run(Settings { ..settings, ramp: 1 }, 240) fails Fault { harm: :over_limit(1, _), .. }
+  expect site.run(Settings { ..fair_settings, ramp: 1 }, 240) fails Fault {
+    harm: :over_limit(1, _),
+    ..,
+  }
 }
 
 // At this ramp, it takes 72 frames to reach 48 fps.
@@ -49,7 +53,7 @@ test "plain film at either end is probed where a plan would be up to speed" {
   sample = short_reel(600)
   reel = Job(sample.film, Scanner { ..sample.scanner, emergency_stop_s: 0.02 })
   (position, frame) = each((0, 83), (300, 301), (600, 519))
-  expect Site.at(reel, position).run(settings, 48) fails Fault {
+  expect Site.at(reel, position).run(fair_settings, 48) fails Fault {
     phase: :stopping,
     frame: found,
     ..,

@@ -1,7 +1,7 @@
 import ./approval { Plan }
 import ./job { Roller, Splice }
 import ./plan { Flaw }
-import ./samples { with_min_fps }
+import ./samples { edited, with_min_fps, with_tolerances }
 import ./tolerance { Tolerances }
 import ./watch
 
@@ -49,16 +49,11 @@ test "the report on reels that friction holds still" {
   expect text(approval.approve(samples.sticky_reel(), samples.sticky_plan(), 0)) == sticky_report
 }
 
-// Thirty frames, with a splice that isn't marked weak.
-fn scrap(step_mm: F64, tension_n: F64) -> Job {
-  scrap_with(30, [Splice { frame: 20, step_mm }], tension_n, Tolerances {})
-}
-
-fn scrap_with(frames: Int, splices: [Splice], tension_n: F64, tolerances: Tolerances) -> Job {
-  sample = samples.short_reel(frames, splices)
-  var scanner = copy sample.scanner
-  scanner.arm.tension_n = tension_n
-  Job(sample.film, scanner, tolerances)
+// A few frames, on a scanner whose arm pulls with `tension_n`.
+fn scrap(frames: Int, splices: [Splice], tension_n: F64 = 1.7) -> Job {
+  edited(samples.short_reel(frames, splices), (edit entry) => {
+    entry.scanner.arm.tension_n = tension_n
+  })
 }
 
 fn report_on(reel: Job, rows: [(Int, Int, Int, Int)]) -> Text {
@@ -108,7 +103,7 @@ const stepped_report = """
   """
 
 test "the report counts the close stops of a splice with a step" {
-  expect scrap_report(scrap(0.4, 1.7), 8, 2) == stepped_report
+  expect scrap_report(scrap(30, [Splice { frame: 20, step_mm: 0.4 }]), 8, 2) == stepped_report
 }
 
 const small_roller_report = """
@@ -141,10 +136,11 @@ const small_roller_report = """
   """
 
 test "a small roller gives that splice three stops to a frame" {
-  sample = scrap(0.4, 1.8)
-  var scanner = copy sample.scanner
-  scanner.rollers[3] = Roller { diameter_mm: 20.0, inertia_g_cm2: 30.0, drag_n: 0.03 }
-  expect scrap_report(Job(sample.film, scanner), 8, 2) == small_roller_report
+  reel = edited(samples.short_reel(30, [Splice { frame: 20, step_mm: 0.4 }]), (edit entry) => {
+    entry.scanner.rollers[3] = Roller { diameter_mm: 20.0, inertia_g_cm2: 30.0, drag_n: 0.03 }
+  })
+
+  expect scrap_report(reel, 8, 2) == small_roller_report
 }
 
 const flush_report = """
@@ -177,7 +173,7 @@ const flush_report = """
   """
 
 test "an unmarked splice with no step gets no close stops" {
-  expect scrap_report(scrap(0.0, 1.7), 11, 4) == flush_report
+  expect scrap_report(scrap(30, [Splice { frame: 20, step_mm: 0.0 }]), 11, 4) == flush_report
 }
 
 const eight_extremes_report = """
@@ -214,11 +210,12 @@ test "the report sums the stops of all the extremes, and gives the widest tensio
   set_time_limit(120s)
   splice = Splice { ..samples.weak_splice(40, 12), step_mm: 0.2 }
   tolerances = Tolerances { ..samples.rough, splice_frames: 8 }
-  expect scrap_report(scrap_with(60, [splice], 1.7, tolerances), 11, 4) == eight_extremes_report
+  expect scrap_report(with_tolerances(scrap(60, [splice]), tolerances), 11, 4)
+    == eight_extremes_report
 }
 
 test "with no extremes, there's no second line, and the count of stops keeps its comma" {
-  reel = scrap_with(30, [], 1.7, Tolerances { splice_frames: each(0, 5) })
+  reel = with_tolerances(scrap(30, []), Tolerances { splice_frames: each(0, 5) })
   outcome = Outcome { running: watch.Extremes(5), stopping: watch.Extremes(5), stop_count: 1015 }
   expect what_was_tested(reel, outcome) == "1,015 emergency stops tested.\n"
 }
@@ -256,7 +253,8 @@ const one_extreme_report = """
 test "weaker motors alone are one extreme" {
   splice = Splice { frame: 20, step_mm: 0.0, tolerance_frames: 0 }
   tolerances = Tolerances { torque_percent: 50, splice_frames: 5 }
-  expect scrap_report(scrap_with(30, [splice], 1.6, tolerances), 11, 4) == one_extreme_report
+  expect scrap_report(with_tolerances(scrap(30, [splice], 1.6), tolerances), 11, 4)
+    == one_extreme_report
 }
 
 const crossing_report = """
@@ -294,13 +292,13 @@ test "splices that share a frame both act, and so do ones that pass each other" 
     Splice { frame: 3, step_mm: 0.3, tolerance_frames: 40 },
     Splice { frame: 6, step_mm: 0.3, tolerance_frames: 7 },
   ]
-  expect scrap_report(scrap_with(30, splices, 1.7, Tolerances {}), 11, 4) == crossing_report
+  expect scrap_report(scrap(30, splices), 11, 4) == crossing_report
 }
 
 // Its weak splice has no step, and bears 8 fps.
 fn slipping_reel(frames: Int, logged: Int, splice_frames: Int) -> Job {
   splice = Splice { ..samples.weak_splice(logged, 8), step_mm: 0.0 }
-  scrap_with(frames, [splice], 1.7, Tolerances { splice_frames })
+  with_tolerances(scrap(frames, [splice]), Tolerances { splice_frames })
 }
 
 const just_slow_enough_report = """
@@ -409,7 +407,7 @@ test "a plan may dip to the scanner's lowest speed, and no lower" {
   ]
   expect report_on(with_min_fps(samples.short_reel(60), 8), rows) == dipping_report
 
-  rough = samples.with_tolerances(samples.short_reel(60), Tolerances { torque_percent: 10 })
+  rough = with_tolerances(samples.short_reel(60), Tolerances { torque_percent: 10 })
   expect report_on(with_min_fps(rough, 9), rows) fails Flaw.too_slow(21)
 }
 

@@ -3,6 +3,7 @@ import ./approval { Plan }
 import ./control { Gains }
 import ./job { Arm, Drive, Film, Job, Roller, Scanner, Span, Splice, Weakness }
 import ./plan { Segment }
+import ./probe { Settings }
 import ./tolerance { Tolerances }
 
 pub const newsreel_json: Str = embed "../examples/newsreel.json"
@@ -11,11 +12,36 @@ pub fn newsreel() -> Job {
   job.parse(newsreel_json) catch e { panic("{e}") }
 }
 
+// What the technician enters for a job.
+pub data Entry { film: Film, scanner: Scanner, tolerances: Tolerances }
+
+// The same job, apart from what `change` does to it.
+pub fn edited(sample: Job, change: fn(edit Entry)) -> Job {
+  var entry = Entry { film: sample.film, scanner: sample.scanner, tolerances: sample.tolerances }
+  change(edit entry)
+  Job(entry.film, entry.scanner, entry.tolerances) catch e { panic("{e}") }
+}
+
+// Gives both motors this top torque.
+pub fn Entry.set_torques(edit self, max_torque_nm: F64) {
+  @scanner.supply.max_torque_nm = max_torque_nm
+  @scanner.takeup.max_torque_nm = max_torque_nm
+}
+
 // The newsreel's scanner, with a shorter film.
 pub fn short_reel(frames: Int, splices: [Splice] = []) -> Job {
-  sample = newsreel()
-  film = Film { ..sample.film, length: :frames(frames), splices: copy splices }
-  Job(film, sample.scanner) catch e { panic("{e}") }
+  edited(newsreel(), (edit entry) => {
+    entry.film.length = :frames(frames)
+    entry.film.splices = splices
+  })
+}
+
+// A soft film and a slow scanner make the simulation quick.
+pub fn quick_reel(frames: Int, splices: [Splice] = []) -> Job {
+  edited(short_reel(frames, splices), (edit entry) => {
+    entry.film.stiffness_n = 2000.0
+    entry.scanner.max_fps = 16
+  })
 }
 
 pub const rough = Tolerances {
@@ -31,13 +57,11 @@ pub fn with_tolerances_json(source: Str, members: Str) -> Text {
 }
 
 pub fn with_tolerances(sample: Job, tolerances: Tolerances) -> Job {
-  Job(sample.film, sample.scanner, tolerances) catch e { panic("{e}") }
+  edited(sample, (edit entry) => { entry.tolerances = tolerances })
 }
 
 pub fn with_min_fps(sample: Job, min_fps: Int) -> Job {
-  Job(sample.film, Scanner { ..sample.scanner, min_fps }, sample.tolerances) catch e {
-    panic("{e}")
-  }
+  edited(sample, (edit entry) => { entry.scanner.min_fps = min_fps })
 }
 
 pub fn with_min_fps_json(source: Str, value: Str) -> Text {
@@ -63,6 +87,8 @@ pub const fair_gains = Gains {
   takeup_i: 800.0,
   arm_p: 5.0,
 }
+
+pub const fair_settings = Settings { gains: fair_gains, ramp: 16, margin: 10 }
 
 // Gains that let the film overshoot its speed after a restart. `tune` may well choose them.
 pub const soft_gains = Gains {
@@ -156,40 +182,42 @@ pub fn sticky_plan() -> Plan {
 }
 
 // A scanner with a hard ramp, and a thick splice at frame 300 that isn't marked weak.
-fn jolting_reel(step_mm: F64, max_tension_n: F64, take scanner: Scanner) -> Job {
-  film = Film { ..short_reel(600, [Splice { frame: 300, step_mm }]).film, max_tension_n }
-  Job(film, Scanner { ..scanner, max_ramp_fps_per_s: 60 }) catch e { panic("{e}") }
+fn jolting_reel(step_mm: F64) -> Job {
+  sample = short_reel(600, [Splice { frame: 300, step_mm }])
+  edited(sample, (edit entry) => { entry.scanner.max_ramp_fps_per_s = 60 })
 }
 
 // A restart can take its last span over the limit.
 pub fn tight_reel() -> Job {
-  var scanner = newsreel().scanner
-  scanner.emergency_stop_s = 0.2
-  scanner.rollers =
-    rollers([(40.0, 300.0, 0.03), (40.0, 120.0, 0.02), (40.0, 300.0, 0.03), (20.0, 150.0, 0.03)])
-  scanner.arm.tension_n = 0.8
-  scanner.arm.mass_g = 40.0
-  jolting_reel(0.3, 1.6, scanner)
+  edited(jolting_reel(0.3), (edit entry) => {
+    entry.film.max_tension_n = 1.6
+    entry.scanner.emergency_stop_s = 0.2
+    entry.scanner.rollers =
+      rollers([(40.0, 300.0, 0.03), (40.0, 120.0, 0.02), (40.0, 300.0, 0.03), (20.0, 150.0, 0.03)])
+    entry.scanner.arm.tension_n = 0.8
+    entry.scanner.arm.mass_g = 40.0
+  })
 }
 
 // A restart can take its first span slack.
 pub fn loose_reel() -> Job {
-  var scanner = newsreel().scanner
-  scanner.emergency_stop_s = 0.5
-  scanner.rollers =
-    rollers([(30.0, 338.0, 0.03), (25.0, 234.0, 0.02), (25.0, 47.0, 0.03), (40.0, 120.0, 0.03)])
-  scanner.arm.tension_n = 1.0
-  jolting_reel(0.8, 2.5, scanner)
+  edited(jolting_reel(0.8), (edit entry) => {
+    entry.film.max_tension_n = 2.5
+    entry.scanner.emergency_stop_s = 0.5
+    entry.scanner.rollers =
+      rollers([(30.0, 338.0, 0.03), (25.0, 234.0, 0.02), (25.0, 47.0, 0.03), (40.0, 120.0, 0.03)])
+    entry.scanner.arm.tension_n = 1.0
+  })
 }
 
 // A short film between like reels that are well off centre, with an arm too stiff to hide it.
 pub fn wobbling_reel() -> Job {
-  sample = short_reel(150)
-  var scanner = copy sample.scanner
-  scanner.supply.runout_mm = 2.0
-  scanner.takeup.runout_mm = 2.0
-  scanner.arm.spring_n_per_m = 1000.0
-  Job(Film { ..sample.film, max_tension_n: 2.25 }, scanner) catch e { panic("{e}") }
+  edited(short_reel(150), (edit entry) => {
+    entry.film.max_tension_n = 2.25
+    entry.scanner.supply.runout_mm = 2.0
+    entry.scanner.takeup.runout_mm = 2.0
+    entry.scanner.arm.spring_n_per_m = 1000.0
+  })
 }
 
 // The whole of that film at `fps`, which it takes `edge` frames to reach.

@@ -1,9 +1,11 @@
 import ./control
-import ./job { Film, Frame, Scanner }
+import ./job { Frame }
 import ./plan { Segment }
 import ./rig { Setup }
 import ./trial { Trial }
-import ./samples { short_reel, weak_splice, with_min_fps, with_tolerances }
+import ./samples {
+  edited, fair_settings, quick_reel, short_reel, weak_splice, with_min_fps, with_tolerances,
+}
 import ./watch
 import ./tolerance { Deviation, Tolerances }
 
@@ -64,13 +66,12 @@ test "a fault is blamed on the splices that it met, or whose stop it was, or els
   }
 }
 
-fn with_splices(sample: Job, splices: [Splice], max_fps: Int) -> Job {
-  Job(Film { ..sample.film, splices: copy splices }, Scanner { ..sample.scanner, max_fps })
-}
-
 test "one trial slows each splice that has faults, and only once" {
-  splices = [100, 300].map(frame => Splice { frame, step_mm: 0.8 })
-  reel = with_splices(samples.loose_reel(), splices, 28)
+  reel = edited(samples.loose_reel(), (edit entry) => {
+    entry.film.splices = [100, 300].map(frame => Splice { frame, step_mm: 0.8 })
+    entry.scanner.max_fps = 28
+  })
+
   segments = samples.segments([(1, 7, 0, 28), (8, 593, 28, 28), (594, 600, 28, 0)])
   rejected = Plan { gains: samples.fair_gains, ramp_fps_per_s: 60, segments }
   faults = approval.faults(reel, rejected, 10)
@@ -86,8 +87,9 @@ test "a splice whose stops are harmful is slowed for, and the plain film isn't" 
   set_time_limit(480s)
   (sample, max_fps) =
     each((samples.tight_reel(), 48), (samples.loose_reel(), 48), (samples.loose_reel(), 28))
-  tuned = tune(with_splices(sample, sample.film.splices, max_fps), 10)
-  plain_fps = top_fps(tune(with_splices(sample, [], max_fps), 10), 300)
+  reel = edited(sample, (edit entry) => { entry.scanner.max_fps = max_fps })
+  tuned = tune(reel, 10)
+  plain_fps = top_fps(tune(edited(reel, (edit entry) => entry.film.splices.clear()), 10), 300)
   expect top_fps(tuned, 100) == plain_fps and top_fps(tuned, 500) == plain_fps
   expect top_fps(tuned, 300) < plain_fps
 }
@@ -114,30 +116,26 @@ test "two splices that jolt together are slowed for, though each passes alone" {
 
 test "the plain film keeps its speed when only the whole plan's trial finds a splice's fault" {
   set_time_limit(120s)
-  one = Splice { frame: 300, step_mm: 0.8 }
-  settings = Settings { gains: samples.fair_gains, ramp: 60, margin: 10 }
-  expect top_fps(plan_with(with_splices(samples.loose_reel(), [one], 24), settings), 300) == 24
+  alone = edited(samples.loose_reel(), (edit entry) => { entry.scanner.max_fps = 24 })
+  settings = Settings { ..fair_settings, ramp: 60 }
+  expect top_fps(plan_with(alone, settings), 300) == 24
 
-  tuned =
-    plan_with(with_splices(samples.loose_reel(), [one, Splice { ..one, frame: 308 }], 24), settings)
+  pair = edited(alone, (edit entry) => entry.film.splices.push(Splice { frame: 308, step_mm: 0.8 }))
+  tuned = plan_with(pair, settings)
   expect top_fps(tuned, 100) == 24 and top_fps(tuned, 300) < 24 and top_fps(tuned, 500) == 24
 }
 
 // The motors manage about 340 fps/s. At 500 they only keep to a slower plan.
 test "a ramp that's too hard for the motors is eased" {
   set_time_limit(120s)
-  sample = short_reel(600)
-  tuned = tune(Job(sample.film, Scanner { ..sample.scanner, max_ramp_fps_per_s: 1000 }), 10)
+  reel = edited(short_reel(600), (edit entry) => { entry.scanner.max_ramp_fps_per_s = 1000 })
+  tuned = tune(reel, 10)
   expect tuned.plan.ramp_fps_per_s == 250 and top_fps(tuned, 300) == 48
 }
 
 test "a motor that can't hold the tension has no plan" {
-  sample = short_reel(300)
-  takeup = job.Drive { ..sample.scanner.takeup, max_torque_nm: 0.03 }
-  expect tune(Job(sample.film, Scanner { ..sample.scanner, takeup }), 0) fails WeakMotor {
-    side: :takeup,
-    ..,
-  }
+  reel = edited(short_reel(300), (edit entry) => { entry.scanner.takeup.max_torque_nm = 0.03 })
+  expect tune(reel, 0) fails WeakMotor { side: :takeup, .. }
 }
 
 test "the margin covers stops at the frames between the tested ones" {
@@ -204,26 +202,14 @@ fn expect_rules_kept(reel: Job, tuned: Approved) {
   }
 }
 
-// A soft film and a slow scanner make the simulation quick.
-fn quick_reel(frames: Int, splices: [Splice]) -> Job {
-  sample = short_reel(frames, splices)
-  Job(Film { ..sample.film, stiffness_n: 2000.0 }, Scanner { ..sample.scanner, max_fps: 16 })
-}
-
-fn with_motors(sample: Job, supply: job.Drive, takeup: job.Drive) -> Job {
-  Job(sample.film, Scanner { ..sample.scanner, supply, takeup })
-}
-
 test "light reels on slow motors with stiff bearings get a plan" {
-  sample = quick_reel(30, [])
-  drive = job.Drive {
-    ..sample.scanner.supply,
-    inertia_kg_m2: 0.0005,
-    lag_ms: 40.0,
-    friction_nm: 0.01,
-  }
+  reel = edited(quick_reel(30), (edit entry) => {
+    entry.scanner.supply.inertia_kg_m2 = 0.0005
+    entry.scanner.supply.lag_ms = 40.0
+    entry.scanner.supply.friction_nm = 0.01
+    entry.scanner.takeup = entry.scanner.supply
+  })
 
-  reel = with_motors(sample, drive, drive)
   expect_rules_kept(reel, tune(reel, 10))
 }
 
@@ -247,10 +233,13 @@ test "whatever the motors, tune finds a plan if a crawl with one fixed set of ga
   takeup: Motor,
 ) {
   // With one speed and one ramp, only the gains are searched.
-  short = quick_reel(4, [])
-  sample = Job(short.film, Scanner { ..short.scanner, max_fps: 1, max_ramp_fps_per_s: 1 })
-  reel =
-    with_motors(sample, supply.drive(sample.scanner.supply), takeup.drive(sample.scanner.takeup))
+  reel = edited(quick_reel(4), (edit entry) => {
+    entry.scanner.max_fps = 1
+    entry.scanner.max_ramp_fps_per_s = 1
+    entry.scanner.supply = supply.drive(entry.scanner.supply)
+    entry.scanner.takeup = takeup.drive(entry.scanner.takeup)
+  })
+
   crawl = Plan {
     gains: control.Gains {
       supply_p: 8.0,
@@ -275,12 +264,17 @@ test "weak splices at the ends, side by side, and on the shortest film" {
 
 test "a roller that's wider than the spans beside it is slowed for too" {
   sample = quick_reel(150, [Splice { ..weak_splice(80, 3), step_mm: 0.0 }])
-  var scanner = copy sample.scanner
   (span, roller) = each((0, 0), (4, 3))
-  scanner.spans[span].length_mm = 60
-  scanner.rollers[roller] = job.Roller { diameter_mm: 300.0, inertia_g_cm2: 7000.0, drag_n: 0.03 }
-  settings = Settings { gains: samples.fair_gains, ramp: 16, margin: 10 }
-  expect top_fps(plan_with(Job(sample.film, scanner), settings), 80) == 3
+  reel = edited(sample, (edit entry) => {
+    entry.scanner.spans[span].length_mm = 60
+    entry.scanner.rollers[roller] = job.Roller {
+      diameter_mm: 300.0,
+      inertia_g_cm2: 7000.0,
+      drag_n: 0.03,
+    }
+  })
+
+  expect top_fps(plan_with(reel, fair_settings), 80) == 3
 }
 
 test "any short film with a weak splice gets a plan that keeps the rules" (
@@ -289,41 +283,37 @@ test "any short film with a weak splice gets a plan that keeps the rules" (
   fps: SlowFps,
 ) {
   reel = quick_reel(frames, [weak_splice(place % frames + 1, fps)])
-  settings = Settings { gains: samples.fair_gains, ramp: 16, margin: 10 }
-  expect_rules_kept(reel, plan_with(reel, settings))
+  expect_rules_kept(reel, plan_with(reel, fair_settings))
 }
 
 test "a weak splice is slowed for wherever it may be, even if its logged place is slow already" {
   reel = quick_reel(600, [Splice { ..weak_splice(300, 8), step_mm: 0.0, tolerance_frames: 100 }])
-  settings = Settings { gains: samples.fair_gains, ramp: 16, margin: 10 }
   var limits = Limits { by_frame: List.filled(600, 16) }
   limits.lower(Zone { first: 200, last: 400 }, each(16, 6))
 
   // As it's logged, the splice is on the path in frames 258 to 325.
-  expect splice_limit(reel, settings, limits, reel.film.splices[0], :rough)
+  expect splice_limit(reel, fair_settings, limits, reel.film.splices[0], :rough)
     == (Zone { first: 158, last: 425 }, 8)
 }
 
 test "the probes allow for weaker motors" {
   set_time_limit(240s)
   reel = with_tolerances(samples.newsreel(), Tolerances { torque_percent: 50 })
-  settings = Settings { gains: samples.fair_gains, ramp: 16, margin: 10 }
-  supply = job.Drive { ..reel.scanner.supply, max_torque_nm: 0.3 }
-  weaker = with_motors(reel, supply, job.Drive { ..reel.scanner.takeup, max_torque_nm: 0.3 })
-  limits = section_limits(reel, settings)
-  expect limits == section_limits(weaker, settings)
-  expect limits.by_frame[0] < section_limits(samples.newsreel(), settings).by_frame[0]
+  weaker = edited(samples.newsreel(), (edit entry) => entry.set_torques(0.3))
+  limits = section_limits(reel, fair_settings)
+  expect limits == section_limits(weaker, fair_settings)
+  expect limits.by_frame[0] < section_limits(samples.newsreel(), fair_settings).by_frame[0]
 }
 
 // At the rollers, the splice may be in frames 220 to 363.
 test "a thick splice is slowed for wherever it may be, as much as the stiffest film needs" {
   set_time_limit(240s)
-  exact = with_splices(short_reel(600), [Splice { frame: 300, step_mm: 2.0 }], 32)
+  sample = short_reel(600, [Splice { frame: 300, step_mm: 2.0 }])
+  exact = edited(sample, (edit entry) => { entry.scanner.max_fps = 32 })
   reel = with_tolerances(exact, Tolerances { stiffness_percent: 50, splice_frames: 50 })
-  settings = Settings { gains: samples.fair_gains, ramp: 16, margin: 10 }
-  limits = probe_limits(reel, settings, :rough).by_frame
+  limits = probe_limits(reel, fair_settings, :rough).by_frame
   slowed = limits[300]
-  expect slowed < probe_limits(exact, settings, :rough).by_frame[300]
+  expect slowed < probe_limits(exact, fair_settings, :rough).by_frame[300]
   expect limits[219..363].all(fps => fps == slowed)
   expect limits[..190].all(fps => fps == 32) and limits[375..].all(fps => fps == 32)
 }
@@ -359,8 +349,12 @@ test "a splice that's only beside a weaker one at a fault isn't slowed for elsew
 test "two splices that only jolt together at an extreme are slowed for wherever they may be" {
   set_time_limit(240s)
   one = Splice { frame: 200, step_mm: 0.8, tolerance_frames: 100 }
-  settings = Settings { gains: samples.fair_gains, ramp: 60, margin: 10 }
-  reel = with_splices(samples.loose_reel(), [one, Splice { frame: 308, step_mm: 0.8 }], 24)
+  settings = Settings { ..fair_settings, ramp: 60 }
+  reel = edited(samples.loose_reel(), (edit entry) => {
+    entry.film.splices = [one, Splice { frame: 308, step_mm: 0.8 }]
+    entry.scanner.max_fps = 24
+  })
+
   expect probe_limits(reel, settings, :close).by_frame.all(fps => fps == 24)
 
   tuned = plan_with(reel, settings)
@@ -377,17 +371,14 @@ fn reason_for_no_plan(reel: Job) -> Fault? {
 // The gains' probes leave the thick splice out, so they fail at the extreme before it's tried.
 test "a job with no plan as entered says so, though its search met an extreme's fault first" {
   set_time_limit(240s)
-  sample = quick_reel(30, [Splice { frame: 28, step_mm: 2.0 }])
-  drive = job.Drive { ..sample.scanner.supply, max_torque_nm: 0.184 }
-  scanner = Scanner {
-    ..sample.scanner,
-    supply: drive,
-    takeup: drive,
-    max_fps: 1,
-    max_ramp_fps_per_s: 1,
-  }
+  exact = edited(quick_reel(30, [Splice { frame: 28, step_mm: 2.0 }]), (edit entry) => {
+    entry.film.max_tension_n = 2.2
+    entry.scanner.max_fps = 1
+    entry.scanner.max_ramp_fps_per_s = 1
+    entry.scanner.takeup = entry.scanner.supply
+    entry.set_torques(0.184)
+  })
 
-  exact = Job(Film { ..sample.film, max_tension_n: 2.2 }, scanner)
   reel = with_tolerances(exact, Tolerances { torque_percent: 50 })
   expect search_both_tempers(reel, 10) fails Fault {
     deviation: Deviation { torque_percent: -50, .. },
@@ -406,19 +397,11 @@ data Doubts {
 
 // A job that's typed in with one extreme's numbers, and has no tolerances.
 fn typed_in(thickness: Int, stiffness: Int, torque: Int, splice: Splice) -> Job {
-  sample = quick_reel(60, [splice])
-  film = Film {
-    ..sample.film,
-    thickness_mm: 0.0014 * F64(100 + thickness),
-    stiffness_n: 20.0 * F64(100 + stiffness),
-  }
-
-  max_torque_nm = 0.006 * F64(100 + torque)
-  with_motors(
-    Job(film, sample.scanner),
-    job.Drive { ..sample.scanner.supply, max_torque_nm },
-    job.Drive { ..sample.scanner.takeup, max_torque_nm },
-  )
+  edited(quick_reel(60, [splice]), (edit entry) => {
+    entry.film.thickness_mm = 0.0014 * F64(100 + thickness)
+    entry.film.stiffness_n = 20.0 * F64(100 + stiffness)
+    entry.set_torques(0.006 * F64(100 + torque))
+  })
 }
 
 test "a tuned plan passes a job that's typed in with any extreme's numbers" (
@@ -436,8 +419,7 @@ test "a tuned plan passes a job that's typed in with any extreme's numbers" (
     splice_frames: slip,
   }
 
-  settings = Settings { gains: samples.fair_gains, ramp: 16, margin: 10 }
-  tuned = plan_with(with_tolerances(quick_reel(60, [splice]), tolerances), settings)
+  tuned = plan_with(with_tolerances(quick_reel(60, [splice]), tolerances), fair_settings)
 
   sign = signs.map(is_high => if is_high { 1 } else { -1 })
   moved = Splice { ..splice, frame: (splice.frame + sign[2] * slip).clamp(1, 60) }
@@ -449,15 +431,17 @@ test "a tuned plan passes a job that's typed in with any extreme's numbers" (
 }
 
 test "at a ramp of 16, it takes 10 frames to reach 12 fps and stop again" {
-  expect tune(with_min_fps(quick_reel(each(2, 9), []), 12), 10) fails TooShort {}
-  expect tune(with_min_fps(quick_reel(10, []), 12), 10).plan.segments
+  expect tune(with_min_fps(quick_reel(each(2, 9)), 12), 10) fails TooShort {}
+  expect tune(with_min_fps(quick_reel(10), 12), 10).plan.segments
     == samples.segments([(1, 5, 0, 12), (6, 10, 12, 0)])
 }
 
 // With the gate at the supply reel, only a splice up to frame 53 gets to the rollers.
 fn early_gate_reel(splice: Splice) -> Job {
-  sample = quick_reel(60, [splice])
-  Job(sample.film, Scanner { ..sample.scanner, gate_mm: 0, min_fps: 12 })
+  edited(quick_reel(60, [splice]), (edit entry) => {
+    entry.scanner.gate_mm = 0
+    entry.scanner.min_fps = 12
+  })
 }
 
 test "a weak splice that can't bear the lowest speed has no plan, if it may meet the rollers" {
@@ -479,10 +463,9 @@ test "a fault slows the film to the lowest speed itself, and no further" {
 }
 
 test "the probes keep nothing in hand if that would take them below the lowest speed" {
-  settings = Settings { gains: samples.fair_gains, ramp: 16, margin: 10 }
-  fps = Site.at(samples.newsreel(), 0).top_speed(settings, 48).fps
-  expect section_limits(samples.newsreel(), settings).by_frame[0] < fps
-  expect section_limits(with_min_fps(samples.newsreel(), fps), settings).by_frame[0] == fps
+  fps = Site.at(samples.newsreel(), 0).top_speed(fair_settings, 48).fps
+  expect section_limits(samples.newsreel(), fair_settings).by_frame[0] < fps
+  expect section_limits(with_min_fps(samples.newsreel(), fps), fair_settings).by_frame[0] == fps
 }
 
 // At a ramp of 5, it takes 15 frames to reach 12 fps, and at 4 it takes 18.
@@ -503,15 +486,16 @@ test "any short film with room for the lowest speed gets a plan that keeps to it
   tolerances = if is_rough { Tolerances { splice_frames: 3 } } else { Tolerances {} }
   min_fps = min(min(speeds[0], speeds[1]), (32 * (frames / 2)).isqrt())
   reel = with_min_fps(with_tolerances(quick_reel(frames, [splice]), tolerances), min_fps)
-  settings = Settings { gains: samples.fair_gains, ramp: 16, margin: 10 }
-  expect_rules_kept(reel, plan_with(reel, settings))
+  expect_rules_kept(reel, plan_with(reel, fair_settings))
 }
 
 // Its splice jolts too much at 7 fps, but with a gentle ramp the film is hardly ever that fast.
 fn brief_reel() -> Job {
   splice = Splice { ..weak_splice(18, 7, max_tension_n: 3.0), step_mm: 2.0 }
-  sample = quick_reel(20, [splice])
-  Job(Film { ..sample.film, stiffness_n: 3000.0 }, Scanner { ..sample.scanner, min_fps: 7 })
+  edited(quick_reel(20, [splice]), (edit entry) => {
+    entry.film.stiffness_n = 3000.0
+    entry.scanner.min_fps = 7
+  })
 }
 
 test "a film that only bears the lowest speed for a moment gets a ramp that's gentle enough" {
@@ -524,8 +508,12 @@ test "a film that only bears the lowest speed for a moment gets a ramp that's ge
 
 test "an extreme that rules out that plan is named" {
   set_time_limit(120s)
-  drive = job.Drive { ..brief_reel().scanner.supply, max_torque_nm: 0.184 }
-  reel = with_tolerances(with_motors(brief_reel(), drive, drive), Tolerances { torque_percent: 50 })
+  reel = edited(brief_reel(), (edit entry) => {
+    entry.scanner.takeup = entry.scanner.supply
+    entry.set_torques(0.184)
+    entry.tolerances.torque_percent = 50
+  })
+
   expect reason_for_no_plan(reel)?.deviation == Deviation { torque_percent: -50 }
 }
 
@@ -547,9 +535,12 @@ test "a weak splice at the last frame is only slowed for as far as it gets" {
 
 test "a motor that's too slow for the lowest speed is blamed where the film gets too fast for it" {
   set_time_limit(120s)
-  sample = samples.newsreel()
-  takeup = job.Drive { ..sample.scanner.takeup, max_rpm: 150.0 }
-  reel = Job(Film { ..sample.film, splices: [] }, Scanner { ..sample.scanner, takeup, min_fps: 48 })
+  reel = edited(samples.newsreel(), (edit entry) => {
+    entry.film.splices.clear()
+    entry.scanner.takeup.max_rpm = 150.0
+    entry.scanner.min_fps = 48
+  })
+
   expect reason_for_no_plan(reel)?.describe() == "the take-up motor runs out of speed at frame 46"
 }
 
@@ -562,15 +553,13 @@ test "wherever the gate is, a splice at either end gets a plan if a crawl past i
     step_mm: 2.0,
   })
 
-  sample = quick_reel(30, [splice])
-  scanner = Scanner {
-    ..sample.scanner,
-    gate_mm: each(0, 200, 700, 1100),
-    max_fps: 2,
-    max_ramp_fps_per_s: 1,
-  }
+  gate_mm = each(0, 200, 700, 1100)
+  reel = edited(quick_reel(30, [splice]), (edit entry) => {
+    entry.scanner.gate_mm = gate_mm
+    entry.scanner.max_fps = 2
+    entry.scanner.max_ramp_fps_per_s = 1
+  })
 
-  reel = Job(sample.film, scanner)
   crawl = Plan { gains: samples.fair_gains, ramp_fps_per_s: 1, segments: slowest_segments(reel, 1) }
   _ = approval.approve(reel, crawl, 10) catch _ { return }
   expect tune(reel, 10) succeeds
@@ -580,8 +569,12 @@ test "wherever the gate is, a splice at either end gets a plan if a crawl past i
 test "a refusal is check's reason for a plan that's no faster there than the lowest speed" {
   set_time_limit(240s)
   sample = quick_reel(150, [weak_splice(each(1, 100, 150), 8, max_tension_n: 1.7)])
-  scanner = Scanner { ..sample.scanner, min_fps: each(none, 6), max_ramp_fps_per_s: 4 }
-  reel = Job(sample.film, scanner, Tolerances { splice_frames: each(0, 40) })
+  reel = edited(sample, (edit entry) => {
+    entry.scanner.min_fps = each(none, 6)
+    entry.scanner.max_ramp_fps_per_s = 4
+    entry.tolerances.splice_frames = each(0, 40)
+  })
+
   _ = plan_or_refuse(reel, 10) catch Refusal { plan: refused, fault, .. } {
     expect approval.approve(reel, refused, 10) fails Fault(found) and found == fault
     expect fault.harm is :over_limit(_, _) and fault.deviation == tolerance.as_entered
@@ -589,7 +582,7 @@ test "a refusal is check's reason for a plan that's no faster there than the low
     expect refused.segments
         .filter(segment => segment.overlaps(there))
         .map(segment => segment.top_fps())
-      == [scanner.lowest_fps()]
+      == [reel.scanner.lowest_fps()]
     return
   }
 
@@ -601,13 +594,16 @@ test "a whole plan's fault is met again by its probe, in the case that had it" {
   set_time_limit(120s)
   one = Splice { frame: 60, step_mm: 2.0 }
   sample = quick_reel(150, [one, Splice { ..one, frame: 138, tolerance_frames: 70 }])
-  reel = Job(Film { ..sample.film, max_tension_n: 2.65 }, with_min_fps(sample, 8).scanner)
-  settings = Settings { gains: samples.fair_gains, ramp: 16, margin: 10 }
-  _ = plan_with(reel, settings, :rough) catch Refusal { fault, .. } {
+  reel = edited(sample, (edit entry) => {
+    entry.film.max_tension_n = 2.65
+    entry.scanner.min_fps = 8
+  })
+
+  _ = plan_with(reel, fair_settings, :rough) catch Refusal { fault, .. } {
     expect fault.deviation == Deviation { splices: :early }
     site = Site.of_fault(reel, fault, slowest_segments(reel, 16), 16)
-    expect site.run(settings, 8) fails Fault(found) and found.harm == fault.harm
-    expect Site.of_splice(reel.case(fault.deviation), one).run(settings, 8) succeeds
+    expect site.run(fair_settings, 8) fails Fault(found) and found.harm == fault.harm
+    expect Site.of_splice(reel.case(fault.deviation), one).run(fair_settings, 8) succeeds
     return
   }
 

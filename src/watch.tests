@@ -1,5 +1,5 @@
-import ./job { Film, Job, Scanner }
-import ./samples { short_reel, weak_splice }
+import ./job { Film, Job }
+import ./samples { edited, short_reel, weak_splice }
 
 // Starts at frame 51, and steps for a while with each motor pushing the film on with a force beyond
 // the one that holds the arm's tension.
@@ -13,10 +13,12 @@ fn push(reel: Job, supply: F64, takeup: F64, margin: Margin = 0, steps: Int = 30
   watch.extremes
 }
 
-fn with_spring(spring_n_per_m: F64) -> Job {
-  reel = short_reel(300)
-  arm = job.Arm { ..reel.scanner.arm, spring_n_per_m }
-  Job(reel.film, Scanner { ..reel.scanner, arm })
+fn stiff_arm_reel() -> Job {
+  edited(short_reel(300), (edit entry) => { entry.scanner.arm.spring_n_per_m = 2000.0 })
+}
+
+fn soft_arm_reel() -> Job {
+  edited(short_reel(300), (edit entry) => { entry.scanner.arm.spring_n_per_m = 5.0 })
 }
 
 test "a film that's left alone comes to no harm" {
@@ -26,16 +28,16 @@ test "a film that's left alone comes to no harm" {
 }
 
 test "reels that push together leave a span slack" {
-  expect push(with_spring(2000.0), 3.0, -3.0) fails :slack(_)
+  expect push(stiff_arm_reel(), 3.0, -3.0) fails :slack(_)
 }
 
 test "reels that pull apart break the lowest limit first" {
-  expect push(with_spring(2000.0), -3.0, 3.0) fails :over_limit(4, _)
+  expect push(stiff_arm_reel(), -3.0, 3.0) fails :over_limit(4, _)
 }
 
 test "a soft arm runs out of travel either way" {
   force = each(-1.0, 1.0)
-  expect push(with_spring(5.0), force, -force) fails :arm_at_end
+  expect push(soft_arm_reel(), force, -force) fails :arm_at_end
 }
 
 test "a motor has a top speed" {
@@ -56,7 +58,7 @@ test "a margin is kept clear of the limit" {
   reel = Job(Film { ..sample.film, max_tension_n: 1.95 }, sample.scanner)
   _ = push(reel, 0.0, 0.0, margin: 5, steps: 10)
   expect push(reel, 0.0, 0.0, margin: 10, steps: 10) fails :near_limit(1, _)
-  expect push(with_spring(2000.0), 3.0, -3.0, margin: 10) fails :nearly_slack(_)
+  expect push(stiff_arm_reel(), 3.0, -3.0, margin: 10) fails :nearly_slack(_)
 }
 
 // Steps until the watch refuses, and gives the harm and the rig as it was then.
@@ -80,7 +82,7 @@ fn push_until_harm(reel: Job, supply: F64, takeup: F64, margin: Margin) -> (Harm
 test "the arm is stopped at its travel, less the margin" {
   (margin, room) = each((0, 0.030), (20, 0.024))
   force = each(-1.0, 1.0)
-  (harm, rig) = push_until_harm(with_spring(5.0), force, -force, margin)
+  (harm, rig) = push_until_harm(soft_arm_reel(), force, -force, margin)
   expect harm == :arm_at_end and room < rig.arm.abs() < room + 0.0001
 }
 
