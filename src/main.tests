@@ -1,6 +1,11 @@
 // These tests run the real main on a simulated machine.
+import json
 import server/scenarios { CommandResult, read_file, run_command, start_command, write_file }
-import ./samples { newsreel_json, with_min_fps_json, with_tolerances_json }
+import ./job { Splice }
+import ./samples {
+  edited, golden, job_json, quick_reel, short_reel, weak_splice, newsreel_json, with_min_fps_json,
+  with_tolerances_json,
+}
 
 // The newsreel's scanner, and 300 frames with a weak splice at frame 100.
 fn short_job() -> Text {
@@ -92,6 +97,22 @@ test "check rejects an unsafe plan, and says why" with scenarios {
   })
 }
 
+test "check names both the extreme and the mounting in which a plan fails" with scenarios {
+  reel = edited(samples.wobbling_reel(), (edit entry) => {
+    entry.film.max_tension_n = 2.4
+    entry.set_torques(0.2)
+    entry.tolerances.torque_percent = 5
+  })
+
+  with_tool(() => {
+    write_file("wobbling", job_json(reel))
+    write_file("quick", json.encode(samples.wobbling_plan(26, 22)))
+    reason = "span 5 goes slack in an emergency stop at frame 76"
+    expect run_command("check wobbling quick")
+      == refusal(1, "rejected: {reason} (torque -5%, take-up reel half a turn round)")
+  })
+}
+
 // The simulation would reject this job too, for the splice's tension limit.
 test "check holds a plan to the scanner's lowest speed before it simulates it" with scenarios {
   with_tool(() => {
@@ -111,6 +132,57 @@ test "the plan that tune saves is the one that it tested" with scenarios {
     tuned = run_command("tune job --out tuned")
     expect tuned.exit_code == 0 and tuned.stdout.contains("weak splice at 100")
     expect run_command("check job tuned --margin 10") == tuned
+  })
+}
+
+test "tune saves the gains, the ramp and the speeds that it prints" with scenarios {
+  set_time_limit(120s)
+  with_tool(() => {
+    write_file("weak", job_json(short_reel(200, [weak_splice(100, 4)])))
+    printed = CommandResult { stdout: golden("tuned.txt") }
+    expect run_command("tune weak --out tuned") == printed
+    expect read_file("tuned") == golden("tuned_plan.json")
+    expect run_command("check weak tuned --margin 10") == printed
+  })
+}
+
+test "tune keeps to a lowest speed and a splice's tolerance together" with scenarios {
+  set_time_limit(120s)
+  reel = edited(quick_reel(20, [Splice { ..weak_splice(12, 8), step_mm: 0.0 }]), (edit entry) => {
+    entry.scanner.min_fps = 7
+    entry.scanner.max_fps = 12
+    entry.tolerances.splice_frames = 6
+  })
+
+  with_tool(() => {
+    write_file("slipping", job_json(reel))
+    expect run_command("tune slipping") == CommandResult { stdout: golden("tuned_slipping.txt") }
+  })
+}
+
+test "tune gives firm gains to light reels on slow motors" with scenarios {
+  set_time_limit(120s)
+  reel = edited(quick_reel(30), (edit entry) => {
+    entry.scanner.supply.inertia_kg_m2 = 0.0005
+    entry.scanner.supply.lag_ms = 40.0
+    entry.scanner.supply.friction_nm = 0.01
+    entry.scanner.takeup = job.Drive { ..entry.scanner.supply, runout_mm: 0.1 }
+  })
+
+  with_tool(() => {
+    write_file("sluggish", job_json(reel))
+    expect run_command("tune sluggish") == CommandResult { stdout: golden("tuned_firm.txt") }
+  })
+}
+
+test "tune refuses two splices that are only unsafe together" with scenarios {
+  set_time_limit(240s)
+  splices = [60, 68].map(frame => Splice { frame, step_mm: 2.0 })
+  reel = edited(quick_reel(150, splices), (edit entry) => { entry.film.max_tension_n = 2.65 })
+  with_tool(() => {
+    write_file("pair", job_json(reel))
+    reason = "Even at 1 fps, span 5 comes too near its limit of 2.65 N at frame 51"
+    expect run_command("tune pair") == refusal(1, "no safe plan was found. {reason}")
   })
 }
 
@@ -147,8 +219,9 @@ test "tune names the extreme that has no plan, unless there's none as entered" w
     weak_motors = crawling.replace(`"max_torque_nm": 0.6`, `"max_torque_nm": 0.184`)
     write_file("tired", with_tolerances_json(weak_motors, `"torque_percent": 50`))
     tired = run_command("tune tired --out plan")
-    expect tired.exit_code == 1 and tired.stderr.starts_with("filmtune: no safe plan was found.")
-    expect tired.stderr.ends_with(" (torque -50%)\n") and read_file("plan") == careful_plan
+    drifted = "Even at 1 fps, the film doesn't keep to the plan at frame 2 (torque -50%)"
+    expect tired == refusal(1, "no safe plan was found. {drifted}")
+    expect read_file("plan") == careful_plan
 
     write_file(
       "frail",

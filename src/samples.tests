@@ -1,4 +1,5 @@
 // Jobs that the tests share.
+import json { Json }
 import ./approval { Plan }
 import ./control { Gains }
 import ./job { Arm, Drive, Film, Job, Roller, Scanner, Span, Splice, Weakness }
@@ -8,6 +9,14 @@ import ./tolerance { Tolerances }
 
 pub const newsreel_json: Str = embed "../examples/newsreel.json"
 
+const golden_files = embed "golden/"
+
+// A whole report or saved plan, from the folder golden/.
+pub fn golden(name: Str) -> Text {
+  file = golden_files.first_where(((other, _)) => other == name) else panic("there's no {name}")
+  file.1.utf8_lossy()
+}
+
 pub fn newsreel() -> Job {
   job.parse(newsreel_json) catch e { panic("{e}") }
 }
@@ -15,9 +24,17 @@ pub fn newsreel() -> Job {
 // What the technician enters for a job.
 pub data Entry { film: Film, scanner: Scanner, tolerances: Tolerances }
 
+Entry is Json
+
+fn Entry.new(sample: Job) -> Entry {
+  Entry { film: sample.film, scanner: sample.scanner, tolerances: sample.tolerances }
+}
+
+pub fn job_json(sample: Job) -> Text { json.encode(Entry(sample)) }
+
 // The same job, apart from what `change` does to it.
 pub fn edited(sample: Job, change: fn(edit Entry)) -> Job {
-  var entry = Entry { film: sample.film, scanner: sample.scanner, tolerances: sample.tolerances }
+  var entry = Entry(sample)
   change(edit entry)
   Job(entry.film, entry.scanner, entry.tolerances) catch e { panic("{e}") }
 }
