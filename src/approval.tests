@@ -1,5 +1,4 @@
-import ./job { Film, Scanner }
-import ./planner
+import ./job { Film, Scanner, Splice }
 import ./samples { edited, fair_gains, segments, short_reel, weak_splice, with_tolerances }
 import ./tolerance { Tolerances }
 import ./trial { Fault }
@@ -14,80 +13,6 @@ fn steady_plan() -> Plan {
 
 fn careful_plan() -> Plan {
   plan_of([(1, 20, 0, 24), (21, 69, 24, 4), (70, 113, 4, 4), (114, 200, 4, 24), (201, 300, 24, 0)])
-}
-
-test "stops are tested at intervals, in each segment and at each splice" {
-  steady = steady_plan().segments
-  expect stops(short_reel(300), steady, 16) == [10.0, 20.0, 100.0, 150.0, 200.0, 280.0, 290.0]
-  expect stops(short_reel(300, [Splice { frame: 100, step_mm: 0.0 }]), steady, 16).size == 7 + 5 + 4
-
-  // The first roller begins 470 mm before the gate, which is 25.09 frames.
-  expect splice_stops(short_reel(300), 100)[1].is_near(99.0 - 25.09, 0.01)
-}
-
-// The splice is at the rollers in frames 70 to 113. A stop may take 15 frames, and the restart 1.
-test "a weak splice also gets a stop every half frame, from well ahead of the rollers" {
-  reel = short_reel(300, [weak_splice(100, 4)])
-  halves = List.filled_by(120, half => 53.0 + F64(half) / 2.0)
-  expect close_stops(reel, reel.film.splices[0], 4, 16) == halves
-
-  // Two others are among those: the regular one at 100, and the splice in the middle of span 4.
-  expect stops(reel, steady_plan().segments, 16).size == 7 + 5 + 4 + 120 - 2
-
-  // A restart to 4 fps at 1 fps/s takes 8 frames.
-  expect close_stops(reel, reel.film.splices[0], 4, 1)[0] == 46.0
-}
-
-// A restart to 24 fps takes 18 frames.
-test "an unmarked splice's restart is to the plan's speed, and a weak one's to its own" {
-  reel = short_reel(300, [Splice { frame: 100 }])
-  expect close_stops(reel, Splice { frame: 100 }, 24, 16)
-    == List.filled_by(154, half => 36.0 + F64(half) / 2.0)
-  expect stops(reel, steady_plan().segments, 16).size == 7 + 5 + 4 + 154 - 2
-
-  weak = Splice { ..weak_splice(100, 24), step_mm: each(0.0, 0.1) }
-  expect close_stops(reel, weak, 4, 16)[0] == 36.0
-}
-
-test "a place that two splices share is counted once" {
-  reel = short_reel(300, [Splice { frame: 100 }, Splice { frame: 101 }])
-  expect stops(reel, steady_plan().segments, 16).size == 6 + 2 * 8 + 154 + 2
-}
-
-// A frame is 7.62 mm, so each 127 mm is 50 thirds of one.
-test "so is a place where a splice's close stop and its stop in a span coincide" {
-  sample = short_reel(300, [Splice { frame: each(51, 60, 100) }])
-  var scanner = copy sample.scanner
-  scanner.rollers[3].diameter_mm = 10.0
-  scanner.gate_mm = 125 + 127 * each(1..=7)
-  reel = Job(Film { ..sample.film, gauge: :sixteen, shrinkage_percent: 0.0 }, scanner)
-  positions = stops(reel, steady_plan().segments, 16)
-  for at in 1..positions.size { expect positions[at] - positions[at - 1] > 1e-9 }
-}
-
-test "a splice that never gets to the rollers still has the stops that could carry it there" {
-  sample = short_reel(300, [Splice { frame: 300 }])
-  reel = Job(sample.film, Scanner { ..sample.scanner, gate_mm: 0 })
-  expect fps_at_rollers(reel, steady_plan().segments, 300) == 0
-  expect stops(reel, steady_plan().segments, 16).last() == 299.5
-}
-
-test "a small roller brings a weak splice's stops closer together" {
-  sample = short_reel(300, [weak_splice(100, 4)])
-  var scanner = copy sample.scanner
-  scanner.rollers[2].diameter_mm = 12.0
-  positions = close_stops(Job(sample.film, scanner), sample.film.splices[0], 4, 16)
-  expect positions[..6] == [53.0, 53.2, 53.4, 53.6, 53.8, 54.0]
-}
-
-test "the longest frame has 15 stops with the smallest roller" {
-  sample = short_reel(300)
-  var scanner = copy sample.scanner
-  scanner.rollers[0].diameter_mm = 5.0
-  counts = job.Gauge.all.map(
-    gauge => stops_per_frame(Job(Film { ..sample.film, gauge, shrinkage_percent: 0.0 }, scanner))
-  )
-  expect counts.max() == 15
 }
 
 // `steady` has to run frames 254 to 325 at 8 fps.
@@ -277,31 +202,6 @@ test "so is one that goes slack after a stop ahead of the rollers" {
     harm: :slack(1),
     phase: :restarting,
     ..,
-  }
-}
-
-type Place = Int where 1 <= it <= 900
-type Step = F64 where 0.0 < it <= 2.0
-type Limit = Int where 1 <= it <= 48
-
-test "any splice with a step is stopped every half frame, from a stop and a restart ahead" (
-  place: Place,
-  step_mm: Step,
-  limits: [Limit; 3],
-  ramp: Ramp,
-) {
-  planned = planner.plan_speeds(limits.flat_map(fps => List.filled(300, job.RunningFps(fps))), ramp)
-  positions = stops(short_reel(900, [Splice { frame: place, step_mm }]), planned, ramp)
-
-  // The rollers reach from 25.09 frames before the gate to 9.07 after it. A stop may take 14.4.
-  for frame in max(1, place - 26)..=min(900, place + 9) {
-    segment = planned.first_where(later => frame <= later.last_frame) else panic("it's covered")
-    ahead = 15 + (segment.top_fps() * segment.top_fps()).ceil_div(2 * ramp)
-    from = max(1, 2 * (frame - 1 - ahead))
-    halves = positions.filter(
-      at => F64(from) <= 2.0 * at < F64(2 * frame) and (2.0 * at).floor() == 2.0 * at
-    )
-    expect halves == List.filled_by(2 * frame - from, half => F64(from + half) / 2.0)
   }
 }
 

@@ -1,11 +1,11 @@
 // Short trials that find how fast one part of the film can safely run. They only guide the search,
 // since the whole plan is tested afterward.
-import ./approval
 import ./control { Gains }
 import ./job { Job, Ramp, RunningFps, Splice }
 import ./plan { Segment, Zone, frames_on_path, ramp_frames }
 import ./planner
 import ./rig { Setup }
+import ./stops { all_stops, close_stops, splice_stops }
 import ./trial { Fault, Outcome, Trial }
 import ./watch { Margin }
 
@@ -34,14 +34,14 @@ pub fn Site.of_splice(job: Job, splice: Splice) -> Site {
   Site {
     setup: Setup(job, [splice]),
     zone: frames_on_path(job, splice.frame),
-    stops: approval.splice_stops(job, splice.frame),
+    stops: splice_stops(job, splice.frame),
   }
 }
 
 // The same way, with the close stops that a splice gets at `fps`. They're too many to begin a
 // search with.
 pub fn Site.closely(job: Job, splice: Splice, fps: RunningFps, ramp: Ramp) -> Site {
-  Site { ..Site.of_splice(job, splice), stops: approval.close_stops(job, splice, fps, ramp) }
+  Site { ..Site.of_splice(job, splice), stops: close_stops(job, splice, fps, ramp) }
 }
 
 // Where a whole plan had a fault, in the case that had it. Unlike the other sites, it has every
@@ -56,8 +56,8 @@ pub fn Site.of_fault(job: Job, fault: Fault, segments: [Segment], ramp: Ramp) ->
     }
   }
 
-  var stops = approval.stops(case, segments, ramp)
-    .filter(stop => F64(zone.first - 1) <= stop < F64(zone.last))
+  var stops =
+    all_stops(case, segments, ramp).filter(stop => F64(zone.first - 1) <= stop < F64(zone.last))
   stops.push(F64(fault.frame - 1))
   Site { setup: Setup(case, case.film.splices), zone, stops }
 }

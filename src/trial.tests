@@ -1,6 +1,7 @@
 import ./approval { Plan }
 import ./job { Job, Scanner, Splice }
 import ./samples { fair_gains, newsreel, segments, short_reel }
+import ./stops { close_stops }
 
 // Runs 300 frames at `fps`, with a second to speed up and another to slow down.
 fn run_at(
@@ -243,7 +244,7 @@ test "a restart after a long wait doesn't rush a weak splice" {
   Plan { gains, ramp_fps_per_s: ramp, segments: course } = samples.sticky_plan()
   trial = Trial { setup, gains, ramp, margin: 0, segments: course }
   (stops, wait_ms) = each(
-    (approval.close_stops(reel, reel.film.splices[0], 3, ramp), 10_000),
+    (close_stops(reel, reel.film.splices[0], 3, ramp), 10_000),
     (List.filled_by(2, half => 138.0 + F64(half) / 2.0), 60_000),
   )
   (_, branches) = trial.run_through(stops)

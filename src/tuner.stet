@@ -7,6 +7,7 @@ import ./job { Job, Ramp, RunningFps, Splice }
 import ./plan { Flaw, Segment, Zone, frames_on_path, start_and_stop_frames }
 import ./planner
 import ./probe { Found, Settings, Site }
+import ./stops { close_stop_frames, fps_at_rollers }
 import ./trial { Fault }
 import ./watch { Harm, Margin }
 
@@ -61,8 +62,8 @@ fn suspects(case: Job, proposed: Plan, fault: Fault) -> List<Suspect> {
 
   // A splice's stop may begin before it's on the path, and the restart may end after it has left.
   for Suspect { splice, zone } in all {
-    fps = approval.fps_at_rollers(case, proposed.segments, splice.frame)
-    stops = approval.close_stop_frames(case, splice, fps, proposed.ramp_fps_per_s) else continue
+    fps = fps_at_rollers(case, proposed.segments, splice.frame)
+    stops = close_stop_frames(case, splice, fps, proposed.ramp_fps_per_s) else continue
     if stops.has(fault.frame) {
       return [
         Suspect {
