@@ -1,10 +1,11 @@
 // Jobs that the tests share.
 import json { Json }
-import ./approval { Plan }
+import ./approval { Approved, Plan }
 import ./control { Gains }
 import ./job { Arm, Drive, Film, Job, Roller, Scanner, Span, Splice, Weakness }
 import ./plan { Segment }
 import ./probe { Settings }
+import ./report
 import ./tolerance { Tolerances }
 
 pub const newsreel_json: Str = embed "../examples/newsreel.json"
@@ -94,6 +95,12 @@ pub fn segments(rows: [(Int, Int, Int, Int)]) -> List<Segment> {
   rows.map(((first_frame, last_frame, from_fps, to_fps)) => {
     Segment { first_frame, last_frame, from_fps, to_fps }
   })
+}
+
+// A whole film at `fps`, which takes `edge` frames to speed up and as many to slow down.
+pub fn steady_segments(frames: Int, fps: Int, edge: Int) -> List<Segment> {
+  steady_end = frames - edge
+  segments([(1, edge, 0, fps), (edge + 1, steady_end, fps, fps), (steady_end + 1, frames, fps, 0)])
 }
 
 // Gains that suit the newsreel's scanner.
@@ -248,10 +255,20 @@ pub fn wobbling_plan(fps: Int, edge: Int) -> Plan {
       arm_p: 28.9,
     },
     ramp_fps_per_s: 16,
-    segments: segments([
-      (1, edge, 0, fps),
-      (edge + 1, 150 - edge, fps, fps),
-      (151 - edge, 150, fps, 0),
-    ]),
+    segments: steady_segments(150, fps, edge),
   }
 }
+
+// A few frames, on a scanner whose arm pulls with `tension_n`.
+pub fn scrap(frames: Int, splices: [Splice], tension_n: F64 = 1.7) -> Job {
+  edited(short_reel(frames, splices), (edit entry) => { entry.scanner.arm.tension_n = tension_n })
+}
+
+// These speeds, with gains that suit a short film.
+pub fn scrap_plan(take speeds: List<Segment>) -> Plan {
+  gains = Gains { supply_p: 70.0, supply_i: 300.0, takeup_p: 70.0, takeup_i: 300.0, arm_p: 4.0 }
+  Plan { gains, ramp_fps_per_s: 16, segments: speeds }
+}
+
+// Compares all that an approved plan's report shows with a file in golden/.
+pub fn expect_report(approved: Approved, name: Str) { expect report.text(approved) == golden(name) }

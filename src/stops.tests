@@ -1,10 +1,11 @@
-import ./job { Film, Scanner }
+import ./approval { approve }
+import ./job { Film, Roller, Scanner }
 import ./planner
-import ./samples { segments, short_reel, weak_splice }
-
-fn steady() -> List<Segment> {
-  segments([(1, 20, 0, 24), (21, 280, 24, 24), (281, 300, 24, 0)])
+import ./samples {
+  edited, expect_report, scrap, scrap_plan, segments, short_reel, steady_segments, weak_splice,
 }
+
+fn steady() -> List<Segment> { steady_segments(300, 24, 20) }
 
 test "stops are tested at intervals, in each segment and at each splice" {
   expect all_stops(short_reel(300), steady(), 16) == [10.0, 20.0, 100.0, 150.0, 200.0, 280.0, 290.0]
@@ -45,7 +46,7 @@ test "a place that two splices share is counted once" {
 }
 
 // A frame is 7.62 mm, so each 127 mm is 50 thirds of one.
-test "so is a place where a splice's close stop and its stop in a span coincide" {
+test "a close stop that coincides with a splice's stop in a span is counted once" {
   sample = short_reel(300, [Splice { frame: each(51, 60, 100) }])
   var scanner = copy sample.scanner
   scanner.rollers[3].diameter_mm = 10.0
@@ -103,4 +104,28 @@ test "any splice with a step is stopped every half frame, from a stop and a rest
     )
     expect halves == List.filled_by(2 * frame - from, half => F64(from + half) / 2.0)
   }
+}
+
+test "an approved plan has passed the close stops of a splice with a step" {
+  reel = scrap(30, [Splice { frame: 20, step_mm: 0.4 }])
+  approved = approve(reel, scrap_plan(steady_segments(30, 8, 2)), 0)
+  expect approved.outcome.stop_count == 63
+  expect_report(approved, "stepped.txt")
+}
+
+test "a small roller gives a splice with a step three stops to a frame" {
+  reel = edited(short_reel(30, [Splice { frame: 20, step_mm: 0.4 }]), (edit entry) => {
+    entry.scanner.rollers[3] = Roller { diameter_mm: 20.0, inertia_g_cm2: 30.0, drag_n: 0.03 }
+  })
+
+  approved = approve(reel, scrap_plan(steady_segments(30, 8, 2)), 0)
+  expect approved.outcome.stop_count == 93
+  expect_report(approved, "small_roller.txt")
+}
+
+test "an unmarked splice with no step gets no close stops" {
+  reel = scrap(30, [Splice { frame: 20, step_mm: 0.0 }])
+  approved = approve(reel, scrap_plan(steady_segments(30, 11, 4)), 0)
+  expect approved.outcome.stop_count == 10
+  expect_report(approved, "flush.txt")
 }
