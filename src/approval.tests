@@ -377,7 +377,7 @@ test "a plan that fails as entered has the same message with tolerances as witho
   reel = short_reel(60, [weak_splice(50, 4, max_tension_n: 1.7)])
   crawl = plan_of([(1, 1, 0, 4), (2, 59, 4, 4), (60, 60, 4, 0)])
   expect reason(reel, crawl) == "span 1 exceeds its limit of 1.7 N at frame 12"
-  expect reason(with_tolerances(reel, samples.rough), crawl) == reason(reel, crawl)
+  expect reason(with_tolerances(reel, samples.typical_tolerances), crawl) == reason(reel, crawl)
 }
 
 // As it's logged, the weak splice has passed the rollers before the film starts. When it's late, it
@@ -401,7 +401,11 @@ test "a moved splice is named by its logged frame" {
 test "the outcome sums the stops of all the extremes, and has the widest tensions" {
   set_time_limit(120s)
   splice = Splice { ..weak_splice(40, 12), step_mm: 0.2 }
-  reel = with_tolerances(scrap(60, [splice]), Tolerances { ..samples.rough, splice_frames: 8 })
+  reel = with_tolerances(scrap(60, [splice]), Tolerances {
+    ..samples.typical_tolerances,
+    splice_frames: 8,
+  })
+
   approved = approve(reel, scrap_plan(steady_segments(60, 11, 4)), 0)
   expect approved.outcome.stop_count == 1015
   expect_report(approved, "eight_extremes.txt")

@@ -65,18 +65,18 @@ fn designs(job: Job, temper: Temper) -> List<Gains> {
 pub fn moderate_gains(job: Job) -> Gains { designs(job, :calm)[0] }
 
 // `seconds` is an estimate of the whole scan's time.
-pub data Choice { settings: Settings, seconds: F64, roughness: F64 = 0.0 }
+pub data Choice { settings: Settings, seconds: F64, disturbance: F64 = 0.0 }
 
 // How much of the arm's travel a trial used, plus how far the tension strayed from the arm's.
-fn roughness(job: Job, outcome: Outcome) -> F64 {
+fn disturbance(job: Job, outcome: Outcome) -> F64 {
   arm = job.scanner.arm
-  var extremes = outcome.running, stray = 0.0
-  extremes.include(outcome.stopping)
-  for span in extremes.spans {
+  var readings = outcome.running, stray = 0.0
+  readings.include(outcome.stopping)
+  for span in readings.spans {
     stray = max(stray, max(span.highest - arm.tension_n, arm.tension_n - span.lowest))
   }
 
-  stray / arm.tension_n + extremes.arm * 2000.0 / F64(arm.travel_mm)
+  stray / arm.tension_n + readings.arm * 2000.0 / F64(arm.travel_mm)
 }
 
 fn frailest_splice(job: Job) -> Splice? {
@@ -122,7 +122,7 @@ fn assess_case(job: Job, settings: Settings) -> Choice {
     // Each weak splice calls for another slowing and speeding up.
     slowings = 1 + job.film.splices.count(splice => splice.weak is not none)
     choice.seconds += (F64(job.frames) / fps + F64(slowings) * fps / F64(settings.ramp)) / 3.0
-    choice.roughness = max(choice.roughness, roughness(job, found.outcome))
+    choice.disturbance = max(choice.disturbance, disturbance(job, found.outcome))
   }
 
   choice
@@ -138,7 +138,7 @@ fn assess(job: Job, settings: Settings, obstacles: [Site] = []) -> Choice {
   for case in job.cases() {
     choice = assess_case(case, settings)
     worst.seconds = max(worst.seconds, choice.seconds + delay)
-    worst.roughness = max(worst.roughness, choice.roughness)
+    worst.disturbance = max(worst.disturbance, choice.disturbance)
   }
 
   worst
@@ -174,7 +174,7 @@ pub fn choose(
   all = designs(job, temper).map(gains => Settings { gains, ramp, margin })
   choices =
     parallel.map(all, settings => try_assess(job, settings, obstacles)).filter_map(choice => choice)
-  ranked = choices.sorted_by(choice => (choice.seconds, choice.roughness))
+  ranked = choices.sorted_by(choice => (choice.seconds, choice.disturbance))
   best = ranked.first() else return assess(job, all[0], obstacles)
   ranked.first_where(choice => choice.seconds == best.seconds and leaves_room(job, choice.settings))
     else best

@@ -58,7 +58,7 @@ test "the chosen gains leave room for a scanner that responds twice or half as s
 
   for position in [0, 8000, 16_000] {
     found = Site.at(newsreel(), position).top_speed(Settings { ..chosen, gains }, 24)
-    expect found.fps == 24 and roughness(newsreel(), found.outcome) < 0.3
+    expect found.fps == 24 and disturbance(newsreel(), found.outcome) < 0.3
   }
 }
 

@@ -75,7 +75,7 @@ fn save_plan(file: Path, approved: Approved) {
 }
 
 fn run_tune(options: Tune) {
-  reel = read_job(options.job.path())
+  job = read_job(options.job.path())
   if options.out is some(out) {
     is_the_job = io.is_same_file(out.path(), options.job.path()) catch e {
       fail Failure.bad_input("{e}")
@@ -84,8 +84,8 @@ fn run_tune(options: Tune) {
     if is_the_job { fail Failure.bad_input("--out would overwrite the job") }
   }
 
-  fps = reel.scanner.lowest_fps()
-  approved = tuner.tune(reel, options.margin) catch e {
+  fps = job.scanner.lowest_fps()
+  approved = tuner.tune(job, options.margin) catch e {
     fail Failure.rejected(match e {
       TooShort(_) => "no safe plan was found: the film is too short to reach {fps} fps"
       Flaw(flaw) => "no safe plan was found. Even at {fps} fps, {flaw}"
@@ -99,9 +99,9 @@ fn run_tune(options: Tune) {
 }
 
 fn run_check(options: Check) {
-  reel = read_job(options.job.path())
+  job = read_job(options.job.path())
   proposed = read_plan(options.plan.path())
-  approved = approval.approve(reel, proposed, options.margin) catch e {
+  approved = approval.approve(job, proposed, options.margin) catch e {
     fail Failure.rejected(match e {
       Flaw(flaw) => "rejected: {flaw}"
       WeakMotor(motor) => "rejected: {motor.describe()}"

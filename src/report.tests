@@ -47,7 +47,7 @@ test "a report gives the time, the gains, the speeds, the tensions and the arm's
 }
 
 fn heading(tolerances: Tolerances) -> Text {
-  outcome = Outcome { running: watch.Extremes(5), stopping: watch.Extremes(5), stop_count: 1015 }
+  outcome = Outcome { running: watch.Readings(5), stopping: watch.Readings(5), stop_count: 1015 }
   what_was_tested(with_tolerances(short_reel(30), tolerances), outcome)
 }
 

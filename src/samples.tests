@@ -62,7 +62,7 @@ pub fn quick_reel(frames: Int, splices: [Splice] = []) -> Job {
   })
 }
 
-pub const rough = Tolerances {
+pub const typical_tolerances = Tolerances {
   thickness_percent: 15,
   stiffness_percent: 30,
   torque_percent: 10,

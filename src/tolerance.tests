@@ -1,11 +1,10 @@
-const rough = Tolerances { thickness_percent: 15, stiffness_percent: 30, torque_percent: 10 }
-
 fn names(tolerances: Tolerances, splices_count: Bool) -> List<Text> {
   tolerances.extremes(splices_count).map(extreme => extreme.describe())
 }
 
 test "the extremes are every combination of the tolerances' ends" {
-  expect names(rough, true) == [
+  tolerances = Tolerances { thickness_percent: 15, stiffness_percent: 30, torque_percent: 10 }
+  expect names(tolerances, true) == [
     "thickness -15%, stiffness -30%, torque -10%, splices early",
     "thickness -15%, stiffness -30%, torque -10%, splices late",
     "thickness -15%, stiffness +30%, torque -10%, splices early",

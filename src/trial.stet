@@ -5,7 +5,7 @@ import ./job { Ramp }
 import ./plan { Segment, max_drift_mm }
 import ./rig { Rig, Setup }
 import ./tolerance { Deviation, as_entered }
-import ./watch { Extremes, Harm, Margin, Watch }
+import ./watch { Harm, Margin, Readings, Watch }
 
 // The least and the most time that the film is still watched after its commanded speed has stopped
 // changing, in seconds.
@@ -48,7 +48,7 @@ pub fn Fault.describe(self) -> Text {
   @deviation.named_after(what)
 }
 
-pub data Outcome { running: Extremes, stopping: Extremes, stop_count: Int }
+pub data Outcome { running: Readings, stopping: Readings, stop_count: Int }
 
 // With the tensions and the arm's travel of another trial, whose stops are already counted.
 pub fn Outcome.widened(take self, other: Outcome) -> Outcome {
@@ -189,7 +189,7 @@ fn Run.restart(edit self, trial: Trial) {
   @follow_for(trial, @linger(trial))
 }
 
-fn Trial.test_stop(self, branch: Run) -> Extremes {
+fn Trial.test_stop(self, branch: Run) -> Readings {
   claim if succeeds { Watch.step never failed }
   claim if succeeds { Run.stop returned _ and Run.restart returned _ }
   claim before Watch.new(_, margin) { margin == @margin }
@@ -209,10 +209,10 @@ fn Trial.test_stop(self, branch: Run) -> Extremes {
     fail Fault { harm, phase: :restarting, frame, harm_frame: run.frame(self), deviation }
   }
 
-  run.watch.extremes
+  run.watch.readings
 }
 
-fn Trial.test_stops(self, branches: [Run]) -> List<Extremes> {
+fn Trial.test_stops(self, branches: [Run]) -> List<Readings> {
   claim if succeeds {
     every branch in branches { @test_stop(branch) returns _ }
   }
@@ -226,7 +226,7 @@ spec fn Run.has_just_reached(self, stop: F64) -> Bool {
 }
 
 // Runs from rest to rest, and keeps a branch at each of `stops`.
-fn Trial.run_through(self, stops: [F64]) -> (Extremes, List<Run>) {
+fn Trial.run_through(self, stops: [F64]) -> (Readings, List<Run>) {
   require every stop in stops { stop >= 0.0 }
   claim before Watch.new(_, margin) { margin == @margin }
   claim before Run.tick(trial: used) { identical(used, self) }
@@ -272,7 +272,7 @@ fn Trial.run_through(self, stops: [F64]) -> (Extremes, List<Run>) {
     fail Fault { harm, phase: :running, frame, harm_frame: frame, deviation: @setup.job.deviation }
   }
 
-  (run.watch.extremes, branches)
+  (run.watch.readings, branches)
 }
 
 // The whole run does no harm, and nor do an emergency stop and a restart from each of `stops`.
@@ -290,8 +290,8 @@ pub fn Trial.run(self, stops: [F64]) -> Outcome {
   claim if succeeds { @passes(stops) }
 
   (running, branches) = @run_through(stops)
-  var stopping = Extremes(running.spans.size)
-  for extremes in @test_stops(branches) { stopping.include(extremes) }
+  var stopping = Readings(running.spans.size)
+  for readings in @test_stops(branches) { stopping.include(readings) }
 
   Outcome { running, stopping, stop_count: branches.size }
 }

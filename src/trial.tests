@@ -18,7 +18,7 @@ fn run_at(
   Trial { setup, gains, ramp: fps, margin: 0, segments: course, skipped }.run(stops)
 }
 
-fn Extremes.swing(self) -> F64 {
+fn Readings.swing(self) -> F64 {
   @spans.map(span => span.highest - span.lowest).max() else panic("there are spans")
 }
 
@@ -31,7 +31,7 @@ test "in a gentle run, the tension differs from the arm's by the rollers' drag a
   expect running.arm < 0.001
 }
 
-test "a stop is rougher than the run, and leaves the run as it was" {
+test "a stop swings the tension more than the run does, and leaves the run as it was" {
   outcome = run_at(short_reel(300), 40, [200.0, 100.0])
   expect outcome.stop_count == 2
   expect outcome.stopping.swing() > 1.2 * outcome.running.swing()
@@ -155,9 +155,9 @@ type Spring = Int where 8 <= it <= 300
 type ArmTenths = Int where 0 <= it <= 20
 
 // Carries on for 15 s from where the program stopped looking, and expects nothing new.
-fn expect_worst_seen(trial: Trial, seen: Extremes, take run: Run, max_fps: F64) {
+fn expect_worst_seen(trial: Trial, seen: Readings, take run: Run, max_fps: F64) {
   for _ in 0..15_000 { run.tick(trial, max_fps) }
-  later = run.watch.extremes
+  later = run.watch.readings
   expect later.arm <= 1.05 * seen.arm + 0.0002
   for at, span in later.spans {
     expect seen.spans[at].lowest - 0.02 <= span.lowest
@@ -192,11 +192,11 @@ test "whatever the gains, a stop, a restart and the film's end are watched throu
 
   var run = Run { ..branches[0], watch: Watch(setup, 0) }
   run.stop(trial)
-  expect_worst_seen(trial, run.watch.extremes, run, 0.0)
+  expect_worst_seen(trial, run.watch.readings, run, 0.0)
 
   run.watch = Watch(setup, 0)
   run.restart(trial)
-  expect_worst_seen(trial, run.watch.extremes, run, 2.0)
+  expect_worst_seen(trial, run.watch.readings, run, 2.0)
 }
 
 // The last thousandth of a frame should take 3.5 s, and this allows 5.

@@ -166,8 +166,8 @@ fn section_limits(job: Job, settings: Settings) -> Limits {
   limits
 }
 
-// Rough probes leave out the close stops, which take most of the time.
-type Probing = rough | close
+// A splice's close stops take most of the time that probing it does.
+type Probing = with_close_stops | without_close_stops
 
 // Where and how slowly a splice has to run. One that isn't weak may still be thick enough to jolt.
 fn splice_limit(
@@ -185,7 +185,7 @@ fn splice_limit(
   var fps = comfortable_fps(job, site, settings, min(usual, allowed))
 
   // Approval would find these faults too, but with a whole run for each tenth that it took off.
-  if probing is :close {
+  if probing is :with_close_stops {
     closely = Site.closely(job, splice, fps, settings.ramp)
     while fps > job.scanner.lowest_fps() and closely.try_speed(settings, fps) is none { fps -= 1 }
   }
@@ -255,7 +255,7 @@ fn slow_until_safe(job: Job, settings: Settings, take limits: Limits) -> Approve
   }
 }
 
-fn plan_with(job: Job, settings: Settings, probing: Probing = :close) -> Approved {
+fn plan_with(job: Job, settings: Settings, probing: Probing = :with_close_stops) -> Approved {
   claim if succeeds {
     identical(result.job, job) and result.margin == settings.margin
   }
@@ -298,7 +298,8 @@ fn search(job: Job, temper: Temper, margin: Margin, edit refusals: List<Refusal>
 
       // The close stops can only slow a plan, so one that's already too slow isn't worth them.
       if best is not none
-          and probe_limits(job, settings, :rough).propose(job, settings).seconds() >= to_beat {
+          and probe_limits(job, settings, :without_close_stops).propose(job, settings).seconds()
+            >= to_beat {
         break
       }
 
@@ -363,7 +364,7 @@ fn find_plan(job: Job, margin: Margin) -> Approved {
   claim if fails Refusal(refusal) { refusal.is_true_of(job, margin) }
 
   search_both_tempers(job, margin) catch Fault(fault) {
-    plan_with(job, last_resort(job, margin, fault.harm), :rough)
+    plan_with(job, last_resort(job, margin, fault.harm), :without_close_stops)
   }
 }
 
@@ -400,7 +401,7 @@ fn plan_from_exact_job(job: Job, margin: Margin) -> Approved {
   }
 
   settings = Settings { gains: exact.plan.gains, ramp: exact.plan.ramp_fps_per_s, margin }
-  plan_with(job, settings, :rough)
+  plan_with(job, settings, :without_close_stops)
 }
 
 // Fails with a Refusal where `tune` fails with its Fault.

@@ -154,8 +154,8 @@ test "the probes slow a weak splice whose restarts overshoot, before the whole p
   splice = reel.film.splices[0]
   expect Site.of_splice(reel, splice).top_speed(settings, 8).fps == 8
   limits = Limits { by_frame: List.filled(600, 48) }
-  expect splice_limit(reel, settings, limits, splice, :rough)?.1 == 8
-  expect splice_limit(reel, settings, limits, splice, :close)?.1 == 7
+  expect splice_limit(reel, settings, limits, splice, :without_close_stops)?.1 == 8
+  expect splice_limit(reel, settings, limits, splice, :with_close_stops)?.1 == 7
 }
 
 test "a thick, weak splice keeps to its speed after a stop between the tested ones" {
@@ -197,8 +197,8 @@ fn expect_rules_kept(reel: Job, tuned: Approved) {
     }
   }
 
-  for extremes in [tuned.outcome.running, tuned.outcome.stopping] {
-    expect extremes.spans.all(span => 0.18 <= span.lowest <= span.highest <= 0.9 * 3.5)
+  for readings in [tuned.outcome.running, tuned.outcome.stopping] {
+    expect readings.spans.all(span => 0.18 <= span.lowest <= span.highest <= 0.9 * 3.5)
   }
 }
 
@@ -292,7 +292,7 @@ test "a weak splice is slowed for wherever it may be, even if its logged place i
   limits.lower(Zone { first: 200, last: 400 }, each(16, 6))
 
   // As it's logged, the splice is on the path in frames 258 to 325.
-  expect splice_limit(reel, fair_settings, limits, reel.film.splices[0], :rough)
+  expect splice_limit(reel, fair_settings, limits, reel.film.splices[0], :without_close_stops)
     == (Zone { first: 158, last: 425 }, 8)
 }
 
@@ -311,9 +311,9 @@ test "a thick splice is slowed for wherever it may be, as much as the stiffest f
   sample = short_reel(600, [Splice { frame: 300, step_mm: 2.0 }])
   exact = edited(sample, (edit entry) => { entry.scanner.max_fps = 32 })
   reel = with_tolerances(exact, Tolerances { stiffness_percent: 50, splice_frames: 50 })
-  limits = probe_limits(reel, fair_settings, :rough).by_frame
+  limits = probe_limits(reel, fair_settings, :without_close_stops).by_frame
   slowed = limits[300]
-  expect slowed < probe_limits(exact, fair_settings, :rough).by_frame[300]
+  expect slowed < probe_limits(exact, fair_settings, :without_close_stops).by_frame[300]
   expect limits[219..363].all(fps => fps == slowed)
   expect limits[..190].all(fps => fps == 32) and limits[375..].all(fps => fps == 32)
 }
@@ -355,7 +355,7 @@ test "two splices that only jolt together at an extreme are slowed for wherever 
     entry.scanner.max_fps = 24
   })
 
-  expect probe_limits(reel, settings, :close).by_frame.all(fps => fps == 24)
+  expect probe_limits(reel, settings, :with_close_stops).by_frame.all(fps => fps == 24)
 
   tuned = plan_with(reel, settings)
   slowed = top_fps(tuned, 300)
@@ -479,11 +479,11 @@ test "any short film with room for the lowest speed gets a plan that keeps to it
   frames: ShortLength,
   place: Frame,
   speeds: [SlowFps; 2],
-  is_rough: Bool,
+  has_tolerance: Bool,
 ) {
   set_time_limit(240s)
   splice = weak_splice(place % frames + 1, max(speeds[0], speeds[1]))
-  tolerances = if is_rough { Tolerances { splice_frames: 3 } } else { Tolerances {} }
+  tolerances = if has_tolerance { Tolerances { splice_frames: 3 } } else { Tolerances {} }
   min_fps = min(min(speeds[0], speeds[1]), (32 * (frames / 2)).isqrt())
   reel = with_min_fps(with_tolerances(quick_reel(frames, [splice]), tolerances), min_fps)
   expect_rules_kept(reel, plan_with(reel, fair_settings))
@@ -599,7 +599,7 @@ test "a whole plan's fault is met again by its probe, in the case that had it" {
     entry.scanner.min_fps = 8
   })
 
-  _ = plan_with(reel, fair_settings, :rough) catch Refusal { fault, .. } {
+  _ = plan_with(reel, fair_settings, :without_close_stops) catch Refusal { fault, .. } {
     expect fault.deviation == Deviation { splices: :early }
     site = Site.of_fault(reel, fault, slowest_segments(reel, 16), 16)
     expect site.run(fair_settings, 8) fails Fault(found) and found.harm == fault.harm

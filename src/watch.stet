@@ -41,14 +41,15 @@ pub fn Harm.describe(self) -> Text {
 // `load` is the largest share of its limit that the span's tension reached.
 pub data SpanRecord { lowest: F64 = F64.infinity(), highest: F64 = 0.0, load: F64 = 0.0 }
 
-// `arm` is the furthest that the arm went from the middle, in metres.
-pub data Extremes { spans: List<SpanRecord>, arm: F64 = 0.0 }
+// What was recorded while the film was watched. `arm` is the furthest that the arm went from the
+// middle, in metres.
+pub data Readings { spans: List<SpanRecord>, arm: F64 = 0.0 }
 
-pub fn Extremes.new(span_count: Int) -> Extremes {
-  Extremes { spans: List.filled(span_count, SpanRecord {}) }
+pub fn Readings.new(span_count: Int) -> Readings {
+  Readings { spans: List.filled(span_count, SpanRecord {}) }
 }
 
-pub fn Extremes.include(edit self, other: Extremes) {
+pub fn Readings.include(edit self, other: Readings) {
   @arm = max(@arm, other.arm)
   for at, edit record in @spans {
     record.lowest = min(record.lowest, other.spans[at].lowest)
@@ -60,7 +61,7 @@ pub fn Extremes.include(edit self, other: Extremes) {
 pub type Watch {
   usable: F64,  // The share of each limit that's inside the margin.
   least_tension: F64,
-  pub readonly extremes: Extremes,
+  pub readonly readings: Readings,
 }
 
 pub fn Watch.new(setup: Setup, margin: Margin) -> Watch {
@@ -68,7 +69,7 @@ pub fn Watch.new(setup: Setup, margin: Margin) -> Watch {
   Watch {
     usable: F64(100 - margin) / 100.0,
     least_tension: scanner.arm.tension_n * F64(margin) / 100.0,
-    extremes: Extremes(scanner.spans.size),
+    readings: Readings(scanner.spans.size),
   }
 }
 
@@ -80,7 +81,7 @@ pub fn Watch.step(edit self, edit rig: Rig, setup: Setup, supply_torque: F64, ta
   rig.step(setup, supply_torque, takeup_torque)
   @inspect_spans(rig)
 
-  @extremes.arm = max(@extremes.arm, rig.arm.abs())
+  @readings.arm = max(@readings.arm, rig.arm.abs())
   if rig.arm.abs() > @usable * F64(setup.job.scanner.arm.travel_mm) / 2000.0 {
     fail Harm.arm_at_end
   }
@@ -106,7 +107,7 @@ fn Watch.inspect_spans(edit self, rig: Rig) {
     if tension < @least_tension { fail Harm.nearly_slack(at + 1) }
     if tension > @usable * span.limit { fail Harm.near_limit(at + 1, span.limit) }
 
-    edit record = @extremes.spans[at]
+    edit record = @readings.spans[at]
     record.lowest = min(record.lowest, tension)
     record.highest = max(record.highest, tension)
     record.load = max(record.load, tension / span.limit)

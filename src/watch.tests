@@ -3,14 +3,14 @@ import ./samples { edited, short_reel, weak_splice }
 
 // Starts at frame 51, and steps for a while with each motor pushing the film on with a force beyond
 // the one that holds the arm's tension.
-fn push(reel: Job, supply: F64, takeup: F64, margin: Margin = 0, steps: Int = 30_000) -> Extremes {
+fn push(reel: Job, supply: F64, takeup: F64, margin: Margin = 0, steps: Int = 30_000) -> Readings {
   setup = Setup(reel, reel.film.splices)
   var rig = Rig(setup, 50.0 * reel.pitch()), watch = Watch(setup, margin)
   for _ in 0..steps {
     watch.step(edit rig, setup, (supply - 1.8) * rig.supply.radius, (takeup + 1.8) * 0.0504)
   }
 
-  watch.extremes
+  watch.readings
 }
 
 fn stiff_arm_reel() -> Job {
@@ -22,9 +22,9 @@ fn soft_arm_reel() -> Job {
 }
 
 test "a film that's left alone comes to no harm" {
-  extremes = push(short_reel(300), 0.0, 0.0)
-  expect extremes.spans.all(span => span.lowest > 1.799 and span.highest < 1.801)
-  expect extremes.spans[3].load.is_near(1.8 / 3.0, 0.001)
+  readings = push(short_reel(300), 0.0, 0.0)
+  expect readings.spans.all(span => span.lowest > 1.799 and span.highest < 1.801)
+  expect readings.spans[3].load.is_near(1.8 / 3.0, 0.001)
 }
 
 test "reels that push together leave a span slack" {
