@@ -1,6 +1,7 @@
 // Decides whether a plan is safe for a job. Every plan goes through here, whoever made it.
 import json { Json }
 import parallel
+import ./conditions { Conditions }
 import ./control { Gains }
 import ./job { Job, Ramp }
 import ./plan {
@@ -69,10 +70,10 @@ spec fn passes_at(job: Job, extreme: Deviation, proposed: Plan, margin: Margin) 
 }
 
 // No plan is safe with such a motor, since the film would creep on after a stop.
-pub data WeakMotor { side: Side, deviation: Deviation }
+pub data WeakMotor { side: Side, conditions: Conditions }
 
 pub fn WeakMotor.describe(self) -> Text {
-  @deviation.named_after("{@side.motor} can't hold the arm's tension on a full reel")
+  @conditions.named_after("{@side.motor} can't hold the arm's tension on a full reel")
 }
 
 // Fails with the first WeakMotor, as entered and then at each extreme.
@@ -93,7 +94,9 @@ fn check_case_motors(case: Job) {
 
   for (side, drive) in [(Side.supply, case.scanner.supply), (Side.takeup, case.scanner.takeup)] {
     needed_nm = case.scanner.arm.tension_n * Pack(drive, case.film).radius(case.length())
-    if not (drive.max_torque_nm >= needed_nm) { fail WeakMotor { side, deviation: case.deviation } }
+    if not (drive.max_torque_nm >= needed_nm) {
+      fail WeakMotor { side, conditions: case.conditions }
+    }
   }
 }
 

@@ -146,7 +146,8 @@ test "the first weak motor is named, case by case and with the supply motor firs
     entry.scanner.takeup.max_torque_nm = takeup_nm
   })
 
-  expect check_motors(weak) fails WeakMotor(found) and found == WeakMotor { side, deviation }
+  expect check_motors(weak) fails WeakMotor(found)
+    and found == WeakMotor { side, conditions: Conditions { deviation } }
   expect check_motors(edited(thick, (edit entry) => entry.set_torques(0.241))) succeeds
 }
 

@@ -3,7 +3,8 @@
 // The ranges are far wider than any real film or scanner. They catch a number in the wrong unit,
 // and keep the simulation's arithmetic finite.
 import json { Json }
-import ./tolerance { Deviation, FrameTolerance, Shift, Tolerances, as_entered, changed }
+import ./conditions { Conditions }
+import ./tolerance { Deviation, FrameTolerance, Shift, Tolerances, changed }
 
 pub const max_frames = 1_000_000
 
@@ -148,7 +149,8 @@ pub type Job {
   pub readonly film: Film,
   pub readonly scanner: Scanner,
   pub readonly tolerances: Tolerances,
-  pub readonly deviation: Deviation = as_entered,  // The film and the scanner already include it.
+  // Which case of the entered job this is. The film and the scanner already include its deviation.
+  pub readonly conditions: Conditions = Conditions {},
   pub readonly frames: FrameCount,
   // The length of one shrunken frame. It's a whole number so that the rules about where a splice is
   // can be exact.
@@ -351,14 +353,15 @@ pub fn Job.at_extreme(self, extreme: Deviation) -> Job {
   scanner.takeup.max_torque_nm = changed(scanner.takeup.max_torque_nm, extreme.torque_percent)
   film.splices = @film.splices.map(splice => @moved(splice, extreme.splices))
   film.splices.sort_by(splice => splice.frame)
-  Job { ..self, film, scanner, deviation: extreme }
+  Job { ..self, film, scanner, conditions: Conditions { deviation: extreme } }
 }
 
 // This job with its take-up reel mounted half a turn round, which nobody can rule out.
 pub fn Job.turned(self) -> Job {
-  claim result.deviation.is_turned and identical(self, Job { ..result, deviation: @deviation })
+  claim result.conditions.mounting is :turned
+  claim identical(self, Job { ..result, conditions: @conditions })
 
-  Job { ..self, deviation: Deviation { ..@deviation, is_turned: true } }
+  Job { ..self, conditions: Conditions { ..@conditions, mounting: :turned } }
 }
 
 pub fn Job.without_tolerances(self) -> Job {
@@ -374,8 +377,8 @@ pub fn Job.cases(self) -> List<Job> {
   cases + cases.map(case => case.turned())
 }
 
-pub fn Job.case(self, deviation: Deviation) -> Job {
-  @cases().first_where(case => case.deviation == deviation)
+pub fn Job.case(self, conditions: Conditions) -> Job {
+  @cases().first_where(case => case.conditions == conditions)
     else panic("it's one of the job's cases")
 }
 

@@ -135,7 +135,7 @@ test "that goes for either motor's torque" {
 test "an extreme changes the thickness, the stiffness and both torques, and nothing else" {
   tolerances = Tolerances { thickness_percent: 15, stiffness_percent: 30, torque_percent: 10 }
   cases = with_tolerances(newsreel(), tolerances).cases()
-  expect cases.size == 10 and cases[0].deviation == as_entered
+  expect cases.size == 10 and cases[0].conditions == Conditions {}
   expect cases[0].film == newsreel().film and cases[0].scanner == newsreel().scanner
 
   numbers = [(0.119, 10_500.0), (0.119, 19_500.0), (0.161, 10_500.0), (0.161, 19_500.0)]
@@ -152,7 +152,7 @@ test "an extreme changes the thickness, the stiffness and both torques, and noth
 
 test "the turned cases come after all of the others" {
   cases = with_tolerances(newsreel(), Tolerances { torque_percent: 5 }).cases()
-  expect cases.map(case => case.deviation.describe()) == [
+  expect cases.map(case => case.conditions.describe()) == [
     "",
     "torque -5%",
     "take-up reel half a turn round",

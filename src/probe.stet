@@ -47,7 +47,7 @@ pub fn Site.closely(job: Job, splice: Splice, fps: RunningFps, ramp: Ramp) -> Si
 // Where a whole plan had a fault, in the case that had it. Unlike the other sites, it has every
 // splice, and the stops that a plan of `segments` gets there.
 pub fn Site.of_fault(job: Job, fault: Fault, segments: [Segment], ramp: Ramp) -> Site {
-  case = job.case(fault.deviation)
+  case = job.case(fault.conditions)
   var zone = Zone { first: fault.frame - 9, last: fault.harm_frame + 1 }
   for splice in case.film.splices {
     path = frames_on_path(case, splice.frame)

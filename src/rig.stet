@@ -182,9 +182,10 @@ pub fn Rig.new(setup: Setup, start: F64) -> Rig {
   scanner = job.scanner
   tension = scanner.arm.tension_n
   wound = wound_on_takeup(job, start)
+  is_turned = job.conditions.mounting is :turned
   var rig = Rig {
     supply: Reel(scanner.supply, job.film, job.length() - wound, tension, setup.step),
-    takeup: Reel(scanner.takeup, job.film, wound, -tension, setup.step, job.deviation.is_turned),
+    takeup: Reel(scanner.takeup, job.film, wound, -tension, setup.step, is_turned),
     points: List.filled_by(scanner.spans.size + 1, point => {
       place = start + F64(scanner.gate_mm - scanner.point_mm(point)) / 1000.0
       Point { laced_place: place, place }

@@ -19,7 +19,6 @@ pub data Deviation {
   stiffness_percent: Change = 0,
   torque_percent: Change = 0,
   splices: Shift = :as_logged,
-  is_turned: Bool = false,  // The take-up reel starts half a turn round.
 }
 
 pub const as_entered = Deviation {}
@@ -37,13 +36,7 @@ pub fn Deviation.describe(self) -> Text {
   }
 
   if @splices is not :as_logged { parts.push("splices {@splices.name}") }
-  if @is_turned { parts.push("take-up reel half a turn round") }
   parts.join(", ")
-}
-
-// Ends a message with this deviation in brackets, if there is one.
-pub fn Deviation.named_after(self, message: Str) -> Text {
-  if self == as_entered { message } else { "{message} ({@describe()})" }
 }
 
 // It takes one end of each tolerance that's above 0, and there's at least one of those.
@@ -52,7 +45,6 @@ pub spec fn Tolerances.has_extreme(self, splices_count: Bool, deviation: Deviati
     and deviation.stiffness_percent.abs() == @stiffness_percent
     and deviation.torque_percent == -@torque_percent
     and (deviation.splices is not :as_logged) == splices_count
-    and not deviation.is_turned
     and (@thickness_percent > 0 or @stiffness_percent > 0 or @torque_percent > 0 or splices_count)
 }
 

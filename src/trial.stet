@@ -1,10 +1,10 @@
 // Runs the film through a speed plan under the controller, and tests emergency stops along the way.
 import parallel
+import ./conditions { Conditions }
 import ./control { Controller, Gains }
 import ./job { Ramp }
 import ./plan { Segment, max_drift_mm }
 import ./rig { Rig, Setup }
-import ./tolerance { Deviation, as_entered }
 import ./watch { Harm, Margin, Readings, Watch }
 
 // The least and the most time that the film is still watched after its commanded speed has stopped
@@ -29,13 +29,13 @@ pub data Trial {
 pub type Phase = running | stopping | restarting
 
 // The harm was done at `harm_frame`. `frame` is the same, or else where the emergency stop that led
-// to it began. `deviation` is that of the job which was tried.
+// to it began. `conditions` are those of the case that was tried.
 pub data Fault {
   harm: Harm,
   phase: Phase,
   frame: Int,
   harm_frame: Int,
-  deviation: Deviation = as_entered,
+  conditions: Conditions = Conditions {},
 }
 
 pub fn Fault.describe(self) -> Text {
@@ -45,7 +45,7 @@ pub fn Fault.describe(self) -> Text {
     :restarting => "{@harm.describe()} on restarting after a stop at frame {@frame}"
   }
 
-  @deviation.named_after(what)
+  @conditions.named_after(what)
 }
 
 pub data Outcome { running: Readings, stopping: Readings, stop_count: Int }
@@ -199,14 +199,14 @@ fn Trial.test_stop(self, branch: Run) -> Readings {
   claim before Run.stop(run, _) { identical(run, Run { ..branch, watch: run.watch }) }
 
   frame = branch.frame(self)
-  deviation = @setup.job.deviation
+  conditions = @setup.job.conditions
   var run = Run { ..branch, watch: Watch(@setup, @margin) }
   run.stop(self) catch harm {
-    fail Fault { harm, phase: :stopping, frame, harm_frame: run.frame(self), deviation }
+    fail Fault { harm, phase: :stopping, frame, harm_frame: run.frame(self), conditions }
   }
 
   run.restart(self) catch harm {
-    fail Fault { harm, phase: :restarting, frame, harm_frame: run.frame(self), deviation }
+    fail Fault { harm, phase: :restarting, frame, harm_frame: run.frame(self), conditions }
   }
 
   run.watch.readings
@@ -269,7 +269,13 @@ fn Trial.run_through(self, stops: [F64]) -> (Readings, List<Run>) {
     run.follow_for(self, run.linger(self))
   } catch harm {
     frame = run.frame(self)
-    fail Fault { harm, phase: :running, frame, harm_frame: frame, deviation: @setup.job.deviation }
+    fail Fault {
+      harm,
+      phase: :running,
+      frame,
+      harm_frame: frame,
+      conditions: @setup.job.conditions,
+    }
   }
 
   (run.watch.readings, branches)

@@ -102,7 +102,7 @@ fn slower(job: Job, fps: RunningFps) -> RunningFps { max(job.scanner.lowest_fps(
 
 // The film can't be slowed any further for this fault.
 fn Limits.is_lowest_at(self, job: Job, fault: Fault) -> Bool {
-  @by_frame[blamed_frame(job.case(fault.deviation), fault) - 1] == job.scanner.lowest_fps()
+  @by_frame[blamed_frame(job.case(fault.conditions), fault) - 1] == job.scanner.lowest_fps()
 }
 
 // Slows the run of frames in `zone` that share the limit at the fault.
@@ -120,7 +120,7 @@ fn Limits.slow_down_for(edit self, case: Job, fault: Fault, zone: Zone) {
 fn Limits.slow_down_for_all(edit self, job: Job, rejected: Plan, faults: [Fault]) {
   tried = @by_frame
   for case in job.cases() {
-    for fault in faults.filter(fault => fault.deviation == case.deviation) {
+    for fault in faults.filter(fault => fault.conditions == case.conditions) {
       at = blamed_frame(case, fault) - 1
       if @by_frame[at] == tried[at] {
         @slow_down_for(case, fault, blamed_zone(case, rejected, fault))

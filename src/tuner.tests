@@ -1,3 +1,4 @@
+import ./conditions { Conditions }
 import ./control
 import ./job { Frame }
 import ./plan { Segment }
@@ -322,7 +323,8 @@ test "a thick splice is slowed for wherever it may be, as much as the stiffest f
 fn slowed_for_late(splices: [Splice], harm: watch.Harm, frame: Int) -> List<RunningFps> {
   segments = samples.segments([(1, 1, 0, 4), (2, 899, 4, 4), (900, 900, 4, 0)])
   rejected = Plan { gains: samples.fair_gains, ramp_fps_per_s: 16, segments }
-  fault = Fault { ..drifted_at(frame), harm, deviation: Deviation { splices: :late } }
+  late = Conditions { deviation: Deviation { splices: :late } }
+  fault = Fault { ..drifted_at(frame), harm, conditions: late }
   var limits = Limits { by_frame: List.filled(900, 4) }
   limits.slow_down_for_all(short_reel(900, splices), rejected, [fault, fault])
   limits.by_frame
@@ -381,7 +383,7 @@ test "a job with no plan as entered says so, though its search met an extreme's 
 
   reel = with_tolerances(exact, Tolerances { torque_percent: 50 })
   expect search_both_tempers(reel, 10) fails Fault {
-    deviation: Deviation { torque_percent: -50, .. },
+    conditions: Conditions { deviation: Deviation { torque_percent: -50, .. }, .. },
     ..,
   }
 
@@ -514,7 +516,8 @@ test "an extreme that rules out that plan is named" {
     entry.tolerances.torque_percent = 50
   })
 
-  expect reason_for_no_plan(reel)?.deviation == Deviation { torque_percent: -50 }
+  expect reason_for_no_plan(reel)?.conditions
+    == Conditions { deviation: Deviation { torque_percent: -50 } }
 }
 
 test "reels whose runouts can add up are run slowly enough for that" {
@@ -577,7 +580,7 @@ test "a refusal is check's reason for a plan that's no faster there than the low
 
   _ = plan_or_refuse(reel, 10) catch Refusal { plan: refused, fault, .. } {
     expect approval.approve(reel, refused, 10) fails Fault(found) and found == fault
-    expect fault.harm is :over_limit(_, _) and fault.deviation == tolerance.as_entered
+    expect fault.harm is :over_limit(_, _) and fault.conditions == Conditions {}
     there = Zone { first: fault.frame, last: fault.frame }
     expect refused.segments
         .filter(segment => segment.overlaps(there))
@@ -600,10 +603,10 @@ test "a whole plan's fault is met again by its probe, in the case that had it" {
   })
 
   _ = plan_with(reel, fair_settings, :without_close_stops) catch Refusal { fault, .. } {
-    expect fault.deviation == Deviation { splices: :early }
+    expect fault.conditions == Conditions { deviation: Deviation { splices: :early } }
     site = Site.of_fault(reel, fault, slowest_segments(reel, 16), 16)
     expect site.run(fair_settings, 8) fails Fault(found) and found.harm == fault.harm
-    expect Site.of_splice(reel.case(fault.deviation), one).run(fair_settings, 8) succeeds
+    expect Site.of_splice(reel.case(fault.conditions), one).run(fair_settings, 8) succeeds
     return
   }
 
