@@ -10,7 +10,7 @@ import ./plan {
 import ./reel { Pack }
 import ./rig { Setup }
 import ./stops { all_stops, has_every_stop }
-import ./tolerance { Deviation }
+import ./tolerance { Deviation, as_entered }
 import ./trial { Fault, Outcome, Trial }
 import ./watch { Margin, Side }
 
@@ -34,6 +34,8 @@ pub type Approved {
   claim keeps_up(@plan.segments, @job.scanner.min_fps)
   claim if @job.scanner.min_fps is some(fps) { never_sags(@plan.segments, fps) }
   claim @plan.ramp_fps_per_s <= @job.scanner.max_ramp_fps_per_s
+  // The code only goes through `Job.cases`. These claims spell the cases out a second time, so that
+  // the proof fails if that list ever leaves one out.
   claim holds_still(@job)
   claim every extreme: Deviation {
     if @job.has_extreme(extreme) { holds_still_at(@job, extreme) }
@@ -76,7 +78,7 @@ pub fn WeakMotor.describe(self) -> Text {
   @conditions.named_after("{@side.motor} can't hold the arm's tension on a full reel")
 }
 
-// Fails with the first WeakMotor, as entered and then at each extreme.
+// Fails with the first WeakMotor, in the order of the job's cases.
 pub fn check_motors(job: Job) {
   claim if succeeds { holds_still(job) }
   claim if succeeds {
@@ -85,8 +87,7 @@ pub fn check_motors(job: Job) {
     }
   }
 
-  check_case_motors(job)
-  for extreme in job.extremes() { check_case_motors(job.at_extreme(extreme)) }
+  for case in job.cases() { check_case_motors(case) }
 }
 
 fn check_case_motors(case: Job) {
@@ -106,10 +107,9 @@ pub fn approve(job: Job, proposed: Plan, margin: Margin) -> Approved {
     identical(result.job, job) and identical(result.plan, proposed) and result.margin == margin
   }
 
-  claim if succeeds and job.extremes().is_empty() {
-    run_trial(job, proposed, margin) returns in_step
-      and run_trial(job.turned(), proposed, margin) returns turned
-      and identical(in_step.widened(turned), result.outcome)
+  claim if succeeds {
+    run_trials(job.cases(), proposed, margin) returns outcomes
+      and identical(combined(job.cases(), outcomes), result.outcome)
   }
 
   segments = proposed.segments
@@ -120,22 +120,69 @@ pub fn approve(job: Job, proposed: Plan, margin: Margin) -> Approved {
   plan.check_weak_splices(job, segments)
   check_motors(job)
 
-  var outcome = run_trial(job, proposed, margin)
-  extremes = job.extremes()
-  others = parallel.map(extremes, extreme => run_trial(job.at_extreme(extreme), proposed, margin))
-  for other in others { outcome.include(other) }
-
-  outcome = outcome.widened(run_trial(job.turned(), proposed, margin))
-  turned_others =
-    parallel.map(extremes, extreme => run_trial(job.at_extreme(extreme).turned(), proposed, margin))
-  for other in turned_others { outcome = outcome.widened(other) }
-
-  Approved { job, plan: proposed, margin, outcome }
+  cases = job.cases()
+  outcomes = run_trials(cases, proposed, margin)
+  Approved { job, plan: proposed, margin, outcome: combined(cases, outcomes) }
 }
 
 // `check` would give this Fault as its reason for rejecting the plan.
 pub spec fn rejects(job: Job, proposed: Plan, margin: Margin, fault: Fault) -> Bool {
   approve(job, proposed, margin) fails Fault(found) and identical(found, fault)
+}
+
+// Each case passes, and has the outcome that's in its place.
+spec fn are_outcomes_of(outcomes: [Outcome], cases: [Job], proposed: Plan, margin: Margin) -> Bool {
+  outcomes.size == cases.size and every at, case in cases {
+    passes(case, proposed, margin)
+      and run_trial(case, proposed, margin) returns outcome
+      and identical(outcome, outcomes[at])
+  }
+}
+
+// Fails with the Fault of the first case that has one.
+fn run_trials(cases: [Job], proposed: Plan, margin: Margin) -> List<Outcome> {
+  claim if succeeds { are_outcomes_of(result, cases, proposed, margin) }
+
+  var outcomes = List<Outcome>()
+  while outcomes.size < cases.size {
+    invariant outcomes.size <= cases.size
+    invariant are_outcomes_of(outcomes, cases[..outcomes.size], proposed, margin)
+
+    rest = cases[outcomes.size..]
+    outcomes.append(run_batch(rest[..batch_size(rest)], proposed, margin))
+  }
+
+  outcomes
+}
+
+fn run_batch(batch: [Job], proposed: Plan, margin: Margin) -> List<Outcome> {
+  claim if succeeds { are_outcomes_of(result, batch, proposed, margin) }
+
+  outcomes = parallel.map(batch, case => run_trial(case, proposed, margin))
+  prove every case in batch { passes(case, proposed, margin) }
+  prove every at, case in batch {
+    run_trial(case, proposed, margin) returns outcome and identical(outcome, outcomes[at])
+  }
+
+  outcomes
+}
+
+// How many cases at the front to run side by side. A batch runs to its end even if one case fails,
+// and a bad plan usually fails as entered, so only the extremes share one.
+fn batch_size(cases: [Job]) -> Size {
+  max(1, cases.find_where(case => case.conditions.deviation == as_entered) else cases.size)
+}
+
+// The widest readings of all the cases. The two mountings have the same stops, which count once.
+fn combined(cases: [Job], outcomes: [Outcome]) -> Outcome {
+  var total = Outcome { ..outcomes[0], stop_count: 0 }
+  for at, outcome in outcomes {
+    total.running.include(outcome.running)
+    total.stopping.include(outcome.stopping)
+    if cases[at].conditions.mounting is :in_step { total.stop_count += outcome.stop_count }
+  }
+
+  total
 }
 
 // Simulates the plan and all its stops, taking the job's numbers as exact.
@@ -154,18 +201,27 @@ fn run_trial(job: Job, proposed: Plan, margin: Margin) -> Outcome {
     }
   }
 
-  Plan { gains, ramp_fps_per_s: ramp, segments } = proposed
-  setup = Setup(job, job.film.splices)
-  Trial { setup, gains, ramp, margin, segments }.run(all_stops(job, segments, ramp))
+  with_trial(job, proposed, margin, (trial, positions) => trial.run(positions))
 }
 
 // All that the simulation finds wrong with a plan that `approve` has rejected with a Fault.
 pub fn faults(job: Job, rejected: Plan, margin: Margin) -> List<Fault> {
-  Plan { gains, ramp_fps_per_s: ramp, segments } = rejected
   by_case = parallel.map(job.cases(), case => {
-    setup = Setup(case, case.film.splices)
-    Trial { setup, gains, ramp, margin, segments }.faults(all_stops(case, segments, ramp))
+    with_trial(case, rejected, margin, (trial, positions) => trial.faults(positions))
   })
 
   by_case.flat_map(found => found)
+}
+
+// Sets up the trial of a whole plan in one case, and passes it to `run` with the places of its
+// stops.
+fn with_trial<T: Owned, E>(
+  case: Job,
+  proposed: Plan,
+  margin: Margin,
+  run: fn(Trial, [F64]) -> T fails E,
+) -> T {
+  Plan { gains, ramp_fps_per_s: ramp, segments } = proposed
+  setup = Setup(case, case.film.splices)
+  run(Trial { setup, gains, ramp, margin, segments }, all_stops(case, segments, ramp))
 }

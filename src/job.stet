@@ -372,9 +372,23 @@ pub fn Job.without_tolerances(self) -> Job {
 
 // The jobs that a plan has to pass: this one, one for each extreme, and then each of those turned.
 pub fn Job.cases(self) -> List<Job> {
+  claim result.size == 2 * (1 + @extremes().size)
+  claim has_both_mountings(result, self)
+  claim every extreme: Deviation {
+    if @has_extreme(extreme) {
+      @at_extreme(extreme) returns _ and has_both_mountings(result, @at_extreme(extreme))
+    }
+  }
+
   var cases: List<Job> = [self]
   cases.append(@extremes().map(extreme => @at_extreme(extreme)))
   cases + cases.map(case => case.turned())
+}
+
+pub spec fn has_both_mountings(cases: [Job], in_step: Job) -> Bool {
+  (any case in cases { identical(case, in_step) })
+    and in_step.turned() returns _
+    and any case in cases { identical(case, in_step.turned()) }
 }
 
 pub fn Job.case(self, conditions: Conditions) -> Job {

@@ -50,18 +50,6 @@ pub fn Fault.describe(self) -> Text {
 
 pub data Outcome { running: Readings, stopping: Readings, stop_count: Int }
 
-// With the tensions and the arm's travel of another trial, whose stops are already counted.
-pub fn Outcome.widened(take self, other: Outcome) -> Outcome {
-  @running.include(other.running)
-  @stopping.include(other.stopping)
-  self
-}
-
-pub fn Outcome.include(edit self, other: Outcome) {
-  @stop_count += other.stop_count
-  self = @widened(other)
-}
-
 // One history of the film. A copy of it is a branch, in which a stop can be tried.
 type Run {
   rig: Rig,
