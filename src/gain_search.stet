@@ -3,7 +3,7 @@
 import parallel
 import ./control { Gains }
 import ./job { Drive, Job, Ramp, RunningFps, Splice }
-import ./probe { Settings, Site }
+import ./probe { Settings, Site, can_probe }
 import ./reel { Pack }
 import ./trial { Outcome }
 import ./watch { Harm, Margin }
@@ -84,17 +84,6 @@ fn frailest_splice(job: Job) -> Splice? {
   weak.min_by(splice => splice.weak?.max_tension_n else F64.infinity())
 }
 
-// The fastest that the scanner and the technician let a splice run.
-pub fn allowed_fps(job: Job, splice: Splice) -> RunningFps {
-  min(job.scanner.max_fps, splice.weak?.max_fps else job.scanner.max_fps)
-}
-
-// A probe takes a splice over the rollers. One that can't bear the scanner's lowest speed may still
-// have a plan, if it's so near an end of the film that it's never at the rollers.
-pub fn can_probe(job: Job, splice: Splice) -> Bool {
-  allowed_fps(job, splice) >= job.scanner.lowest_fps()
-}
-
 fn plain_sites(job: Job) -> List<Site> {
   [0, job.frames / 2, job.frames].map(position => Site.at(job, position))
 }
@@ -110,7 +99,7 @@ fn assess_case(job: Job, settings: Settings) -> Choice {
 
   // This comes first because it's the likeliest to fail, and the quickest.
   if frailest_splice(job) is some(splice) {
-    choice.seconds += seconds_for(Site.of_splice(job, splice), settings, allowed_fps(job, splice))
+    choice.seconds += seconds_for(Site.of_splice(job, splice), settings, job.allowed_fps(splice))
   }
 
   for site in plain_sites(job) {

@@ -260,6 +260,11 @@ pub fn Job.pitch(self) -> F64 { F64(@pitch_nm) * 1e-9 }
 // The length of the film, in metres.
 pub fn Job.length(self) -> F64 { F64(@frames) * @pitch() }
 
+// The fastest that the scanner and the technician let a splice run.
+pub fn Job.allowed_fps(self, splice: Splice) -> RunningFps {
+  min(@scanner.max_fps, splice.weak?.max_fps else @scanner.max_fps)
+}
+
 pub fn Job.tolerance_of(self, splice: Splice) -> FrameTolerance {
   splice.tolerance_frames else @tolerances.splice_frames
 }

@@ -9,6 +9,10 @@ import ./stops { all_stops, close_stops, splice_stops }
 import ./trial { Fault, Outcome, Trial }
 import ./watch { Margin }
 
+// A probe is up to speed for this many frames before the place that it tests, so that the swing
+// from speeding up has some time to die down, as it has in a plan.
+const lead_in_frames = 10
+
 pub data Settings { gains: Gains, ramp: Ramp, margin: Margin }
 
 // A part of the film to run at a steady speed, and where in it to test stops.
@@ -16,17 +20,29 @@ pub type Site {
   setup: Setup,
   pub readonly zone: Zone,
   stops: List<F64>,
-  is_plain: Bool = false,  // So it can be moved a little.
+  // Where a site of plain film is. It may be moved a little, since no splice or fault pins it
+  // there.
+  plain_position: Int? = none,
 }
 
-// The plain film at one position, where only the sizes of the two packs matter.
+// The lead-in that ends with `frame`, and the film from there to `last`.
+fn with_lead_in(frame: Int, last: Int) -> Zone { Zone { first: frame - lead_in_frames + 1, last } }
+
+// The plain film at one position, where only the sizes of the two packs matter. A position counts
+// the frames that have passed, so its stop begins in the frame after.
 pub fn Site.at(job: Job, position: Int) -> Site {
   Site {
     setup: Setup(job, []),
-    zone: Zone { first: position - 9, last: position + 1 },
+    zone: with_lead_in(position, last: position + 1),
     stops: [F64(position)],
-    is_plain: true,
+    plain_position: position,
   }
+}
+
+// A probe takes a splice over the rollers. One that can't bear the scanner's lowest speed may still
+// have a plan, if it's so near an end of the film that it's never at the rollers.
+pub fn can_probe(job: Job, splice: Splice) -> Bool {
+  job.allowed_fps(splice) >= job.scanner.lowest_fps()
 }
 
 // One splice's whole way from reel to reel.
@@ -48,7 +64,7 @@ pub fn Site.closely(job: Job, splice: Splice, fps: RunningFps, ramp: Ramp) -> Si
 // splice, and the stops that a plan of `segments` gets there.
 pub fn Site.of_fault(job: Job, fault: Fault, segments: [Segment], ramp: Ramp) -> Site {
   case = job.case(fault.conditions)
-  var zone = Zone { first: fault.frame - 9, last: fault.harm_frame + 1 }
+  var zone = with_lead_in(fault.frame, last: fault.harm_frame + 1)
   for splice in case.film.splices {
     path = frames_on_path(case, splice.frame)
     if path.has(fault.frame) or path.has(fault.harm_frame) {
@@ -63,13 +79,11 @@ pub fn Site.of_fault(job: Job, fault: Fault, segments: [Segment], ramp: Ramp) ->
 }
 
 // How far to move plain film in from an end, to where a plan is at full speed. That takes `rising`
-// frames, unless the film is so short that it's quickest in the middle.
+// frames and then the lead-in, unless the film is so short that it's quickest in the middle.
 fn Site.shift(self, rising: Int) -> Int {
-  if not @is_plain { return 0 }
-
+  position = @plain_position else return 0
   frames = @setup.job.frames
-  position = @zone.last - 1
-  edge = min(rising + 10, frames / 2)
+  edge = min(rising + lead_in_frames, frames / 2)
   position.clamp(edge, frames - edge) - position
 }
 

@@ -2,11 +2,11 @@
 // approval.
 import parallel
 import ./approval { Approved, Plan, WeakMotor, rejects }
-import ./gain_search { Temper, allowed_fps, can_probe }
+import ./gain_search { Temper }
 import ./job { Job, Ramp, RunningFps, Splice }
 import ./plan { Flaw, Segment, Zone, frames_on_path, start_and_stop_frames }
 import ./planner
-import ./probe { Found, Settings, Site }
+import ./probe { Found, Settings, Site, can_probe }
 import ./stops { close_stop_frames, fps_at_rollers }
 import ./trial { Fault }
 import ./watch { Harm, Margin }
@@ -93,8 +93,8 @@ fn culprits(case: Job, proposed: Plan, fault: Fault) -> List<Suspect> {
     return found.filter(suspect => suspect.splice.logged_frame() == logged)
   }
 
-  weakest_fps = found.map(suspect => allowed_fps(case, suspect.splice)).min()
-  found.filter(suspect => allowed_fps(case, suspect.splice) == weakest_fps)
+  weakest_fps = found.map(suspect => case.allowed_fps(suspect.splice)).min()
+  found.filter(suspect => case.allowed_fps(suspect.splice) == weakest_fps)
 }
 
 // About a tenth less, if the scanner can run that slowly.
@@ -181,7 +181,7 @@ fn splice_limit(
 
   site = Site.of_splice(job, splice)
   usual = limits.highest(site.zone)
-  allowed = allowed_fps(job, splice)
+  allowed = job.allowed_fps(splice)
   var fps = comfortable_fps(job, site, settings, min(usual, allowed))
 
   // Approval would find these faults too, but with a whole run for each tenth that it took off.
@@ -382,7 +382,7 @@ fn check_lowest_speed(job: Job) {
 fn Limits.allow_for_tolerances(edit self, job: Job) {
   for splice in job.film.splices {
     if can_probe(job, splice) {
-      @lower(frames_on_path(job, splice.frame).wherever(job, splice), allowed_fps(job, splice))
+      @lower(frames_on_path(job, splice.frame).wherever(job, splice), job.allowed_fps(splice))
     }
   }
 }
