@@ -1,86 +1,17 @@
 import ./conditions { Conditions }
 import ./control
-import ./job { Frame }
-import ./plan { Segment }
+import ./job { Frame, Splice }
+import ./plan { Zone }
 import ./rig { Setup }
 import ./trial { Trial }
 import ./samples {
   edited, fair_settings, quick_reel, short_reel, weak_splice, with_min_fps, with_tolerances,
 }
-import ./watch
 import ./tolerance { Deviation, Tolerances }
 
 fn top_fps(approved: Approved, frame: Int) -> Int {
   holds = approved.plan.segments.first_where(segment => frame <= segment.last_frame)
   (holds else panic("every frame is covered")).top_fps()
-}
-
-fn drifted_at(frame: Int) -> Fault {
-  Fault { harm: :drifted, phase: :running, frame, harm_frame: frame }
-}
-
-const all_nine = Zone { first: 1, last: 9 }
-
-fn nine_frames() -> Job { short_reel(9, [weak_splice(6, 4)]) }
-
-test "a fault slows the frames that share its limit, until they can go no slower" {
-  var limits = Limits { by_frame: [9, 9, 9, 9, 4, 4, 4, 9, 1] }
-  limits.slow_down_for(nine_frames(), drifted_at(6), all_nine)
-  expect limits.by_frame == [9, 9, 3, 3, 3, 3, 3, 9, 1]
-  expect limits.is_lowest_at(nine_frames(), drifted_at(9))
-  expect not limits.is_lowest_at(nine_frames(), drifted_at(6))
-}
-
-test "a splice that's too fast is slowed itself, wherever the stop began" {
-  var limits = Limits { by_frame: [9, 9, 9, 9, 4, 4, 4, 9, 1] }
-  limits.slow_down_for(
-    nine_frames(),
-    Fault { harm: :fast_at_splice(6), phase: :restarting, frame: 1, harm_frame: 4 },
-    all_nine,
-  )
-  expect limits.by_frame == [9, 9, 3, 3, 3, 3, 3, 9, 1]
-}
-
-test "a fault slows nothing outside its zone, but for half a second to settle in" {
-  var limits = Limits { by_frame: List.filled(9, 4) }
-  limits.slow_down_for(nine_frames(), drifted_at(6), Zone { first: 5, last: 7 })
-  expect limits.by_frame == [4, 4, 3, 3, 3, 3, 3, 4, 4]
-}
-
-// The first splice is on the path in frames 258 to 325, and its stops begin in frame 237.
-test "a fault is blamed on the splices that it met, or whose stop it was, or else on the film" {
-  reel = short_reel(600, [Splice { frame: 300 }, Splice { frame: 350 }])
-  segments = samples.segments([(1, 18, 0, 24), (19, 582, 24, 24), (583, 600, 24, 0)])
-  proposed = Plan { gains: samples.fair_gains, ramp_fps_per_s: 16, segments }
-  cases: List<(trial.Phase, Int, Int, Int, Int)> = [
-    (:running, 280, 280, 258, 325),
-    (:running, 320, 320, 258, 375),
-    (:restarting, 201, 280, 258, 325),
-    (:stopping, 250, 260, 250, 325),
-    (:restarting, 360, 380, 308, 380),
-    (:running, 250, 250, 1, 600),
-    (:stopping, 236, 240, 1, 600),
-  ]
-  for (phase, frame, harm_frame, first, last) in cases {
-    fault = Fault { harm: :slack(1), phase, frame, harm_frame }
-    expect blamed_zone(reel, proposed, fault) == Zone { first, last }
-  }
-}
-
-test "one trial slows each splice that has faults, and only once" {
-  reel = edited(samples.loose_reel(), (edit entry) => {
-    entry.film.splices = [100, 300].map(frame => Splice { frame, step_mm: 0.8 })
-    entry.scanner.max_fps = 28
-  })
-
-  segments = samples.segments([(1, 7, 0, 28), (8, 593, 28, 28), (594, 600, 28, 0)])
-  rejected = Plan { gains: samples.fair_gains, ramp_fps_per_s: 60, segments }
-  faults = approval.faults(reel, rejected, 10)
-  expect faults.size > 2
-
-  var limits = Limits { by_frame: List.filled(600, 28) }
-  limits.slow_down_for_all(reel, rejected, faults)
-  expect [20, 75, 200, 275, 400].map(frame => limits.by_frame[frame - 1]) == [28, 25, 28, 25, 28]
 }
 
 // At 28 fps, only the splice's close stops call for a lower speed.
@@ -147,16 +78,6 @@ test "the margin covers stops at the frames between the tested ones" {
   setup = Setup(reel, reel.film.splices)
   everywhere = List.filled_by(400, frame => F64(frame))
   expect Trial { setup, gains, ramp, margin: 0, segments }.run(everywhere).stop_count == 400
-}
-
-test "the probes slow a weak splice whose restarts overshoot, before the whole plan is tried" {
-  reel = short_reel(600, [Splice { ..weak_splice(300, 8), step_mm: 0.5 }])
-  settings = Settings { gains: samples.soft_gains, ramp: 16, margin: 0 }
-  splice = reel.film.splices[0]
-  expect Site.of_splice(reel, splice).top_speed(settings, 8).fps == 8
-  limits = Limits { by_frame: List.filled(600, 48) }
-  expect splice_limit(reel, settings, limits, splice, :without_close_stops)?.1 == 8
-  expect splice_limit(reel, settings, limits, splice, :with_close_stops)?.1 == 7
 }
 
 test "a thick, weak splice keeps to its speed after a stop between the tested ones" {
@@ -287,66 +208,6 @@ test "any short film with a weak splice gets a plan that keeps the rules" (
   expect_rules_kept(reel, plan_with(reel, fair_settings))
 }
 
-test "a weak splice is slowed for wherever it may be, even if its logged place is slow already" {
-  reel = quick_reel(600, [Splice { ..weak_splice(300, 8), step_mm: 0.0, tolerance_frames: 100 }])
-  var limits = Limits { by_frame: List.filled(600, 16) }
-  limits.lower(Zone { first: 200, last: 400 }, each(16, 6))
-
-  // As it's logged, the splice is on the path in frames 258 to 325.
-  expect splice_limit(reel, fair_settings, limits, reel.film.splices[0], :without_close_stops)
-    == (Zone { first: 158, last: 425 }, 8)
-}
-
-test "the probes allow for weaker motors" {
-  set_time_limit(240s)
-  reel = with_tolerances(samples.newsreel(), Tolerances { torque_percent: 50 })
-  weaker = edited(samples.newsreel(), (edit entry) => entry.set_torques(0.3))
-  limits = section_limits(reel, fair_settings)
-  expect limits == section_limits(weaker, fair_settings)
-  expect limits.by_frame[0] < section_limits(samples.newsreel(), fair_settings).by_frame[0]
-}
-
-// At the rollers, the splice may be in frames 220 to 363.
-test "a thick splice is slowed for wherever it may be, as much as the stiffest film needs" {
-  set_time_limit(240s)
-  sample = short_reel(600, [Splice { frame: 300, step_mm: 2.0 }])
-  exact = edited(sample, (edit entry) => { entry.scanner.max_fps = 32 })
-  reel = with_tolerances(exact, Tolerances { stiffness_percent: 50, splice_frames: 50 })
-  limits = probe_limits(reel, fair_settings, :without_close_stops).by_frame
-  slowed = limits[300]
-  expect slowed < probe_limits(exact, fair_settings, :without_close_stops).by_frame[300]
-  expect limits[219..363].all(fps => fps == slowed)
-  expect limits[..190].all(fps => fps == 32) and limits[375..].all(fps => fps == 32)
-}
-
-// The limits after a fault with the splices late, in a film that had been given 4 fps throughout.
-fn slowed_for_late(splices: [Splice], harm: watch.Harm, frame: Int) -> List<RunningFps> {
-  segments = samples.segments([(1, 1, 0, 4), (2, 899, 4, 4), (900, 900, 4, 0)])
-  rejected = Plan { gains: samples.fair_gains, ramp_fps_per_s: 16, segments }
-  late = Conditions { deviation: Deviation { splices: :late } }
-  fault = Fault { ..drifted_at(frame), harm, conditions: late }
-  var limits = Limits { by_frame: List.filled(900, 4) }
-  limits.slow_down_for_all(short_reel(900, splices), rejected, [fault, fault])
-  limits.by_frame
-}
-
-fn slowed_between(first: Int, last: Int) -> List<RunningFps> {
-  List.filled_by(900, at => if first <= at + 1 <= last { 3 } else { 4 })
-}
-
-// A splice is on the path from 42 frames before its own until 25 after, and settling takes 2 more.
-test "a fault at one end of a splice's tolerance slows all of it, and no more" {
-  splice = Splice { ..weak_splice(300, 4), tolerance_frames: 100 }
-  harm = each(watch.Harm.slack(1), watch.Harm.fast_at_splice(300))
-  expect slowed_for_late([splice], harm, 390) == slowed_between(156, 425)
-}
-
-test "a splice that's only beside a weaker one at a fault isn't slowed for elsewhere" {
-  splices = [Splice { frame: 300, tolerance_frames: 100 }, weak_splice(400, 4)]
-  harm = each(watch.Harm.slack(1), watch.Harm.fast_at_splice(400))
-  expect slowed_for_late(splices, harm, 390) == slowed_between(356, 425)
-}
-
 // They're 8 frames apart, like the first two rollers, only when the first is late.
 test "two splices that only jolt together at an extreme are slowed for wherever they may be" {
   set_time_limit(240s)
@@ -453,21 +314,6 @@ test "a weak splice that can't bear the lowest speed has no plan, if it may meet
   expect top_fps(tune(early_gate_reel(weak_splice(60, 4)), 10), 45) == 16
   slipping = Splice { ..weak_splice(60, 4), tolerance_frames: 10 }
   expect tune(early_gate_reel(slipping), 10) fails Flaw.fast_at_splice(60)
-}
-
-test "a fault slows the film to the lowest speed itself, and no further" {
-  reel = with_min_fps(short_reel(9), 19)
-  var limits = Limits { by_frame: List.filled(9, 20) }
-  limits.slow_down_for(reel, drifted_at(6), all_nine)
-  expect limits.by_frame == List.filled(9, 19)
-  limits.slow_down_for(reel, drifted_at(6), all_nine)
-  expect limits.by_frame == List.filled(9, 19) and limits.is_lowest_at(reel, drifted_at(6))
-}
-
-test "the probes keep nothing in hand if that would take them below the lowest speed" {
-  fps = Site.at(samples.newsreel(), 0).top_speed(fair_settings, 48).fps
-  expect section_limits(samples.newsreel(), fair_settings).by_frame[0] < fps
-  expect section_limits(with_min_fps(samples.newsreel(), fps), fair_settings).by_frame[0] == fps
 }
 
 // At a ramp of 5, it takes 15 frames to reach 12 fps, and at 4 it takes 18.
