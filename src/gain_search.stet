@@ -5,14 +5,14 @@ import ./control { Gains }
 import ./job { Drive, Job, Ramp, RunningFps, Splice }
 import ./probe { Settings, Site, can_probe }
 import ./reel { Pack }
-import ./trial { Outcome }
-import ./watch { Harm, Margin }
+import ./trial { Fault, Outcome }
+import ./watch { Margin }
 
 // Calm speed loops are well damped. Firm ones ring more, but a light reel on a slow motor may need
 // them to overcome its friction.
 pub type Temper = calm | firm
 
-// Each list begins with its most moderate value, whose fault is the one to report if all fail.
+// Each list begins with its most moderate value, which `moderate_gains` relies on.
 //
 // A speed loop's bandwidth, as a share of what its motor's lag and the control period allow.
 table bandwidth_shares(temper: Temper) -> List<F64> {
@@ -65,7 +65,7 @@ fn designs(job: Job, temper: Temper) -> List<Gains> {
 pub fn moderate_gains(job: Job) -> Gains { designs(job, :calm)[0] }
 
 // `seconds` is an estimate of the whole scan's time.
-pub data Choice { settings: Settings, seconds: F64, disturbance: F64 = 0.0 }
+data Choice { settings: Settings, seconds: F64, disturbance: F64 = 0.0 }
 
 // How much of the arm's travel a trial used, plus how far the tension strayed from the arm's.
 fn disturbance(job: Job, outcome: Outcome) -> F64 {
@@ -152,21 +152,23 @@ fn leaves_room(job: Job, settings: Settings) -> Bool {
 }
 
 // Of the designs that promise the quickest scan, the gentlest that leaves room, or else just the
-// gentlest. Fails with a Fault if none is safe.
+// gentlest. It's none if no design is safe.
 pub fn choose(
   job: Job,
   temper: Temper,
   ramp: Ramp,
   margin: Margin,
   obstacles: [Site] = [],
-) -> Choice {
+) -> Gains? {
   all = designs(job, temper).map(gains => Settings { gains, ramp, margin })
   choices =
     parallel.map(all, settings => try_assess(job, settings, obstacles)).filter_map(choice => choice)
   ranked = choices.sorted_by(choice => (choice.seconds, choice.disturbance))
-  best = ranked.first() else return assess(job, all[0], obstacles)
-  ranked.first_where(choice => choice.seconds == best.seconds and leaves_room(job, choice.settings))
-    else best
+  best = try ranked.first()
+  roomy = ranked.first_where(
+    choice => choice.seconds == best.seconds and leaves_room(job, choice.settings)
+  )
+  (roomy else best).settings.gains
 }
 
 fn try_assess(job: Job, settings: Settings, obstacles: [Site]) -> Choice? {
@@ -174,7 +176,7 @@ fn try_assess(job: Job, settings: Settings, obstacles: [Site]) -> Choice? {
 }
 
 // What these settings come to at the lowest speed, if some part of the film is safe at none.
-pub fn probed_harm(job: Job, settings: Settings) -> Harm? {
-  _ = assess(job, settings) catch fault { return fault.harm }
+pub fn probed_fault(job: Job, settings: Settings) -> Fault? {
+  _ = assess(job, settings) catch fault { return fault }
   none
 }

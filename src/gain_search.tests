@@ -1,7 +1,6 @@
 import ./job { Film, Scanner }
 import ./samples { fair_settings, newsreel, short_reel, weak_splice }
 import ./tolerance
-import ./trial { Fault }
 
 expect [three_digits(1234.5), three_digits(0.099996), three_digits(5.678)] == [1230.0, 0.1, 5.68]
 
@@ -46,25 +45,27 @@ test "there are designs to try at every corner of the ranges that they depend on
 }
 
 test "the chosen gains leave room for a scanner that responds twice or half as strongly" {
-  chosen = choose(newsreel(), :calm, 16, 10).settings
+  chosen = choose(newsreel(), :calm, 16, 10) else panic("the sample has safe gains")
   factor = each(0.5, 2.0)
   gains = Gains {
-    ..chosen.gains,
-    supply_p: chosen.gains.supply_p * factor,
-    supply_i: chosen.gains.supply_i * factor,
-    takeup_p: chosen.gains.takeup_p * factor,
-    takeup_i: chosen.gains.takeup_i * factor,
+    ..chosen,
+    supply_p: chosen.supply_p * factor,
+    supply_i: chosen.supply_i * factor,
+    takeup_p: chosen.takeup_p * factor,
+    takeup_i: chosen.takeup_i * factor,
   }
 
   for position in [0, 8000, 16_000] {
-    found = Site.at(newsreel(), position).top_speed(Settings { ..chosen, gains }, 24)
+    found = Site.at(newsreel(), position).top_speed(Settings { ..fair_settings, gains }, 24)
     expect found.fps == 24 and disturbance(newsreel(), found.outcome) < 0.3
   }
 }
 
-test "when no gains are safe, the fault says why" {
+test "when no gains are safe, none are chosen, and the moderate ones' fault says why" {
   reel = short_reel(300, [weak_splice(100, 4), weak_splice(200, 4, max_tension_n: 1.7)])
-  expect choose(reel, :calm, 16, 0) fails Fault { harm: :over_limit(1, _), frame: 162, .. }
+  expect choose(reel, :calm, 16, 0) is none
+  moderate = Settings { gains: moderate_gains(reel), ramp: 16, margin: 0 }
+  expect probed_fault(reel, moderate) is some(Fault { harm: :over_limit(1, _), frame: 162, .. })
 }
 
 test "gains are judged by their worst extreme" {
@@ -80,7 +81,9 @@ test "gains are judged by how quickly they get past an earlier plan's fault, if 
   expect assess(reel, fair_settings, [thick]).seconds > assess(reel, fair_settings, [thin]).seconds
 
   frail = Site.of_splice(reel, weak_splice(100, 4, max_tension_n: 1.7))
-  expect choose(reel, :calm, 16, 10, [thin, frail]) fails Fault {
+  expect choose(reel, :calm, 16, 10, [thin, frail]) is none
+  moderate = Settings { ..fair_settings, gains: moderate_gains(reel) }
+  expect assess(reel, moderate, [thin, frail]) fails Fault {
     harm: :over_limit(1, _),
     frame: 62,
     ..,

@@ -1,5 +1,5 @@
 // Searches for a quick plan that's safe. Nothing here is trusted, since it only proposes plans for
-// approval.
+// approval. `search` has the order in which things are tried, and its steps follow it.
 import ./approval { Approved, Plan, WeakMotor, rejects }
 import ./gain_search { Temper }
 import ./job { Job, Ramp }
@@ -9,38 +9,146 @@ import ./plan { Flaw, Segment, start_and_stop_frames }
 import ./planner
 import ./probe { Settings, Site }
 import ./trial { Fault }
-import ./watch { Harm, Margin }
+import ./watch { Margin }
 
-// A plan that was rejected for a fault at the scanner's lowest speed, and what it was made from.
-type Refusal { plan: Plan, fault: Fault, settings: Settings, limits: Limits }
+// The film has too few frames to reach the scanner's lowest speed and stop again.
+pub data TooShort {}
 
-spec fn Refusal.is_true_of(self, job: Job, margin: Margin) -> Bool {
-  rejects(job, @plan, margin, @fault)
+// What a whole plan is made from.
+type Draft { settings: Settings, limits: Limits }
+
+// A whole plan that was rejected for a fault at which it can't be slowed any further.
+type Refusal { plan: Plan, fault: Fault, draft: Draft }
+
+type Verdict = accepted(Approved) | refused(Refusal)
+
+spec fn Verdict.is_true_of(self, job: Job, margin: Margin) -> Bool {
+  match self {
+    :accepted(approved) => identical(approved.job, job) and approved.margin == margin
+    :refused(refusal) => rejects(job, refusal.plan, margin, refusal.fault)
+  }
 }
 
-spec fn are_true_of(refusals: [Refusal], job: Job, margin: Margin) -> Bool {
-  every refusal in refusals { refusal.is_true_of(job, margin) }
-}
+// Fails with TooShort, a Flaw or a WeakMotor if the job's numbers rule out every plan, and with a
+// Fault if the search finds none.
+pub fn tune(job: Job, margin: Margin) -> Approved {
+  claim if succeeds { identical(result.job, job) and result.margin == margin }
 
-// The probes can miss things, such as two splices that jolt together. So this slows down wherever
-// the whole plan's trial finds a fault, until there's none or it fails with a Refusal.
-fn slow_until_safe(job: Job, settings: Settings, take limits: Limits) -> Approved {
-  claim if succeeds {
-    identical(result.job, job) and result.margin == settings.margin
+  // A Fault is never just a probe's. It's what's wrong with a whole plan for this job.
+  claim if fails Fault(fault) {
+    any proposed: Plan { rejects(job, proposed, margin, fault) }
   }
 
-  claim if fails Refusal(refusal) { refusal.is_true_of(job, settings.margin) }
+  top_ramp = job.scanner.max_ramp_fps_per_s
+  if not has_room(job, top_ramp) { fail TooShort {} }
+  plan.check_weak_splices(job, slowest_segments(job, top_ramp))
+  approval.check_motors(job)
 
+  match take search(job, margin) {
+    :accepted(approved) => approved
+    :refused(refusal) => fail refusal.fault
+  }
+}
+
+fn search(job: Job, margin: Margin) -> Verdict {
+  claim result.is_true_of(job, margin)
+
+  // First come calm gains and then firm ones, each at gentler and gentler ramps until one works.
+  ramps = ramps_to_try(job)
+  var faults = List<Fault>(), calm_refusal: Refusal? = none
+  for temper in [Temper.calm, :firm] {
+    for at, ramp in ramps {
+      settings = choose_settings(job, temper, ramp, margin, faults) else continue
+      match take slow_until_safe(job, Draft(job, settings, :with_close_stops)) {
+        :accepted(first) => return :accepted(ease_ramp(first, temper, ramps[at + 1..], faults))
+        :refused(refusal) => {
+          faults.push(refusal.fault)
+          if temper is :calm { calm_refusal = refusal }
+        }
+      }
+    }
+  }
+
+  // Calm gains give the plainer reason. If none got past their probes, there's no reason yet, since
+  // a probe's fault may be true of no plan. So a whole plan is tried with moderate gains.
+  verdict: Verdict = match take calm_refusal {
+    some(refusal) => :refused(refusal)
+    none => slow_until_safe(job, moderate_draft(job, ramps, margin))
+  }
+
+  if verdict is :accepted(_) or job.extremes().is_empty() { return verdict }
+
+  // That refusal may be at an extreme though the job has no plan as entered, or as entered though
+  // only an extreme stands in the way. So the last try starts from the job without its tolerances.
+  slow_until_safe(job, draft_from_exact_job(job, margin))
+}
+
+// The scanner's top ramp, and then each one's half, or as near to that as the film has room for.
+fn ramps_to_try(job: Job) -> List<Ramp> {
+  var ramp = job.scanner.max_ramp_fps_per_s, ramps: List<Ramp> = [ramp]
+  while gentler_ramp(job, ramp) is some(gentler) {
+    ramp = gentler
+    ramps.push(ramp)
+  }
+
+  ramps
+}
+
+fn gentler_ramp(job: Job, ramp: Ramp) -> Ramp? {
+  for gentler in max(1, ramp / 2)..ramp {
+    if has_room(job, gentler) { return gentler }
+  }
+
+  none
+}
+
+fn has_room(job: Job, ramp: Ramp) -> Bool {
+  start_and_stop_frames(job.scanner.lowest_fps(), ramp) <= job.frames
+}
+
+// The whole film at the scanner's lowest speed.
+fn slowest_segments(job: Job, ramp: Ramp) -> List<Segment> {
+  fps = job.scanner.lowest_fps()
+  planner.plan_speeds(List.filled(job.frames, fps), ramp, fps)
+}
+
+// The best gains of this temper that get past the `faults` of the plans that were refused. A probe
+// meets such a fault again far sooner than a whole plan would.
+fn choose_settings(
+  job: Job,
+  temper: Temper,
+  ramp: Ramp,
+  margin: Margin,
+  faults: [Fault],
+) -> Settings? {
+  claim if result is some(settings) { settings.margin == margin }
+
+  obstacles = faults.map(fault => Site.of_fault(job, fault, slowest_segments(job, ramp), ramp))
+  Settings { gains: try gain_search.choose(job, temper, ramp, margin, obstacles), ramp, margin }
+}
+
+fn Draft.new(job: Job, settings: Settings, probing: Probing) -> Draft {
+  Draft { settings, limits: probe_limits(job, settings, probing) }
+}
+
+fn Draft.propose(self, job: Job) -> Plan { @limits.propose(job, @settings) }
+
+// The probes can miss things, such as two splices that jolt together. So this slows down wherever
+// the whole plan's trial finds a fault, until there's none or the film can go no slower there.
+fn slow_until_safe(job: Job, take draft: Draft) -> Verdict {
+  claim result.is_true_of(job, (old draft).settings.margin)
+
+  margin = draft.settings.margin
   loop {
-    proposed = limits.propose(job, settings)
-    return approval.approve(job, proposed, settings.margin) catch e {
+    proposed = draft.propose(job)
+    return :accepted(approval.approve(job, proposed, margin)) catch e {
       match e {
         Fault(fault) => {
-          if limits.is_lowest_at(job, fault) {
-            fail Refusal { plan: proposed, fault, settings, limits }
+          if draft.limits.is_lowest_at(job, fault) {
+            return :refused(Refusal { plan: proposed, fault, draft })
           }
 
-          limits.slow_down_for_all(job, proposed, approval.faults(job, proposed, settings.margin))
+          draft.limits.slow_down_for_all(job, proposed, approval.faults(job, proposed, margin))
         }
         Flaw(flaw) => panic("the planner broke a rule: {flaw}")
         WeakMotor(_) => panic("the motors were checked before the search")
@@ -51,166 +159,58 @@ fn slow_until_safe(job: Job, settings: Settings, take limits: Limits) -> Approve
   }
 }
 
-fn plan_with(job: Job, settings: Settings, probing: Probing = :with_close_stops) -> Approved {
-  claim if succeeds {
-    identical(result.job, job) and result.margin == settings.margin
+// Goes on to the gentler `ramps` for as long as the scan gets 1% quicker, as it does when the
+// motors can't keep up with a hard one.
+fn ease_ramp(take best: Approved, temper: Temper, ramps: [Ramp], faults: [Fault]) -> Approved {
+  claim identical(result.job, (old best).job) and result.margin == (old best).margin
+
+  (job, margin) = (best.job, best.margin)
+  for ramp in ramps {
+    settings = choose_settings(job, temper, ramp, margin, faults) else break
+    to_beat = best.plan.seconds()
+
+    // The close stops can only slow a plan, so one that's already too slow isn't worth them.
+    if Draft(job, settings, :without_close_stops).propose(job).seconds() >= to_beat { break }
+
+    :accepted(approved) = slow_until_safe(job, Draft(job, settings, :with_close_stops)) else break
+    seconds = approved.plan.seconds()
+    if seconds < to_beat { best = approved }
+    if seconds > 0.99 * to_beat { break }
   }
 
-  claim if fails Refusal(refusal) { refusal.is_true_of(job, settings.margin) }
-
-  slow_until_safe(job, settings, probe_limits(job, settings, probing))
+  best
 }
 
-fn has_room(job: Job, ramp: Ramp) -> Bool {
-  start_and_stop_frames(job.scanner.lowest_fps(), ramp) <= job.frames
-}
-
-// Half of `ramp`, or as near to that as the film has room for.
-fn gentler_ramp(job: Job, ramp: Ramp) -> Ramp? {
-  for gentler in max(1, ramp / 2)..ramp {
-    if has_room(job, gentler) { return gentler }
-  }
-
-  none
-}
-
-// Tries gentler and gentler ramps, for as long as none has worked or the scan gets 1% quicker, as
-// it does when the motors can't keep up with a hard one. Fails with the Fault at the gentlest,
-// which may only be a probe's. Each whole plan that's given up is added to `refusals`.
-fn search(job: Job, temper: Temper, margin: Margin, edit refusals: List<Refusal>) -> Approved {
-  claim if succeeds { identical(result.job, job) and result.margin == margin }
-  claim if are_true_of(old refusals, job, margin) { are_true_of(refusals, job, margin) }
-
-  var ramp = job.scanner.max_ramp_fps_per_s, best: Approved? = none
-  loop {
-    {
-      // A probe meets an earlier Refusal's fault again far sooner than a whole plan would.
-      obstacles = refusals.map(
-        refusal => Site.of_fault(job, refusal.fault, slowest_segments(job, ramp), ramp)
-      )
-      gains = gain_search.choose(job, temper, ramp, margin, obstacles).settings.gains
-      settings = Settings { gains, ramp, margin }
-      to_beat = best.map(earlier => earlier.plan.seconds()) else F64.infinity()
-
-      // The close stops can only slow a plan, so one that's already too slow isn't worth them.
-      if best is not none
-          and probe_limits(job, settings, :without_close_stops).propose(job, settings).seconds()
-            >= to_beat {
-        break
-      }
-
-      approved = plan_with(job, settings) catch refusal {
-        refusals.push(refusal)
-        fail refusal.fault
-      }
-
-      seconds = approved.plan.seconds()
-      if seconds < to_beat { best = approved }
-      if seconds > 0.99 * to_beat { break }
-    } catch fault {
-      if best is not none { break }
-      if gentler_ramp(job, ramp) is none { fail fault }
-    }
-
-    ramp = gentler_ramp(job, ramp) else break
-  }
-
-  best else panic("the gentlest ramp either gave a plan or failed")
-}
-
-// Firm gains are a second choice. If they fail too, the calm ones give the plainer reason. That's
-// their last Refusal, or a probe's Fault if none of them got as far as a whole plan.
-fn search_both_tempers(job: Job, margin: Margin) -> Approved {
-  claim if succeeds { identical(result.job, job) and result.margin == margin }
-  claim if fails Refusal(refusal) { refusal.is_true_of(job, margin) }
-
-  var refusals = List<Refusal>()
-  search(job, :calm, margin, edit refusals) catch fault {
-    last_calm = copy refusals.last()
-    search(job, :firm, margin, edit refusals) catch _ {
-      if last_calm is some(refusal) { fail refusal }
-      fail fault
-    }
-  }
-}
-
-// Moderate gains, with the hardest ramp at which their probes come to `harm`. A harder one would
-// give a reason that a gentler one can mend, and a gentler one takes longer to test.
-fn last_resort(job: Job, margin: Margin, harm: Harm) -> Settings {
-  claim result.margin == margin
+// Moderate gains, with the hardest ramp at which their probes come to the same harm as at the
+// gentlest. A harder one would give a reason that a gentler one can mend, and a gentler one takes
+// longer to test.
+fn moderate_draft(job: Job, ramps: [Ramp], margin: Margin) -> Draft {
+  claim result.settings.margin == margin
 
   gains = gain_search.moderate_gains(job)
-  var settings = Settings { gains, ramp: job.scanner.max_ramp_fps_per_s, margin }
-  while gain_search.probed_harm(job, settings) != harm {
-    settings.ramp = gentler_ramp(job, settings.ramp) else break
+  gentlest = Settings { gains, ramp: ramps[ramps.size - 1], margin }
+  harm = gain_search.probed_fault(job, gentlest)?.harm
+  ramp = ramps[..ramps.size - 1].first_where(harder => {
+    gain_search.probed_fault(job, Settings { ..gentlest, ramp: harder })?.harm == harm
+  })
+
+  Draft(job, Settings { ..gentlest, ramp: ramp else gentlest.ramp }, :without_close_stops)
+}
+
+// Starts from the plan that's accepted or refused for the job without its tolerances. That job has
+// no extremes, so its own search never gets this far.
+fn draft_from_exact_job(job: Job, margin: Margin) -> Draft {
+  claim result.settings.margin == margin
+
+  match take search(job.without_tolerances(), margin) {
+    :accepted(exact) => {
+      settings = Settings { gains: exact.plan.gains, ramp: exact.plan.ramp_fps_per_s, margin }
+      Draft(job, settings, :without_close_stops)
+    }
+    :refused(refusal) => {
+      var limits = copy refusal.draft.limits
+      limits.allow_for_tolerances(job)
+      Draft { settings: Settings { ..refusal.draft.settings, margin }, limits }
+    }
   }
-
-  settings
-}
-
-// The whole film at the scanner's lowest speed.
-fn slowest_segments(job: Job, ramp: Ramp) -> List<Segment> {
-  fps = job.scanner.lowest_fps()
-  planner.plan_speeds(List.filled(job.frames, fps), ramp, fps)
-}
-
-// A probe's Fault is no reason to give up, so a whole plan is tried in its place.
-fn find_plan(job: Job, margin: Margin) -> Approved {
-  claim if succeeds { identical(result.job, job) and result.margin == margin }
-  claim if fails Refusal(refusal) { refusal.is_true_of(job, margin) }
-
-  search_both_tempers(job, margin) catch Fault(fault) {
-    plan_with(job, last_resort(job, margin, fault.harm), :without_close_stops)
-  }
-}
-
-// The film has too few frames to reach the scanner's lowest speed and stop again.
-pub data TooShort {}
-
-// Fails with TooShort, or with a Flaw if a weak splice can't bear the scanner's lowest speed.
-fn check_lowest_speed(job: Job) {
-  ramp = job.scanner.max_ramp_fps_per_s
-  if not has_room(job, ramp) { fail TooShort {} }
-  plan.check_weak_splices(job, slowest_segments(job, ramp))
-}
-
-// The search's own Fault may be at an extreme though the job has no plan as entered, or as entered
-// though only an extreme stands in the way. So the last try starts from the plan that was accepted
-// or refused for the job without its tolerances.
-fn plan_from_exact_job(job: Job, margin: Margin) -> Approved {
-  claim if succeeds { identical(result.job, job) and result.margin == margin }
-  claim if fails Refusal(refusal) { refusal.is_true_of(job, margin) }
-
-  exact = find_plan(job.without_tolerances(), margin) catch refusal {
-    var limits = copy refusal.limits
-    limits.allow_for_tolerances(job)
-    return slow_until_safe(job, Settings { ..refusal.settings, margin }, limits)
-  }
-
-  settings = Settings { gains: exact.plan.gains, ramp: exact.plan.ramp_fps_per_s, margin }
-  plan_with(job, settings, :without_close_stops)
-}
-
-// Fails with a Refusal where `tune` fails with its Fault.
-fn plan_or_refuse(job: Job, margin: Margin) -> Approved {
-  claim if succeeds { identical(result.job, job) and result.margin == margin }
-  claim if fails Refusal(refusal) { refusal.is_true_of(job, margin) }
-
-  find_plan(job, margin) catch refusal {
-    if job.extremes().is_empty() { fail refusal }
-    plan_from_exact_job(job, margin)
-  }
-}
-
-pub fn tune(job: Job, margin: Margin) -> Approved {
-  claim if succeeds { identical(result.job, job) and result.margin == margin }
-
-  // A Fault is never just a probe's. It's what's wrong with a whole plan for this job.
-  claim if fails Fault(fault) {
-    any proposed: Plan { rejects(job, proposed, margin, fault) }
-  }
-
-  check_lowest_speed(job)
-  approval.check_motors(job)
-  plan_or_refuse(job, margin) catch refusal { fail refusal.fault }
 }

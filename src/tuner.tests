@@ -9,6 +9,14 @@ import ./samples {
 }
 import ./tolerance { Deviation, Tolerances }
 
+// The plan that the search makes from these settings alone.
+fn plan_with(reel: Job, settings: Settings) -> Approved {
+  match take slow_until_safe(reel, Draft(reel, settings, :with_close_stops)) {
+    :accepted(approved) => approved
+    :refused(refusal) => panic("no plan was found: {refusal.fault.describe()}")
+  }
+}
+
 fn top_fps(approved: Approved, frame: Int) -> Int {
   holds = approved.plan.segments.first_where(segment => frame <= segment.last_frame)
   (holds else panic("every frame is covered")).top_fps()
@@ -243,11 +251,9 @@ test "a job with no plan as entered says so, though its search met an extreme's 
   })
 
   reel = with_tolerances(exact, Tolerances { torque_percent: 50 })
-  expect search_both_tempers(reel, 10) fails Fault {
-    conditions: Conditions { deviation: Deviation { torque_percent: -50, .. }, .. },
-    ..,
-  }
-
+  expect Temper.all.all(temper => gain_search.choose(reel, temper, 1, 10) is none)
+  moderate = Settings { gains: gain_search.moderate_gains(reel), ramp: 1, margin: 10 }
+  expect gain_search.probed_fault(reel, moderate)?.conditions.deviation.torque_percent == -50
   expect reason_for_no_plan(reel) is some(fault) and reason_for_no_plan(exact) == fault
 }
 
@@ -320,6 +326,7 @@ test "a weak splice that can't bear the lowest speed has no plan, if it may meet
 test "the ramp is halved, but not below the gentlest that the film has room for" {
   reel = with_min_fps(short_reel(31), 12)
   expect [16, 8, 5].map(ramp => gentler_ramp(reel, ramp) else 0) == [8, 5, 0]
+  expect ramps_to_try(reel) == [16, 8, 5]
   expect [16, 3, 2, 1].map(ramp => gentler_ramp(short_reel(2), ramp) else 0) == [8, 1, 1, 0]
 }
 
@@ -424,18 +431,14 @@ test "a refusal is check's reason for a plan that's no faster there than the low
     entry.tolerances.splice_frames = each(0, 40)
   })
 
-  _ = plan_or_refuse(reel, 10) catch Refusal { plan: refused, fault, .. } {
-    expect approval.approve(reel, refused, 10) fails Fault(found) and found == fault
-    expect fault.harm is :over_limit(_, _) and fault.conditions == Conditions {}
-    there = Zone { first: fault.frame, last: fault.frame }
-    expect refused.segments
-        .filter(segment => segment.overlaps(there))
-        .map(segment => segment.top_fps())
-      == [reel.scanner.lowest_fps()]
-    return
-  }
-
-  panic("a plan was found")
+  :refused(Refusal { plan: refused, fault, .. }) = search(reel, 10) else panic("a plan was found")
+  expect approval.approve(reel, refused, 10) fails Fault(found) and found == fault
+  expect fault.harm is :over_limit(_, _) and fault.conditions == Conditions {}
+  there = Zone { first: fault.frame, last: fault.frame }
+  expect refused.segments
+      .filter(segment => segment.overlaps(there))
+      .map(segment => segment.top_fps())
+    == [reel.scanner.lowest_fps()]
 }
 
 // The splices are 8 frames apart, like the first two rollers, only when the second is early.
@@ -448,13 +451,10 @@ test "a whole plan's fault is met again by its probe, in the case that had it" {
     entry.scanner.min_fps = 8
   })
 
-  _ = plan_with(reel, fair_settings, :without_close_stops) catch Refusal { fault, .. } {
-    expect fault.conditions == Conditions { deviation: Deviation { splices: :early } }
-    site = Site.of_fault(reel, fault, slowest_segments(reel, 16), 16)
-    expect site.run(fair_settings, 8) fails Fault(found) and found.harm == fault.harm
-    expect Site.of_splice(reel.case(fault.conditions), one).run(fair_settings, 8) succeeds
-    return
-  }
-
-  panic("a plan was found")
+  draft = Draft(reel, fair_settings, :without_close_stops)
+  :refused(Refusal { fault, .. }) = slow_until_safe(reel, draft) else panic("a plan was found")
+  expect fault.conditions == Conditions { deviation: Deviation { splices: :early } }
+  site = Site.of_fault(reel, fault, slowest_segments(reel, 16), 16)
+  expect site.run(fair_settings, 8) fails Fault(found) and found.harm == fault.harm
+  expect Site.of_splice(reel.case(fault.conditions), one).run(fair_settings, 8) succeeds
 }
