@@ -3,11 +3,14 @@ import ./control
 import ./job { Frame, Splice }
 import ./plan { Zone }
 import ./rig { Setup }
-import ./trial { Trial }
 import ./samples {
   edited, fair_settings, quick_reel, short_reel, weak_splice, with_min_fps, with_tolerances,
 }
 import ./tolerance { Deviation, Tolerances }
+import ./trial { Trial }
+
+type ShortLength = Int where 2 <= it <= 150
+type SlowFps = Int where 1 <= it <= 12
 
 // The plan that the search makes from these settings alone.
 fn plan_with(reel: Job, settings: Settings) -> Approved {
@@ -21,6 +24,45 @@ fn top_fps(approved: Approved, frame: Int) -> Int {
   holds = approved.plan.segments.first_where(segment => frame <= segment.last_frame)
   (holds else panic("every frame is covered")).top_fps()
 }
+
+fn reason_for_no_plan(reel: Job) -> Fault? {
+  _ = tune(reel, 10) catch Fault(fault) { return fault }
+  none
+}
+
+// Judges a plan by the rules in NOTES.md, a frame at a time and with none of the program's checks.
+fn expect_rules_kept(reel: Job, tuned: Approved) {
+  var running_in = List<Segment>()
+  for segment in tuned.plan.segments {
+    for frame in segment.first_frame..=segment.last_frame {
+      running_in.push(segment)
+      expect running_in.size == frame
+    }
+  }
+
+  expect running_in.size == reel.frames
+  if reel.scanner.min_fps is some(min_fps) {
+    speeds = tuned.plan.segments.flat_map(segment => [segment.from_fps, segment.to_fps])
+    expect speeds[1..speeds.size - 1].all(fps => fps >= min_fps)
+  }
+
+  for splice in reel.film.splices {
+    weak = splice.weak else continue
+    for at, segment in running_in {
+      // The gate is 700 mm from the supply reel, and the rollers are from 250 mm to 850 mm.
+      place_mm = 700.0 + F64(at + 1 - splice.frame) * 18.734
+      if 250.0 - 18.734 <= place_mm <= 850.0 {
+        expect segment.from_fps <= weak.max_fps and segment.to_fps <= weak.max_fps
+      }
+    }
+  }
+
+  for readings in [tuned.outcome.running, tuned.outcome.stopping] {
+    expect readings.spans.all(span => 0.18 <= span.lowest <= span.highest <= 0.9 * 3.5)
+  }
+}
+
+// Slowing for splices
 
 // At 28 fps, only the splice's close stops call for a lower speed.
 test "a splice whose stops are harmful is slowed for, and the plain film isn't" {
@@ -65,72 +107,67 @@ test "the plain film keeps its speed when only the whole plan's trial finds a sp
   expect top_fps(tuned, 100) == 24 and top_fps(tuned, 300) < 24 and top_fps(tuned, 500) == 24
 }
 
-// The motors manage about 340 fps/s. At 500 they only keep to a slower plan.
-test "a ramp that's too hard for the motors is eased" {
-  set_time_limit(120s)
-  reel = edited(short_reel(600), (edit entry) => { entry.scanner.max_ramp_fps_per_s = 1000 })
-  tuned = tune(reel, 10)
-  expect tuned.plan.ramp_fps_per_s == 250 and top_fps(tuned, 300) == 48
-}
-
-test "a motor that can't hold the tension has no plan" {
-  reel = edited(short_reel(300), (edit entry) => { entry.scanner.takeup.max_torque_nm = 0.03 })
-  expect tune(reel, 0) fails WeakMotor { side: :takeup, .. }
-}
-
-test "the margin covers stops at the frames between the tested ones" {
-  set_time_limit(480s)
-  reel =
-    short_reel(400, [weak_splice(100, 6, max_tension_n: 2.3), Splice { frame: 300, step_mm: 1.0 }])
-  Plan { gains, ramp_fps_per_s: ramp, segments } = tune(reel, 10).plan
-  setup = Setup(reel, reel.film.splices)
-  everywhere = List.filled_by(400, frame => F64(frame))
-  expect Trial { setup, gains, ramp, margin: 0, segments }.run(everywhere).stop_count == 400
-}
-
-test "a thick, weak splice keeps to its speed after a stop between the tested ones" {
-  set_time_limit(120s)
-  reel = short_reel(600, [Splice { ..weak_splice(300, 8), step_mm: 0.5 }])
-  Plan { gains, ramp_fps_per_s: ramp, segments } = tune(reel, 10).plan
-  setup = Setup(reel, reel.film.splices)
-  fifths = List.filled_by(400, fifth => 240.0 + F64(fifth) / 5.0)
-  expect Trial { setup, gains, ramp, margin: 0, segments }.run(fifths).stop_count == 400
-}
-
-type ShortLength = Int where 2 <= it <= 150
-type SlowFps = Int where 1 <= it <= 12
-
-// Judges a plan by the rules in NOTES.md, a frame at a time and with none of the program's checks.
-fn expect_rules_kept(reel: Job, tuned: Approved) {
-  var running_in = List<Segment>()
-  for segment in tuned.plan.segments {
-    for frame in segment.first_frame..=segment.last_frame {
-      running_in.push(segment)
-      expect running_in.size == frame
+test "a roller that's wider than the spans beside it is slowed for too" {
+  sample = quick_reel(150, [Splice { ..weak_splice(80, 3), step_mm: 0.0 }])
+  (span, roller) = each((0, 0), (4, 3))
+  reel = edited(sample, (edit entry) => {
+    entry.scanner.spans[span].length_mm = 60
+    entry.scanner.rollers[roller] = job.Roller {
+      diameter_mm: 300.0,
+      inertia_g_cm2: 7000.0,
+      drag_n: 0.03,
     }
-  }
+  })
 
-  expect running_in.size == reel.frames
-  if reel.scanner.min_fps is some(min_fps) {
-    speeds = tuned.plan.segments.flat_map(segment => [segment.from_fps, segment.to_fps])
-    expect speeds[1..speeds.size - 1].all(fps => fps >= min_fps)
-  }
-
-  for splice in reel.film.splices {
-    weak = splice.weak else continue
-    for at, segment in running_in {
-      // The gate is 700 mm from the supply reel, and the rollers are from 250 mm to 850 mm.
-      place_mm = 700.0 + F64(at + 1 - splice.frame) * 18.734
-      if 250.0 - 18.734 <= place_mm <= 850.0 {
-        expect segment.from_fps <= weak.max_fps and segment.to_fps <= weak.max_fps
-      }
-    }
-  }
-
-  for readings in [tuned.outcome.running, tuned.outcome.stopping] {
-    expect readings.spans.all(span => 0.18 <= span.lowest <= span.highest <= 0.9 * 3.5)
-  }
+  expect top_fps(plan_with(reel, fair_settings), 80) == 3
 }
+
+test "any short film with a weak splice gets a plan that keeps the rules" (
+  frames: ShortLength,
+  place: Frame,
+  fps: SlowFps,
+) {
+  reel = quick_reel(frames, [weak_splice(place % frames + 1, fps)])
+  expect_rules_kept(reel, plan_with(reel, fair_settings))
+}
+
+// Splices at the film's ends
+
+test "weak splices at the ends, side by side, and on the shortest film" {
+  (frames, places) = each((2, [1, 2]), (150, [1, 150]), (150, [70, 71]), (150, [20, 95]))
+  reel = quick_reel(frames, [weak_splice(places[0], 6), weak_splice(places[1], 3)])
+  expect_rules_kept(reel, tune(reel, 10))
+}
+
+// The film ends with this splice in span 4. It couldn't bear span 5, which it never reaches.
+test "a weak splice at the last frame is only slowed for as far as it gets" {
+  set_time_limit(240s)
+  tuned = tune(short_reel(600, [weak_splice(600, 8, max_tension_n: 2.08)]), 10)
+  expect top_fps(tuned, 300) >= 40 and top_fps(tuned, 590) <= 8
+}
+
+// Each splice is too much for some part of the path, which the film may start after or end before.
+test "wherever the gate is, a splice at either end gets a plan if a crawl past it is safe" {
+  set_time_limit(240s)
+  frame = each(1, 30)
+  splice = each(weak_splice(frame, 2, max_tension_n: 2.06), Splice {
+    ..weak_splice(frame, 2, max_tension_n: 2.2),
+    step_mm: 2.0,
+  })
+
+  gate_mm = each(0, 200, 700, 1100)
+  reel = edited(quick_reel(30, [splice]), (edit entry) => {
+    entry.scanner.gate_mm = gate_mm
+    entry.scanner.max_fps = 2
+    entry.scanner.max_ramp_fps_per_s = 1
+  })
+
+  crawl = Plan { gains: samples.fair_gains, ramp_fps_per_s: 1, segments: slowest_segments(reel, 1) }
+  _ = approval.approve(reel, crawl, 10) catch _ { return }
+  expect tune(reel, 10) succeeds
+}
+
+// Gains and ramps
 
 test "light reels on slow motors with stiff bearings get a plan" {
   reel = edited(quick_reel(30), (edit entry) => {
@@ -186,35 +223,44 @@ test "whatever the motors, tune finds a plan if a crawl with one fixed set of ga
   expect_rules_kept(reel, tune(reel, 10))
 }
 
-test "weak splices at the ends, side by side, and on the shortest film" {
-  (frames, places) = each((2, [1, 2]), (150, [1, 150]), (150, [70, 71]), (150, [20, 95]))
-  reel = quick_reel(frames, [weak_splice(places[0], 6), weak_splice(places[1], 3)])
-  expect_rules_kept(reel, tune(reel, 10))
+// The motors manage about 340 fps/s. At 500 they only keep to a slower plan.
+test "a ramp that's too hard for the motors is eased" {
+  set_time_limit(120s)
+  reel = edited(short_reel(600), (edit entry) => { entry.scanner.max_ramp_fps_per_s = 1000 })
+  tuned = tune(reel, 10)
+  expect tuned.plan.ramp_fps_per_s == 250 and top_fps(tuned, 300) == 48
 }
 
-test "a roller that's wider than the spans beside it is slowed for too" {
-  sample = quick_reel(150, [Splice { ..weak_splice(80, 3), step_mm: 0.0 }])
-  (span, roller) = each((0, 0), (4, 3))
-  reel = edited(sample, (edit entry) => {
-    entry.scanner.spans[span].length_mm = 60
-    entry.scanner.rollers[roller] = job.Roller {
-      diameter_mm: 300.0,
-      inertia_g_cm2: 7000.0,
-      drag_n: 0.03,
-    }
-  })
-
-  expect top_fps(plan_with(reel, fair_settings), 80) == 3
+// At a ramp of 5, it takes 15 frames to reach 12 fps, and at 4 it takes 18.
+test "the ramp is halved, but not below the gentlest that the film has room for" {
+  reel = with_min_fps(short_reel(31), 12)
+  expect [16, 8, 5].map(ramp => gentler_ramp(reel, ramp) else 0) == [8, 5, 0]
+  expect ramps_to_try(reel) == [16, 8, 5]
+  expect [16, 3, 2, 1].map(ramp => gentler_ramp(short_reel(2), ramp) else 0) == [8, 1, 1, 0]
 }
 
-test "any short film with a weak splice gets a plan that keeps the rules" (
-  frames: ShortLength,
-  place: Frame,
-  fps: SlowFps,
-) {
-  reel = quick_reel(frames, [weak_splice(place % frames + 1, fps)])
-  expect_rules_kept(reel, plan_with(reel, fair_settings))
+// Stops between the tested ones
+
+test "the margin covers stops at the frames between the tested ones" {
+  set_time_limit(480s)
+  reel =
+    short_reel(400, [weak_splice(100, 6, max_tension_n: 2.3), Splice { frame: 300, step_mm: 1.0 }])
+  Plan { gains, ramp_fps_per_s: ramp, segments } = tune(reel, 10).plan
+  setup = Setup(reel, reel.film.splices)
+  everywhere = List.filled_by(400, frame => F64(frame))
+  expect Trial { setup, gains, ramp, margin: 0, segments }.run(everywhere).stop_count == 400
 }
+
+test "a thick, weak splice keeps to its speed after a stop between the tested ones" {
+  set_time_limit(120s)
+  reel = short_reel(600, [Splice { ..weak_splice(300, 8), step_mm: 0.5 }])
+  Plan { gains, ramp_fps_per_s: ramp, segments } = tune(reel, 10).plan
+  setup = Setup(reel, reel.film.splices)
+  fifths = List.filled_by(400, fifth => 240.0 + F64(fifth) / 5.0)
+  expect Trial { setup, gains, ramp, margin: 0, segments }.run(fifths).stop_count == 400
+}
+
+// Tolerances and mountings
 
 // They're 8 frames apart, like the first two rollers, only when the first is late.
 test "two splices that only jolt together at an extreme are slowed for wherever they may be" {
@@ -232,29 +278,6 @@ test "two splices that only jolt together at an extreme are slowed for wherever 
   slowed = top_fps(tuned, 300)
   expect slowed < 24 and top_fps(tuned, 30) == 24 and top_fps(tuned, 400) == 24
   for frame in 70..=313 { expect top_fps(tuned, frame) == slowed }
-}
-
-fn reason_for_no_plan(reel: Job) -> Fault? {
-  _ = tune(reel, 10) catch Fault(fault) { return fault }
-  none
-}
-
-// The gains' probes leave the thick splice out, so they fail at the extreme before it's tried.
-test "a job with no plan as entered says so, though its search met an extreme's fault first" {
-  set_time_limit(240s)
-  exact = edited(quick_reel(30, [Splice { frame: 28, step_mm: 2.0 }]), (edit entry) => {
-    entry.film.max_tension_n = 2.2
-    entry.scanner.max_fps = 1
-    entry.scanner.max_ramp_fps_per_s = 1
-    entry.scanner.takeup = entry.scanner.supply
-    entry.set_torques(0.184)
-  })
-
-  reel = with_tolerances(exact, Tolerances { torque_percent: 50 })
-  expect Temper.all.all(temper => gain_search.choose(reel, temper, 1, 10) is none)
-  moderate = Settings { gains: gain_search.moderate_gains(reel), ramp: 1, margin: 10 }
-  expect gain_search.probed_fault(reel, moderate)?.conditions.deviation.torque_percent == -50
-  expect reason_for_no_plan(reel) is some(fault) and reason_for_no_plan(exact) == fault
 }
 
 data Doubts {
@@ -299,6 +322,17 @@ test "a tuned plan passes a job that's typed in with any extreme's numbers" (
   }
 }
 
+test "reels whose runouts can add up are run slowly enough for that" {
+  set_time_limit(120s)
+  reel = samples.wobbling_reel()
+  Plan { gains, ramp_fps_per_s: ramp, segments } = tune(reel, 10).plan
+  setup = Setup(reel.turned(), [])
+  running = Trial { setup, gains, ramp, margin: 0, segments }.run([]).running
+  expect running.spans.all(span => span.highest <= 0.9 * 2.25)
+}
+
+// The scanner's lowest speed
+
 test "at a ramp of 16, it takes 10 frames to reach 12 fps and stop again" {
   expect tune(with_min_fps(quick_reel(each(2, 9)), 12), 10) fails TooShort {}
   expect tune(with_min_fps(quick_reel(10), 12), 10).plan.segments
@@ -320,14 +354,6 @@ test "a weak splice that can't bear the lowest speed has no plan, if it may meet
   expect top_fps(tune(early_gate_reel(weak_splice(60, 4)), 10), 45) == 16
   slipping = Splice { ..weak_splice(60, 4), tolerance_frames: 10 }
   expect tune(early_gate_reel(slipping), 10) fails Flaw.fast_at_splice(60)
-}
-
-// At a ramp of 5, it takes 15 frames to reach 12 fps, and at 4 it takes 18.
-test "the ramp is halved, but not below the gentlest that the film has room for" {
-  reel = with_min_fps(short_reel(31), 12)
-  expect [16, 8, 5].map(ramp => gentler_ramp(reel, ramp) else 0) == [8, 5, 0]
-  expect ramps_to_try(reel) == [16, 8, 5]
-  expect [16, 3, 2, 1].map(ramp => gentler_ramp(short_reel(2), ramp) else 0) == [8, 1, 1, 0]
 }
 
 test "any short film with room for the lowest speed gets a plan that keeps to it" (
@@ -361,64 +387,11 @@ test "a film that only bears the lowest speed for a moment gets a ramp that's ge
   expect tuned.plan.ramp_fps_per_s == 3 and top_fps(tuned, 10) == 7
 }
 
-test "an extreme that rules out that plan is named" {
-  set_time_limit(120s)
-  reel = edited(brief_reel(), (edit entry) => {
-    entry.scanner.takeup = entry.scanner.supply
-    entry.set_torques(0.184)
-    entry.tolerances.torque_percent = 50
-  })
+// Refusals
 
-  expect reason_for_no_plan(reel)?.conditions
-    == Conditions { deviation: Deviation { torque_percent: -50 } }
-}
-
-test "reels whose runouts can add up are run slowly enough for that" {
-  set_time_limit(120s)
-  reel = samples.wobbling_reel()
-  Plan { gains, ramp_fps_per_s: ramp, segments } = tune(reel, 10).plan
-  setup = Setup(reel.turned(), [])
-  running = Trial { setup, gains, ramp, margin: 0, segments }.run([]).running
-  expect running.spans.all(span => span.highest <= 0.9 * 2.25)
-}
-
-// The film ends with this splice in span 4. It couldn't bear span 5, which it never reaches.
-test "a weak splice at the last frame is only slowed for as far as it gets" {
-  set_time_limit(240s)
-  tuned = tune(short_reel(600, [weak_splice(600, 8, max_tension_n: 2.08)]), 10)
-  expect top_fps(tuned, 300) >= 40 and top_fps(tuned, 590) <= 8
-}
-
-test "a motor that's too slow for the lowest speed is blamed where the film gets too fast for it" {
-  set_time_limit(120s)
-  reel = edited(samples.newsreel(), (edit entry) => {
-    entry.film.splices.clear()
-    entry.scanner.takeup.max_rpm = 150.0
-    entry.scanner.min_fps = 48
-  })
-
-  expect reason_for_no_plan(reel)?.describe() == "the take-up motor runs out of speed at frame 46"
-}
-
-// Each splice is too much for some part of the path, which the film may start after or end before.
-test "wherever the gate is, a splice at either end gets a plan if a crawl past it is safe" {
-  set_time_limit(240s)
-  frame = each(1, 30)
-  splice = each(weak_splice(frame, 2, max_tension_n: 2.06), Splice {
-    ..weak_splice(frame, 2, max_tension_n: 2.2),
-    step_mm: 2.0,
-  })
-
-  gate_mm = each(0, 200, 700, 1100)
-  reel = edited(quick_reel(30, [splice]), (edit entry) => {
-    entry.scanner.gate_mm = gate_mm
-    entry.scanner.max_fps = 2
-    entry.scanner.max_ramp_fps_per_s = 1
-  })
-
-  crawl = Plan { gains: samples.fair_gains, ramp_fps_per_s: 1, segments: slowest_segments(reel, 1) }
-  _ = approval.approve(reel, crawl, 10) catch _ { return }
-  expect tune(reel, 10) succeeds
+test "a motor that can't hold the tension has no plan" {
+  reel = edited(short_reel(300), (edit entry) => { entry.scanner.takeup.max_torque_nm = 0.03 })
+  expect tune(reel, 0) fails WeakMotor { side: :takeup, .. }
 }
 
 // The splice can't bear the arm's tension.
@@ -439,6 +412,47 @@ test "a refusal is check's reason for a plan that's no faster there than the low
       .filter(segment => segment.overlaps(there))
       .map(segment => segment.top_fps())
     == [reel.scanner.lowest_fps()]
+}
+
+test "a motor that's too slow for the lowest speed is blamed where the film gets too fast for it" {
+  set_time_limit(120s)
+  reel = edited(samples.newsreel(), (edit entry) => {
+    entry.film.splices.clear()
+    entry.scanner.takeup.max_rpm = 150.0
+    entry.scanner.min_fps = 48
+  })
+
+  expect reason_for_no_plan(reel)?.describe() == "the take-up motor runs out of speed at frame 46"
+}
+
+// The gains' probes leave the thick splice out, so they fail at the extreme before it's tried.
+test "a job with no plan as entered says so, though its search met an extreme's fault first" {
+  set_time_limit(240s)
+  exact = edited(quick_reel(30, [Splice { frame: 28, step_mm: 2.0 }]), (edit entry) => {
+    entry.film.max_tension_n = 2.2
+    entry.scanner.max_fps = 1
+    entry.scanner.max_ramp_fps_per_s = 1
+    entry.scanner.takeup = entry.scanner.supply
+    entry.set_torques(0.184)
+  })
+
+  reel = with_tolerances(exact, Tolerances { torque_percent: 50 })
+  expect Temper.all.all(temper => gain_search.choose(reel, temper, 1, 10) is none)
+  moderate = Settings { gains: gain_search.moderate_gains(reel), ramp: 1, margin: 10 }
+  expect gain_search.probed_fault(reel, moderate)?.conditions.deviation.torque_percent == -50
+  expect reason_for_no_plan(reel) is some(fault) and reason_for_no_plan(exact) == fault
+}
+
+test "an extreme is named if it rules out the only plan that the job has as entered" {
+  set_time_limit(120s)
+  reel = edited(brief_reel(), (edit entry) => {
+    entry.scanner.takeup = entry.scanner.supply
+    entry.set_torques(0.184)
+    entry.tolerances.torque_percent = 50
+  })
+
+  expect reason_for_no_plan(reel)?.conditions
+    == Conditions { deviation: Deviation { torque_percent: -50 } }
 }
 
 // The splices are 8 frames apart, like the first two rollers, only when the second is early.
