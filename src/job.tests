@@ -100,7 +100,7 @@ test "a tolerance is a whole number in its range" {
   expect complaint_about(with_tolerances_json(newsreel_json, "\"{name}\": {value}")).contains(name)
 }
 
-test "so is a splice's own, and a misspelled one is refused" {
+test "a splice's own tolerance is a whole number in its range, and a misspelled name is refused" {
   value = each("1001", "-1", "1.5")
   expect complaint("2210", `2210, "tolerance_frames": ` + value).contains("tolerance_frames")
   expect complaint_about(with_tolerances_json(newsreel_json, `"torque": 5`))
@@ -121,7 +121,7 @@ test "a tolerance may take a number to the end of its range, and is named if it 
   }
 }
 
-test "that goes for either motor's torque" {
+test "a tolerance may take either motor's torque to the end of its range, and no further" {
   (torque_nm, percent) = each((0.00125, 20), (0.0015625, 36))
   var scanner = newsreel().scanner
   edit drive = if each(true, false) { scanner.supply } else { scanner.takeup }
@@ -186,11 +186,11 @@ test "the scanner's lowest speed may be from 1 up to its top speed, or left out"
   expect newsreel().scanner.min_fps is none
 }
 
-test "any other lowest speed is a mistake that names it" {
+test "a lowest speed that isn't from 1 up to the top speed is a mistake that names it" {
   value = each("49", "241", "0", "-1", "1.5", `"12"`, "true", "null", "[12]", "1e99")
   expect complaint_about(with_min_fps_json(newsreel_json, value)).contains("min_fps")
 }
 
-test "a span's own limit may still be null" {
+test "a span's own limit may be null" {
   expect complaint(`"max_tension_n": 3 `, `"max_tension_n": null `) == "nothing"
 }

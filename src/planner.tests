@@ -45,11 +45,14 @@ test "any limits get a plan that keeps to them" (runs: List<(u8, RunningFps)>, r
   if limits.size >= 2 { expect_sound_plan(limits, ramp) }
 }
 
-test "so do limits that change at every frame" (limits: List<RunningFps>, ramp: Ramp) {
+test "limits that change at every frame get a plan that keeps to them" (
+  limits: List<RunningFps>,
+  ramp: Ramp,
+) {
   if limits.size >= 2 { expect_sound_plan(limits, ramp) }
 }
 
-test "so do any limits from a lowest speed up, on a film that's long enough to reach it" (
+test "any limits from a lowest speed up get a plan that keeps to it, if the film has room" (
   runs: List<(u8, RunningFps)>,
   ramp: Ramp,
   wanted_fps: RunningFps,
