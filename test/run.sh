@@ -16,12 +16,14 @@ expect_exit 1 "$PROGRAM" check weaker.json plan.json
 expect_text err 'in an emergency stop'
 
 # The first plan slows to 4 fps for a weak splice. If that bears 6, a scanner that needs 6 has a plan.
-sed 's/"scanner": {/& "min_fps": 6,/' "$job" > steady.json
+cp "$job" steady.json
+set_min_fps steady.json 6
 expect_exit 1 "$PROGRAM" check steady.json plan.json
 expect_text err 'the segment from frame 5284 ends slower than the scanner can run'
 expect_exit 1 "$PROGRAM" tune steady.json
 expect_text err 'Even at 6 fps, the weak splice at frame 5400 meets the rollers too fast'
-sed 's/"max_fps": 4,/"max_fps": 6,/' steady.json > sturdier.json
+cp steady.json sturdier.json
+set_splice sturdier.json 5400 '"weak": { "max_fps": 6, "max_tension_n": 2.4 }'
 expect_exit 0 "$PROGRAM" tune sturdier.json --out steady_plan.json
 expect_text out '48 to 6'
 mv out tuned
@@ -29,9 +31,10 @@ expect_exit 0 "$PROGRAM" check sturdier.json steady_plan.json
 diff tuned out
 
 # The film ends before this splice gets to the span that it couldn't bear. A plan of 6:55 is known.
-splice='{ "frame": 16014, "weak": { "max_fps": 8, "max_tension_n": 2.08 } }'
-sed -e '/"frame"/d' -e "s/\"splices\": \[/&$splice/" "$job" > last.json
-sed 's/"scanner": {/& "min_fps": 6,/' last.json > steady_last.json
+cp "$job" last.json
+set_only_splice last.json '{ "frame": 16014, "weak": { "max_fps": 8, "max_tension_n": 2.08 } }'
+cp last.json steady_last.json
+set_min_fps steady_last.json 6
 for ending in last.json steady_last.json; do
   expect_exit 0 "$PROGRAM" tune $ending
   grep -Eq '^Accepted: 16014 frames in 0:0[56]:' out || { echo "too slow: $(cat out)"; exit 1; }

@@ -8,7 +8,8 @@ expect_exit 0 "$PROGRAM" tune "$job" --out plan.json
 
 # That plan doesn't allow for numbers that are only roughly known, but one that's tuned for them does.
 tolerances='"thickness_percent": 15, "stiffness_percent": 30, "torque_percent": 10, "splice_frames": 32'
-sed "s/\"scanner\"/\"tolerances\": { $tolerances }, &/" "$job" > inexact.json
+cp "$job" inexact.json
+set_tolerances inexact.json "$tolerances"
 expect_exit 1 "$PROGRAM" check inexact.json plan.json
 expect_text err 'the weak splice at frame 5400 meets the rollers too fast'
 expect_exit 0 "$PROGRAM" tune inexact.json --out inexact_plan.json
