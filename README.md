@@ -1,59 +1,79 @@
 # filmtune
 
-Finds scanner speeds and controller gains that keep a fragile film's tension safe.
+A scanning lab gets one chance with a brittle reel of film. filmtune finds the speeds and controller
+gains at which a scanner can run that film without any span going slack or over its tension limit.
 
-You describe one reel of film and your scanner. filmtune steps the tension in each span as one reel
-empties, the other fills and a spring arm takes up slack. It tests starts and emergency stops all
-along the film, and gives you controller gains and a speed plan by frame number.
+You describe the reel and your scanner. filmtune then simulates the tension in each span as one reel
+empties, the other fills and a spring arm takes up slack, and it tests emergency stops and restarts all
+along the film. It hasn't been compared with a real scanner, so **try a plan on scrap film first**, and
+read [what isn't simulated](#what-isnt-simulated).
 
-It's a simulation of the numbers that you enter, and hasn't been compared with a real scanner. Try
-a plan on scrap film first.
+## Tuning a reel
 
-## Running it
+Describe your reel in a [job file](#the-job-file), and give that to `tune`. These commands build the
+program and tune the sample reel:
 
     stet build && cp tmp/main tmp/filmtune
     tmp/filmtune tune examples/newsreel.json --out tmp/plan.json
-    tmp/filmtune check examples/newsreel.json tmp/plan.json
 
-`tune` searches for a quick, safe plan, and prints the gains, the range of tension in each span, and
-the speeds:
+`tune` searches for a quick, safe plan, saves it in the `--out` file, and prints this report:
 
+    Accepted: 16014 frames in 0:06:06, with 970 emergency stops tested.
+
+    Controller gains
+    supply_p  21.1  N per m/s
+    supply_i  69.8  N per m
+    takeup_p  21.1  N per m/s
+    takeup_i  69.8  N per m
+    arm_p     3.96  m/s per m
+    ramp        16  fps per s
+
+    Speed plan
     first   last  fps
         1     72  0 to 48
        73   5283  48
      5284   5355  48 to 4
-     5356   5425  4         weak splice at 5400
+     5356   5425  4        weak splice at 5400
      5426   5497  4 to 48
+     5498  13002  48
+    13003  13073  48 to 7
+    13074  13145  7        weak splice at 13120
+    13146  13216  7 to 48
+    13217  15942  48
+    15943  16014  48 to 0
 
-`check` puts a saved plan through the same tests, say after you've edited it or logged another
-splice. `--margin PERCENT` leaves that much of each limit unused. It's 10 for `tune` and 0 for `check`.
+    Tension
+    span    running, N  stops and restarts, N  peak, % of limit
+       1  1.55 to 1.95           1.54 to 2.03                75
+       2  1.61 to 1.96           1.54 to 1.97                76
+       3  1.60 to 2.04           1.54 to 2.05                77
+       4  1.48 to 2.19           1.44 to 2.20                78
+       5  1.43 to 2.35           1.35 to 2.37                80
 
-**Run `check` again on any plan that an earlier version saved.** It wasn't tested with all of today's
-stops and rules, or with the reels mounted both ways, and may now be rejected.
+    The spring arm moves up to 20.7 mm from its middle, and has room for 30.
 
-The exit code is 0 if a plan is accepted, and 1 if it's rejected or none is found, with the reason
-and the frame. It's 2 for a mistake in the input, and 3 if the output couldn't be written.
+Enter the gains and the speeds in the scanner, whose [controller](#the-controller) has to be the one
+that's described below.
 
-When `tune` finds no plan, it has slowed the film as far as it can where the fault is. The reason and the
-frame are the ones that `check` would give for that plan:
+If `tune` finds no plan, it has slowed the film as far as it can where the fault is, though maybe not
+elsewhere. It gives the reason and the frame that `check` would give for that plan, as in:
 
-    no safe plan was found. Even at 1 fps, span 5 comes too near its limit of 2.15 N at frame 5410
+    filmtune: no safe plan was found. Even at 1 fps, span 5 comes too near its limit of 2.15 N at frame 5410
 
-Most of the time goes on the stops at splices. These times were measured on four cores:
+## Checking a plan
 
-| Film | Stops | `tune` | `check` |
-|-|-:|-:|-:|
-| The sample reel, with its 4 splices | 970 | 3 s | 1 s |
-| The sample reel with 100 splices | 26,184 | 75 s | 30 s |
-| A million frames with 200 splices | 71,451 | 7 min | 2.5 min |
+`check` puts a saved plan through the same tests, and prints the same report if it passes:
 
-Very light rollers on short spans need shorter steps, and can take many times longer. So can a splice
-that runs at a high speed on a scanner with a very gentle ramp, since it needs thousands of long restarts.
-Soft gains take longer too, since each stop is watched until the reels have settled.
+    tmp/filmtune check examples/newsreel.json tmp/plan.json
 
-A refusal has to run the film as far as the fault. It took 5 s for the sample reel with two splices that
-are only unsafe together, or 75 s if they only meet at an extreme. It took 1 s for 600 m of 16 mm with a
-hopeless splice near its end.
+Run it after you've edited the plan or logged another splice. **Run it too on any plan that an earlier
+version saved,** since that wasn't put through all of today's tests, and may now be rejected.
+
+Both commands take `--margin PERCENT`, which leaves that much of each limit unused. It's 10 for `tune`
+and 0 for `check`, unless you give another.
+
+The exit code is 0 if a plan is accepted, and 1 if it's rejected or none is found. It's 2 for a mistake
+in the input, and 3 if the output couldn't be written.
 
 ## The job file
 
@@ -68,12 +88,12 @@ name or a number out of range is refused.
 | `shrinkage_percent` | Shortens every frame |
 | `max_tension_n` | The limit in every span |
 | `thickness_mm`, `density_kg_m3` | These set each pack's size and weight. The density is 1,450 if left out |
-| `splices` | Each has the `frame` that follows the join. `step_mm` (0.1 if left out) is how much it lengthens the path over a roller. `weak` marks it, with its own `max_fps` and `max_tension_n`. `tolerance_frames` is under Tolerances, below |
+| `splices` | Each has the `frame` that follows the join. `step_mm` (0.1 if left out) is how much it lengthens the path over a roller. `weak` marks it, with its own `max_fps` and `max_tension_n`. `tolerance_frames` is under [Tolerances](#tolerances) |
 
 | In `scanner` | |
 |-|-|
 | `max_fps`, `max_ramp_fps_per_s` | The fastest that it may run, and change speed |
-| `min_fps` | The slowest that it may run, from 1 up to `max_fps`. It may be left out. See The lowest speed, below |
+| `min_fps` | The slowest that it may run, from 1 up to `max_fps`. It may be left out. See [The lowest speed](#the-lowest-speed) |
 | `emergency_stop_s` | The time in which a stop takes the commanded speed to 0 |
 | `control_period_ms` | The time between the controller's updates |
 | `supply`, `takeup` | Each reel's core, its inertia with the motor but no film, the motor's top torque, top speed, lag and friction, and how far the pack runs off centre |
@@ -82,26 +102,20 @@ name or a number out of range is refused.
 | `gate_mm` | How far along the film the gate is from the supply reel. Frame numbers are counted there |
 | `arm` | Which `roller` it carries, from 1, and the film's tension with it in mid-travel. Its spring, damping, mass and whole travel are measured at that roller |
 
-## The lowest speed
+### The lowest speed
 
 If the scanner only captures a steady picture above some speed, give that as `min_fps`. Every speed in
 a plan is then at least that, apart from the 0 at each end. So the first segment has to reach it, and
-the plan can't pause. Emergency stops and restarts are tested as usual. `check` rejects any other plan
-before it simulates it:
+the plan can't pause. There's no plan if the film is too short to reach that speed and stop again at the
+top ramp, or if a weak splice that can't bear it may meet the rollers, and `tune` says which.
 
-    rejected: the segment from frame 21 ends slower than the scanner can run
+**Nothing limits how long the first and last segments are**, so a plan that you write yourself can be
+below `min_fps` for the whole film, and still be accepted. `min_fps` is also only about the planned
+speeds. A stop and a restart go below it, and the film's real speed isn't held to it.
 
-`tune` only gives plans that keep to it. There are none if the film is too short to reach that speed
-and stop again at the top ramp, or if a weak splice that can't bear it may meet the rollers:
+### Tolerances
 
-    no safe plan was found: the film is too short to reach 12 fps
-    no safe plan was found. Even at 6 fps, the weak splice at frame 5400 meets the rollers too fast
-
-Where it can't slow the film any further, `tune` turns to gentler ramps, which take longer to test.
-
-## Tolerances
-
-If some numbers are only roughly known, put this beside `film` and `scanner`:
+If you only know some numbers approximately, put this beside `film` and `scanner`:
 
     "tolerances": {"thickness_percent": 15, "stiffness_percent": 30, "torque_percent": 10, "splice_frames": 32}
 
@@ -113,45 +127,43 @@ If some numbers are only roughly known, put this beside `film` and `scanner`:
 
 Each is a whole number, and 0 if left out. One that would take a number out of its range is refused.
 
-A plan then has to pass as entered, and at every extreme. An extreme takes one end of each tolerance
-that's above 0: thickness low or high, stiffness low or high, torque low, and splices all early or
-all late. So there are 8 at most. Each is tested like a job with those numbers, with its own stops
-and the same margin. Moved splices may pass each other, or share a frame, where both act.
+An *extreme* takes one end of each tolerance that's above 0: thickness low or high, stiffness low or
+high, torque low, and splices all early or all late. So there are 8 at most. Moved splices may pass each
+other, or share a frame, where both act.
 
-**Places in between aren't simulated.** Nor are thicknesses, stiffnesses or torques in between, or
-some splices early while others are late. So two splices that only jolt together at such places are
-missed. But the film has to be slow for a weak splice at **every** frame where it may be, and where
-`tune` slows for any splice, it stays that slow wherever the splice may be.
+The film has to be slow for a weak splice at every frame where it may be. Where `tune` slows for any
+splice, it stays that slow wherever the splice may be. With the tolerances above, the sample reel scans
+in 6:42, against 6:06 without.
 
-The report's second line counts the extremes. Its stops are summed over all that were tested, and
-its tensions, peaks and arm's travel are the widest in any. A splice is always named by its logged
-frame. If a plan passes as entered but not at an extreme, the message ends by naming one:
+## What a plan has to pass
 
-    rejected: the spring arm runs out of travel in an emergency stop at frame 73 (thickness +8%, torque -5%)
-
-With the tolerances above, the sample reel scans in 6:42, against 6:06 without. Eight extremes make
-each trial about nine times the work, and `tune` may need more trials. On four cores, `tune` took 25 s for
-that reel and `check` took 8 s, with 8,554 stops. A million frames with 200 splices and those tolerances
-would take well over half an hour.
-
-## How the reels are mounted
-
-Each pack runs off centre, so the two reels' wobbles may cancel or add up, and nobody knows at what angle
-a reel goes on. So everything is simulated twice, at every extreme too: first with the reels starting in
-step, and then with the take-up reel half a turn round. **Other angles aren't simulated.**
-
-The report's tensions, peaks and arm's travel are the widest of both mountings, but each stop and each
-extreme is counted once. If a plan only fails with the reel turned, the message ends by saying so:
-
-    rejected: span 5 exceeds its limit of 2.25 N at frame 10 (take-up reel half a turn round)
-
-## Holding the film still
+A plan's speeds have to cover the film, keep to the scanner's speeds and ramp, and be slow for each weak
+splice.
 
 Each motor's top torque has to be at least the arm's tension times its reel's radius with the whole film
 on it, as entered and at every extreme. Otherwise the film would creep on after a stop, so both commands
 refuse the job. The margin, friction and runout play no part in this.
 
-    rejected: the supply motor can't hold the arm's tension on a full reel (torque -10%)
+The plan is then simulated as entered and at every extreme, each with its own stops and the same margin.
+Each pack runs off centre, so the two reels' wobbles may cancel or add up, and nobody knows at what angle
+a reel goes on. So each of those simulations is run in two *mountings*: with the reels starting in step,
+and with the take-up reel half a turn round.
+
+In each simulation, an emergency stop and a restart are tested every 100 frames, at the start and in the
+middle of each segment, and as each splice crosses each span and meets each roller.
+
+A splice that's weak, or whose `step_mm` is above 0, also gets *close stops*. They come every half frame,
+or closer if a roller is small, from a stop and a restart ahead of the first roller until it has left
+the last. That restart is up to a weak splice's own top speed. For any other splice, it's up to the top
+speed of the segments that run while it's at the rollers.
+
+[NOTES.md](NOTES.md) lists what, besides tension, makes a simulation fail. A message names a splice by
+its logged frame. If the plan only fails at an extreme, or with the reel turned, the message says so:
+
+    filmtune: rejected: span 5 goes slack in an emergency stop at frame 76 (torque -5%, take-up reel half a turn round)
+
+The report's tensions, peaks and arm's travel are the widest in any simulation. If there are extremes,
+its second line counts them, and its stops are summed over them all. The second mounting adds to neither count.
 
 ## The model
 
@@ -160,8 +172,9 @@ refuse the job. The margin, friction and runout play no part in this.
   as a smooth bump, as long as the roller's diameter.
 - The film turns 180° around the arm's roller, so the two spans beside it pull against its spring.
 - A reel's radius and inertia follow the film on it. Its motor's torque is limited, and lags.
-- The sensors are exact, and the controller knows each reel's radius. Curl, sticky packs, sprockets
-  and a power cut aren't modelled.
+- The sensors are exact, and the controller knows each reel's radius.
+
+### The controller
 
 The gains are for this controller. `v` is the commanded speed in m/s, `T` is the arm's `tension_n`, and
 `y` is the slack that the arm has taken up, as its distance from the middle in metres. An integral
@@ -175,96 +188,88 @@ they don't grow. The scanner has to be set up that way.** That covers the rest o
 has fallen to 0, and the rest after the last frame. The other terms go on working. So each restart
 begins with both integrals at 0, as the first start does.
 
-An emergency stop and a restart are tested every 100 frames, at the start and in the middle of each
-segment, and as each splice crosses each span and meets each roller.
+### What isn't simulated
 
-A splice that's weak, or whose `step_mm` is above 0, also gets close stops. They come every half frame,
-or closer if a roller is small, from a stop and a restart ahead of the first roller until it has left
-the last. That restart is up to a weak splice's own top speed. For any other splice, it's up to the top
-speed of the segments that run while it's at the rollers.
+- **Curl, sticky packs, sprockets and a power cut** aren't modelled.
+- **Stops at other places** aren't tested. `tune`'s margin is meant to cover them, but may not for every
+  job, and a plan that `check` accepts with no margin has nothing to spare. The stopping distance never
+  has a margin, so such a stop can run on too far.
+- **Other waits before a restart** aren't tested. Each restart begins once the reels should have settled,
+  and a slow creep after that isn't followed.
+- **Other angles of the reels** than the two mountings aren't tested.
+- **Numbers between the extremes** aren't tested, and nor are some splices early while others are late.
+  So a plan can pass and still be too fast for two splices that turn out to be close together.
+- **Threading the film and winding it off** are left out. A simulation starts with frame 1 at the gate
+  and ends with the last frame there, so a splice near either end isn't tested on the rollers that it
+  doesn't cross.
 
-Only one length of wait is simulated: each restart begins once the reels should have settled.
-[NOTES.md](NOTES.md) says how long that is, and lists everything that gets a plan rejected.
+## What's proved, and what's only tested
 
-## What's proved, and what isn't
+The proofs are about the planned speeds and the simulation. They don't say that the simulated tensions
+and places are the real film's.
 
-Proved of the speeds in every plan that's accepted:
-- They cover every frame exactly once.
-- They start and end at rest, never jump, and keep to the scanner's top speed and ramp.
-- If the scanner has a `min_fps`, they're only below it as the first segment rises from rest, and as the
-  last falls to rest. **Nothing limits how long those two are**, so a plan that you write yourself can be
-  below `min_fps` for the whole film, and still be accepted.
-- While a weak splice is on a roller or between two, each segment that runs is within that splice's
-  speed from end to end. So the slowing to that speed is over by then. That holds wherever the splice
-  is within its tolerance.
-
-Those rules are about the planned speeds and places, and not the film's real ones. A stop and a restart
-go below `min_fps`.
-
-It's proved that a plan is only accepted if each motor's top torque is at least the arm's tension times
-its full reel's radius, as entered and at every extreme. Working out that radius is only tested, and so
-is that the film then stays at rest.
-
-Proved of how every accepted plan was simulated:
-- It passed a simulation to the end of its last segment, with its own gains, ramp and speeds, your job,
-  every logged splice and the margin.
-- It passed another at every extreme of the tolerances, with that extreme's thickness, stiffness,
-  torques and splice places, and the rest of the job as it was entered.
-- It passed each of those again with the take-up reel marked as half a turn round. That the reel then
-  starts at that angle is part of the physics, which is only tested.
-- In each simulation, a stop and a restart passed at each of these places, to within a control period:
-  - every 100 frames, and at the start and in the middle of each segment, except where the film is at
-    rest before its first frame;
-  - in every frame in which the plan has a splice at the rollers, if that splice is weak or has a step;
-  - those that were chosen for each splice's spans and rollers.
+These are proved of every plan that's accepted:
+- Its speeds cover every frame exactly once. They start and end at rest, never jump, and keep to the
+  scanner's top speed and ramp. They're only below `min_fps` in the first segment and the last.
+- While a weak splice is on a roller or between two, wherever it is within its tolerance, each segment
+  that runs is within that splice's speed from end to end.
+- Each motor's top torque is at least the arm's tension times its full reel's radius, as entered and at
+  every extreme.
+- It passed a simulation to its end, with its own gains, ramp and speeds, your job, every splice and the
+  margin. It did so as entered and at every extreme, in both mountings.
+- Each simulation passed a stop and a restart, to within a control period, every 100 frames, at the start
+  and in the middle of each segment, at the places chosen for each splice's spans and rollers, and in every
+  frame in which a splice that's weak or has a step is at the rollers. The film at rest before its first
+  frame gets none.
+- At every step of each run, stop and restart, each span's tension was checked, and was above 0. It was at
+  most the film's limit, the span's own, and that of each weak splice in that span or on a roller beside
+  it, unless the splice was wound on a reel.
 - Each control period in which the commanded speed was 0 left both integrals at 0.
 
-Tension is checked at every step of each simulation, in the run and in each stop and restart. It's proved
-that a plan is only accepted if, at every step, each span's tension was above 0 and at most:
-- the film's limit,
-- the span's own, and
-- that of each weak splice in that span or on a roller beside it, unless the splice is wound on a reel.
+It's also proved that when `tune` gives a fault in the simulation as its reason, there's a plan for your
+job that `check`, with the same margin, rejects for just that fault, at that frame.
 
-It's proved that when `tune` gives a fault in the simulation as its reason, there's a plan for your job
-that `check`, with the same margin, rejects for just that fault, at that frame. That the plan is at the lowest
-speed there, as "Even at 1 fps" says, is only tested.
+These are only tested:
+- The physics is compared with hand arithmetic and a separate plain model. That covers a shrunken frame's
+  length, the frames in a length of metres, a full reel's radius and the angle of a turned reel.
+- The controller's torques follow its equations, at rest too. The right speeds are commanded in a run, a
+  stop and a restart, and each segment ends when it should.
+- The stops for a splice's spans and rollers lie where they should, and so do its close stops between
+  frames and ahead of the rollers.
+- The simulation checks a weak splice's real speed, the arm's travel, the motors' speeds, the drift and
+  the stopping distance, and the margin narrows each limit.
+- A stop, a restart and the film's end are watched through their worst swing, and motors that can hold a
+  full reel keep the film at rest.
+- On two films, `tune`'s plans pass stops between the tested places, for tension and for a weak splice's
+  speed. On one, a restart is safe after 10 s more at each close stop, and a minute more at two of them.
+- A safe plan is accepted, and the search finds one that slows around splices and not along the plain
+  film. **It may miss a quicker plan, or fail where a safe one exists,** even when it says "Even at 1 fps".
+- A plan that `tune` gives up on is at the lowest speed where its fault is, and a film that it calls too
+  short or too weak for `min_fps` really is.
+- The options and files are read correctly, and mistakes in them are refused. The simulations' results are
+  added up, printed and saved correctly, and each message names the right segment, splice, motor, extreme
+  and mounting.
 
-The proofs don't say that the simulated tensions and places are the real film's. Nor do they cover what
-isn't simulated:
-- A stop at any other place.
-- Reels that are mounted at any other angle.
-- Numbers between the extremes. A splice is only simulated as it's logged, earliest and latest, so a plan
-  can pass and still be too fast for two splices that turn out to be close together.
-- Threading the film and winding it off. A simulation starts with frame 1 at the gate and ends with the
-  last frame there, so a splice near either end isn't tested on the rollers that it doesn't cross.
+## How long it takes
 
-Only tested:
-- The physics, against hand arithmetic and a separate plain model. The controller's equations, and
-  the speeds that are commanded in a run, a stop and a restart, and when each segment is over.
-  That includes that the torques at a commanded speed of 0 have no integral in them.
-- The length of a shrunken frame, and the number of frames in a length that's given in metres.
-- Where the stops for each splice's spans and rollers lie, and its close stops between frames
-  and ahead of the rollers.
-- That `tune`'s plans also pass stops between the tested places, for tension and for a weak splice's
-  speed. That's tried on two films, and **may not be true of every job**. A plan that `check` accepts
-  with no margin has nothing to spare for them. The stopping distance never has a margin, and such a stop
-  can run on too far.
-- That a restart is safe after a longer wait. That's tried on one film, with 10 s more after each close
-  stop, and a minute more after two of them.
-- That `tune` slows around a splice whose stops call for it, wherever it may be, and not along the
-  plain film.
-- Refusing a tolerance that's out of range, adding up the results of the extremes and the two mountings,
-  and naming the extreme, the mounting, the motor and the splice in a message.
-- Refusing a `min_fps` that's out of range, naming the first segment that's too slow, and that a film
-  which `tune` calls too short or too weak for it really is.
-- That a stop, a restart and the film's end are watched for long enough to see their worst swing.
-  A slow creep after that isn't followed.
-- The other checks in the simulation: a weak splice's real speed, the arm's travel, the motors'
-  speeds, the drift and the stopping distance. Also how the margin narrows each limit.
-- Reading the options and the files, and printing and saving the plan.
-- That a safe plan is accepted, and that the search finds one. It may miss a quicker one, or fail
-  where a safe one exists, even when its message says "Even at 1 fps".
+Most of the time goes on the stops at splices. These times were measured on four cores:
 
-test/refusals.sh limits the time that some refusals take.
-slow/largest.sh runs the longest film through the built program, which `PROGRAM` names, and
-slow/spliced.sh runs the sample reel with 100 splices.
+| Film | Stops | `tune` | `check` |
+|-|-:|-:|-:|
+| The sample reel, with its 4 splices | 970 | 3 s | 1 s |
+| The sample reel with the tolerances above | 8,554 | 25 s | 8 s |
+| The sample reel with 100 splices | 26,184 | 75 s | 30 s |
+| A million frames with 200 splices | 71,451 | 7 min | 2.5 min |
+
+Eight extremes make each trial about nine times the work, so the million frames would take well over half
+an hour with those tolerances. Very light rollers on short spans need shorter steps, and can take many
+times longer. So can gentle ramps, which `tune` turns to where it can't slow the film any further, since a
+fast splice then needs thousands of long restarts. Soft gains take longer too, since each stop is watched
+until the reels have settled.
+
+A refusal has to run the film as far as the fault. It took 5 s for the sample reel with two splices that
+are only unsafe together, or 75 s if they only meet at an extreme. It took 1 s for 600 m of 16 mm with a
+hopeless splice near its end.
+
+test/refusals.sh limits the time that some refusals take. slow/spliced.sh and slow/largest.sh run the
+table's last two films through the built program, which `PROGRAM` names.

@@ -10,6 +10,9 @@ mv out tuned
 expect_exit 0 "$PROGRAM" check "$job" plan.json
 diff tuned out
 
+# README.md shows that report in full.
+sed -n '/^    Accepted: /,/^    The spring arm /p' "$(dirname "$0")/../README.md" | sed 's/^    //' | diff - tuned
+
 # The same plan is unsafe on a scanner with weaker motors, but only once it has to stop.
 sed 's/"max_torque_nm": 0.6/"max_torque_nm": 0.45/' "$job" > weaker.json
 expect_exit 1 "$PROGRAM" check weaker.json plan.json
