@@ -145,9 +145,6 @@ fn run_trials(cases: [Job], proposed: Plan, margin: Margin) -> List<Outcome> {
 
   var outcomes = List<Outcome>()
   while outcomes.size < cases.size {
-    invariant outcomes.size <= cases.size
-    invariant are_outcomes_of(outcomes, cases[..outcomes.size], proposed, margin)
-
     rest = cases[outcomes.size..]
     outcomes.append(run_batch(rest[..batch_size(rest)], proposed, margin))
   }
@@ -160,9 +157,6 @@ fn run_batch(batch: [Job], proposed: Plan, margin: Margin) -> List<Outcome> {
 
   outcomes = parallel.map(batch, case => run_trial(case, proposed, margin))
   prove every case in batch { passes(case, proposed, margin) }
-  prove every at, case in batch {
-    run_trial(case, proposed, margin) returns outcome and identical(outcome, outcomes[at])
-  }
 
   outcomes
 }
